@@ -1,0 +1,61 @@
+# Notes
+
+## Open questions
+The brief is silent on these. Each has the answer that the app gives today.
+
+- **Does a withdrawal break a set list if someone else can cover the part?** No. The routine is
+  recast, and the list is marked only when no cast is left.
+- **Does the mark stay once the gap is filled?** No. It goes as soon as the routine can be cast again.
+- **What happens to a yes when a gig moves to another day?** It can't move once anyone has answered,
+  since that would change what they agreed to. The leader calls it off and posts a new one. Its time
+  and place can change, and the answers then stand.
+- **Do the extra minutes stop at the length of the gig's slot?** No. They count every routine that a
+  yes would make playable.
+
+## Rules that always hold
+
+### Who may see and do what
+- A visitor, or a newcomer who hasn't been let in, sees nothing of the crew, its routines or its gigs.
+- A dancer sees the crew, the routines, the gigs, everyone's yes or no, and the set lists.
+- Only a leader lets people in, records routines, posts gigs, saves set lists and chooses who dances
+  a part. A leader is in the crew, and answers like anyone else.
+- Only a leader sees email addresses.
+- A note that goes with a reply is seen only by its writer and the leaders.
+
+### Replies
+- Nobody changes another person's reply or note, not even a leader.
+- Only someone in the crew can answer.
+- A dancer can always pull out until the gig is over, whatever that breaks.
+- Nobody's yes is moved to another day.
+- Once a gig is over or called off, its details, replies and set lists never change.
+
+### Casting
+- A routine is playable exactly when every part can go to a different dancer who knows it and has
+  said yes.
+- Nobody is given two parts in one routine, a part that they don't know, or a part without having
+  said yes.
+- A silent dancer's extra minutes are the length of the routines that aren't playable now, and would
+  be with their yes alone. Nobody is ranked above someone who would unlock more.
+
+### Set lists
+- A routine can be added to a set list only while it's playable, and only once.
+- A set list for a coming gig is marked as broken exactly when one of its routines isn't playable.
+
+## Other rules that you'd notice
+- One server is one crew.
+- Days and times are Soweto's. A gig is over at the midnight that ends its day, and can't be posted
+  for a day that has passed.
+- Calling a gig off can't be undone.
+- An answer can be changed between yes and no, but not back to silence.
+- Silent dancers who would unlock the same minutes are ranked by how many other routines their yes
+  would bring closer, and then by name. A routine that the silent dancers together couldn't complete
+  isn't counted.
+- Once a routine is in a set list, its dancers keep their parts when others say yes. They're moved
+  only to fill a gap, or by a leader's choice. A routine has one cast for a gig, in all its set lists.
+- A broken routine names the dancers who dropped out of it and are still missed.
+- Someone who is removed from the crew can't sign in, and their yes stops counting, which marks set
+  lists as a withdrawal does. If they're brought back, so are their answers, and their parts in any
+  routine that wasn't edited meanwhile.
+- Editing a routine updates the set lists of coming gigs, and marks them if it can't be cast any more.
+- A routine can't be deleted while it's in a set list for a coming gig.
+- A routine has 1 to 24 parts with different names, and lasts less than an hour.
