@@ -13,6 +13,7 @@ test "each route keeps users apart" with scenarios {
     :shared("/_calls/account/join"),
     :shared("/_calls/reset/*"),
     :shared("/_calls/crew/*"),
+    :shared("/_calls/routines/list"),
   ])
 }
 
@@ -44,7 +45,7 @@ fn set_up_users(name: Str) -> Customer {
   Customer {
     people: [dancer],
     staff: [copy leader],  // They may see every user's data.
-    staff_only: ["/_calls/people/*"],
+    staff_only: ["/_calls/people/*", "/_calls/routines/* except /_calls/routines/list"],
     refused: [(signed_out, "/_calls/account/me"), (newcomer, only_for_the_crew)],
     leavers: [(leaver, leader.new_call(Server.people.set_disabled(leaver_id, true)))],
   }

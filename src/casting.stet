@@ -111,6 +111,9 @@ fn fill(
       and are_tied_up(tried, old tried, cast, parts, available)
   }
 
+  claim terminates
+  decreases untried(available, tried)
+
   // A dancer who has no part comes first, so that nobody is moved without need.
   free = parts[part].known_by.first_where(
     it => available.has(it) and not tried.has(it) and not cast.has(some(it))
@@ -135,6 +138,7 @@ fn fill(
     if tried.has(dancer) or not available.has(dancer) { continue }
     tried.add(dancer)
     if cast.find(some(dancer)) is some(their_part) {
+      proof fewer_untried(available, old tried, tried, dancer)
       if not fill(edit cast, edit tried, their_part, parts, available) { continue }
     }
 
@@ -143,6 +147,21 @@ fn fill(
   }
 
   false
+}
+
+// ## Why a search ends
+
+spec fn untried(available: [Text], tried: Set<Text>) -> Int {
+  available.count(dancer => not tried.has(dancer))
+}
+
+proof fn fewer_untried(available: [Text], earlier: Set<Text>, tried: Set<Text>, latest: Text) {
+  require every dancer: Text { tried.has(dancer) or not earlier.has(dancer) }
+  require tried.has(latest) and not earlier.has(latest)
+  claim untried(available, tried) <= untried(available, earlier)
+  claim if available.has(latest) { untried(available, tried) < untried(available, earlier) }
+
+  if available.size > 0 { fewer_untried(available[1..], earlier, tried, latest) }
 }
 
 // ## Why a search that fails has missed nothing

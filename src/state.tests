@@ -1,5 +1,6 @@
 // These tests break each rule in rules.stet on purpose. The mutations never do, so nothing else
 // would notice if a rule were weakened or removed.
+import ./casting { parts_known_by }
 
 const monday = Moment.epoch() + 96h
 
@@ -29,4 +30,10 @@ test "only a leader changes who is in the crew" {
   expect rule_broken_by("lindi", db => db.crew.put("cy", monday)) == ""
   expect rule_broken_by(each("ann", "cy"), db => db.crew.put("cy", monday)).contains("in the crew")
   expect rule_broken_by("ann", db => db.crew.remove("bo")).contains("in the crew")
+}
+
+test "only a leader changes a routine" {
+  solo = Routine { title: "Solo", seconds: 60, parts: parts_known_by(["ann"]) }
+  expect rule_broken_by("lindi", db => db.routines.put("solo", solo)) == ""
+  expect rule_broken_by("ann", db => db.routines.put("solo", solo)).contains("changes a routine")
 }
