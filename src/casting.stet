@@ -139,6 +139,8 @@ fn fill(
     tried.add(dancer)
     if cast.find(some(dancer)) is some(their_part) {
       proof fewer_untried(available, old tried, tried, dancer)
+
+      // allow(deep-input): each level is for another part, and a routine has at most 24.
       if not fill(edit cast, edit tried, their_part, parts, available) { continue }
     }
 

@@ -10,7 +10,7 @@ import ./crew
 // Returns someone whom the leader has invited, and their account's id.
 pub fn invited(name: Str, role: Role = :dancer) -> (TestClient, Text) {
   (leader, since) = (signed_in("leader"), checkpoint())
-  leader.send(Server.people.invite(name, "{name}@example.com", role))
+  leader.send(Server.people.invite(name, "{name.lower_ascii()}@example.com", role))
   anonymous().send(Server.reset.set_password(mailed_code(name, since), "a-password"))
   person = signed_in(name)
   (copy person, id_of(person))

@@ -3,10 +3,11 @@ import calls { Edit, Seen }
 import unicode
 import server/backend { Staff, Tx, User }
 import ./access
-import ./casting { Part }
+import ./casting
 import ./repeats { has_repeats }
 import ./state { Parts, Routine, ShortText, State, Title }
 
+pub type Part = casting.Part
 pub type Minutes = Int where 0 <= it <= 59, "Enter 0 to 59 minutes."
 pub type Seconds = Int where 0 <= it <= 59, "Enter 0 to 59 seconds."
 

@@ -1,3 +1,4 @@
+import test_tabs { BrowserTab, css }
 import server/scenarios { TestClient }
 import ./account { joined, signed_in }
 import ./casting { parts_known_by }
@@ -65,5 +66,68 @@ test "someone who leaves is off their parts until they're brought back" with sce
     expect leader.send(Server.routines.to_edit(id)).details.parts[0].known_by.is_empty()
     leader.send(Server.people.set_disabled(ann, false))
     expect leader.send(Server.routines.to_edit(id)).details.parts[0].known_by == [ann]
+  })
+}
+
+// ## Through the page
+
+fn pick(tab: BrowserTab, part: Int, name: Str) {
+  tab.type("Who knows part {part}", name)
+  tab.click(css("[role=option]", text: name))
+}
+
+test "a leader fills in a routine, and the crew sees who knows each part"
+    with scenarios, test_tabs {
+  play(() => {
+    ((ann, _), _) = (invited("Ann"), invited("Bo"))
+    tab = signed_in("leader").open_tab("/routines")
+    expect tab.has_text(css("main"), "No routines yet.")
+    tab.click("Add a routine")
+    tab.type("Name", "Kofifi")
+    tab.type("Minutes", "4")
+    tab.type("Seconds", "65")
+    pick(tab, 1, "Bo")
+    pick(tab, 1, "Ann")
+    for number, name in ["Left", "Spare", "Right"] {
+      tab.click("Add a part")
+      tab.type("Name of part {number + 2}", name)
+    }
+
+    pick(tab, 2, "Bo")
+    tab.click("Remove part 3")
+    tab.click("Save")
+    expect tab.is_visible("Enter 0 to 59 seconds.")
+    tab.type("Seconds", "5")
+    tab.click("Save")
+    expect tab.address() == "/routines"
+
+    _ = signed_in("leader").send(Server.routines.add(routine("Taxi", 118, [""])))
+    hers = ann.open_tab("/routines")
+    expect hers.is_visible("2 routines, 6:03 min in all")
+    expect hers.texts(css(".length")) == ["4:05", "1:58"]
+    expect hers.texts(css("dt")) == ["Lead", "Left", "Right", "Part 1"]
+    expect hers.texts(css("dd > *"))
+      == ["Ann", "Bo", "Bo", "No cover", "Nobody knows it", "Nobody knows it"]
+    expect not hers.is_visible("Add a routine") and not hers.is_visible("Edit Kofifi")
+  })
+}
+
+test "two leaders edit a routine at once, and neither change is lost" with scenarios, test_tabs {
+  play(() => {
+    (first, (second, ann)) = (signed_in("leader"), invited("Ann", :leader))
+    id = first.send(Server.routines.add(routine("Kofifi", 200, [""])))
+    (one, other) = (first.open_tab("/routines/{id}/edit"), second.open_tab("/routines/{id}/edit"))
+    one.type("Minutes", "5")
+    pick(other, 1, "Ann")
+    one.click("Save")
+    other.click("Save")
+    expect other.address() == "/routines/{id}/edit"
+    other.click("Save")
+    expect first.send(Server.routines.to_edit(id)).details == routine("Kofifi", 320, [ann])
+
+    other.click("Edit Kofifi")
+    other.click("Delete")
+    other.click("Delete it")
+    expect other.has_text(css("main"), "No routines yet.")
   })
 }

@@ -7,6 +7,8 @@ import ./account_screen
 import ./crew_screen
 import ./people_screen
 import ./reset_screens
+import ./routine_form
+import ./routines_screen
 import ./sign_in { SignInForm }
 
 // The page's settings, which an ordinary app leaves as they are.

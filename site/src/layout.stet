@@ -5,6 +5,7 @@ import router
 import widgets/dialog
 import widgets/menus
 import ../../src/account
+import ./figure { Figure }
 import ./sign_in { SignInAgain }
 
 // Goes around every screen.
@@ -33,10 +34,13 @@ pub view Shell(children: view()) in Layout {
 
   <div class="shell">
     <header>
-      <a class="brand" href="/">"Who Can Dance Saturday"</a>
+      <a class="brand" href="/"><Figure/>"Who Can Dance Saturday"</a>
       <nav>
         <a href="/" aria-current={if @section == "gigs" { "page" }}>
           <Icon name={icons.users}/>"Crew"
+        </a>
+        <a href="/routines" aria-current={if @section == "routines" { "page" }}>
+          <Icon name={icons.footprints}/>"Routines"
         </a>
         if @me.is_leader {
           <a href="/people" aria-current={if @section == "people" { "page" }}>
@@ -54,6 +58,18 @@ pub view Shell(children: view()) in Layout {
     </header>
     <main class="flow">children()</main>
   </div>
+}
+
+// Goes around the leader's forms, so that a dancer who follows a link to one doesn't fill it in for
+// nothing. The server would refuse it.
+pub view LeaderForm(children: view()) in Shell {
+  live me = await Server.account.me()
+
+  if @me.is_leader {
+    <div class="stack leader-form">children()</div>
+  } else {
+    <p class="empty">"Only the crew's leader can do this."</p>
+  }
 }
 
 // An input and its label. If what's typed is refused, Stet puts the reason after the label, inside

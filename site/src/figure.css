@@ -1,0 +1,6 @@
+.figure { width: var(--figure-width, 2.5rem); height: auto; flex: none; stroke-linecap: round; stroke-linejoin: round }
+.trousers { fill: none; stroke: currentColor; stroke-width: 5.5 }
+.arms { fill: none; stroke: currentColor; stroke-width: 3 }
+.head { fill: currentColor }
+.sneakers { stroke: var(--shirt, var(--primary)); stroke-width: 4 }
+.shirt, .hat { fill: var(--shirt, var(--primary)); stroke: var(--shirt, var(--primary)); stroke-width: 2 }
