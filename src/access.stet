@@ -3,8 +3,9 @@
 import calls
 import extra/text_order
 import server/backend { Staff, User }
+import server/store
 import ./roles { Role }
-import ./state { Routine, State }
+import ./state { Gig, Reply, Routine, State }
 
 // A caller who is in the crew. Only this module can make one, so a query can't skip the check.
 pub check Viewer { pub readonly id: Text, pub readonly is_leader: Bool }
@@ -34,4 +35,34 @@ pub fn routines(db: State, _viewer: Viewer) -> List<(Text, Routine)> {
 
 pub fn routine(db: State, _viewer: Viewer, id: Str) -> Routine {
   db.routines.get(id) else fail calls.not_found("That routine has been deleted.")
+}
+
+pub fn gigs_by_date(
+  db: State,
+  _viewer: Viewer,
+) -> store.Iter<Text, Gig, store.InMemory, store.ByIndex<Moment>> {
+  from db
+  claim not result.has_started
+
+  db.gigs.all_by(it => it.start)
+}
+
+pub fn gig(db: State, _viewer: Viewer, id: Str) -> Gig {
+  db.gigs.get(id) else fail calls.not_found("There's no such gig.")
+}
+
+// Returns a gig that may still be answered or changed.
+pub fn open_gig(db: State, viewer: Viewer, id: Str, now: Moment) -> Gig {
+  found = gig(db, viewer, id)
+  if found.is_called_off { fail calls.invalid("That gig has been called off.") }
+  if not found.is_open(now) { fail calls.invalid("That gig is over.") }
+  found
+}
+
+pub fn reply(db: State, _viewer: Viewer, gig_id: Str, dancer_id: Str) -> Reply? {
+  db.replies.get((gig_id, dancer_id))
+}
+
+pub fn replier_ids(db: State, _viewer: Viewer, gig_id: Str) -> List<Text> {
+  db.replies.all().under(gig_id).keys().map(key => key.1)
 }

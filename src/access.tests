@@ -2,6 +2,9 @@ import server/access_test { Customer }
 import server/scenarios { anonymous }
 import server/two_worlds
 import ./account { joined, signed_in }
+import ./gigs
+import ./gigs { gig_on }
+import ./replies { say }
 import ./main { play }
 import ./people { invited }
 
@@ -14,6 +17,9 @@ test "each route keeps users apart" with scenarios {
     :shared("/_calls/reset/*"),
     :shared("/_calls/crew/*"),
     :shared("/_calls/routines/list"),
+    :shared("/_calls/gigs/one"),
+    :shared("/_calls/gigs/past"),
+    :shared("/_calls/replies/*"),
   ])
 }
 
@@ -42,10 +48,17 @@ fn set_up_users(name: Str) -> Customer {
   (leader, newcomer, signed_out) = (signed_in("leader"), joined("new-{name}"), joined("old-{name}"))
   expect signed_out.post("/_calls/sign_out", "").status() == 204
   ((dancer, _), (leaver, leaver_id)) = (invited(name), invited("left-{name}"))
+  gig = leader.send(Server.gigs.post(gig_on(6, "Gig for {name}")))
+  say(dancer, gig, :yes)
+  say(leaver, gig, :yes)
   Customer {
     people: [dancer],
     staff: [copy leader],  // They may see every user's data.
-    staff_only: ["/_calls/people/*", "/_calls/routines/* except /_calls/routines/list"],
+    staff_only: [
+      "/_calls/people/*",
+      "/_calls/routines/* except /_calls/routines/list",
+      "/_calls/gigs/* except /_calls/gigs/one /_calls/gigs/past",
+    ],
     refused: [(signed_out, "/_calls/account/me"), (newcomer, only_for_the_crew)],
     leavers: [(leaver, leader.new_call(Server.people.set_disabled(leaver_id, true)))],
   }

@@ -4,7 +4,9 @@ import server/http
 import ./account
 import ./account_mail
 import ./crew
+import ./gigs
 import ./people
+import ./replies
 import ./reset
 import ./routines
 import ./state { database }
@@ -20,7 +22,9 @@ pub fn config() -> http.Config {
 pub fn add(edit router: backend.Router) {
   account.add_routes(edit router)
   crew.add_routes(edit router)
+  gigs.add_routes(edit router)
   people.add_routes(edit router)
+  replies.add_routes(edit router)
   reset.add_routes(edit router)
   routines.add_routes(edit router)
   backend.add_sign_out(edit router, database)

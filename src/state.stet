@@ -2,6 +2,7 @@
 // the reply is sent. rules.stet has the rules that every change has to follow.
 part rules
 
+import time
 import unicode
 import server/members
 import server/saved_state
@@ -32,15 +33,55 @@ pub RoutineIndexes is store.Indexes<Text, Routine> {
   }
 }
 
+pub type Venue = Text
+  where not it.is_blank() and it.char_count() <= 120, "Say where it is, in up to 120 characters."
+
+pub type LongText = Text where it.char_count() <= 1_000, "Keep this to 1,000 characters."
+pub type SlotMinutes = Int where 1 <= it <= 600, "Enter 1 to 600 minutes, or leave it blank."
+
+// The day and the time are Soweto's.
+pub data GigDetails {
+  title: Title,
+  venue: Venue,
+  day: time.Date,
+  starts: time.TimeOfDay,
+  slot_minutes: SlotMinutes? = none,
+  briefing: LongText = "",
+}
+
+pub data Gig { details: GigDetails, is_called_off: Bool = false }
+
+// The key is the start by Soweto's clocks, written as if that were UTC.
+pub data GigIndexes { start: store.Index<Moment> }
+
+pub GigIndexes is store.Indexes<Text, Gig> {
+  fn add_keys(edit self, _id: Text, gig: Gig) { @start.add(gig.details.day.at(gig.details.starts)) }
+}
+
+// The date in Soweto, which is two hours ahead of UTC all year.
+pub fn today(now: Moment) -> time.Date { time.date(now + 2h) }
+
+// Gigs start late and run long, so one stays open for the whole of its day.
+pub fn Gig.is_open(self, now: Moment) -> Bool { not @is_called_off and today(now) <= @details.day }
+
+pub type Answer = yes | no
+pub data Reply { answer: Answer, at: Moment }
+
 pub type State {
   // By user id. Show these to others, and not email addresses.
   pub names: store.Table<Text, UserName> = store.Table(),
   // When each person was let in, by user id. It leaves out those who are waiting or have left.
   pub crew: store.Table<Text, Moment> = store.Table(),
   pub routines: store.Table<Text, Routine, store.InMemory, RoutineIndexes> = store.Table(),
+  pub gigs: store.Table<Text, Gig, store.InMemory, GigIndexes> = store.Table(),
+  pub replies: store.Table<(Text, Text), Reply> = store.Table(),  // by gig and dancer
 }
 
 pub State is store.Tables
+
+pub fn State.is_open(self, gig_id: Str, now: Moment) -> Bool {
+  @gigs.get(gig_id) is some(gig) and gig.is_open(now)
+}
 
 pub const database = saved_state.Database<State>.new()
 

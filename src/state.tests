@@ -3,13 +3,30 @@
 import ./casting { parts_known_by }
 
 const monday = Moment.epoch() + 96h
+const next_week = monday + 168h
 
-// Lindi leads a crew with Ann and Bo in it.
+// Lindi leads a crew with Ann and Bo in it. Ann has said yes to Saturday's bash.
 fn sample_state() -> State {
   var sample = State {}
   for id in ["lindi", "ann", "bo"] { sample.crew.insert(id, monday) }
+  sample.gigs.insert("bash", gig_in(5))
+  sample.replies.insert(("bash", "ann"), reply(:yes))
   sample
 }
+
+fn gig_in(days: Int) -> Gig {
+  starts = time.TimeOfDay.from_ms_since_midnight(0)
+  Gig {
+    details: GigDetails {
+      title: "Bash",
+      venue: "Orlando",
+      day: today(monday + 24h * days),
+      starts,
+    },
+  }
+}
+
+fn reply(answer: Answer) -> Reply { Reply { answer, at: monday } }
 
 // Returns the rule that `user_id` would break by this edit, or "" if it's allowed.
 fn rule_broken_by(user_id: Str, now: Moment = monday, make_edit: fn(edit State)) -> Text {
@@ -36,4 +53,36 @@ test "only a leader changes a routine" {
   solo = Routine { title: "Solo", seconds: 60, parts: parts_known_by(["ann"]) }
   expect rule_broken_by("lindi", db => db.routines.put("solo", solo)) == ""
   expect rule_broken_by("ann", db => db.routines.put("solo", solo)).contains("changes a routine")
+}
+
+test "only a leader changes a gig" {
+  expect rule_broken_by("lindi", db => db.gigs.put("new", gig_in(6))) == ""
+  expect rule_broken_by("ann", db => db.gigs.put("new", gig_in(6))).contains("changes a gig")
+}
+
+test "dancers change only their own replies" {
+  expect rule_broken_by("ann", db => db.replies.put(("bash", "ann"), reply(:no))) == ""
+  other = each("bo", "lindi")
+  expect rule_broken_by(other, db => db.replies.put(("bash", "ann"), reply(:no)))
+    .contains("own replies")
+  expect rule_broken_by(other, db => db.replies.remove(("bash", "ann"))).contains("own replies")
+  expect rule_broken_by("ann", db => db.replies.put(("bash", "bo"), reply(:yes)))
+    .contains("own replies")
+}
+
+test "only someone in the crew can answer" {
+  expect rule_broken_by("cy", db => db.replies.put(("bash", "cy"), reply(:yes)))
+    .contains("can answer")
+}
+
+test "nobody's answer is moved to another day" {
+  expect rule_broken_by("lindi", db => db.gigs.put("bash", gig_in(6))).contains("another day")
+}
+
+test "a closed gig never changes" {
+  called_off = Gig { ..gig_in(5), is_called_off: true }
+  expect rule_broken_by("lindi", next_week, db => db.gigs.put("bash", called_off))
+    .contains("closed gig")
+  expect rule_broken_by("ann", next_week, db => db.replies.remove(("bash", "ann")))
+    .contains("closed gig")
 }

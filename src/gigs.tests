@@ -1,0 +1,82 @@
+import server/scenarios { TestClient, wait }
+import ./account { signed_in }
+import ./main { play }
+import ./people { invited }
+import ./replies { say }
+
+// Scenes begin on 1 March, and the 6th is a Saturday.
+pub fn gig_on(day_in_march: Int, title: Str = "Street bash") -> Details {
+  Details {
+    title,
+    venue: "Vilakazi Street",
+    day: time.Date.of(2027, 3, day_in_march) else never,
+    starts: time.TimeOfDay.of(15, 0, 0) else never,
+  }
+}
+
+pub fn change_gig(leader: TestClient, id: Str, details: Details) {
+  saved = leader.send(Server.gigs.one(id)).details
+  _ = leader.send(Server.gigs.update(id, Edit.of(saved, details)))
+}
+
+pub fn call_gig_off(leader: TestClient, id: Str) {
+  leader.send(Server.gigs.call_off(Seen.of(leader.send(Server.gigs.one(id)))))
+}
+
+test "only a leader posts, edits or calls off a gig" with scenarios {
+  play(() => {
+    (leader, (ann, _)) = (signed_in("leader"), invited("Ann"))
+    id = leader.send(Server.gigs.post(gig_on(6)))
+    expect ann.send(Server.gigs.one(id)) == ShownGig { id, details: gig_on(6), status: :open }
+    expect ann.send(Server.gigs.post(gig_on(7))) fails e and e.kind is :forbidden
+    expect change_gig(ann, id, gig_on(7)) fails e and e.kind is :forbidden
+    expect call_gig_off(ann, id) fails e and e.kind is :forbidden
+
+    call_gig_off(leader, id)
+    expect ann.send(Server.gigs.one(id)).status is :called_off
+    expect say(ann, id, :yes) fails e and e.message == "That gig has been called off."
+    expect change_gig(leader, id, gig_on(7)) fails e
+      and e.message == "That gig has been called off."
+  })
+}
+
+test "a gig can move to another day only until someone has answered" with scenarios {
+  play(() => {
+    (leader, (ann, _)) = (signed_in("leader"), invited("Ann"))
+    id = leader.send(Server.gigs.post(gig_on(6)))
+    change_gig(leader, id, gig_on(7))
+    say(ann, id, :yes)
+    expect change_gig(leader, id, gig_on(13)) fails e and e.message.contains("post a new one")
+    change_gig(leader, id, gig_on(7, "Block party"))
+  })
+}
+
+test "a gig is over at midnight in Soweto, two hours before it is in UTC" with scenarios {
+  play(() => {
+    (leader, (ann, _)) = (signed_in("leader"), invited("Ann"))
+    id = leader.send(Server.gigs.post(gig_on(1)))
+    wait(12h + 58m)
+    say(ann, id, :yes)
+    expect ann.send(Server.gigs.past(none)).gigs.is_empty()
+
+    wait(2m)
+    expect ann.send(Server.gigs.past(none)).gigs.map(gig => gig.status) == [Status.over]
+    expect say(ann, id, :no) fails e and e.message == "That gig is over."
+    expect call_gig_off(leader, id) fails e and e.message == "That gig is over."
+    expect leader.send(Server.gigs.post(gig_on(1))) fails e
+      and e.message == "That day has already passed."
+  })
+}
+
+test "past gigs come a page at a time, the latest first" with scenarios {
+  play(() => {
+    leader = signed_in("leader")
+    _ = leader.send(Server.gigs.post(gig_on(2, "Latest")))
+    for number in 1..=21 { _ = leader.send(Server.gigs.post(gig_on(1, "Gig {number}"))) }
+    wait(48h)
+    first = leader.send(Server.gigs.past(none))
+    expect first.gigs.size == 20 and first.gigs[0].details.title == "Latest"
+    expect leader.send(Server.gigs.past(first.next)).gigs.map(gig => gig.details.title)
+      == ["Gig 2", "Gig 1"]
+  })
+}

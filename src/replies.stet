@@ -1,0 +1,75 @@
+// Each dancer's yes or no to a gig.
+import calls { Seen }
+import time
+import server/backend { Now, Tx, User }
+import ./access { Viewer }
+import ./crew { Dancer }
+import ./state { Gig, Reply, State }
+
+pub type Answer = state.Answer
+
+// What a dancer sees as they answer. It's sent back with the answer, so that nobody agrees to a
+// time or a place that they weren't shown, and an answer that arrives late can't undo a newer one.
+pub data Question {
+  gig_id: Text,
+  day: time.Date,
+  starts: time.TimeOfDay,
+  venue: Text,
+  my_answer: Answer?,
+}
+
+// `answer` and `answered_at` are none for someone who is silent.
+pub data RollEntry { dancer: Dancer, answer: Answer?, answered_at: Moment? }
+
+pub fn question(db: State, viewer: Viewer, gig_id: Str, gig: Gig) -> Question {
+  state.GigDetails { day, starts, venue, .. } = gig.details
+  Question {
+    gig_id,
+    day,
+    starts,
+    venue,
+    my_answer: access.reply(db, viewer, gig_id, viewer.id)?.answer,
+  }
+}
+
+export query my_question(user: User, db: State, gig_id: Text) -> Question {
+  viewer = access.viewer(db, user)
+  question(db, viewer, gig_id, access.gig(db, viewer, gig_id))
+}
+
+// For an open gig that's the whole crew. A closed one keeps those who answered, whoever has joined
+// or left since.
+pub fn roll_of(db: State, viewer: Viewer, gig_id: Str, now: Moment) -> List<RollEntry> {
+  ids = if access.gig(db, viewer, gig_id).is_open(now) {
+    access.crew_ids(db, viewer)
+  } else {
+    access.replier_ids(db, viewer, gig_id)
+  }
+
+  crew.named(db, ids).map(dancer => {
+    reply = access.reply(db, viewer, gig_id, dancer.id)
+    RollEntry { dancer, answer: reply?.answer, answered_at: reply?.at }
+  })
+}
+
+export query roll(user: User, db: State, now: Now, gig_id: Text) -> List<RollEntry> {
+  roll_of(db, access.viewer(db, user), gig_id, now)
+}
+
+// It takes no dancer's id, since a reply is always the caller's own.
+export mutation send(
+  user: User,
+  edit db: State,
+  edit tx: Tx,
+  seen: Seen<Question>,
+  answer: Answer,
+) {
+  (viewer, gig_id) = (access.viewer(db, user), seen.value.gig_id)
+  asked = question(db, viewer, gig_id, access.open_gig(db, viewer, gig_id, tx.now))
+  seen.check_unchanged(
+    asked,
+    message: "The gig or your answer has just changed. Have a look, and answer again.",
+  )
+  if asked.my_answer == answer { return }
+  db.replies.put((gig_id, tx.user_id), Reply { answer, at: tx.now })
+}
