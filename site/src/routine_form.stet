@@ -85,13 +85,13 @@ view RoutineFields(edit routine: Draft<Details>, dancers: [Dancer]) {
     <h2>"Parts"</h2>
     <p>"Each part needs a dancer of its own. List everyone who could dance it."</p>
   </hgroup>
-  for i, _part in @routine.parts {
+  for i, part in @routine.parts {
     <PartFields
       part={edit @routine.parts[i]}
       number={i + 1}
       dancers={dancers}
       may_remove={@routine.parts.size > 1}
-      on.remove={_ = @routine.parts.remove(i)}
+      on.remove={@routine.parts.retain(other => other.id.value() != part.id.value())}
     />
   }
   <button
