@@ -16,6 +16,15 @@ h2 { font-size: 1.3rem }
 h1, h2, h3 { overflow-wrap: anywhere }
 .brand { font-size: 1.2rem; --figure-width: 1.5rem }
 
+/* A black poster, with a checked band along its foot. */
+.poster {
+  padding: clamp(1.1rem, 3vw, 2rem);
+  padding-bottom: calc(clamp(1.1rem, 3vw, 2rem) + 16px);
+  border-radius: calc(var(--radius) * 1.5);
+  background: repeating-conic-gradient(var(--yellow) 0 25%, transparent 0 50%) 0 100% / 16px 16px repeat-x var(--ink);
+  color: white;
+}
+
 /* Cards side by side, and a card's heading with what goes at the end of its line. */
 .tiles { display: grid; grid-template-columns: repeat(auto-fill, minmax(min(100%, 21rem), 1fr)); gap: 1rem }
 .tiles > * { align-content: start }

@@ -66,3 +66,5 @@ pub fn reply(db: State, _viewer: Viewer, gig_id: Str, dancer_id: Str) -> Reply? 
 pub fn replier_ids(db: State, _viewer: Viewer, gig_id: Str) -> List<Text> {
   db.replies.all().under(gig_id).keys().map(key => key.1)
 }
+
+pub fn yeses(db: State, _viewer: Viewer, gig_id: Str) -> List<Text> { db.yeses(gig_id) }

@@ -1,3 +1,4 @@
+import test_tabs { css }
 import server/scenarios { TestClient, wait }
 import ./account { signed_in }
 import ./main { play }
@@ -78,5 +79,37 @@ test "past gigs come a page at a time, the latest first" with scenarios {
     expect first.gigs.size == 20 and first.gigs[0].details.title == "Latest"
     expect leader.send(Server.gigs.past(first.next)).gigs.map(gig => gig.details.title)
       == ["Gig 2", "Gig 1"]
+  })
+}
+
+// ## Through the page
+
+test "a leader posts a gig, sees the replies, and calls it off" with scenarios, test_tabs {
+  play(() => {
+    ((ann, _), (bo, _)) = (invited("Ann"), invited("Bo"))
+    tab = signed_in("leader").open_tab("/")
+    tab.click("Post a gig")
+    tab.type("What's the gig?", "Wedding")
+    tab.type("Where", "Pimville")
+    tab.type("Day", "2027-02-27")
+    tab.type("On stage at", "09:05")
+    tab.click("Ask the crew")
+    expect tab.is_visible("That day has already passed.")
+    tab.type("Day", "2027-03-06")
+    tab.click("Ask the crew")
+
+    hers = ann.open_tab(tab.address())
+    expect hers.is_visible("Saturday 6 March 2027 · 09:05") and not hers.is_visible("Edit gig")
+    hers.click("Yes, I'm in")
+    bo.open_tab("/").click("No, I can't")
+    tab.reload()
+    expect tab.texts(css(".roll h3, .roll b"))
+      == ["Yes (1)", "Ann", "No (1)", "Bo", "Silent (1)", "Crew leader"]
+
+    tab.click("Edit gig")
+    tab.click("Call off")
+    tab.click("Call it off")
+    hers.reload()
+    expect hers.is_visible("Called off") and not hers.is_visible("No, I can't")
   })
 }

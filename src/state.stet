@@ -83,6 +83,15 @@ pub fn State.is_open(self, gig_id: Str, now: Moment) -> Bool {
   @gigs.get(gig_id) is some(gig) and gig.is_open(now)
 }
 
+// The ids of those in the crew who have said yes to a gig. All casting starts from these.
+pub fn State.yeses(self, gig_id: Str) -> List<Text> {
+  claim every id: Text {
+    result.has(id) == (@crew.row(id) is not none and @replies.row((gig_id, id))?.answer == :yes)
+  }
+
+  @crew.all().keys().filter(id => @replies.get((gig_id, id))?.answer == :yes)
+}
+
 pub const database = saved_state.Database<State>.new()
 
 // Users sign in with an email address that they've shown is theirs. Their session is in a cookie.

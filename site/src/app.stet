@@ -5,6 +5,9 @@ import site
 import ./layout { Layout }
 import ./account_screen
 import ./crew_screen
+import ./gig_form
+import ./gig_screen
+import ./gigs_screen
 import ./people_screen
 import ./reset_screens
 import ./routine_form

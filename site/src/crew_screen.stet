@@ -2,7 +2,7 @@
 import ../../src/crew
 import ./layout { Shell }
 
-view CrewScreen() at "/" in Shell {
+view CrewScreen() at "/crew" in Shell {
   live dancers = await Server.crew.list()
 
   <title>"Crew"</title>

@@ -37,10 +37,13 @@ pub view Shell(children: view()) in Layout {
       <a class="brand" href="/"><Figure/>"Who Can Dance Saturday"</a>
       <nav>
         <a href="/" aria-current={if @section == "gigs" { "page" }}>
-          <Icon name={icons.users}/>"Crew"
+          <Icon name={icons.calendar_days}/>"Gigs"
         </a>
         <a href="/routines" aria-current={if @section == "routines" { "page" }}>
           <Icon name={icons.footprints}/>"Routines"
+        </a>
+        <a href="/crew" aria-current={if @section == "crew" { "page" }}>
+          <Icon name={icons.users}/>"Crew"
         </a>
         if @me.is_leader {
           <a href="/people" aria-current={if @section == "people" { "page" }}>

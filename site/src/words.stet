@@ -1,6 +1,20 @@
 // How the screens write lengths, days and times.
+import time
+import zone
 
 // A length as it's written for a track, such as 3:05.
 pub fn length(seconds: Int) -> Text { "{seconds / 60}:{(seconds % 60).zero_pad(2)}" }
 
 expect length(0) == "0:00" and length(185) == "3:05" and length(3_720) == "62:00"
+
+pub fn weekday(day: time.Date) -> Text { zone.format("%A", day.start_of_day()) }
+pub fn date(day: time.Date) -> Text { zone.format("%A %-d %B %Y", day.start_of_day()) }
+pub fn clock(at: time.TimeOfDay) -> Text { "{at.hour.zero_pad(2)}:{at.minute.zero_pad(2)}" }
+
+pub fn countdown(day: time.Date, today: time.Date) -> Text {
+  match day.day_number() - today.day_number() {
+    0 => "Today"
+    1 => "Tomorrow"
+    days => "In {days} days"
+  }
+}

@@ -1,0 +1,12 @@
+.poster { display: grid; grid-template-columns: 1fr 20rem; align-items: center; gap: 1.25rem 2.5rem }
+.about { display: grid; gap: .4rem; min-width: 0; overflow-wrap: anywhere }
+.when, .stamp { color: var(--yellow); font-family: var(--font-heading); font-size: 1.15rem; font-weight: 700; text-transform: uppercase; letter-spacing: .04em }
+h1 { font-size: clamp(2rem, 6vw, 3.25rem) }
+.venue { display: flex; align-items: center; gap: .4rem }
+.briefing { max-width: 38rem; white-space: pre-line }
+.tools { margin-top: .4rem }
+.stamp { justify-self: center; padding: .4rem 1rem; border: 3px solid; border-radius: var(--radius); font-size: 1.6rem; rotate: -4deg }
+
+@media (max-width: 52rem) {
+  .poster { grid-template-columns: 1fr }
+}

@@ -1,0 +1,104 @@
+// The first screen has the coming gigs, and another has those that are past.
+import icons { Icon }
+import time
+import zone
+import ../../src/account
+import ../../src/agenda { AgendaItem }
+import ../../src/gigs
+import ./answer_buttons { AnswerButtons }
+import ./layout { Shell }
+import ./words
+
+view GigsScreen() at "/" in Shell {
+  live me = await Server.account.me()
+  live coming = await Server.agenda.coming()
+
+  <header>
+    <h1>"Coming up"</h1>
+    if @me.is_leader {
+      <a class="button primary" href="/gigs/new"><Icon name={icons.plus}/>"Post a gig"</a>
+    }
+  </header>
+  if @coming.items.is_empty() {
+    <div class="empty">
+      <p>"No gigs coming up."</p>
+      if @me.is_leader {
+        <p>
+          "Once you've "
+          <a href="/people">"let your dancers in"</a>
+          " and "
+          <a href="/routines">"recorded your routines"</a>
+          ", post a gig to ask who can dance."
+        </p>
+      }
+    </div>
+  }
+  <div class="stack">
+    for item in @coming.items key item.gig.id { <GigCard item={item} today={@coming.today}/> }
+  </div>
+  <p><a href="/gigs/past">"Past gigs"</a></p>
+}
+
+view GigCard(item: AgendaItem, today: time.Date) {
+  live details = item.gig.details
+  live is_open = item.gig.status is :open
+
+  <article
+    class="card gig"
+    class.off={not @is_open}
+    class.unanswered={@is_open and item.question.my_answer is none}
+  >
+    <Stub day={@details.day}/>
+    <div class="about">
+      <small class="countdown">
+        if @is_open { {words.countdown(@details.day, today)} } else { "Called off" }
+      </small>
+      <h2><a href="/gigs/{item.gig.id}">{@details.title}<Icon name={icons.chevron_right}/></a></h2>
+      <p class="muted">"{words.clock(@details.starts)} · {@details.venue}"</p>
+      if @is_open {
+        <p class="row tally">
+          <span class="status success">"{item.yes_count} yes"</span>
+          <span class="status danger">"{item.no_count} no"</span>
+          <span class="status">"{item.silent_count} silent"</span>
+          <b>"{words.length(item.ready_seconds)} min ready"</b>
+        </p>
+      }
+    </div>
+    if @is_open {
+      <div class="reply">
+        <AnswerButtons question={item.question} extra_seconds={item.my_extra_seconds}/>
+      </div>
+    }
+  </article>
+}
+
+// The date, as on a ticket's stub.
+view Stub(day: time.Date) {
+  <div class="stub">
+    <span>{zone.format("%a", day.start_of_day())}</span>
+    <b>"{day.day}"</b>
+    <span>{zone.format("%b", day.start_of_day())}</span>
+  </div>
+}
+
+view PastGigs(before: Text? = none) at "/gigs/past" in Shell {
+  live page = await Server.gigs.past(before)
+
+  <title>"Past gigs"</title>
+  <h1>"Past gigs"</h1>
+  if @page.gigs.is_empty() {
+    <p class="empty">"Gigs move here once their day is over."</p>
+  }
+  <ul class="list">
+    for gig in @page.gigs {
+      <li>
+        <div>
+          <a href="/gigs/{gig.id}">{gig.details.title}</a>
+          <small>"{words.date(gig.details.day)} · {gig.details.venue}"</small>
+        </div>
+        if gig.status is :called_off { <span class="badge">"Called off"</span> }
+      </li>
+    }
+  </ul>
+  if @page.next is some(next) { <p><a href="/gigs/past?before={next}">"Earlier gigs"</a></p> }
+}

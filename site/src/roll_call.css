@@ -1,0 +1,4 @@
+.roll { --column-width: 12rem }
+li { flex-wrap: nowrap }
+li > div { flex: 1 1 0; min-width: 0; overflow-wrap: anywhere }
+b { font-weight: 500 }

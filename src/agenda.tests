@@ -1,0 +1,62 @@
+import test_tabs { css }
+import server/scenarios { becomes_true, wait }
+import ./account { signed_in }
+import ./gigs { call_gig_off, gig_on }
+import ./main { play }
+import ./replies { say }
+import ./sample_crew { sample_crew }
+
+test "a dancer sees what their yes is worth, and answers from the first screen"
+    with scenarios, test_tabs {
+  play(() => {
+    crew = sample_crew()
+    say(crew.bo, crew.gig, :yes)
+    say(crew.cy, crew.gig, :yes)
+    say(crew.di, crew.gig, :no)
+    (hers, leaders) = (crew.ann.open_tab("/"), crew.leader.open_tab("/"))
+    expect hers.texts(css(".tally > *")) == ["2 yes", "1 no", "2 silent", "1:05 min ready"]
+    expect hers.is_visible("Your yes adds 5:55 min of show.")
+
+    hers.click("Yes, I'm in")
+    expect hers.is_visible("You're in. Sharp!") and not hers.has_text(css("main"), "Your yes adds")
+    expect becomes_true(
+      15s,
+      () => leaders.texts(css(".tally > *")) == ["3 yes", "1 no", "1 silent", "7:00 min ready"],
+    )
+  })
+}
+
+test "an answer is saved, whatever the network does" with scenarios, test_tabs {
+  play(() => {
+    tab = sample_crew().ann.open_tab("/")
+    tab.set_network(each(:lost_request(1), :lost_reply(1), :repeat(5s)))
+    tab.click("No, I can't")
+    wait(45s)
+    expect tab.texts(css("[aria-pressed=true]")) == ["No, I can't"]
+    expect not tab.has_text(css("body"), "answer again")
+  })
+}
+
+test "gigs are listed soonest first, until their day is over" with scenarios, test_tabs {
+  play(() => {
+    leader = signed_in("leader")
+    tab = leader.open_tab("/")
+    expect tab.has_text(css("main"), "No gigs coming up.")
+    for (day, title) in [(6, "Wedding"), (1, "Rally")] {
+      _ = leader.send(Server.gigs.post(gig_on(day, title)))
+    }
+
+    call_gig_off(leader, leader.send(Server.gigs.post(gig_on(2, "Launch"))))
+    tab.reload()
+    expect tab.texts(css("article h2")) == ["Rally", "Launch", "Wedding"]
+    expect tab.texts(css(".countdown")) == ["Today", "Called off", "In 5 days"]
+    expect tab.count("Yes, I'm in") == 2
+
+    tab.close()
+    wait(14h)
+    later = leader.open_tab("/")
+    expect later.texts(css("article h2")) == ["Launch", "Wedding"]
+    later.click("Past gigs")
+    expect later.texts(css(".list a")) == ["Rally"]
+  })
+}
