@@ -7,6 +7,7 @@
   --radius: 8px;
   --font-heading: "Roboto Condensed", "Avenir Next Condensed", "Arial Narrow", "Liberation Sans Narrow", sans-serif-condensed, sans-serif;
   --ink: #1b1613;
+  --green: light-dark(#16733c, #4cc27d);
   --yellow: #ffc928;
 }
 
@@ -30,6 +31,11 @@ h1, h2, h3 { overflow-wrap: anywhere }
 .tiles > * { align-content: start }
 .card-top { display: flex; align-items: center; gap: .5rem }
 .card-top > :first-child { flex: 1; min-width: 0 }
+
+/* A routine's title beside its formation. */
+.number-row { display: flex; flex-wrap: wrap; align-items: center; gap: .6rem 1rem }
+.number-row > :first-child { flex: 1 1 10rem; min-width: 0 }
+.number-row > .formation { flex: 100 1 19rem }
 
 .leader-form { --gap: 1.5rem; width: 100%; max-width: 42rem; margin-inline: auto }
 .pair { display: grid; grid-template-columns: 1fr 1fr; gap: 1rem }

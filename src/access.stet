@@ -68,3 +68,8 @@ pub fn replier_ids(db: State, _viewer: Viewer, gig_id: Str) -> List<Text> {
 }
 
 pub fn yeses(db: State, _viewer: Viewer, gig_id: Str) -> List<Text> { db.yeses(gig_id) }
+
+// The ids of those in the crew who haven't answered.
+pub fn silent(db: State, viewer: Viewer, gig_id: Str) -> List<Text> {
+  crew_ids(db, viewer).filter(id => not db.replies.has((gig_id, id)))
+}

@@ -17,6 +17,7 @@ test "each route keeps users apart" with scenarios {
     :shared("/_calls/reset/*"),
     :shared("/_calls/agenda/coming"),
     :shared("/_calls/crew/*"),
+    :shared("/_calls/outlook/of_gig"),
     :shared("/_calls/routines/list"),
     :shared("/_calls/gigs/one"),
     :shared("/_calls/gigs/past"),

@@ -103,6 +103,7 @@ test "a leader posts a gig, sees the replies, and calls it off" with scenarios, 
     hers.click("Yes, I'm in")
     bo.open_tab("/").click("No, I can't")
     tab.reload()
+    tab.click("Replies")
     expect tab.texts(css(".roll h3, .roll b"))
       == ["Yes (1)", "Ann", "No (1)", "Bo", "Silent (1)", "Crew leader"]
 

@@ -7,6 +7,12 @@ h1 { font-size: clamp(2rem, 6vw, 3.25rem) }
 .tools { margin-top: .4rem }
 .stamp { justify-self: center; padding: .4rem 1rem; border: 3px solid; border-radius: var(--radius); font-size: 1.6rem; rotate: -4deg }
 
+/* The ranking is beside the tabs, or above them on a phone. */
+.workspace { display: grid; grid-template-columns: minmax(0, 1fr) 22rem; align-items: start; gap: 1.5rem 2rem }
+.panes { order: -1 }
+.pane { --gap: 1.5rem }
+
 @media (max-width: 52rem) {
-  .poster { grid-template-columns: 1fr }
+  .poster, .workspace { grid-template-columns: minmax(0, 1fr) }
+  .panes { order: 0 }
 }

@@ -1,24 +1,62 @@
 // One gig: the invitation, and what the crew's answers add up to.
 import icons { Icon }
+import widgets/tabs
 import ../../src/account
 import ../../src/gigs { ShownGig }
+import ../../src/outlook
 import ../../src/replies
 import ./answer_buttons { AnswerButtons }
 import ./layout { Shell }
+import ./ranking_panel { RankingPanel }
 import ./roll_call { RollCall }
+import ./routine_board { RoutineBoard }
+import ./show_meter { ShowMeter }
 import ./words
 
-view GigScreen(id: Text) at "/gigs/{id}" in Shell {
+type Pane = routines | replies
+
+view GigScreen(id: Text, edit pane: Pane = :routines) at "/gigs/{id}" in Shell {
   live me = await Server.account.me()
   live gig = await Server.gigs.one(id)
   live question = await Server.replies.my_question(id)
   live roll = await Server.replies.roll(id)
+  live prospects = await Server.outlook.of_gig(id)
+  live slot = @gig.details.slot_minutes.map(minutes => minutes * 60)
 
   <title>{@gig.details.title}</title>
   <Poster gig={@gig} may_edit={@me.is_leader}>
-    <AnswerButtons question={@question} extra_seconds={0}/>
+    <AnswerButtons question={@question} extra_seconds={@prospects?.my_extra_seconds else 0}/>
   </Poster>
-  <RollCall roll={@roll}/>
+  if @prospects is some(now) {
+    <ShowMeter ready={now.ready_seconds} best={now.best_seconds} slot={@slot}/>
+    <div class="workspace">
+      <RankingPanel ranking={now.ranking}/>
+      <div class="stack panes">
+        <tabs.Tabs
+          id="panes"
+          aria-label="About this gig"
+          items={Pane.all}
+          selected={@pane}
+          on.select={@pane = value}
+        >
+          view label(tab) {
+            match tab {
+              :routines => "Routines"
+              :replies => "Replies"
+            }
+          }
+        </tabs.Tabs>
+        <tabs.Panel id="panes" class="stack pane">
+          match @pane {
+            :routines => <RoutineBoard routines={now.routines} my_id={@me.id}/>
+            :replies => <RollCall roll={@roll}/>
+          }
+        </tabs.Panel>
+      </div>
+    </div>
+  } else {
+    <RollCall roll={@roll}/>
+  }
 }
 
 // `children` is where the reader answers, and is drawn only while the gig is open.

@@ -1,0 +1,89 @@
+// What the replies to a gig add up to: the routines that can be danced, and whose answer matters.
+import server/backend { Now, User }
+import ./access
+import ./casting { best_cast, is_playable }
+import ./crew { Dancer }
+import ./ranking { playable_seconds }
+import ./state { Routine, State }
+
+// A routine is `possible` if it would be playable with a yes from everyone who is silent.
+pub type Prospect = ready | possible | out_of_reach
+
+// `dancer` is none for a part that can't be filled.
+pub data Spot { key part_id: Int, part: Text, dancer: Dancer? }
+
+// `could_help` has the names of the silent dancers whose yes would fill one of its gaps.
+pub data RoutineOutlook {
+  key id: Text,
+  title: Text,
+  seconds: Int,
+  prospect: Prospect,
+  spots: List<Spot>,
+  could_help: List<Text>,
+}
+
+// `unlocks` and `helps` have routines' titles.
+pub data RankedDancer { dancer: Dancer, extra_seconds: Int, unlocks: List<Text>, helps: List<Text> }
+
+// `best_seconds` is the show if all the silent say yes, and `my_extra_seconds` is what the reader's
+// own yes would add.
+pub data Outlook {
+  ready_seconds: Int,
+  best_seconds: Int,
+  my_extra_seconds: Int,
+  routines: List<RoutineOutlook>,
+  ranking: List<RankedDancer>,
+}
+
+// A gig that's closed has no outlook.
+export query of_gig(user: User, db: State, now: Now, gig_id: Text) -> Outlook? {
+  viewer = access.viewer(db, user)
+  if not access.gig(db, viewer, gig_id).is_open(now) { return none }
+
+  rows = access.routines(db, viewer)
+  routines = rows.map(row => row.1)
+  yeses = access.yeses(db, viewer, gig_id)
+  silent = crew.named(db, access.silent(db, viewer, gig_id)).map(dancer => dancer.id)
+  ranked = ranking.rank(routines, yeses, silent).map(sway => RankedDancer {
+    dancer: crew.dancer(db, sway.dancer_id),
+    extra_seconds: sway.extra_seconds,
+    unlocks: sway.unlocks,
+    helps: sway.helps,
+  })
+
+  ready_seconds = playable_seconds(routines, yeses)
+  Outlook {
+    ready_seconds,
+    best_seconds: playable_seconds(routines, yeses + silent),
+    my_extra_seconds: playable_seconds(routines, yeses + [viewer.id]) - ready_seconds,
+    routines: rows.map(((id, routine)) => RoutineOutlook {
+      id,
+      title: routine.title,
+      seconds: routine.seconds,
+      prospect: prospect_of(routine, yeses, silent),
+      spots: spots_of(db, routine, best_cast(routine.parts, yeses)),
+      could_help: helpers_of(routine, ranked),
+    }),
+    ranking: ranked,
+  }
+}
+
+fn prospect_of(routine: Routine, yeses: [Text], silent: [Text]) -> Prospect {
+  claim (result is :ready) == casting.can_be_cast(routine.parts, yeses)
+
+  if is_playable(routine.parts, yeses) { return :ready }
+  if is_playable(routine.parts, yeses + silent) { :possible } else { :out_of_reach }
+}
+
+fn spots_of(db: State, routine: Routine, cast: [Text?]) -> List<Spot> {
+  List.filled_by(cast.size, i => Spot {
+    part_id: routine.parts[i].id,
+    part: routine.parts[i].name,
+    dancer: cast[i].map(id => crew.dancer(db, id)),
+  })
+}
+
+fn helpers_of(routine: Routine, ranked: [RankedDancer]) -> List<Text> {
+  helpers = ranked.filter(it => it.unlocks.has(routine.title) or it.helps.has(routine.title))
+  helpers.map(it => it.dancer.name)
+}
