@@ -5,8 +5,10 @@
 
 :root {
   --radius: 8px;
+  --font-size: 15px;
   --font-heading: "Roboto Condensed", "Avenir Next Condensed", "Arial Narrow", "Liberation Sans Narrow", sans-serif-condensed, sans-serif;
   --ink: #1b1613;
+  --red: #d8321e;
   --green: light-dark(#16733c, #4cc27d);
   --yellow: #ffc928;
 }
@@ -16,6 +18,9 @@ h1 { font-size: clamp(1.75rem, 5vw, 2.5rem); line-height: 1.05 }
 h2 { font-size: 1.3rem }
 h1, h2, h3 { overflow-wrap: anywhere }
 .brand { font-size: 1.2rem; --figure-width: 1.5rem }
+
+/* These are spaced by their gaps, so they don't want the margins of flowing text. */
+:where(article, aside, .poster, .card-top) :where(h1, h2, h3, p, div) { margin-block: 0 }
 
 /* A black poster, with a checked band along its foot. */
 .poster {
@@ -35,6 +40,7 @@ h1, h2, h3 { overflow-wrap: anywhere }
 /* A routine's title beside its formation. */
 .number-row { display: flex; flex-wrap: wrap; align-items: center; gap: .6rem 1rem }
 .number-row > :first-child { flex: 1 1 10rem; min-width: 0 }
+.number-row h3 { font-size: 1.05rem }
 .number-row > .formation { flex: 100 1 19rem }
 
 .leader-form { --gap: 1.5rem; width: 100%; max-width: 42rem; margin-inline: auto }

@@ -2,5 +2,5 @@
 .trousers { fill: none; stroke: currentColor; stroke-width: 5.5 }
 .arms { fill: none; stroke: currentColor; stroke-width: 3 }
 .head { fill: currentColor }
-.sneakers { stroke: var(--shirt, var(--primary)); stroke-width: 4 }
-.shirt, .hat { fill: var(--shirt, var(--primary)); stroke: var(--shirt, var(--primary)); stroke-width: 2 }
+.sneakers { stroke: var(--shirt, var(--red)); stroke-width: 4 }
+.shirt, .hat { fill: var(--shirt, var(--red)); stroke: var(--shirt, var(--red)); stroke-width: 2 }

@@ -4,5 +4,5 @@ hgroup p { font-size: .875rem }
 li { display: grid; grid-template-columns: 4.1rem 1fr auto; align-items: start; gap: .7rem; margin: 0; padding-block: .65rem; border-top: 1px solid var(--border) }
 li > div { display: grid; min-width: 0; line-height: 1.3; overflow-wrap: anywhere }
 .gain { padding-block: .15rem; border-radius: 6px; background: var(--foreground); color: var(--background); text-align: center }
-li:first-child .gain { background: var(--primary); color: var(--primary-foreground) }
+li:first-child .gain { background: var(--red); color: white }
 li.idle .gain { background: var(--muted); color: var(--muted-foreground) }
