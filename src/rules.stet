@@ -6,11 +6,15 @@ pub State is saved_state.Stored {
   keeps_jobs = true
   staff_role = Role.leader.rank()  // The lowest rank for an export that takes `Staff`.
 
+  fn add_to_change(_before: State, edit after: State, edit tx: saved_state.Tx) {
+    lineups.refresh(edit after, tx.now)
+  }
+
   // This runs after every change, whichever mutation, job or sign-up made it. If a rule is broken,
   // nothing is saved. A `proved require` also has `stet prove` show that no change can break it.
   fn rules(before: State, after: State, edit tx: saved_state.Tx) {
     // A new table won't compile until it's listed here.
-    State { names, crew, routines, gigs, replies } = after
+    State { names, crew, routines, gigs, replies, set_lists, lineups: _ } = after
     is_leader = tx.role >= Role.leader.rank()
 
     only_own_name = names.all_changes(before.names, (id, _, _) => id == tx.user_id)
@@ -26,6 +30,10 @@ pub State is saved_state.Stored {
     same_gigs = gigs.all_changes(before.gigs, (_, _, _) => false)
     kept_gigs = tx.keeps_rule("only a leader changes a gig", same_gigs or is_leader)
     proved require kept_gigs
+
+    same_set_lists = set_lists.all_changes(before.set_lists, (_, _, _) => false)
+    kept_set_lists = tx.keeps_rule("only a leader changes a set list", same_set_lists or is_leader)
+    proved require kept_set_lists
 
     only_own_replies = replies.all_changes(before.replies, (key, _, _) => key.1 == tx.user_id)
     kept_own_replies = tx.keeps_rule("dancers change only their own replies", only_own_replies)
@@ -46,10 +54,51 @@ pub State is saved_state.Stored {
     kept_history =
       tx.keeps_rule("a closed gig never changes", changes_only_open_gigs(before, after, tx.now))
     proved require kept_history
+
+    guard_set_lists(before, after, edit tx)
   }
 }
 
 fn changes_only_open_gigs(before: State, after: State, now: Moment) -> Bool {
   after.gigs.all_old_rows(before.gigs, gig => gig.is_open(now))
     and after.replies.all_changes(before.replies, (key, _, _) => before.is_open(key.0, now))
+    and after.set_lists.all_changes(before.set_lists, (key, _, _) => before.is_open(key.0, now))
+}
+
+fn guard_set_lists(before: State, after: State, edit tx: saved_state.Tx) {
+  adds_only_playable = after.set_lists.all_changes(before.set_lists, (key, old_list, new_list) => {
+    had: List<Text> = old_list?.routine_ids else []
+    list = new_list else return true
+    list.routine_ids.all(
+      id => had.has(id)
+        or (after.routines.get(id) is some(routine)
+          and casting.is_playable(routine.parts, after.yeses(key.0)))
+    )
+  })
+
+  tx.guard_rule("only a playable routine is added to a set list", adds_only_playable)
+
+  keeps_listed = after.routines.all_changes(before.routines, (id, _, routine) => {
+    routine is not none or after.gig_that_lists(id, tx.now) is none
+  })
+
+  tx.guard_rule("a routine in a coming set list isn't deleted", keeps_listed)
+
+  keeps_old_lineups =
+    after.lineups.all_changes(before.lineups, (key, _, _) => before.is_open(key.0, tx.now))
+  tx.guard_rule("a closed gig's lineups never change", keeps_old_lineups)
+
+  marks_are_true = after.open_gig_ids(tx.now).all(id => has_true_marks(after, id))
+  tx.guard_rule("a set list is marked exactly when it can't be danced", marks_are_true)
+}
+
+fn has_true_marks(db: State, gig_id: Str) -> Bool {
+  yeses = db.yeses(gig_id)
+  db.listed_routine_ids(gig_id).all(id => {
+    // If the clock is set back, a gig can reopen after one of its routines was deleted.
+    routine = db.routines.get(id) else return true
+    lineup = db.lineups.get((gig_id, id)) else return false
+    lineups.is_broken(lineup) != casting.is_playable(routine.parts, yeses)
+      and lineup.places.filter_map(place => place.dancer_id).all(dancer => yeses.has(dancer))
+  })
 }

@@ -8,6 +8,8 @@ import server/members
 import server/saved_state
 import server/store
 import ./casting { Part }
+import ./lineups
+import ./repeats { has_repeats }
 import ./roles { Role }
 
 // A form shows the message that follows each `where`.
@@ -67,6 +69,15 @@ pub fn Gig.is_open(self, now: Moment) -> Bool { not @is_called_off and today(now
 pub type Answer = yes | no
 pub data Reply { answer: Answer, at: Moment }
 
+// The routines are in their running order.
+pub data SetList { name: Title, routine_ids: List<Text> } where not has_repeats(routine_ids)
+
+// `dancer_id` is none for a part that can't be filled.
+pub data Place { part_id: Int, part: Text, dancer_id: Text? }
+
+// A routine as it's cast for one gig. `missed_ids` are the dancers who dropped out and left a gap.
+pub data Lineup { title: Text, seconds: Length, places: List<Place>, missed_ids: List<Text> }
+
 pub type State {
   // By user id. Show these to others, and not email addresses.
   pub names: store.Table<Text, UserName> = store.Table(),
@@ -74,13 +85,30 @@ pub type State {
   pub crew: store.Table<Text, Moment> = store.Table(),
   pub routines: store.Table<Text, Routine, store.InMemory, RoutineIndexes> = store.Table(),
   pub gigs: store.Table<Text, Gig, store.InMemory, GigIndexes> = store.Table(),
-  pub replies: store.Table<(Text, Text), Reply> = store.Table(),  // by gig and dancer
+  pub replies: store.Table<(Text, Text), Reply> = store.Table(),      // by gig and dancer
+  pub set_lists: store.Table<(Text, Text), SetList> = store.Table(),  // by gig and id
+  pub lineups: store.Table<(Text, Text), Lineup> = store.Table(),     // by gig and routine
 }
 
 pub State is store.Tables
 
 pub fn State.is_open(self, gig_id: Str, now: Moment) -> Bool {
   @gigs.get(gig_id) is some(gig) and gig.is_open(now)
+}
+
+pub fn State.open_gig_ids(self, now: Moment) -> List<Text> {
+  coming = @gigs.all_by(it => it.start).from(today(now).start_of_day())
+  coming.keys().filter(id => @is_open(id, now))
+}
+
+// The routines that are in any of a gig's set lists.
+pub fn State.listed_routine_ids(self, gig_id: Str) -> List<Text> {
+  @set_lists.all().under(gig_id).values().flat_map(list => list.routine_ids)
+}
+
+// The id of an open gig that has the routine in a set list, if there is one.
+pub fn State.gig_that_lists(self, routine_id: Str, now: Moment) -> Text? {
+  @open_gig_ids(now).first_where(id => @listed_routine_ids(id).has(routine_id))
 }
 
 // The ids of those in the crew who have said yes to a gig. All casting starts from these.

@@ -5,13 +5,22 @@ import ./casting { parts_known_by }
 const monday = Moment.epoch() + 96h
 const next_week = monday + 168h
 
-// Lindi leads a crew with Ann and Bo in it. Ann has said yes to Saturday's bash.
+// Lindi leads a crew with Ann and Bo in it. Ann has said yes to Saturday's bash, and her solo is in
+// its set list.
 fn sample_state() -> State {
   var sample = State {}
   for id in ["lindi", "ann", "bo"] { sample.crew.insert(id, monday) }
   sample.gigs.insert("bash", gig_in(5))
   sample.replies.insert(("bash", "ann"), reply(:yes))
+  sample.routines.insert("ann's", solo_for("ann"))
+  sample.routines.insert("bo's", solo_for("bo"))
+  sample.set_lists.insert(("bash", "main"), SetList { name: "Main", routine_ids: ["ann's"] })
+  lineups.refresh(edit sample, monday)
   sample
+}
+
+fn solo_for(id: Str) -> Routine {
+  Routine { title: "Solo for {id}", seconds: 60, parts: parts_known_by([id]) }
 }
 
 fn gig_in(days: Int) -> Gig {
@@ -50,7 +59,7 @@ test "only a leader changes who is in the crew" {
 }
 
 test "only a leader changes a routine" {
-  solo = Routine { title: "Solo", seconds: 60, parts: parts_known_by(["ann"]) }
+  solo = solo_for("lindi")
   expect rule_broken_by("lindi", db => db.routines.put("solo", solo)) == ""
   expect rule_broken_by("ann", db => db.routines.put("solo", solo)).contains("changes a routine")
 }
@@ -61,7 +70,7 @@ test "only a leader changes a gig" {
 }
 
 test "dancers change only their own replies" {
-  expect rule_broken_by("ann", db => db.replies.put(("bash", "ann"), reply(:no))) == ""
+  expect rule_broken_by("bo", db => db.replies.put(("bash", "bo"), reply(:no))) == ""
   other = each("bo", "lindi")
   expect rule_broken_by(other, db => db.replies.put(("bash", "ann"), reply(:no)))
     .contains("own replies")
@@ -85,4 +94,46 @@ test "a closed gig never changes" {
     .contains("closed gig")
   expect rule_broken_by("ann", next_week, db => db.replies.remove(("bash", "ann")))
     .contains("closed gig")
+}
+
+test "a closed gig's set lists and lineups never change" {
+  expect rule_broken_by("lindi", next_week, db => db.set_lists.remove(("bash", "main")))
+    .contains("closed gig")
+  expect rule_broken_by("lindi", next_week, db => db.lineups.remove(("bash", "ann's")))
+    .contains("closed gig")
+}
+
+test "only a leader changes a set list, and adds only what's playable" {
+  expect rule_broken_by("lindi", db => db.set_lists.remove(("bash", "main"))) == ""
+  expect rule_broken_by("ann", db => db.set_lists.remove(("bash", "main")))
+    .contains("changes a set list")
+  longer = SetList { name: "Main", routine_ids: ["ann's", each("bo's", "nobody's")] }
+  expect rule_broken_by("lindi", db => db.set_lists.put(("bash", "main"), longer))
+    .contains("playable")
+}
+
+test "a routine in a coming set list isn't deleted" {
+  expect rule_broken_by("lindi", db => db.routines.remove("ann's")).contains("isn't deleted")
+  expect rule_broken_by("lindi", next_week, db => db.routines.remove("ann's")) == ""
+}
+
+// `run_rules` would refresh the lineups first, as every real change does, so this skips it.
+fn passes_without_refresh(make_edit: fn(edit State)) -> Bool {
+  before = sample_state()
+  var after = copy before, tx = saved_state.fake_tx("ann", monday)
+  make_edit(edit after)
+  guard_set_lists(before, after, edit tx)
+  tx.broken_rule is none
+}
+
+test "a withdrawal isn't saved without its mark" {
+  expect not passes_without_refresh(db => db.replies.put(("bash", "ann"), reply(:no)))
+  expect not passes_without_refresh(db => db.crew.remove("ann"))
+  expect rule_broken_by("ann", db => db.replies.put(("bash", "ann"), reply(:no))) == ""
+}
+
+test "a set list that can be danced isn't marked" {
+  marked = lineups.recast(none, solo_for("ann"), [])
+  expect not passes_without_refresh(db => db.lineups.put(("bash", "ann's"), marked))
+  expect passes_without_refresh(db => db.crew.remove("bo"))
 }

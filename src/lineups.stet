@@ -1,0 +1,62 @@
+// Who dances each part of a routine that's in a set list. A lineup is saved, so that dancers keep
+// their parts as replies come in, and a past gig keeps its record when the routine changes.
+import ./casting { Cast, Part, best_cast, can_be_cast, gap_count, is_sound }
+import ./state { Lineup, Place, Routine, State }
+
+pub fn cast_of(lineup: Lineup) -> Cast { lineup.places.map(place => place.dancer_id) }
+
+// This is the mark. A set list is broken if any of its routines' lineups is.
+pub fn is_broken(lineup: Lineup) -> Bool { lineup.places.any(place => place.dancer_id is none) }
+
+// Casts the routine from those who have said yes, staying close to the `earlier` lineup.
+pub fn recast(earlier: Lineup?, routine: Routine, yeses: [Text]) -> Lineup {
+  claim is_sound(cast_of(result), routine.parts, yeses)
+  claim is_broken(result) == not can_be_cast(routine.parts, yeses)
+
+  old_places: List<Place> = earlier?.places else []
+  cast = best_cast(routine.parts, yeses, dancers_in(old_places, routine.parts))
+  counted_on = (earlier?.missed_ids else []) + old_places.filter_map(place => place.dancer_id)
+  Lineup {
+    title: routine.title,
+    seconds: routine.seconds,
+    places: places_for(routine.parts, cast),
+    missed_ids: still_missed(counted_on, routine.parts, yeses),
+  }
+}
+
+// Parts are matched by id, since the routine may have been edited.
+fn dancers_in(places: [Place], parts: [Part]) -> Cast {
+  parts.map(part => places.first_where(place => place.part_id == part.id)?.dancer_id)
+}
+
+fn places_for(parts: [Part], cast: [Text?]) -> List<Place> {
+  List.filled_by(parts.size, i => Place {
+    part_id: parts[i].id,
+    part: parts[i].name,
+    dancer_id: cast[i],
+  })
+}
+
+// Those of `dancer_ids` whose yes would fill a gap.
+fn still_missed(dancer_ids: [Text], parts: [Part], yeses: [Text]) -> List<Text> {
+  gaps = gap_count(parts, yeses)
+  dancer_ids.filter(id => not yeses.has(id) and gap_count(parts, yeses + [id]) < gaps)
+}
+
+// Brings the lineups of every open gig up to date. It's added to each change, so that no mutation
+// can forget to mark a set list.
+pub fn refresh(edit db: State, now: Moment) {
+  for gig_id in db.open_gig_ids(now) {
+    (listed, yeses) = (db.listed_routine_ids(gig_id), db.yeses(gig_id))
+    for key in db.lineups.all().under(gig_id).keys() {
+      if not listed.has(key.1) { db.lineups.remove(key) }
+    }
+
+    for routine_id in listed {
+      routine = db.routines.get(routine_id) else continue
+      earlier = db.lineups.get((gig_id, routine_id))
+      lineup = recast(earlier, routine, yeses)
+      if earlier != lineup { db.lineups.put((gig_id, routine_id), lineup) }
+    }
+  }
+}
