@@ -86,13 +86,11 @@ view RoutineFields(edit routine: Draft<Details>, dancers: [Dancer]) {
     <p>"Each part needs a dancer of its own. List everyone who could dance it."</p>
   </hgroup>
   for i, part in @routine.parts {
-    <PartFields
-      part={edit @routine.parts[i]}
-      number={i + 1}
-      dancers={dancers}
-      may_remove={@routine.parts.size > 1}
-      on.remove={@routine.parts.retain(other => other.id.value() != part.id.value())}
-    />
+    <div class="card part">
+      <div><input aria-label="Name of part {i + 1}" placeholder="Left wing, say" value={edit @routine.parts[i].name} required/></div>
+      <DancerPicker label="Who knows part {i + 1}" dancers={dancers} chosen_ids={part.known_by.value() else []} on.change={@routine.parts[i].known_by.set(value)}/>
+      <button type="button" class="ghost icon" aria-label="Remove part {i + 1}" disabled={@routine.parts.size == 1} on.click={_ = @routine.parts.remove(i)}><Icon name={icons.x}/></button>
+    </div>
   }
   <button
     type="button"
@@ -103,47 +101,19 @@ view RoutineFields(edit routine: Draft<Details>, dancers: [Dancer]) {
   </button>
 }
 
-view PartFields(
-  edit part: Draft<Part>,
-  number: Int,
-  dancers: [Dancer],
-  may_remove: Bool,
-  on.remove,
-) {
+view DancerPicker(label: Str, dancers: [Dancer], chosen_ids: [Text], on.change: List<Text>) {
   var search = ""
   live options = dancers.map(dancer => Option { value: dancer.id, label: dancer.name })
-  live known_by = @part.known_by.value() else []
+  live chosen = chosen_ids.map(id => Option { value: id, label: dancers.first_where(it => it.id == id)?.name else "Left the crew" })
 
-  <div class="card part">
-    <div>
-      <input
-        aria-label="Name of part {number}"
-        placeholder="Left wing, say"
-        value={edit @part.name}
-        required
-      />
-    </div>
-    <div class="who">
-      <MultiSelect
-        aria-label="Who knows part {number}"
-        placeholder="Who knows it?"
-        chosen={@known_by.map(id => Option {
-          value: id,
-          label: dancers.first_where(it => it.id == id)?.name else "Left the crew",
-        })}
-        options={@options.filter(option => text_search.contains(option.label, @search))}
-        on.search={@search = value}
-        on.change={@part.known_by.set(value.map(option => option.value))}
-      />
-    </div>
-    <button
-      type="button"
-      class="ghost icon"
-      aria-label="Remove part {number}"
-      disabled={not may_remove}
-      on.click={on.remove()}
-    >
-      <Icon name={icons.x}/>
-    </button>
+  <div class="who">
+    <MultiSelect
+      aria-label={label}
+      placeholder="Who knows it?"
+      chosen={@chosen}
+      options={@options.filter(option => text_search.contains(option.label, @search))}
+      on.search={@search = value}
+      on.change={on.change(value.map(option => option.value))}
+    />
   </div>
 }
