@@ -5,7 +5,7 @@ import extra/text_order
 import server/backend { Staff, User }
 import server/store
 import ./roles { Role }
-import ./state { Gig, Reply, Routine, State }
+import ./state { Gig, Lineup, Reply, Routine, SetList, State }
 
 // A caller who is in the crew. Only this module can make one, so a query can't skip the check.
 pub check Viewer { pub readonly id: Text, pub readonly is_leader: Bool }
@@ -72,4 +72,23 @@ pub fn yeses(db: State, _viewer: Viewer, gig_id: Str) -> List<Text> { db.yeses(g
 // The ids of those in the crew who haven't answered.
 pub fn silent(db: State, viewer: Viewer, gig_id: Str) -> List<Text> {
   crew_ids(db, viewer).filter(id => not db.replies.has((gig_id, id)))
+}
+
+// A gig's set lists and their ids, the oldest first.
+pub fn set_lists(db: State, _viewer: Viewer, gig_id: Str) -> List<(Text, SetList)> {
+  db.set_lists.all().under(gig_id).map(row => (row.key().1, row.value()))
+}
+
+pub fn set_list(db: State, _viewer: Viewer, gig_id: Str, id: Str) -> SetList {
+  db.set_lists.get((gig_id, id)) else fail calls.not_found("That set list has been deleted.")
+}
+
+// This is none for a routine that isn't in any of the gig's set lists.
+pub fn lineup(db: State, _viewer: Viewer, gig_id: Str, routine_id: Str) -> Lineup? {
+  db.lineups.get((gig_id, routine_id))
+}
+
+pub fn listed_lineup(db: State, viewer: Viewer, gig_id: Str, routine_id: Str) -> Lineup {
+  lineup(db, viewer, gig_id, routine_id)
+    else fail calls.not_found("That routine isn't in a set list any more.")
 }

@@ -22,6 +22,7 @@ test "each route keeps users apart" with scenarios {
     :shared("/_calls/gigs/one"),
     :shared("/_calls/gigs/past"),
     :shared("/_calls/replies/*"),
+    :shared("/_calls/set_lists/of_gig"),
   ])
 }
 
@@ -60,6 +61,7 @@ fn set_up_users(name: Str) -> Customer {
       "/_calls/people/*",
       "/_calls/routines/* except /_calls/routines/list",
       "/_calls/gigs/* except /_calls/gigs/one /_calls/gigs/past",
+      "/_calls/set_lists/* except /_calls/set_lists/of_gig",
     ],
     refused: [(signed_out, "/_calls/account/me"), (newcomer, only_for_the_crew)],
     leavers: [(leaver, leader.new_call(Server.people.set_disabled(leaver_id, true)))],

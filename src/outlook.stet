@@ -1,10 +1,11 @@
 // What the replies to a gig add up to: the routines that can be danced, and whose answer matters.
 import server/backend { Now, User }
 import ./access
-import ./casting { best_cast, is_playable }
+import ./casting { is_playable }
 import ./crew { Dancer }
+import ./lineups
 import ./ranking { playable_seconds }
-import ./state { Routine, State }
+import ./state { Lineup, Routine, State }
 
 // A routine is `possible` if it would be playable with a yes from everyone who is silent.
 pub type Prospect = ready | possible | out_of_reach
@@ -61,7 +62,7 @@ export query of_gig(user: User, db: State, now: Now, gig_id: Text) -> Outlook? {
       title: routine.title,
       seconds: routine.seconds,
       prospect: prospect_of(routine, yeses, silent),
-      spots: spots_of(db, routine, best_cast(routine.parts, yeses)),
+      spots: spots_of(db, lineups.recast(access.lineup(db, viewer, gig_id, id), routine, yeses)),
       could_help: helpers_of(routine, ranked),
     }),
     ranking: ranked,
@@ -75,11 +76,11 @@ fn prospect_of(routine: Routine, yeses: [Text], silent: [Text]) -> Prospect {
   if is_playable(routine.parts, yeses + silent) { :possible } else { :out_of_reach }
 }
 
-fn spots_of(db: State, routine: Routine, cast: [Text?]) -> List<Spot> {
-  List.filled_by(cast.size, i => Spot {
-    part_id: routine.parts[i].id,
-    part: routine.parts[i].name,
-    dancer: cast[i].map(id => crew.dancer(db, id)),
+pub fn spots_of(db: State, lineup: Lineup) -> List<Spot> {
+  lineup.places.map(place => Spot {
+    part_id: place.part_id,
+    part: place.part,
+    dancer: place.dancer_id.map(id => crew.dancer(db, id)),
   })
 }
 

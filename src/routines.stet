@@ -58,10 +58,15 @@ export mutation update(staff: Staff, edit db: State, id: Text, change: Edit<Deta
   details
 }
 
-export mutation delete(staff: Staff, edit db: State, seen: Seen<ShownRoutine>) {
+export mutation delete(staff: Staff, edit db: State, edit tx: Tx, seen: Seen<ShownRoutine>) {
   id = seen.value.id
   saved = access.routine(db, access.leader(staff), id)
   seen.check_unchanged(ShownRoutine { id, details: details_of(db, saved) })
+  if db.gig_that_lists(id, tx.now) is some(gig_id) {
+    gig = access.gig(db, access.leader(staff), gig_id)
+    fail calls.invalid("Take it out of the set lists for {gig.details.title} first.")
+  }
+
   db.routines.remove(id)
 }
 

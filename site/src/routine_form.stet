@@ -87,9 +87,29 @@ view RoutineFields(edit routine: Draft<Details>, dancers: [Dancer]) {
   </hgroup>
   for i, part in @routine.parts {
     <div class="card part">
-      <div><input aria-label="Name of part {i + 1}" placeholder="Left wing, say" value={edit @routine.parts[i].name} required/></div>
-      <DancerPicker label="Who knows part {i + 1}" dancers={dancers} chosen_ids={part.known_by.value() else []} on.change={@routine.parts[i].known_by.set(value)}/>
-      <button type="button" class="ghost icon" aria-label="Remove part {i + 1}" disabled={@routine.parts.size == 1} on.click={_ = @routine.parts.remove(i)}><Icon name={icons.x}/></button>
+      <div>
+        <input
+          aria-label="Name of part {i + 1}"
+          placeholder="Left wing, say"
+          value={edit @routine.parts[i].name}
+          required
+        />
+      </div>
+      <DancerPicker
+        label="Who knows part {i + 1}"
+        dancers={dancers}
+        chosen_ids={part.known_by.value() else []}
+        on.change={@routine.parts[i].known_by.set(value)}
+      />
+      <button
+        type="button"
+        class="ghost icon"
+        aria-label="Remove part {i + 1}"
+        disabled={@routine.parts.size == 1}
+        on.click={_ = @routine.parts.remove(i)}
+      >
+        <Icon name={icons.x}/>
+      </button>
     </div>
   }
   <button
@@ -104,7 +124,10 @@ view RoutineFields(edit routine: Draft<Details>, dancers: [Dancer]) {
 view DancerPicker(label: Str, dancers: [Dancer], chosen_ids: [Text], on.change: List<Text>) {
   var search = ""
   live options = dancers.map(dancer => Option { value: dancer.id, label: dancer.name })
-  live chosen = chosen_ids.map(id => Option { value: id, label: dancers.first_where(it => it.id == id)?.name else "Left the crew" })
+  live chosen = chosen_ids.map(id => Option {
+    value: id,
+    label: dancers.first_where(it => it.id == id)?.name else "Left the crew",
+  })
 
   <div class="who">
     <MultiSelect

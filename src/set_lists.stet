@@ -1,0 +1,123 @@
+// The running orders that a leader saves for a gig. lineups.stet casts them and marks them.
+import calls { Edit, Seen }
+import unicode
+import server/backend { Staff, Tx, User }
+import ./access { Viewer }
+import ./account
+import ./casting { is_playable }
+import ./lineups
+import ./outlook { Spot }
+import ./repeats { has_repeats }
+import ./state { Lineup, SetList, State, Title }
+
+// A set list as its form has it.
+pub data Plan { name: Title = "Main set", routine_ids: List<Text> = [] }
+pub data SavedPlan { gig_id: Text, id: Text, plan: Plan }
+
+// A dancer who left a gap, either by pulling out or by leaving the crew.
+pub data Missed { name: Text, has_left: Bool }
+
+// One routine in a set list.
+pub data Number {
+  key routine_id: Text,
+  title: Text,
+  seconds: Int,
+  spots: List<Spot>,
+  is_broken: Bool,
+  missed: List<Missed>,
+}
+
+pub data ShownSetList { saved: SavedPlan, numbers: List<Number>, is_broken: Bool }
+
+export query of_gig(user: User, db: State, gig_id: Text) -> List<ShownSetList> {
+  all_for(db, access.viewer(db, user), gig_id)
+}
+
+pub fn all_for(db: State, viewer: Viewer, gig_id: Str) -> List<ShownSetList> {
+  access.set_lists(db, viewer, gig_id).map(((id, list)) => {
+    numbers =
+      list.routine_ids.map(it => number_for(db, it, access.listed_lineup(db, viewer, gig_id, it)))
+    is_broken = numbers.any(number => number.is_broken)
+    ShownSetList { saved: SavedPlan { gig_id, id, plan: plan_of(list) }, numbers, is_broken }
+  })
+}
+
+fn number_for(db: State, routine_id: Str, lineup: Lineup) -> Number {
+  Number {
+    routine_id,
+    title: lineup.title,
+    seconds: lineup.seconds,
+    spots: outlook.spots_of(db, lineup),
+    is_broken: lineups.is_broken(lineup),
+    missed: lineup.missed_ids.map(id => Missed {
+      name: account.name_of(db, id),
+      has_left: not db.crew.has(id),
+    }),
+  }
+}
+
+fn plan_of(list: SetList) -> Plan { Plan { name: list.name, routine_ids: list.routine_ids } }
+
+export query to_edit(staff: Staff, db: State, gig_id: Text, id: Text) -> SavedPlan {
+  SavedPlan { gig_id, id, plan: plan_of(access.set_list(db, access.leader(staff), gig_id, id)) }
+}
+
+export mutation add(staff: Staff, edit db: State, edit tx: Tx, gig_id: Text, plan: Plan) -> Text {
+  (leader, id) = (access.leader(staff), tx.new_id())
+  _ = access.open_gig(db, leader, gig_id, tx.now)
+  db.set_lists.insert((gig_id, id), checked(db, leader, SavedPlan { gig_id, id, plan }, had: []))
+  id
+}
+
+export mutation update(
+  staff: Staff,
+  edit db: State,
+  edit tx: Tx,
+  gig_id: Text,
+  id: Text,
+  change: Edit<Plan>,
+) -> Plan {
+  leader = access.leader(staff)
+  _ = access.open_gig(db, leader, gig_id, tx.now)
+  saved = access.set_list(db, leader, gig_id, id)
+  plan = change.over(plan_of(saved))
+  db.set_lists.put(
+    (gig_id, id),
+    checked(db, leader, SavedPlan { gig_id, id, plan }, had: saved.routine_ids),
+  )
+  plan
+}
+
+export mutation delete(staff: Staff, edit db: State, edit tx: Tx, seen: Seen<SavedPlan>) {
+  (leader, SavedPlan { gig_id, id, .. }) = (access.leader(staff), seen.value)
+  _ = access.open_gig(db, leader, gig_id, tx.now)
+  plan = plan_of(access.set_list(db, leader, gig_id, id))
+  seen.check_unchanged(SavedPlan { gig_id, id, plan })
+  db.set_lists.remove((gig_id, id))
+}
+
+// Returns the set list to save, or says what's wrong with it. A routine that the list already `had`
+// may stay while it's broken, since the leader may be waiting for someone to cover it.
+fn checked(db: State, leader: Viewer, wanted: SavedPlan, had: [Text]) -> SetList {
+  Plan { name, routine_ids } = wanted.plan
+  if routine_ids.is_empty() { fail calls.invalid("Add at least one routine.") }
+  if has_repeats(routine_ids) {
+    fail calls.invalid("A routine can be in a set list only once.")
+  }
+
+  for (id, other) in access.set_lists(db, leader, wanted.gig_id) {
+    if id != wanted.id and unicode.name_key(other.name) == unicode.name_key(name) {
+      fail calls.invalid("This gig already has a set list with that name.", field: "name")
+    }
+  }
+
+  yeses = access.yeses(db, leader, wanted.gig_id)
+  for id in routine_ids.filter(it => not had.has(it)) {
+    routine = access.routine(db, leader, id)
+    if not is_playable(routine.parts, yeses) {
+      fail calls.invalid("{routine.title} can't be cast from those who have said yes.")
+    }
+  }
+
+  SetList { name, routine_ids }
+}

@@ -1,0 +1,141 @@
+import tasks
+import server/scenarios { TestClient, kill, start, wait }
+import ./gigs
+import ./gigs { call_gig_off, gig_on }
+import ./main { play }
+import ./people
+import ./people { id_of }
+import ./replies
+import ./replies { say }
+import ./routines
+import ./routines { rewrite, routine }
+import ./sample_crew { SampleCrew, sample_crew }
+
+// Ann and Bo have said yes. The main set is Solo and Duet, and the encore is Solo.
+pub fn booked_crew() -> SampleCrew {
+  crew = sample_crew()
+  say(crew.ann, crew.gig, :yes)
+  say(crew.bo, crew.gig, :yes)
+  save(crew, "Main set", [crew.solo, crew.duet])
+  save(crew, "Encore", [crew.solo])
+  crew
+}
+
+fn save(crew: SampleCrew, name: Str, routine_ids: List<Text>) {
+  _ = crew.leader.send(Server.set_lists.add(crew.gig, Plan { name, routine_ids }))
+}
+
+pub fn lists_of(crew: SampleCrew) -> List<ShownSetList> {
+  crew.di.send(Server.set_lists.of_gig(crew.gig))
+}
+
+fn marks(crew: SampleCrew) -> List<Bool> { lists_of(crew).map(list => list.is_broken) }
+
+fn delete_routine(leader: TestClient, id: Str) {
+  leader.send(Server.routines.delete(Seen.of(leader.send(Server.routines.to_edit(id)))))
+}
+
+test "a withdrawal marks just the lists that it breaks, until the gap is filled" with scenarios {
+  play(() => {
+    crew = booked_crew()
+    say(crew.ann, crew.leader.send(Server.gigs.post(gig_on(7))), :no)
+    expect marks(crew) == [false, false]
+
+    say(crew.ann, crew.gig, :no)
+    kill()
+    start([])
+    expect marks(crew) == [true, false]
+    expect lists_of(crew)[0].numbers[1].missed == [Missed { name: "Ann", has_left: false }]
+    say(crew.bo, crew.gig, :no)
+    expect marks(crew) == [true, true]
+
+    say(crew.bo, crew.gig, :yes)
+    say(crew.ann, crew.gig, :yes)
+    expect marks(crew) == [false, false]
+  })
+}
+
+test "removing a dancer marks a list, and so does editing a routine" with scenarios {
+  play(() => {
+    crew = booked_crew()
+    crew.leader.send(Server.people.set_disabled(id_of(crew.ann), true))
+    expect marks(crew) == [true, false]
+    expect lists_of(crew)[0].numbers[1].missed == [Missed { name: "Ann", has_left: true }]
+    rewrite(crew.leader, crew.solo, routine("Solo", 65, [id_of(crew.di)]))
+    expect marks(crew) == [true, true] and lists_of(crew)[1].numbers[0].missed.is_empty()
+  })
+}
+
+test "a list that's saved during a withdrawal is either refused or marked" with scenarios {
+  play(() => {
+    crew = sample_crew()
+    say(crew.bo, crew.gig, :yes)
+    pulling_out =
+      Server.replies.send(Seen.of(crew.bo.send(Server.replies.my_question(crew.gig))), :no)
+    saving = Server.set_lists.add(crew.gig, Plan { routine_ids: [crew.solo] })
+    simulate(only: [], () => {
+      sent = tasks.map_index(2, i => if i == 0 {
+        crew.leader.post_call(saving)
+      } else {
+        crew.bo.post_call(pulling_out)
+      })
+
+      expect sent[1].status() == 200
+      expect marks(crew) == List.filled(if sent[0].status() == 200 { 1 } else { 0 }, true)
+    })
+  })
+}
+
+test "a withdrawal and its mark are saved together, even if the server crashes" with scenarios {
+  play(() => {
+    crew = booked_crew()
+    asked = crew.ann.send(Server.replies.my_question(crew.gig))
+    _ = simulate(() => crew.ann.post_call(Server.replies.send(Seen.of(asked), :no)))
+    is_out = crew.ann.send(Server.replies.my_question(crew.gig)).my_answer == :no
+    expect marks(crew) == [is_out, false]
+  })
+}
+
+test "a list that makes no sense is refused, with the reason" with scenarios {
+  play(() => {
+    crew = booked_crew()
+    expect save(crew, "Late", []) fails e and e.message == "Add at least one routine."
+    expect save(crew, "Late", [crew.solo, crew.solo]) fails e and e.message.contains("only once")
+    expect save(crew, "Late", [crew.taxi]) fails e and e.message.starts_with("Taxi can't be cast")
+    expect save(crew, "Late", ["unknown"]) fails e and e.kind is :not_found
+    expect save(crew, "encore", [crew.solo]) fails e and e.message.contains("with that name")
+    expect delete_routine(crew.leader, crew.solo) fails e and e.message.contains("Street bash")
+  })
+}
+
+test "a broken list can be edited, but not by a dancer or once the gig is off" with scenarios {
+  play(() => {
+    crew = booked_crew()
+    say(crew.ann, crew.gig, :no)
+    saved = lists_of(crew)[0].saved
+    plan = Plan { routine_ids: [crew.duet, crew.solo] }
+    reorder = Server.set_lists.update(crew.gig, saved.id, Edit.of(saved.plan, plan))
+    _ = crew.leader.send(reorder)
+    expect lists_of(crew)[0].numbers.map(it => it.is_broken) == [true, false]
+
+    is_off = each(false, true)
+    if is_off { call_gig_off(crew.leader, crew.gig) }
+    (caller, reason) = if is_off { (crew.leader, "called off") } else { (crew.bo, "permission") }
+    expect caller.send(reorder) fails e and e.message.contains(reason)
+    expect caller.send(Server.set_lists.add(crew.gig, plan)) fails e and e.message.contains(reason)
+    expect caller.send(Server.set_lists.delete(Seen.of(saved))) fails e
+      and e.message.contains(reason)
+  })
+}
+
+test "a past gig's lists stay as they were, whatever happens to the routines" with scenarios {
+  play(() => {
+    crew = booked_crew()
+    as_danced = lists_of(crew)
+    wait(144h)
+    delete_routine(crew.leader, crew.solo)
+    rewrite(crew.leader, crew.duet, routine("Trio", 200, ["", "", ""]))
+    crew.leader.send(Server.people.set_disabled(id_of(crew.ann), true))
+    expect lists_of(crew) == as_danced
+  })
+}
