@@ -75,6 +75,11 @@ view EditRoutine(id: Text) at "/routines/{id}/edit" in LeaderForm {
 }
 
 view RoutineFields(edit routine: Draft<Details>, dancers: [Dancer]) {
+  fn set_known_by(part_id: Int?, dancer_ids: List<Text>) {
+    at = @routine.parts.find_where(part => part.id.value() == part_id) else return
+    @routine.parts[at].known_by.set(dancer_ids)
+  }
+
   <Field label="Name" value={edit @routine.title} required/>
   <Field label="Track (optional)" value={edit @routine.track}/>
   <div class="pair">
@@ -99,7 +104,7 @@ view RoutineFields(edit routine: Draft<Details>, dancers: [Dancer]) {
         label="Who knows part {i + 1}"
         dancers={dancers}
         chosen_ids={part.known_by.value() else []}
-        on.change={@routine.parts[i].known_by.set(value)}
+        on.change={set_known_by(part.id.value(), value)}
       />
       <button
         type="button"
