@@ -1,5 +1,6 @@
 import tasks
-import server/scenarios { TestClient, kill, start, wait }
+import test_tabs { css }
+import server/scenarios { TestClient, becomes_true, kill, start, wait }
 import ./gigs
 import ./gigs { call_gig_off, gig_on }
 import ./main { play }
@@ -137,5 +138,71 @@ test "a past gig's lists stay as they were, whatever happens to the routines" wi
     rewrite(crew.leader, crew.duet, routine("Trio", 200, ["", "", ""]))
     crew.leader.send(Server.people.set_disabled(id_of(crew.ann), true))
     expect lists_of(crew) == as_danced
+  })
+}
+
+// ## Through the page
+
+test "a leader builds a set list, sees it break, and mends it" with scenarios, test_tabs {
+  play(() => {
+    crew = sample_crew()
+    for dancer in [copy crew.ann, copy crew.bo, copy crew.di] { say(dancer, crew.gig, :yes) }
+    tab = crew.leader.open_tab("/gigs/{crew.gig}")
+    tab.click("Set lists (0)")
+    tab.click("New set list")
+    expect tab.texts(css(".spare button")) == ["Duet · 2:10", "Solo · 1:05", "Taxi · 5:20"]
+    tab.click("Add Duet")
+    tab.click("Add Taxi")
+    expect tab.texts(css("output")) == ["7:30 of 10:00 min"]
+    tab.click("Move Taxi")
+    tab.press("arrowup")
+    tab.press("space")
+    tab.click("Save")
+    expect tab.texts(css(".set-list h3")) == ["1. Taxi", "2. Duet"]
+    expect tab.texts(css(".set-list .formation b")) == ["Ann", "Di", "Bo", "Ann"]
+    expect tab.texts(css(".total, .set-list .badge")) == ["7:30 min", "Fully cast"]
+
+    say(crew.di, crew.gig, :no)
+    expect becomes_true(15s, () => tab.is_visible("Main set is broken. Taxi: Di pulled out."))
+    expect tab.texts(css(".total, .set-list .badge"))
+      == ["7:30 min, of which 2:10 can be danced", "Broken"]
+
+    tab.click("Edit Main set")
+    expect tab.count(css(".chosen .badge")) == 1
+    tab.click("Take out Taxi")
+    tab.click("Save")
+    expect tab.texts(css(".total, .set-list .badge")) == ["2:10 min", "Fully cast"]
+
+    tab.click("Edit Main set")
+    tab.click("Delete")
+    tab.click("Delete it")
+    expect tab.is_visible("Set lists (0)")
+  })
+}
+
+test "a leader is told if a withdrawal overtakes their save" with scenarios, test_tabs {
+  play(() => {
+    crew = sample_crew()
+    say(crew.bo, crew.gig, :yes)
+    tab = crew.leader.open_tab("/gigs/{crew.gig}/sets/new")
+    tab.click("Add Solo")
+    tab.set_network(:late_request(2s))
+    tab.click("Save")
+    say(crew.bo, crew.gig, :no)
+    expect becomes_true(
+      10s,
+      () => tab.is_visible("Solo can't be cast from those who have said yes."),
+    )
+    expect lists_of(crew).is_empty()
+  })
+}
+
+test "a past gig shows its set lists, with nothing to edit" with scenarios, test_tabs {
+  play(() => {
+    crew = booked_crew()
+    wait(144h)
+    tab = crew.leader.open_tab("/gigs/{crew.gig}")
+    expect tab.is_visible("This gig is over") and not tab.is_visible("Edit Main set")
+    expect tab.texts(css(".set-list h3")) == ["1. Solo", "2. Duet", "1. Solo"]
   })
 }

@@ -12,6 +12,7 @@ import ./people_screen
 import ./reset_screens
 import ./routine_form
 import ./routines_screen
+import ./set_list_form
 import ./sign_in { SignInForm }
 
 // The page's settings, which an ordinary app leaves as they are.

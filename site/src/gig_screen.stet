@@ -5,15 +5,17 @@ import ../../src/account
 import ../../src/gigs { ShownGig }
 import ../../src/outlook
 import ../../src/replies
+import ../../src/set_lists
 import ./answer_buttons { AnswerButtons }
 import ./layout { Shell }
 import ./ranking_panel { RankingPanel }
 import ./roll_call { RollCall }
 import ./routine_board { RoutineBoard }
+import ./set_list_cards { BrokenAlerts, SetListCards }
 import ./show_meter { ShowMeter }
 import ./words
 
-type Pane = routines | replies
+type Pane = routines | sets | replies
 
 view GigScreen(id: Text, edit pane: Pane = :routines) at "/gigs/{id}" in Shell {
   live me = await Server.account.me()
@@ -21,6 +23,7 @@ view GigScreen(id: Text, edit pane: Pane = :routines) at "/gigs/{id}" in Shell {
   live question = await Server.replies.my_question(id)
   live roll = await Server.replies.roll(id)
   live prospects = await Server.outlook.of_gig(id)
+  live lists = await Server.set_lists.of_gig(id)
   live slot = @gig.details.slot_minutes.map(minutes => minutes * 60)
 
   <title>{@gig.details.title}</title>
@@ -28,6 +31,7 @@ view GigScreen(id: Text, edit pane: Pane = :routines) at "/gigs/{id}" in Shell {
     <AnswerButtons question={@question} extra_seconds={@prospects?.my_extra_seconds else 0}/>
   </Poster>
   if @prospects is some(now) {
+    <BrokenAlerts lists={@lists}/>
     <ShowMeter ready={now.ready_seconds} best={now.best_seconds} slot={@slot}/>
     <div class="workspace">
       <RankingPanel ranking={now.ranking}/>
@@ -42,6 +46,7 @@ view GigScreen(id: Text, edit pane: Pane = :routines) at "/gigs/{id}" in Shell {
           view label(tab) {
             match tab {
               :routines => "Routines"
+              :sets => "Set lists ({@lists.size})"
               :replies => "Replies"
             }
           }
@@ -49,12 +54,14 @@ view GigScreen(id: Text, edit pane: Pane = :routines) at "/gigs/{id}" in Shell {
         <tabs.Panel id="panes" class="stack pane">
           match @pane {
             :routines => <RoutineBoard routines={now.routines} my_id={@me.id}/>
+            :sets => <SetListCards gig_id={id} lists={@lists} me={@me} is_open={true}/>
             :replies => <RollCall roll={@roll}/>
           }
         </tabs.Panel>
       </div>
     </div>
   } else {
+    <SetListCards gig_id={id} lists={@lists} me={@me} is_open={false}/>
     <RollCall roll={@roll}/>
   }
 }

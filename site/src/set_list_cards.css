@@ -1,0 +1,8 @@
+.set-list { padding: 0; overflow: hidden }
+.broken { border-color: var(--red) }
+.card-top, li { margin: 0; padding: .85rem 1rem }
+.total { color: var(--muted-foreground) }
+ol { margin: 0; padding: 0; list-style: none }
+li { border-top: 1px solid var(--border) }
+.gapped { background: color-mix(in srgb, var(--red) 7%, transparent) }
+.cause { font-size: .85rem; font-weight: 600; line-height: 1.3 }
