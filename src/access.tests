@@ -23,6 +23,7 @@ test "each route keeps users apart" with scenarios {
     :shared("/_calls/gigs/past"),
     :shared("/_calls/replies/*"),
     :shared("/_calls/set_lists/of_gig"),
+    :shared("/_calls/stakes/mine"),
   ])
 }
 

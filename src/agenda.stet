@@ -5,17 +5,20 @@ import ./access { Viewer }
 import ./gigs { ShownGig }
 import ./ranking { playable_seconds }
 import ./replies { Question }
+import ./set_lists
+import ./stakes { Stakes }
 import ./state { Gig, State }
 
-// `my_extra_seconds` is how much more show the reader's own yes would unlock.
+// `broken_lists` has the names of the set lists that are marked.
 pub data AgendaItem {
   gig: ShownGig,
   question: Question,
+  stakes: Stakes,
   yes_count: Int,
   no_count: Int,
   silent_count: Int,
   ready_seconds: Int,
-  my_extra_seconds: Int,
+  broken_lists: List<Text>,
 }
 
 pub data Agenda { today: time.Date, items: List<AgendaItem> }
@@ -30,15 +33,15 @@ export query coming(user: User, db: State, now: Now) -> Agenda {
 fn item_for(db: State, viewer: Viewer, id: Str, gig: Gig, now: Moment) -> AgendaItem {
   roll = replies.roll_of(db, viewer, id, now)
   routines = access.routines(db, viewer).map(row => row.1)
-  yeses = access.yeses(db, viewer, id)
-  ready_seconds = playable_seconds(routines, yeses)
+  broken = set_lists.all_for(db, viewer, id).filter(list => list.is_broken)
   AgendaItem {
     gig: gigs.shown(id, gig, now),
     question: replies.question(db, viewer, id, gig),
+    stakes: stakes.of(db, viewer, id),
     yes_count: roll.count(entry => entry.answer == :yes),
     no_count: roll.count(entry => entry.answer == :no),
     silent_count: roll.count(entry => entry.answer is none),
-    ready_seconds,
-    my_extra_seconds: playable_seconds(routines, yeses + [viewer.id]) - ready_seconds,
+    ready_seconds: playable_seconds(routines, access.yeses(db, viewer, id)),
+    broken_lists: broken.map(list => Text(list.saved.plan.name)),
   }
 }

@@ -26,12 +26,10 @@ pub data RoutineOutlook {
 // `unlocks` and `helps` have routines' titles.
 pub data RankedDancer { dancer: Dancer, extra_seconds: Int, unlocks: List<Text>, helps: List<Text> }
 
-// `best_seconds` is the show if all the silent say yes, and `my_extra_seconds` is what the reader's
-// own yes would add.
+// `best_seconds` is the show if all the silent say yes.
 pub data Outlook {
   ready_seconds: Int,
   best_seconds: Int,
-  my_extra_seconds: Int,
   routines: List<RoutineOutlook>,
   ranking: List<RankedDancer>,
 }
@@ -52,11 +50,9 @@ export query of_gig(user: User, db: State, now: Now, gig_id: Text) -> Outlook? {
     helps: sway.helps,
   })
 
-  ready_seconds = playable_seconds(routines, yeses)
   Outlook {
-    ready_seconds,
+    ready_seconds: playable_seconds(routines, yeses),
     best_seconds: playable_seconds(routines, yeses + silent),
-    my_extra_seconds: playable_seconds(routines, yeses + [viewer.id]) - ready_seconds,
     routines: rows.map(((id, routine)) => RoutineOutlook {
       id,
       title: routine.title,

@@ -22,7 +22,7 @@ pub fn booked_crew() -> SampleCrew {
   crew
 }
 
-fn save(crew: SampleCrew, name: Str, routine_ids: List<Text>) {
+pub fn save(crew: SampleCrew, name: Str, routine_ids: List<Text>) {
   _ = crew.leader.send(Server.set_lists.add(crew.gig, Plan { name, routine_ids }))
 }
 

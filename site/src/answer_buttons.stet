@@ -1,10 +1,13 @@
 // Where a dancer says yes or no.
 import calls
 import icons { Icon }
+import locale
+import widgets/dialog
 import ../../src/replies { Question }
+import ../../src/stakes { Stakes }
 import ./words
 
-pub view AnswerButtons(question: Question, extra_seconds: Int) {
+pub view AnswerButtons(question: Question, stakes: Stakes) {
   live decision = calls.deciding_on(question)
 
   <div class="answer">
@@ -16,8 +19,10 @@ pub view AnswerButtons(question: Question, extra_seconds: Int) {
           some(:no) => "You've said you can't."
         }
       </strong>
-      if extra_seconds > 0 {
-        <small class="muted">"Your yes adds {words.length(extra_seconds)} min of show."</small>
+      if stakes.extra_seconds > 0 {
+        <small class="muted">
+          "Your yes adds {words.length(stakes.extra_seconds)} min of show."
+        </small>
       }
     </div>
     <div class="choices">
@@ -31,10 +36,25 @@ pub view AnswerButtons(question: Question, extra_seconds: Int) {
       <button
         class="no"
         aria-pressed={question.my_answer == :no}
-        on.click={await Server.replies.send(@decision.seen, :no)}
+        on.click={
+          if await is_sure(stakes.would_break) { await Server.replies.send(@decision.seen, :no) }
+        }
       >
         <Icon name={icons.x}/>"No, I can't"
       </button>
     </div>
   </div>
+}
+
+// Asks first only if the crew is counting on the dancer.
+fn is_sure(would_break: List<Text>) -> Bool {
+  if would_break.is_empty() { return true }
+  detail = "Nobody who has said yes can cover for you, so this breaks {locale.list(would_break)}."
+  await dialog.confirm(
+    "Pull out of this gig?",
+    detail,
+    accept: "Pull out",
+    decline: "Stay in",
+    is_destructive: true,
+  )
 }

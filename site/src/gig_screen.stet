@@ -6,6 +6,7 @@ import ../../src/gigs { ShownGig }
 import ../../src/outlook
 import ../../src/replies
 import ../../src/set_lists
+import ../../src/stakes
 import ./answer_buttons { AnswerButtons }
 import ./layout { Shell }
 import ./ranking_panel { RankingPanel }
@@ -21,6 +22,7 @@ view GigScreen(id: Text, edit pane: Pane = :routines) at "/gigs/{id}" in Shell {
   live me = await Server.account.me()
   live gig = await Server.gigs.one(id)
   live question = await Server.replies.my_question(id)
+  live my_stakes = await Server.stakes.mine(id)
   live roll = await Server.replies.roll(id)
   live prospects = await Server.outlook.of_gig(id)
   live lists = await Server.set_lists.of_gig(id)
@@ -28,7 +30,7 @@ view GigScreen(id: Text, edit pane: Pane = :routines) at "/gigs/{id}" in Shell {
 
   <title>{@gig.details.title}</title>
   <Poster gig={@gig} may_edit={@me.is_leader}>
-    <AnswerButtons question={@question} extra_seconds={@prospects?.my_extra_seconds else 0}/>
+    <AnswerButtons question={@question} stakes={@my_stakes}/>
   </Poster>
   if @prospects is some(now) {
     <BrokenAlerts lists={@lists}/>

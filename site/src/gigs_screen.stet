@@ -61,12 +61,13 @@ view GigCard(item: AgendaItem, today: time.Date) {
           <span class="status danger">"{item.no_count} no"</span>
           <span class="status">"{item.silent_count} silent"</span>
           <b>"{words.length(item.ready_seconds)} min ready"</b>
+          for name in item.broken_lists { <span class="badge danger">"{name} is broken"</span> }
         </p>
       }
     </div>
     if @is_open {
       <div class="reply">
-        <AnswerButtons question={item.question} extra_seconds={item.my_extra_seconds}/>
+        <AnswerButtons question={item.question} stakes={item.stakes}/>
       </div>
     }
   </article>

@@ -1,0 +1,29 @@
+// What hangs on the reader's own answer to a gig.
+import server/backend { User }
+import ./access { Viewer }
+import ./casting { is_playable }
+import ./ranking { playable_seconds }
+import ./state { State }
+
+// `extra_seconds` is the show that their yes would add, and `would_break` has the names of the set
+// lists that would lose a routine if they pulled out.
+pub data Stakes { extra_seconds: Int, would_break: List<Text> }
+
+export query mine(user: User, db: State, gig_id: Text) -> Stakes {
+  of(db, access.viewer(db, user), gig_id)
+}
+
+pub fn of(db: State, viewer: Viewer, gig_id: Str) -> Stakes {
+  rows = access.routines(db, viewer)
+  routines = rows.map(row => row.1)
+  yeses = access.yeses(db, viewer, gig_id)
+  extra_seconds =
+    playable_seconds(routines, yeses + [viewer.id]) - playable_seconds(routines, yeses)
+
+  others = yeses.filter(id => id != viewer.id)
+  at_risk =
+    rows.filter(((_, it)) => is_playable(it.parts, yeses) and not is_playable(it.parts, others))
+  lists = access.set_lists(db, viewer, gig_id).map(row => row.1)
+  relying = lists.filter(list => at_risk.any(((id, _)) => list.routine_ids.has(id)))
+  Stakes { extra_seconds, would_break: relying.map(list => Text(list.name)) }
+}
