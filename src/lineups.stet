@@ -24,6 +24,34 @@ pub fn recast(earlier: Lineup?, routine: Routine, yeses: [Text]) -> Lineup {
   }
 }
 
+// Gives a part to the chosen dancer, and moves the others to suit. Returns none if they can't dance
+// it, or if that would leave a new gap.
+pub fn with_choice(
+  lineup: Lineup,
+  routine: Routine,
+  yeses: [Text],
+  part_id: Int,
+  dancer_id: Text,
+) -> Lineup? {
+  claim if result is some(changed) {
+    is_sound(cast_of(changed), routine.parts, yeses)
+      and is_broken(changed) == not can_be_cast(routine.parts, yeses)
+  }
+
+  at = try routine.parts.find_where(part => part.id == part_id)
+  if not routine.parts[at].known_by.has(dancer_id) or not yeses.has(dancer_id) { return none }
+
+  // With nobody else listed for the part, the search can't move them out of it again.
+  var parts: List<Part> = copy routine.parts
+  parts[at].known_by = [dancer_id]
+  var preferred =
+    dancers_in(lineup.places, parts).map(id => if id == dancer_id { none } else { id })
+  preferred[at] = some(dancer_id)
+  cast = best_cast(parts, yeses, preferred)
+  if cast.count(id => id is none) > gap_count(routine.parts, yeses) { return none }
+  recast(Lineup { ..lineup, places: places_for(parts, cast) }, routine, yeses)
+}
+
 // Parts are matched by id, since the routine may have been edited.
 fn dancers_in(places: [Place], parts: [Part]) -> Cast {
   parts.map(part => places.first_where(place => place.part_id == part.id)?.dancer_id)

@@ -33,6 +33,12 @@ test "dancers keep their parts when an earlier part is removed" {
   expect cast_of(recast(before, edited, ids("ann bo"))) == [some("bo")]
 }
 
+test "a chosen dancer trades parts with the one that they replace" {
+  (duet, yeses) = (routine(["ann bo", "ann bo"]), ids("ann bo"))
+  chosen = with_choice(recast(none, duet, yeses), duet, yeses, 0, "bo") else never
+  expect cast_of(chosen) == [some("bo"), some("ann")]
+}
+
 test "however replies come and go, those who are named could mend the lineup" (
   knowing: List<Group>,
   turns: List<Group>,

@@ -14,6 +14,7 @@ import ./routines
 import ./set_lists
 import ./stakes
 import ./state { database }
+import ./swaps
 
 // To keep one user from filling the server, add `calls_per_tenant` (`stet doc OVERLOAD`).
 pub fn config() -> http.Config {
@@ -35,6 +36,7 @@ pub fn add(edit router: backend.Router) {
   routines.add_routes(edit router)
   set_lists.add_routes(edit router)
   stakes.add_routes(edit router)
+  swaps.add_routes(edit router)
   backend.add_sign_out(edit router, database)
   router.background(() => account_mail.send_codes(database))
   router.background(() => account_mail.send_links(database))

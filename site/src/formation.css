@@ -1,5 +1,5 @@
 .formation { --figure-width: 2.1rem; display: flex; flex-wrap: wrap; gap: .6rem .2rem; margin: 0; padding: 0; list-style: none }
-li { display: grid; justify-items: center; align-content: start; gap: .1rem; width: 5.1rem; margin: 0; text-align: center; line-height: 1.15; overflow-wrap: anywhere }
+li { position: relative; display: grid; justify-items: center; align-content: start; gap: .1rem; width: 5.1rem; margin: 0; text-align: center; line-height: 1.15; overflow-wrap: anywhere }
 b { padding: .1rem .25rem; border-radius: 4px; font-size: .8rem }
 small { font-size: .72rem }
 .gap { --shirt: currentColor }

@@ -7,6 +7,7 @@ import ../../src/outlook
 import ../../src/replies
 import ../../src/set_lists
 import ../../src/stakes
+import ../../src/swaps
 import ./answer_buttons { AnswerButtons }
 import ./layout { Shell }
 import ./ranking_panel { RankingPanel }
@@ -26,6 +27,7 @@ view GigScreen(id: Text, edit pane: Pane = :routines) at "/gigs/{id}" in Shell {
   live roll = await Server.replies.roll(id)
   live prospects = await Server.outlook.of_gig(id)
   live lists = await Server.set_lists.of_gig(id)
+  live offered = await Server.swaps.offered(id)
   live slot = @gig.details.slot_minutes.map(minutes => minutes * 60)
 
   <title>{@gig.details.title}</title>
@@ -56,14 +58,20 @@ view GigScreen(id: Text, edit pane: Pane = :routines) at "/gigs/{id}" in Shell {
         <tabs.Panel id="panes" class="stack pane">
           match @pane {
             :routines => <RoutineBoard routines={now.routines} my_id={@me.id}/>
-            :sets => <SetListCards gig_id={id} lists={@lists} me={@me} is_open={true}/>
+            :sets => <SetListCards
+              gig_id={id}
+              lists={@lists}
+              swaps={@offered}
+              me={@me}
+              is_open={true}
+            />
             :replies => <RollCall roll={@roll}/>
           }
         </tabs.Panel>
       </div>
     </div>
   } else {
-    <SetListCards gig_id={id} lists={@lists} me={@me} is_open={false}/>
+    <SetListCards gig_id={id} lists={@lists} swaps={@offered} me={@me} is_open={false}/>
     <RollCall roll={@roll}/>
   }
 }
