@@ -3,15 +3,19 @@
 import calls
 import extra/text_order
 import server/backend { Staff, User }
+import server/private_rows
 import server/store
 import ./roles { Role }
-import ./state { Gig, Lineup, Reply, Routine, SetList, State }
+import ./state { Gig, Lineup, Note, Reply, Routine, SetList, State }
 
 // A caller who is in the crew. Only this module can make one, so a query can't skip the check.
 pub check Viewer { pub readonly id: Text, pub readonly is_leader: Bool }
 
 pub fn viewer(db: State, user: User) -> Viewer {
   claim succeeds == db.crew.has(user.id)
+  claim if succeeds {
+    result.id == user.id and result.is_leader == (user.role >= Role.leader.rank())
+  }
 
   if not db.crew.has(user.id) {
     fail calls.forbidden("You've signed up. Now ask the crew's leader to let you in.")
@@ -61,6 +65,17 @@ pub fn open_gig(db: State, viewer: Viewer, id: Str, now: Moment) -> Gig {
 
 pub fn reply(db: State, _viewer: Viewer, gig_id: Str, dancer_id: Str) -> Reply? {
   db.replies.get((gig_id, dancer_id))
+}
+
+// This is the only way to look inside a note, as main.stet claims.
+pub fn note(db: State, viewer: Viewer, gig_id: Str, dancer_id: Str) -> Note? {
+  claim if result is not none {
+    viewer.is_leader or db.notes.row((gig_id, dancer_id))?.owner == viewer.id
+  }
+
+  stored = try db.notes.get((gig_id, dancer_id))
+  if not viewer.is_leader and stored.owner != viewer.id { return none }
+  stored.read(private_rows.read_as(stored.owner))
 }
 
 pub fn replier_ids(db: State, _viewer: Viewer, gig_id: Str) -> List<Text> {

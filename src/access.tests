@@ -1,12 +1,15 @@
+import calls { Edit }
 import server/access_test { Customer }
 import server/scenarios { anonymous }
 import server/two_worlds
 import ./account { joined, signed_in }
 import ./gigs
 import ./gigs { gig_on }
-import ./replies { say }
 import ./main { play }
+import ./notes
 import ./people { invited }
+import ./replies { say }
+import ./routines
 
 // This finds each export by itself, and fails if a dancer can see or change what's another's, or if
 // anyone can use what their role may not. What the whole crew is meant to see is `:shared`.
@@ -25,6 +28,7 @@ test "each route keeps users apart" with scenarios {
     :shared("/_calls/set_lists/of_gig"),
     :shared("/_calls/stakes/mine"),
     :shared("/_calls/swaps/offered"),
+    :shared_input("/_calls/notes/*", "gig_id"),
   ])
 }
 
@@ -43,6 +47,22 @@ test "only a leader can tell what a dancer's email address is" with scenarios {
   })
 }
 
+test "another dancer can't tell that a reply has a note" with scenarios {
+  set_time_limit(5m)
+  two_worlds.run(play, worlds => {
+    ((ann, _), (bo, _)) = (invited("ann"), invited("bo"))
+    gig_id = signed_in("leader").send(Server.gigs.post(gig_on(6)))
+    say(ann, gig_id, :no)
+    _ = worlds.secretly(
+      owner: ann,
+      outsiders: [copy bo, anonymous()],
+      () => ann.post_call(Server.notes.write(gig_id, Edit.of("", "Funeral"))),
+    )
+    say(bo, gig_id, :yes)
+    _ = bo.send(Server.notes.write(gig_id, Edit.of("", "Late")))
+  })
+}
+
 // What a newcomer may use comes after `except`, so that a route that's added later is refused too.
 const only_for_the_crew =
   "/_calls/* except /_calls/account/* /_calls/reset/* /_calls/session /_calls/sign_out"
@@ -52,10 +72,15 @@ const only_for_the_crew =
 fn set_up_users(name: Str) -> Customer {
   (leader, newcomer, signed_out) = (signed_in("leader"), joined("new-{name}"), joined("old-{name}"))
   expect signed_out.post("/_calls/sign_out", "").status() == 204
-  ((dancer, _), (leaver, leaver_id)) = (invited(name), invited("left-{name}"))
+  ((dancer, dancer_id), (leaver, leaver_id)) = (invited(name), invited("left-{name}"))
   gig = leader.send(Server.gigs.post(gig_on(6, "Gig for {name}")))
-  say(dancer, gig, :yes)
-  say(leaver, gig, :yes)
+  both = "{dancer_id} {leaver_id}"
+  _ = leader.send(Server.routines.add(routines.routine("Duet for {name}", 200, [both, both])))
+  for person in [copy dancer, copy leaver] {
+    say(person, gig, :yes)
+    _ = person.send(Server.notes.write(gig, Edit.of("", "From {name}")))
+  }
+
   Customer {
     people: [dancer],
     staff: [copy leader],  // They may see every user's data.

@@ -72,4 +72,5 @@ export mutation send(
   )
   if asked.my_answer == answer { return }
   db.replies.put((gig_id, tx.user_id), Reply { answer, at: tx.now })
+  db.notes.remove((gig_id, tx.user_id))  // It was about the earlier answer.
 }

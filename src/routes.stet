@@ -6,6 +6,7 @@ import ./account_mail
 import ./agenda
 import ./crew
 import ./gigs
+import ./notes
 import ./outlook
 import ./people
 import ./replies
@@ -29,6 +30,7 @@ pub fn add(edit router: backend.Router) {
   agenda.add_routes(edit router)
   crew.add_routes(edit router)
   gigs.add_routes(edit router)
+  notes.add_routes(edit router)
   outlook.add_routes(edit router)
   people.add_routes(edit router)
   replies.add_routes(edit router)

@@ -14,7 +14,7 @@ pub State is saved_state.Stored {
   // nothing is saved. A `proved require` also has `stet prove` show that no change can break it.
   fn rules(before: State, after: State, edit tx: saved_state.Tx) {
     // A new table won't compile until it's listed here.
-    State { names, crew, routines, gigs, replies, set_lists, lineups: _ } = after
+    State { names, crew, routines, gigs, replies, notes, set_lists, lineups: _ } = after
     is_leader = tx.role >= Role.leader.rank()
 
     only_own_name = names.all_changes(before.names, (id, _, _) => id == tx.user_id)
@@ -36,6 +36,10 @@ pub State is saved_state.Stored {
     proved require kept_set_lists
 
     only_own_replies = replies.all_changes(before.replies, (key, _, _) => key.1 == tx.user_id)
+      and notes.all_changes(
+        before.notes,
+        (key, _, note) => key.1 == tx.user_id and (note is none or note?.owner == tx.user_id),
+      )
     kept_own_replies = tx.keeps_rule("dancers change only their own replies", only_own_replies)
     proved require kept_own_replies
 
@@ -62,6 +66,7 @@ pub State is saved_state.Stored {
 fn changes_only_open_gigs(before: State, after: State, now: Moment) -> Bool {
   after.gigs.all_old_rows(before.gigs, gig => gig.is_open(now))
     and after.replies.all_changes(before.replies, (key, _, _) => before.is_open(key.0, now))
+    and after.notes.all_changes(before.notes, (key, _, _) => before.is_open(key.0, now))
     and after.set_lists.all_changes(before.set_lists, (key, _, _) => before.is_open(key.0, now))
 }
 

@@ -5,6 +5,7 @@ part rules
 import time
 import unicode
 import server/members
+import server/private_rows { Private }
 import server/saved_state
 import server/store
 import ./casting { Part }
@@ -68,6 +69,7 @@ pub fn Gig.is_open(self, now: Moment) -> Bool { not @is_called_off and today(now
 
 pub type Answer = yes | no
 pub data Reply { answer: Answer, at: Moment }
+pub data Note { text: ShortText }
 
 // The routines are in their running order.
 pub data SetList { name: Title, routine_ids: List<Text> } where not has_repeats(routine_ids)
@@ -85,9 +87,10 @@ pub type State {
   pub crew: store.Table<Text, Moment> = store.Table(),
   pub routines: store.Table<Text, Routine, store.InMemory, RoutineIndexes> = store.Table(),
   pub gigs: store.Table<Text, Gig, store.InMemory, GigIndexes> = store.Table(),
-  pub replies: store.Table<(Text, Text), Reply> = store.Table(),      // by gig and dancer
-  pub set_lists: store.Table<(Text, Text), SetList> = store.Table(),  // by gig and id
-  pub lineups: store.Table<(Text, Text), Lineup> = store.Table(),     // by gig and routine
+  pub replies: store.Table<(Text, Text), Reply> = store.Table(),        // by gig and dancer
+  pub notes: store.Table<(Text, Text), Private<Note>> = store.Table(),  // by gig and dancer
+  pub set_lists: store.Table<(Text, Text), SetList> = store.Table(),    // by gig and id
+  pub lineups: store.Table<(Text, Text), Lineup> = store.Table(),       // by gig and routine
 }
 
 pub State is store.Tables

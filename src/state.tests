@@ -79,6 +79,14 @@ test "dancers change only their own replies" {
     .contains("own replies")
 }
 
+test "dancers write only their own notes" {
+  (hers, his) = (Private("ann", Note { text: "Late" }), Private("bo", Note { text: "Late" }))
+  expect rule_broken_by("ann", db => db.notes.put(("bash", "ann"), hers)) == ""
+  expect rule_broken_by("lindi", db => db.notes.put(("bash", "ann"), hers)).contains("their own")
+  expect rule_broken_by(each("ann", "bo"), db => db.notes.put(("bash", "ann"), his))
+    .contains("their own")
+}
+
 test "only someone in the crew can answer" {
   expect rule_broken_by("cy", db => db.replies.put(("bash", "cy"), reply(:yes)))
     .contains("can answer")

@@ -3,6 +3,7 @@ import icons { Icon }
 import widgets/tabs
 import ../../src/account
 import ../../src/gigs { ShownGig }
+import ../../src/notes
 import ../../src/outlook
 import ../../src/replies
 import ../../src/set_lists
@@ -10,6 +11,7 @@ import ../../src/stakes
 import ../../src/swaps
 import ./answer_buttons { AnswerButtons }
 import ./layout { Shell }
+import ./note_form { NoteForm }
 import ./ranking_panel { RankingPanel }
 import ./roll_call { RollCall }
 import ./routine_board { RoutineBoard }
@@ -25,14 +27,17 @@ view GigScreen(id: Text, edit pane: Pane = :routines) at "/gigs/{id}" in Shell {
   live question = await Server.replies.my_question(id)
   live my_stakes = await Server.stakes.mine(id)
   live roll = await Server.replies.roll(id)
+  live readable_notes = await Server.notes.of_gig(id)
   live prospects = await Server.outlook.of_gig(id)
   live lists = await Server.set_lists.of_gig(id)
   live offered = await Server.swaps.offered(id)
+  live my_note = @readable_notes.first_where(note => note.dancer_id == @me.id)
   live slot = @gig.details.slot_minutes.map(minutes => minutes * 60)
 
   <title>{@gig.details.title}</title>
   <Poster gig={@gig} may_edit={@me.is_leader}>
     <AnswerButtons question={@question} stakes={@my_stakes}/>
+    if @question.my_answer is not none { <NoteForm gig_id={id} saved={@my_note?.text else ""}/> }
   </Poster>
   if @prospects is some(now) {
     <BrokenAlerts lists={@lists}/>
@@ -65,14 +70,14 @@ view GigScreen(id: Text, edit pane: Pane = :routines) at "/gigs/{id}" in Shell {
               me={@me}
               is_open={true}
             />
-            :replies => <RollCall roll={@roll}/>
+            :replies => <RollCall roll={@roll} notes={@readable_notes}/>
           }
         </tabs.Panel>
       </div>
     </div>
   } else {
     <SetListCards gig_id={id} lists={@lists} swaps={@offered} me={@me} is_open={false}/>
-    <RollCall roll={@roll}/>
+    <RollCall roll={@roll} notes={@readable_notes}/>
   }
 }
 

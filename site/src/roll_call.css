@@ -2,3 +2,4 @@
 li { flex-wrap: nowrap }
 li > div { flex: 1 1 0; min-width: 0; overflow-wrap: anywhere }
 b { font-weight: 500 }
+q { font-size: .875rem; font-style: italic }

@@ -1,0 +1,29 @@
+// Where a dancer adds a few private words to their answer.
+import editing { Draft }
+import widgets/toasts
+import ../../src/notes { NoteText }
+
+pub view NoteForm(gig_id: Str, saved: NoteText) {
+  var draft = Draft.of(saved)
+
+  // Dancers may share a phone, so what's typed here isn't kept on it.
+  <form
+    class="note"
+    data-never-store=""
+    edits={edit @draft}
+    key={gig_id}
+    on.submit={
+      await Server.notes.write(gig_id, form)
+      toasts.show("Your note is saved.", kind: :success)
+    }
+  >
+    <div>
+      <input
+        aria-label="Note for the leader only"
+        placeholder="Note for the leader only"
+        value={edit @draft}
+      />
+    </div>
+    <button>"Save note"</button>
+  </form>
+}

@@ -1,0 +1,40 @@
+// A few words that go with a reply, such as why a dancer can't come. They may be personal, so only
+// their writer and the leaders can read them.
+import calls { Edit }
+import server/backend { Tx, User }
+import server/private_rows { Private }
+import ./access
+import ./state { Note, State }
+
+pub type NoteText = state.ShortText
+pub data ShownNote { dancer_id: Text, text: NoteText }
+
+export query of_gig(user: User, db: State, gig_id: Text) -> List<ShownNote> {
+  viewer = access.viewer(db, user)
+  access.replier_ids(db, viewer, gig_id).filter_map(dancer_id => {
+    access.note(db, viewer, gig_id, dancer_id).map(note => ShownNote { dancer_id, text: note.text })
+  })
+}
+
+export mutation write(
+  user: User,
+  edit db: State,
+  edit tx: Tx,
+  gig_id: Text,
+  change: Edit<NoteText>,
+) -> NoteText {
+  viewer = access.viewer(db, user)
+  _ = access.open_gig(db, viewer, gig_id, tx.now)
+  if access.reply(db, viewer, gig_id, viewer.id) is none {
+    fail calls.invalid("Answer yes or no first.")
+  }
+
+  text = change.over(access.note(db, viewer, gig_id, viewer.id)?.text else "")
+  if text.is_blank() {
+    db.notes.remove((gig_id, tx.user_id))
+    return ""
+  }
+
+  db.notes.put((gig_id, tx.user_id), Private(tx.user_id, Note { text }))
+  text
+}
