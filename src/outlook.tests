@@ -73,3 +73,15 @@ test "a gig's screen says so when there are no routines" with scenarios, test_ta
     expect tab.has_text(css("main"), "The crew has no routines yet.")
   })
 }
+
+test "a nudge says what the dancer would unlock, and links to the gig" with scenarios, test_tabs {
+  play(() => {
+    sample = sample_crew()
+    tab = sample.leader.open_tab("/gigs/{sample.gig}")
+    nudge = (tab.attribute("Nudge Bo on WhatsApp", "href") else "").replace("%20", " ")
+    expect nudge.starts_with("https://wa.me/?text=Heita Bo") and nudge.contains("we can do Solo.")
+    expect nudge.contains("Saturday 6 March 2027") and nudge.ends_with("%2Fgigs%2F{sample.gig}")
+    expect (tab.attribute("Share on WhatsApp", "href") else "").ends_with(sample.gig)
+    expect not tab.is_visible("Nudge Crew leader on WhatsApp")
+  })
+}

@@ -17,6 +17,7 @@ import ./roll_call { RollCall }
 import ./routine_board { RoutineBoard }
 import ./set_list_cards { BrokenAlerts, SetListCards }
 import ./show_meter { ShowMeter }
+import ./whatsapp { InviteLink }
 import ./words
 
 type Pane = routines | sets | replies
@@ -43,7 +44,7 @@ view GigScreen(id: Text, edit pane: Pane = :routines) at "/gigs/{id}" in Shell {
     <BrokenAlerts lists={@lists}/>
     <ShowMeter ready={now.ready_seconds} best={now.best_seconds} slot={@slot}/>
     <div class="workspace">
-      <RankingPanel ranking={now.ranking}/>
+      <RankingPanel gig={@gig} ranking={now.ranking} my_id={@me.id}/>
       <div class="stack panes">
         <tabs.Tabs
           id="panes"
@@ -93,6 +94,7 @@ view Poster(gig: ShownGig, may_edit: Bool, children: view()) {
       if not @details.briefing.is_blank() { <p class="briefing muted">{@details.briefing}</p> }
       if gig.status is :open {
         <div class="row tools">
+          <InviteLink gig={gig}><Icon name={icons.send}/>"Share on WhatsApp"</InviteLink>
           if may_edit {
             <a class="button small" href="/gigs/{gig.id}/edit">
               <Icon name={icons.pencil}/>"Edit gig"

@@ -1,9 +1,11 @@
 // The silent dancers, with the one whose yes is worth most at the top.
 import locale
+import ../../src/gigs { ShownGig }
 import ../../src/outlook { RankedDancer }
+import ./whatsapp { NudgeLink }
 import ./words
 
-pub view RankingPanel(ranking: [RankedDancer]) {
+pub view RankingPanel(gig: ShownGig, ranking: [RankedDancer], my_id: Str) {
   <aside class="card stack">
     <hgroup>
       <h2>"Whose answer matters most"</h2>
@@ -17,13 +19,13 @@ pub view RankingPanel(ranking: [RankedDancer]) {
     </hgroup>
     if not ranking.is_empty() {
       <ol class="ranking">
-        for ranked in ranking key ranked.dancer.id { <RankedRow ranked={ranked}/> }
+        for ranked in ranking key ranked.dancer.id { <RankedRow ranked={ranked}>if ranked.dancer.id != my_id { <NudgeLink gig={gig} ranked={ranked}/> }</RankedRow> }
       </ol>
     }
   </aside>
 }
 
-view RankedRow(ranked: RankedDancer) {
+view RankedRow(ranked: RankedDancer, children: view()) {
   <li class.idle={ranked.extra_seconds == 0}>
     <span class="gain length">"+{words.length(ranked.extra_seconds)}"</span>
     <div>
@@ -35,6 +37,7 @@ view RankedRow(ranked: RankedDancer) {
         <small class="muted">"No routine is waiting on them"</small>
       }
     </div>
+    children()
   </li>
 }
 
