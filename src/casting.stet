@@ -37,6 +37,11 @@ pub fn is_playable(parts: [Part], available: [Text]) -> Bool {
   best_cast(parts, available).all(dancer => dancer is not none)
 }
 
+// Whether the routine is playable, and wouldn't be without this dancer.
+pub fn depends_on(parts: [Part], available: [Text], dancer: Str) -> Bool {
+  is_playable(parts, available) and not is_playable(parts, available.filter(it => it != dancer))
+}
+
 // How many parts are left empty, however the available dancers are arranged.
 pub fn gap_count(parts: [Part], available: [Text]) -> Int {
   best_cast(parts, available).count(dancer => dancer is none)

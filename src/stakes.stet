@@ -1,7 +1,7 @@
 // What hangs on the reader's own answer to a gig.
 import server/backend { User }
 import ./access { Viewer }
-import ./casting { is_playable }
+import ./casting { depends_on }
 import ./ranking { playable_seconds }
 import ./state { State }
 
@@ -20,9 +20,7 @@ pub fn of(db: State, viewer: Viewer, gig_id: Str) -> Stakes {
   extra_seconds =
     playable_seconds(routines, yeses + [viewer.id]) - playable_seconds(routines, yeses)
 
-  others = yeses.filter(id => id != viewer.id)
-  at_risk =
-    rows.filter(((_, it)) => is_playable(it.parts, yeses) and not is_playable(it.parts, others))
+  at_risk = rows.filter(((_, routine)) => depends_on(routine.parts, yeses, viewer.id))
   lists = access.set_lists(db, viewer, gig_id).map(row => row.1)
   relying = lists.filter(list => at_risk.any(((id, _)) => list.routine_ids.has(id)))
   Stakes { extra_seconds, would_break: relying.map(list => Text(list.name)) }

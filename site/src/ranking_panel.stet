@@ -19,7 +19,11 @@ pub view RankingPanel(gig: ShownGig, ranking: [RankedDancer], my_id: Str) {
     </hgroup>
     if not ranking.is_empty() {
       <ol class="ranking">
-        for ranked in ranking key ranked.dancer.id { <RankedRow ranked={ranked}>if ranked.dancer.id != my_id { <NudgeLink gig={gig} ranked={ranked}/> }</RankedRow> }
+        for ranked in ranking key ranked.dancer.id {
+          <RankedRow ranked={ranked}>
+            if ranked.dancer.id != my_id { <NudgeLink gig={gig} ranked={ranked}/> }
+          </RankedRow>
+        }
       </ol>
     }
   </aside>

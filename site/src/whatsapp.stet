@@ -9,14 +9,26 @@ import ./words
 var origin: Text = window.origin
 
 pub view InviteLink(gig: ShownGig, children: view()) {
-  <MessageLink class="button small" text="Who can dance? {summary(gig, @origin)}">children()</MessageLink>
+  <MessageLink class="button small" text="Who can dance? {summary(gig, @origin)}">
+    children()
+  </MessageLink>
 }
 
 pub view NudgeLink(gig: ShownGig, ranked: RankedDancer) {
   live name = ranked.dancer.name
-  live plea = if ranked.unlocks.is_empty() { "" } else { " With you we can do {locale.list(ranked.unlocks)}." }
+  live plea = if ranked.unlocks.is_empty() {
+    ""
+  } else {
+    " With you we can do {locale.list(ranked.unlocks)}."
+  }
 
-  <MessageLink class="button small" aria-label="Nudge {@name} on WhatsApp" text="Heita {@name}, can you dance?{@plea} {summary(gig, @origin)}">"Nudge"</MessageLink>
+  <MessageLink
+    class="button small"
+    aria-label="Nudge {@name} on WhatsApp"
+    text="Heita {@name}, can you dance?{@plea} {summary(gig, @origin)}"
+  >
+    "Nudge"
+  </MessageLink>
 }
 
 view MessageLink(text: Str, children: view(), ...a) {
