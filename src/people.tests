@@ -67,8 +67,10 @@ test "a newcomer's screen opens up when the leader lets them in" with scenarios,
     tab = open_tab("/")
     join_by_form(tab, "Zodwa")
     expect tab.has_text(css("main"), "Now ask the crew's leader to let you in.")
-    signed_in("leader").open_tab("/people").click("Let Zodwa in")
-    expect becomes_true(15s, () => not tab.has_text(css("main"), "to let you in"))
+    leaders = signed_in("leader").open_tab("/")
+    leaders.click("1 newcomer is waiting to be let in.")
+    leaders.click("Let Zodwa in")
+    expect becomes_true(15s, () => tab.is_visible("Coming up"))
   })
 }
 

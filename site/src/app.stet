@@ -14,6 +14,7 @@ import ./routine_form
 import ./routines_screen
 import ./set_list_form
 import ./sign_in { SignInForm }
+import ./welcome { Welcome }
 
 // The page's settings, which an ordinary app leaves as they are.
 const config = site.Config {}
@@ -23,9 +24,9 @@ const config = site.Config {}
 view ErrorPage(error: CallError) at else in Layout {
   // If a session has just ended, the layout is already offering a sign-in.
   if error.kind is :signed_out and not Server.session_ended {
-    <main class="flow narrow"><SignInForm/></main>
+    <Welcome><SignInForm/></Welcome>
   } else {
-    <Refusal message={error.message}/>
+    <Welcome><Refusal message={error.message}/></Welcome>
   }
 }
 
@@ -33,11 +34,11 @@ view ErrorPage(error: CallError) at else in Layout {
 view Refusal(message: Str) {
   task live { await Server.follow_changes() }
 
-  <main class="flow narrow">
-    <h1>{message}</h1>
+  <div class="card stack">
+    <h2>{message}</h2>
     <div class="row">
       <a class="button" href="/">"Go to the gigs"</a>
       <button class="ghost" on.click={Server.sign_out("/")}>"Sign out"</button>
     </div>
-  </main>
+  </div>
 }

@@ -5,8 +5,10 @@ import zone
 import ../../src/account
 import ../../src/agenda { AgendaItem }
 import ../../src/gigs
+import ../../src/people
 import ./answer_buttons { AnswerButtons }
 import ./layout { Shell }
+import ./people_screen { is_waiting }
 import ./words
 
 view GigsScreen() at "/" in Shell {
@@ -19,6 +21,7 @@ view GigsScreen() at "/" in Shell {
       <a class="button primary" href="/gigs/new"><Icon name={icons.plus}/>"Post a gig"</a>
     }
   </header>
+  if @me.is_leader { <Newcomers/> }
   if @coming.items.is_empty() {
     <div class="empty">
       <p>"No gigs coming up."</p>
@@ -37,6 +40,20 @@ view GigsScreen() at "/" in Shell {
     for item in @coming.items key item.gig.id { <GigCard item={item} today={@coming.today}/> }
   </div>
   <p><a href="/gigs/past">"Past gigs"</a></p>
+}
+
+view Newcomers() {
+  live everyone = Server.people.list()
+  live count = (@everyone else []).count(is_waiting)
+
+  if @count > 0 {
+    <p class="alert warning">
+      <Icon name={icons.user_plus}/>
+      <a href="/people">
+        "{@count.with_noun("newcomer is", "newcomers are")} waiting to be let in."
+      </a>
+    </p>
+  }
 }
 
 view GigCard(item: AgendaItem, today: time.Date) {

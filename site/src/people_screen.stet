@@ -30,7 +30,7 @@ view PeopleScreen() at "/people" in Shell {
   <InviteForm/>
 }
 
-fn is_waiting(person: Person) -> Bool { person.role is :waiting and not person.is_disabled }
+pub fn is_waiting(person: Person) -> Bool { person.role is :waiting and not person.is_disabled }
 
 view NewcomerRow(person: Person) {
   <li>
