@@ -80,3 +80,16 @@ test "nobody joins without the code that was mailed to their address" with scena
     expect anonymous().send(Server.account.sign_in("bo@example.com", "a-password")) fails _
   })
 }
+
+test "the first leader gives themselves a name" with scenarios, test_tabs {
+  play(() => {
+    leader = signed_in("leader")
+    tab = leader.open_tab("/account")
+    tab.type("What the crew calls you", "Bra Vusi")
+    tab.click("Save name")
+    expect leader.send(Server.account.me()).name == "Bra Vusi"
+    tab.click("Your menu")
+    tab.click("Sign out")
+    expect tab.is_visible("Sign in")
+  })
+}
