@@ -39,8 +39,9 @@ h1, h2, h3 { overflow-wrap: anywhere }
 
 /* A routine's title beside its formation. */
 .number-row { display: flex; flex-wrap: wrap; align-items: center; gap: .6rem 1rem }
-.number-row > :first-child { flex: 1 1 10rem; min-width: 0 }
-.number-row h3 { font-size: 1.05rem }
+.number-row > :first-child { display: flex; flex: 1 1 11rem; flex-wrap: wrap; align-items: baseline; justify-content: space-between; min-width: 0 }
+.number-row h3 { flex: 1 1 10rem; font-size: 1.05rem }
+.number-row p { flex-basis: 100% }
 .number-row > .formation { flex: 100 1 19rem }
 
 .leader-form { --gap: 1.5rem; width: 100%; max-width: 42rem; margin-inline: auto }

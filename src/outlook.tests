@@ -5,6 +5,7 @@ import ./account { signed_in }
 import ./gigs
 import ./gigs { gig_on }
 import ./main { play }
+import ./people { invited }
 import ./replies { say }
 import ./sample_crew { sample_crew }
 
@@ -83,5 +84,16 @@ test "a nudge says what the dancer would unlock, and links to the gig" with scen
     expect nudge.contains("Saturday 6 March 2027") and nudge.ends_with("%2Fgigs%2F{sample.gig}")
     expect (tab.attribute("Share on WhatsApp", "href") else "").ends_with(sample.gig)
     expect not tab.is_visible("Nudge Crew leader on WhatsApp")
+  })
+}
+
+test "a long ranking shows its top five until it's opened" with scenarios, test_tabs {
+  play(() => {
+    (sample, _) = (sample_crew(), invited("Ed"))
+    tab = sample.leader.open_tab("/gigs/{sample.gig}")
+    expect tab.texts(css(".ranking b")) == ["Bo", "Ann", "Cy", "Di", "Crew leader"]
+    expect tab.is_visible("Needs Bo, Ann, and Cy") and tab.is_visible("Needs 2 more dancers")
+    tab.click("Show all 6")
+    expect tab.texts(css(".ranking b")).last() == "Ed"
   })
 }

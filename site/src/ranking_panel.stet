@@ -5,7 +5,13 @@ import ../../src/outlook { RankedDancer }
 import ./whatsapp { NudgeLink }
 import ./words
 
+// On a phone the ranking is above the routines, so a long one would push them out of sight.
+const shown_at_first = 5
+
 pub view RankingPanel(gig: ShownGig, ranking: [RankedDancer], my_id: Str) {
+  var shows_all = false
+  live shown = if @shows_all { ranking.size } else { min(ranking.size, shown_at_first) }
+
   <aside class="card stack">
     <hgroup>
       <h2>"Whose answer matters most"</h2>
@@ -19,12 +25,15 @@ pub view RankingPanel(gig: ShownGig, ranking: [RankedDancer], my_id: Str) {
     </hgroup>
     if not ranking.is_empty() {
       <ol class="ranking">
-        for ranked in ranking key ranked.dancer.id {
+        for ranked in ranking[..@shown] key ranked.dancer.id {
           <RankedRow ranked={ranked}>
             if ranked.dancer.id != my_id { <NudgeLink gig={gig} ranked={ranked}/> }
           </RankedRow>
         }
       </ol>
+    }
+    if @shown < ranking.size {
+      <button class="ghost" on.click={@shows_all = true}>"Show all {ranking.size}"</button>
     }
   </aside>
 }
