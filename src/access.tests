@@ -27,7 +27,6 @@ test "each route keeps users apart" with scenarios {
     :shared("/_calls/replies/*"),
     :shared("/_calls/set_lists/of_gig"),
     :shared("/_calls/stakes/mine"),
-    :shared("/_calls/swaps/offered"),
     :shared_input("/_calls/notes/*", "gig_id"),
   ])
 }
@@ -89,7 +88,7 @@ fn set_up_users(name: Str) -> Customer {
       "/_calls/routines/* except /_calls/routines/list",
       "/_calls/gigs/* except /_calls/gigs/one /_calls/gigs/past",
       "/_calls/set_lists/* except /_calls/set_lists/of_gig",
-      "/_calls/swaps/make",
+      "/_calls/swaps/*",
     ],
     refused: [(signed_out, "/_calls/account/me"), (newcomer, only_for_the_crew)],
     leavers: [(leaver, leader.new_call(Server.people.set_disabled(leaver_id, true)))],

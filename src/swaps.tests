@@ -10,11 +10,13 @@ test "a leader chooses who dances a part, and that lasts" with scenarios, test_t
     sample = booked_crew()
     say(sample.cy, sample.gig, :yes)
     tab = sample.leader.open_tab("/gigs/{sample.gig}?pane=sets")
-    expect tab.count(css(".formation button")) == 1
+    tab.click("Change who dances Part 2 in Duet")
+    expect tab.is_visible("Nobody else who has said yes can take this part.")
+    tab.press("escape")
 
     // Ann knows the part too, but she's needed for the other.
     tab.click("Change who dances Part 1 in Duet")
-    expect tab.texts(css("[role=menuitem]")) == ["Give it to Cy"]
+    expect tab.texts(css(".candidates button")) == ["Give it to Cy"]
     tab.click("Give it to Cy")
     say(sample.di, sample.gig, :no)
 

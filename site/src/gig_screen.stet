@@ -8,7 +8,6 @@ import ../../src/outlook
 import ../../src/replies
 import ../../src/set_lists
 import ../../src/stakes
-import ../../src/swaps
 import ./answer_buttons { AnswerButtons }
 import ./layout { Shell }
 import ./note_form { NoteForm }
@@ -31,7 +30,6 @@ view GigScreen(id: Text, edit pane: Pane = :routines) at "/gigs/{id}" in Shell {
   live readable_notes = await Server.notes.of_gig(id)
   live prospects = await Server.outlook.of_gig(id)
   live lists = await Server.set_lists.of_gig(id)
-  live offered = await Server.swaps.offered(id)
   live my_note = @readable_notes.first_where(note => note.dancer_id == @me.id)
   live slot = @gig.details.slot_minutes.map(minutes => minutes * 60)
 
@@ -64,20 +62,14 @@ view GigScreen(id: Text, edit pane: Pane = :routines) at "/gigs/{id}" in Shell {
         <tabs.Panel id="panes" class="stack pane">
           match @pane {
             :routines => <RoutineBoard routines={now.routines} my_id={@me.id}/>
-            :sets => <SetListCards
-              gig_id={id}
-              lists={@lists}
-              swaps={@offered}
-              me={@me}
-              is_open={true}
-            />
+            :sets => <SetListCards gig_id={id} lists={@lists} me={@me} is_open={true}/>
             :replies => <RollCall roll={@roll} notes={@readable_notes}/>
           }
         </tabs.Panel>
       </div>
     </div>
   } else {
-    <SetListCards gig_id={id} lists={@lists} swaps={@offered} me={@me} is_open={false}/>
+    <SetListCards gig_id={id} lists={@lists} me={@me} is_open={false}/>
     <RollCall roll={@roll} notes={@readable_notes}/>
   }
 }

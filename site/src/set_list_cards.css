@@ -6,4 +6,3 @@ ol { margin: 0; padding: 0; list-style: none }
 li { border-top: 1px solid var(--border) }
 .gapped { background: color-mix(in srgb, var(--red) 7%, transparent) }
 .cause { font-size: .85rem; font-weight: 600; line-height: 1.3 }
-.swap { position: absolute; top: 0; inset-inline-end: -.25rem }

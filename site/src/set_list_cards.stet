@@ -1,18 +1,17 @@
 // A gig's saved set lists, each with who dances what.
 import icons { Icon }
 import locale
-import widgets/menus
 import ../../src/account { Me }
 import ../../src/set_lists { Missed, Number, ShownSetList }
-import ../../src/swaps { Swap }
 import ./formation { Formation }
+import ./swap_button { SwapButton }
 import ./words
 
-pub view SetListCards(gig_id: Str, lists: [ShownSetList], swaps: [Swap], me: Me, is_open: Bool) {
+pub view SetListCards(gig_id: Str, lists: [ShownSetList], me: Me, is_open: Bool) {
   live may_edit = me.is_leader and is_open
 
   for list in lists key list.saved.id {
-    <SetListCard list={list} swaps={swaps} my_id={me.id} may_edit={@may_edit}/>
+    <SetListCard list={list} my_id={me.id} may_edit={@may_edit}/>
   }
   if lists.is_empty() and is_open {
     <p class="empty">"No set list yet. The leader makes one from the routines that are ready."</p>
@@ -26,7 +25,7 @@ pub view SetListCards(gig_id: Str, lists: [ShownSetList], swaps: [Swap], me: Me,
   }
 }
 
-view SetListCard(list: ShownSetList, swaps: [Swap], my_id: Str, may_edit: Bool) {
+view SetListCard(list: ShownSetList, my_id: Str, may_edit: Bool) {
   live saved = list.saved
   live total = list.numbers.sum(number => number.seconds)
   live whole = list.numbers.filter(number => not number.is_broken).sum(number => number.seconds)
@@ -65,33 +64,15 @@ view SetListCard(list: ShownSetList, swaps: [Swap], my_id: Str, may_edit: Bool) 
           </div>
           <Formation spots={number.spots} my_id={my_id}>
             view control(spot) {
-              <SwapMenu
-                gig_id={@saved.gig_id}
-                name="{spot.part} in {number.title}"
-                swaps={swaps.filter(
-                  it => it.routine_id == number.routine_id and it.part_id == spot.part_id
-                )}
-              />
+              if may_edit {
+                <SwapButton gig_id={@saved.gig_id} number={number} spot={spot}/>
+              }
             }
           </Formation>
         </li>
       }
     </ol>
   </article>
-}
-
-view SwapMenu(gig_id: Str, name: Str, swaps: [Swap]) {
-  if swaps.is_empty() { return }
-  <menus.Menu class="ghost icon small swap" aria-label="Change who dances {name}">
-    view label() { <Icon name={icons.chevron_down}/> }
-    for swap in swaps key swap.dancer.id {
-      <menus.MenuItem
-        on.click={Server.swaps.make(gig_id, swap.routine_id, swap.part_id, swap.dancer.id)}
-      >
-        "Give it to {swap.dancer.name}"
-      </menus.MenuItem>
-    }
-  </menus.Menu>
 }
 
 // Goes at the top of a gig's screen, so that nobody has to open the set lists to find out.
