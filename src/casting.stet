@@ -43,8 +43,12 @@ pub fn depends_on(parts: [Part], available: [Text], dancer: Str) -> Bool {
 }
 
 // How many parts are left empty, however the available dancers are arranged.
-pub fn gap_count(parts: [Part], available: [Text]) -> Int {
-  best_cast(parts, available).count(dancer => dancer is none)
+pub fn gap_count(parts: [Part], available: [Text]) -> Int { gaps_in(best_cast(parts, available)) }
+
+pub fn gaps_in(cast: [Text?]) -> Int {
+  claim (result == 0) == is_full(cast)
+
+  cast.count(dancer => dancer is none)
 }
 
 // Fills as many parts as it can. The dancers in `preferred` keep their parts, unless they have to
@@ -53,16 +57,21 @@ pub fn best_cast(parts: [Part], available: [Text], preferred: [Text?] = []) -> C
   claim is_sound(result, parts, available)
   claim is_full(result) == can_be_cast(parts, available)
 
-  var cast = starting_cast(parts, available, preferred)
+  var cast = starting_cast(parts, available, preferred), tried = Set<Text>()
   for part in 0..parts.size {
     invariant is_sound(cast, parts, available)
     invariant if can_be_cast(parts, available) {
       every i in 0..part { cast[i] is not none }
     }
 
+    invariant are_tied_up(tried, Set<Text>(), cast, parts, available)
+
     if cast[part] is not none { continue }
-    var tried = Set<Text>()
-    if not fill(edit cast, edit tried, part, parts, available) {
+
+    // A dancer who couldn't be freed isn't tried again until the cast has changed.
+    if fill(edit cast, edit tried, part, parts, available) {
+      tried = Set<Text>()
+    } else {
       proof stuck_means_uncastable(cast, tried, part, parts, available)
     }
   }

@@ -1,6 +1,6 @@
 // Who dances each part of a routine that's in a set list. A lineup is saved, so that dancers keep
 // their parts as replies come in, and a past gig keeps its record when the routine changes.
-import ./casting { Cast, Part, best_cast, can_be_cast, gap_count, is_sound }
+import ./casting { Cast, Part, best_cast, can_be_cast, gap_count, gaps_in, is_sound }
 import ./state { Lineup, Place, Routine, State }
 
 pub fn cast_of(lineup: Lineup) -> Cast { lineup.places.map(place => place.dancer_id) }
@@ -48,7 +48,7 @@ pub fn with_choice(
     dancers_in(lineup.places, parts).map(id => if id == dancer_id { none } else { id })
   preferred[at] = some(dancer_id)
   cast = best_cast(parts, yeses, preferred)
-  if cast.count(id => id is none) > gap_count(routine.parts, yeses) { return none }
+  if gaps_in(cast) > gap_count(routine.parts, yeses) { return none }
   recast(Lineup { ..lineup, places: places_for(parts, cast) }, routine, yeses)
 }
 

@@ -1,5 +1,5 @@
 // Whose answer matters most: the silent dancers, by how much more show their yes would unlock.
-import ./casting { can_be_cast, gap_count, is_playable }
+import ./casting { Cast, best_cast, can_be_cast, gaps_in, is_playable }
 import ./state { Routine }
 
 // What one dancer's yes would do. `unlocks` has the titles of the routines that it would make
@@ -27,30 +27,50 @@ pub fn rank(routines: [Routine], yeses: [Text], silent: [Text]) -> List<Sway> {
 
   claim every i in 1..result.size { result[i - 1].extra_seconds >= result[i].extra_seconds }
 
-  hopeful = yeses + silent
-  within_reach =
-    routines.filter(it => not is_playable(it.parts, yeses) and is_playable(it.parts, hopeful))
-  var ranking = silent.map(id => sway_of(id, routines, within_reach, yeses))
+  starts = routines.map(routine => start_for(routine, yeses, silent))
+  var ranking = silent.map(id => sway_of(id, routines, starts, yeses))
   ranking.sort_by(it => (-it.extra_seconds, -it.helps.size))
   ranking
 }
 
-fn sway_of(dancer_id: Text, routines: [Routine], within_reach: [Routine], yeses: [Text]) -> Sway {
+// How a routine stands before any more answers. Each silent dancer's search goes on from its cast.
+data Start { cast: Cast, is_within_reach: Bool }
+
+fn start_for(routine: Routine, yeses: [Text], silent: [Text]) -> Start {
+  claim (gaps_in(result.cast) == 0) == can_be_cast(routine.parts, yeses)
+
+  Start {
+    cast: best_cast(routine.parts, yeses),
+    is_within_reach: is_playable(routine.parts, yeses + silent),
+  }
+}
+
+fn sway_of(dancer_id: Text, routines: [Routine], starts: [Start], yeses: [Text]) -> Sway {
+  proved require starts.size == routines.size
+  proved require every i in 0..routines.size {
+    (gaps_in(starts[i].cast) == 0) == can_be_cast(routines[i].parts, yeses)
+  }
+
   claim result.dancer_id == dancer_id
   claim result.extra_seconds == show_of(routines, yeses + [dancer_id]) - show_of(routines, yeses)
 
   with_them = yeses + [dancer_id]
-  var unlocks = List<Text>(), helps = List<Text>()
-  for routine in within_reach {
-    gaps_left = gap_count(routine.parts, with_them)
+  var extra_seconds = 0, unlocks = List<Text>(), helps = List<Text>()
+  for at, routine in routines {
+    invariant extra_seconds == show_of(routines[..at], with_them) - show_of(routines[..at], yeses)
+
+    proof a_yes_never_hurts(routine, yeses, dancer_id)
+    gaps = gaps_in(starts[at].cast)
+    if gaps == 0 { continue }
+    gaps_left = gaps_in(best_cast(routine.parts, with_them, starts[at].cast))
     if gaps_left == 0 {
+      extra_seconds += routine.seconds
       unlocks.push(routine.title)
-    } else if gaps_left < gap_count(routine.parts, yeses) {
+    } else if gaps_left < gaps and starts[at].is_within_reach {
       helps.push(routine.title)
     }
   }
 
-  extra_seconds = playable_seconds(routines, with_them) - playable_seconds(routines, yeses)
   Sway { dancer_id, extra_seconds, unlocks, helps }
 }
 
