@@ -6,7 +6,9 @@ import ../../src/gigs { ShownGig }
 import ../../src/outlook { RankedDancer }
 import ./words
 
-var origin: Text = window.origin
+var origin: Text = ""
+
+task find_origin { @origin = window.origin }
 
 pub view InviteLink(gig: ShownGig, children: view()) {
   <MessageLink class="button small" text="Who can dance? {summary(gig, @origin)}">
