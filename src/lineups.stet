@@ -75,16 +75,31 @@ fn still_missed(dancer_ids: [Text], parts: [Part], yeses: [Text]) -> List<Text> 
 // can forget to mark a set list.
 pub fn refresh(edit db: State, now: Moment) {
   for gig_id in db.open_gig_ids(now) {
-    (listed, yeses) = (db.listed_routine_ids(gig_id), db.yeses(gig_id))
+    listed = db.listed_routine_ids(gig_id)
     for key in db.lineups.all().under(gig_id).keys() {
       if not listed.has(key.1) { db.lineups.remove(key) }
     }
 
-    for routine_id in listed {
-      routine = db.routines.get(routine_id) else continue
-      earlier = db.lineups.get((gig_id, routine_id))
-      lineup = recast(earlier, routine, yeses)
-      if earlier != lineup { db.lineups.put((gig_id, routine_id), lineup) }
-    }
+    recast_all(edit db, gig_id, listed, db.yeses(gig_id))
+  }
+}
+
+fn recast_all(edit db: State, gig_id: Str, routine_ids: [Text], yeses: [Text]) {
+  claim every id in routine_ids { has_true_mark(db, gig_id, id, yeses) }
+
+  for at, id in routine_ids {
+    invariant every i in 0..at { has_true_mark(db, gig_id, routine_ids[i], yeses) }
+
+    routine = db.routines.get(id) else continue
+    earlier = db.lineups.get((gig_id, id))
+    lineup = recast(earlier, routine, yeses)
+    if earlier != lineup { db.lineups.put((gig_id, id), lineup) }
+  }
+}
+
+spec fn has_true_mark(db: State, gig_id: Str, routine_id: Str, yeses: [Text]) -> Bool {
+  if db.routines.row(routine_id) is some(routine) {
+    db.lineups.row((gig_id, routine_id)) is some(lineup)
+      and is_broken(lineup) == not can_be_cast(routine.parts, yeses)
   }
 }

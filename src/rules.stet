@@ -44,7 +44,8 @@ pub State is saved_state.Stored {
     proved require kept_own_replies
 
     from_the_crew = replies.all_changes(before.replies, (key, _, _) => before.crew.has(key.1))
-    tx.guard_rule("only someone in the crew can answer", from_the_crew)
+    kept_crew_only = tx.keeps_rule("only someone in the crew can answer", from_the_crew)
+    proved require kept_crew_only
 
     same_days = gigs.all_changes(before.gigs, (id, old_gig, new_gig) => {
       old_gig is none
