@@ -14,7 +14,7 @@ import ./state { Lineup, SetList, State, Title }
 pub data Plan { name: Title = "Main set", routine_ids: List<Text> = [] }
 pub data SavedPlan { gig_id: Text, id: Text, plan: Plan }
 
-// A dancer who left a gap, either by pulling out or by leaving the crew.
+// A dancer who left a gap, either by pulling out or by leaving the crew while their reply was yes.
 pub data Missed { name: Text, has_left: Bool }
 
 // One routine in a set list.
@@ -35,14 +35,14 @@ export query of_gig(user: User, db: State, gig_id: Text) -> List<ShownSetList> {
 
 pub fn all_for(db: State, viewer: Viewer, gig_id: Str) -> List<ShownSetList> {
   access.set_lists(db, viewer, gig_id).map(((id, list)) => {
-    numbers =
-      list.routine_ids.map(it => number_for(db, it, access.listed_lineup(db, viewer, gig_id, it)))
+    numbers = list.routine_ids.map(it => number_for(db, viewer, gig_id, it))
     is_broken = numbers.any(number => number.is_broken)
     ShownSetList { saved: SavedPlan { gig_id, id, plan: plan_of(list) }, numbers, is_broken }
   })
 }
 
-fn number_for(db: State, routine_id: Str, lineup: Lineup) -> Number {
+fn number_for(db: State, viewer: Viewer, gig_id: Str, routine_id: Str) -> Number {
+  lineup = access.listed_lineup(db, viewer, gig_id, routine_id)
   Number {
     routine_id,
     title: lineup.title,
@@ -51,7 +51,7 @@ fn number_for(db: State, routine_id: Str, lineup: Lineup) -> Number {
     is_broken: lineups.is_broken(lineup),
     missed: lineup.missed_ids.map(id => Missed {
       name: account.name_of(db, id),
-      has_left: not db.crew.has(id),
+      has_left: access.reply(db, viewer, gig_id, id)?.answer == :yes,
     }),
   }
 }

@@ -132,6 +132,7 @@ test "a broken list can be edited, but not by a dancer or once the gig is off" w
 test "a past gig's lists stay as they were, whatever happens to the routines" with scenarios {
   play(() => {
     crew = booked_crew()
+    say(crew.ann, crew.gig, each(:yes, :no))
     as_danced = lists_of(crew)
     wait(144h)
     delete_routine(crew.leader, crew.solo)
