@@ -28,6 +28,7 @@ h1, h2, h3 { overflow-wrap: anywhere }
   padding-bottom: calc(clamp(1.1rem, 3vw, 2rem) + 16px);
   border-radius: calc(var(--radius) * 1.5);
   background: repeating-conic-gradient(var(--yellow) 0 25%, transparent 0 50%) 0 100% / 16px 16px repeat-x var(--ink);
+  box-shadow: 0 0 0 1px rgb(255 255 255 / .1);
   color: white;
 }
 

@@ -5,7 +5,7 @@ h1 { font-size: clamp(2rem, 6vw, 3.25rem) }
 .venue { display: flex; align-items: center; gap: .4rem }
 .briefing { max-width: 38rem; white-space: pre-line }
 .tools { margin-top: .4rem }
-.stamp { justify-self: center; padding: .4rem 1rem; border: 3px solid; border-radius: var(--radius); font-size: 1.6rem; rotate: -4deg }
+.stamp { margin-inline: auto; padding: .4rem 1rem; border: 3px solid; border-radius: var(--radius); font-size: 1.6rem; rotate: -4deg }
 
 /* The ranking is beside the tabs, or above them on a phone. */
 .workspace { display: grid; grid-template-columns: minmax(0, 1fr) 22rem; align-items: start; gap: 1.5rem 2rem }
