@@ -50,6 +50,8 @@ test "gigs are listed soonest first, until their day is over" with scenarios, te
     tab.reload()
     expect tab.texts(css("article h2")) == ["Rally", "Launch", "Wedding"]
     expect tab.texts(css(".countdown")) == ["Today", "Called off", "In 5 days"]
+    expect tab.texts(css(".stub > *")).join(" ") == "Mon 1 Mar Tue 2 Mar Sat 6 Mar"
+    expect tab.is_visible("Can you dance Saturday?")
     expect tab.count("Yes, I'm in") == 2
 
     tab.close()

@@ -112,5 +112,7 @@ test "a leader posts a gig, sees the replies, and calls it off" with scenarios, 
     tab.click("Call it off")
     hers.reload()
     expect hers.is_visible("Called off") and not hers.is_visible("No, I can't")
+    hers.visit("/gigs/new")
+    expect hers.is_visible("Only the crew's leader can do this.")
   })
 }

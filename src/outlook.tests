@@ -3,7 +3,7 @@ import test_tabs { BrowserTab, css }
 import server/scenarios { becomes_true }
 import ./account { signed_in }
 import ./gigs
-import ./gigs { gig_on }
+import ./gigs { change_gig, gig_on }
 import ./main { play }
 import ./people { invited }
 import ./replies { say }
@@ -95,5 +95,17 @@ test "a long ranking shows its top five until it's opened" with scenarios, test_
     expect tab.is_visible("Needs Bo, Ann, and Cy") and tab.is_visible("Needs 2 more dancers")
     tab.click("Show all 6")
     expect tab.texts(css(".ranking b")).last() == "Ed"
+  })
+}
+
+test "a show that's exactly as long as the slot fills it" with scenarios, test_tabs {
+  play(() => {
+    sample = sample_crew()
+    change_gig(sample.leader, sample.gig, gigs.Details { ..gig_on(6), slot_minutes: 7 })
+    for dancer in [copy sample.ann, copy sample.bo, copy sample.cy] {
+      say(dancer, sample.gig, :yes)
+    }
+
+    expect sample.di.open_tab("/gigs/{sample.gig}").is_visible("Enough to fill the slot")
   })
 }

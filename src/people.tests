@@ -40,6 +40,16 @@ test "a newcomer is in the crew from when they're let in until they're removed" 
   })
 }
 
+test "someone who is invited is in the crew until that's taken back" with scenarios {
+  play(() => {
+    leader = signed_in("leader")
+    leader.send(Server.people.invite("Ann", "ann@example.com", :dancer))
+    expect crew_names(leader) == ["Ann", "Crew leader"]
+    leader.send(Server.people.withdraw(leader.send(Server.crew.list())[0].id))
+    expect crew_names(leader) == ["Crew leader"]
+  })
+}
+
 test "a dancer can't see or change anyone's account" with scenarios {
   play(() => {
     ((ann, _), (_, bo_id)) = (invited("ann"), invited("bo"))

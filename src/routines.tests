@@ -60,10 +60,12 @@ test "a routine that makes no sense is refused, with the reason" with scenarios 
 
 test "someone who leaves is off their parts until they're brought back" with scenarios {
   play(() => {
-    (leader, (_, ann)) = (signed_in("leader"), invited("ann"))
+    (leader, (leaver, ann)) = (signed_in("leader"), invited("ann"))
     id = leader.send(Server.routines.add(routine("Kofifi", 200, [ann])))
     leader.send(Server.people.set_disabled(ann, true))
     expect leader.send(Server.routines.to_edit(id)).details.parts[0].known_by.is_empty()
+    expect leaver.send(Server.routines.add(routine("Taxi", 200, [""]))) fails e
+      and e.kind is :signed_out
     leader.send(Server.people.set_disabled(ann, false))
     expect leader.send(Server.routines.to_edit(id)).details.parts[0].known_by == [ann]
   })
@@ -108,6 +110,7 @@ test "a leader fills in a routine, and the crew sees who knows each part"
     expect hers.texts(css("dt")) == ["Lead", "Left", "Right", "Part 1"]
     expect hers.texts(css("dd > *"))
       == ["Ann", "Bo", "Bo", "No cover", "Nobody knows it", "Nobody knows it"]
+    expect hers.texts(css(".mine")) == ["Ann"]
     expect not hers.is_visible("Add a routine") and not hers.is_visible("Edit Kofifi")
   })
 }

@@ -207,3 +207,15 @@ test "a past gig shows its set lists, with nothing to edit" with scenarios, test
     expect tab.texts(css(".set-list h3")) == ["1. Solo", "2. Duet", "1. Solo"]
   })
 }
+
+test "a mark that isn't from a withdrawal says what it is from" with scenarios, test_tabs {
+  play(() => {
+    crew = booked_crew()
+    crew.leader.send(Server.people.set_disabled(id_of(crew.ann), true))
+    rewrite(crew.leader, crew.solo, routine("Solo", 65, [id_of(crew.di)]))
+    expect crew.bo.open_tab("/gigs/{crew.gig}").texts(css(".alert")) == [
+      "Main set is broken. Solo: Its parts have changed. Duet: Ann left the crew.",
+      "Encore is broken. Solo: Its parts have changed.",
+    ]
+  })
+}

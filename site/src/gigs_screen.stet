@@ -47,12 +47,12 @@ view Newcomers() {
   live count = (@everyone else []).count(is_waiting)
 
   if @count > 0 {
-    <p class="alert warning">
+    <div class="alert warning">
       <Icon name={icons.user_plus}/>
       <a href="/people">
         "{@count.with_noun("newcomer is", "newcomers are")} waiting to be let in."
       </a>
-    </p>
+    </div>
   }
 }
 

@@ -18,3 +18,5 @@ pub fn countdown(day: time.Date, today: time.Date) -> Text {
     days => "In {days} days"
   }
 }
+
+expect countdown(time.Date.from_day_number(8), time.Date.from_day_number(7)) == "Tomorrow"
