@@ -46,7 +46,9 @@ The brief is silent on these. Each has the answer that the app gives today.
 - Days and times are Soweto's. A gig is over at the midnight that ends its day, and can't be posted
   for a day that has passed.
 - Calling a gig off can't be undone.
-- An answer can be changed between yes and no, but not back to silence.
+- An answer can be changed between yes and no, but not back to silence. Changing it removes its note.
+- An answer is refused once if the gig's day, time or place has changed since it was shown.
+- The app sends no message about a gig, a mark or a change of cast. People share links on WhatsApp.
 - Silent dancers who would unlock the same minutes are ranked by how many other routines their yes
   would bring closer, and then by name. A routine that the silent dancers together couldn't complete
   isn't counted.
@@ -58,4 +60,6 @@ The brief is silent on these. Each has the answer that the app gives today.
   routine that wasn't edited meanwhile.
 - Editing a routine updates the set lists of coming gigs, and marks them if it can't be cast any more.
 - A routine can't be deleted while it's in a set list for a coming gig.
+- No two routines share a name, and nor do two of a gig's set lists. Two dancers may.
+- A routine that has broken may stay in its set list while the leader edits the rest.
 - A routine has 1 to 24 parts with different names, and lasts less than an hour.
