@@ -8,6 +8,7 @@
   --font-size: 15px;
   --font-heading: "Roboto Condensed", "Avenir Next Condensed", "Arial Narrow", "Liberation Sans Narrow", sans-serif-condensed, sans-serif;
   --ink: #1b1613;
+  --stub: light-dark(#1b1613, #3a332e);
   --red: #d8321e;
   --green: light-dark(#16733c, #4cc27d);
   --yellow: #ffc928;

@@ -1,7 +1,7 @@
 .gig { display: grid; grid-template-columns: 6rem 1fr 21rem; gap: 0; padding: 0; overflow: hidden }
 .stub {
   display: grid; place-content: center; text-align: center;
-  background: light-dark(var(--ink), #3a332e); color: white;
+  background: var(--stub); color: white;
   font-family: var(--font-heading); font-weight: 700; text-transform: uppercase; letter-spacing: .08em;
 }
 .stub b { font-size: 2.75rem; line-height: 1; letter-spacing: 0 }
