@@ -145,6 +145,7 @@ test "a past gig's lists stay as they were, whatever happens to the routines" wi
 // ## Through the page
 
 test "a leader builds a set list, sees it break, and mends it" with scenarios, test_tabs {
+  set_time_limit(2m)  // Moving a row needs a layout, so this runs in Chromium.
   play(() => {
     crew = sample_crew()
     for dancer in [copy crew.ann, copy crew.bo, copy crew.di] { say(dancer, crew.gig, :yes) }
