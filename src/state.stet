@@ -65,7 +65,16 @@ pub GigIndexes is store.Indexes<Text, Gig> {
 pub fn today(now: Moment) -> time.Date { time.date(now + 2h) }
 
 // Gigs start late and run long, so one stays open for the whole of its day.
-pub fn Gig.is_open(self, now: Moment) -> Bool { not @is_called_off and today(now) <= @details.day }
+pub fn Gig.is_open(self, now: Moment) -> Bool {
+  // Soweto's midnight is at 22:00 UTC.
+  claim if Moment.epoch() <= now < end_of_calendar {
+    result == (not @is_called_off and now < @details.day.start_of_day() + 22h)
+  }
+
+  not @is_called_off and today(now) <= @details.day
+}
+
+const end_of_calendar = (time.Date.of(9999, 12, 31) else never).start_of_day()
 
 pub type Answer = yes | no
 pub data Reply { answer: Answer, at: Moment }
@@ -100,13 +109,33 @@ pub fn State.is_open(self, gig_id: Str, now: Moment) -> Bool {
 }
 
 pub fn State.open_gig_ids(self, now: Moment) -> List<Text> {
-  coming = @gigs.all_by(it => it.start).from(today(now).start_of_day())
-  coming.keys().filter(id => @is_open(id, now))
+  claim every id: Text { result.has(id) == @is_open(id, now) }
+
+  coming = @gigs.all_by(it => it.start).from(today(now).start_of_day()).keys()
+  prove every id: Text {
+    if @gigs.row(id) is some(gig) and gig.is_open(now) {
+      today(now).start_of_day() <= gig.details.day.at(gig.details.starts)
+    }
+  } by {
+    if @gigs.row(id) is some(gig) { time.epoch_day_is_monotonic(gig.details.day, today(now)) }
+  }
+
+  coming.filter(id => @is_open(id, now))
 }
 
-// The routines that are in any of a gig's set lists.
+// Whether the routine is in any of the gig's set lists.
+pub spec fn State.lists(self, gig_id: Str, routine_id: Str) -> Bool {
+  any id: Text {
+    @set_lists.row((gig_id, id)) is some(list) and list.routine_ids.has(routine_id)
+  }
+}
+
 pub fn State.listed_routine_ids(self, gig_id: Str) -> List<Text> {
-  @set_lists.all().under(gig_id).values().flat_map(list => list.routine_ids)
+  claim every id: Text { result.has(id) == @lists(gig_id, id) }
+
+  rows = @set_lists.all().under(gig_id).to_list()
+  prove every (key, list) in rows { @set_lists.row((gig_id, key.1)) == list }
+  rows.flat_map(((_, list)) => list.routine_ids)
 }
 
 // The id of an open gig that has the routine in a set list, if there is one.
