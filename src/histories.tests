@@ -1,0 +1,320 @@
+// Plays drawn histories on the server and on plain_crew.tests, and compares them after each step.
+import calls { Edit, Seen }
+import random
+import server/scenarios { TestClient, kill, move_clock, start }
+import ./account { signed_in }
+import ./agenda
+import ./gigs
+import ./gigs { call_gig_off, gig_on }
+import ./main { play }
+import ./outlook
+import ./outlook { Prospect, Spot }
+import ./people
+import ./people { invited }
+import ./plain_crew { Dance, Event, Knowing, PlainCrew, Slot, Who, most_filled, without }
+import ./replies { say }
+import ./routines
+import ./routines { rewrite, routine }
+import ./set_lists
+import ./set_lists { Plan, ShownSetList }
+import ./swaps
+
+type Step =
+  | answer(Event, Who, is_yes: Bool)
+  | record(Dance, Knowing)
+  | delete_routine(Dance)
+  | save_list(Event, Slot, List<Dance>)
+  | delete_list(Event, Slot)
+  | choose(Event, Dance, part: Int, Who)
+  | remove_or_return(Who)
+  | call_off(Event)
+  | next_day
+  | crash
+
+test "after any history the server agrees with a plain model, and everyone can pull out" (seed: u32)
+    with scenarios {
+  set_time_limit(2m)
+  play(() => {
+    var rng = random.new(seed), run = booked_run()
+    for _ in 0..30 { run.take_step(any_step(edit rng, run.model)) }
+    for event in Event.all {
+      for who in run.model.coming(event) { run.take_step(:answer(event, who, false)) }
+    }
+  })
+}
+
+// The weights keep set lists close to breaking, and gigs open for most of a history.
+fn any_step(edit rng: random.Rng, model: PlainCrew) -> Step {
+  (event, who) = (Event.all[rng.below(3)], Who.all[rng.below(4)])
+  (dance, slot) = (Dance.all[rng.below(4)], Slot.all[rng.below(2)])
+  match rng.below(40) {
+    0..=11 => :answer(event, who, rng.below(5) < 3)
+    12..=16 => :record(dance, List.filled_by(1 + rng.below(3), _ => some_of(edit rng, Who.all)))
+    17..=18 => :delete_routine(dance)
+    19..=23 => :save_list(event, slot, some_of(edit rng, Dance.all))
+    24..=25 => :delete_list(event, slot)
+    26..=33 => :choose(event, dance, rng.below(model.routines.get(dance)?.size else 1), who)
+    34..=36 => :remove_or_return(model.removed.keys().first() else who)
+    37 => :call_off(event)
+    38 => :next_day
+    else => :crash
+  }
+}
+
+fn some_of<T: Copy + Owned>(edit rng: random.Rng, all: [T]) -> List<T> {
+  var chosen: List<T> = all
+  rng.shuffle(edit chosen)
+  chosen.truncate(rng.below(all.size + 1))
+  chosen
+}
+
+// ## Taking a step
+
+// `lists` has each gig's set lists as they were after the last step.
+type Run {
+  leader: TestClient,
+  dancers: List<TestClient>,
+  dancer_ids: List<Text>,
+  gig_ids: List<Text>,
+  routine_ids: List<Text> = ["none", "none", "none", "none"],
+  lists: List<List<ShownSetList>> = [[], [], []],
+  model: PlainCrew = PlainCrew {},
+}
+
+// Each gig has a set list, and someone who is still silent.
+fn booked_run() -> Run {
+  (leader, joined) = (signed_in("leader"), Who.all.map(who => invited(who.name)))
+  var run = Run {
+    leader,
+    dancers: joined.map(it => it.0),
+    dancer_ids: joined.map(it => it.1),
+    gig_ids: Event.all.map(it => leader.send(Server.gigs.post(gig_on(it.day_in_march())))),
+  }
+
+  run.apply(:record(:duet, [[:ann, :bo, :cy], [:ann, :di]]))
+  run.apply(:record(:kofifi, [[:ann, :bo], [:bo, :cy, :di], [:cy, :di]]))
+  run.apply(:record(:solo, [[:bo, :cy]]))
+  run.apply(:record(:taxi, [[:ann], [:bo], [:cy, :di], [:cy, :di]]))
+  for event in Event.all {
+    for who in without(Who.all, Who.all[Int(event) + 1]) { run.apply(:answer(event, who, true)) }
+    run.take_step(:save_list(event, :main, [:solo, :kofifi, :duet]))
+  }
+
+  run
+}
+
+fn Run.take_step(edit self, step: Step) {
+  @apply(step)
+  for event in Event.all {
+    lists = @leader.send(Server.set_lists.of_gig(@gig_ids[Int(event)]))
+    if @model.is_open(event) {
+      @check_lists(event, lists)
+      @check_casts_kept(event, lists, step)
+      @check_outlook(event)
+    } else {
+      expect lists == @lists[Int(event)]
+      expect @leader.send(Server.outlook.of_gig(@gig_ids[Int(event)])) is none
+    }
+
+    @lists[Int(event)] = lists
+  }
+
+  @check_agenda()
+}
+
+// The server has to accept the step exactly when the model does.
+fn Run.apply(edit self, step: Step) {
+  match step {
+    :answer(event, who, is_yes) => {
+      (dancer, gig_id) = (@dancers[Int(who)], @gig_ids[Int(event)])
+      is_saved = is_accepted(() => say(dancer, gig_id, if is_yes { :yes } else { :no }))
+      expect is_saved == (@model.is_open(event) and not @model.removed.has(who))
+      if is_saved { @model.said_yes[(event, who)] = is_yes }
+    }
+    :record(dance, knowing) => @record(dance, knowing)
+    :delete_routine(dance) => {
+      is_deleted = is_accepted(() => {
+        shown = @leader.send(Server.routines.to_edit(@routine_ids[Int(dance)]))
+        @leader.send(Server.routines.delete(Seen.of(shown)))
+      })
+
+      is_needed = Event.all.any(event => @model.is_open(event) and @model.is_listed(event, dance))
+      expect is_deleted == (@model.routines.has(dance) and not is_needed)
+      if is_deleted { _ = @model.routines.swap_remove(dance) }
+    }
+    :save_list(event, slot, dances) => @save_list(event, slot, dances)
+    :delete_list(event, slot) => {
+      shown = list_in(@lists[Int(event)], slot) else return
+      is_deleted = is_accepted(() => @leader.send(Server.set_lists.delete(Seen.of(shown.saved))))
+      expect is_deleted == @model.is_open(event)
+      if is_deleted { _ = @model.set_lists.swap_remove((event, slot)) }
+    }
+    :choose(event, dance, part, who) => {
+      (gig_id, routine_id) = (@gig_ids[Int(event)], @routine_ids[Int(dance)])
+      choice = Server.swaps.make(gig_id, routine_id, part, @dancer_ids[Int(who)])
+      is_in_play = @model.is_open(event) and @model.is_listed(event, dance)
+      is_made = is_accepted(() => @leader.send(choice))
+      expect is_made == (is_in_play and @model.can_take(event, dance, part, who))
+      lists = @leader.send(Server.set_lists.of_gig(gig_id))
+      if is_made { expect @cast_in(lists, dance)?.get(part) == some(some(who)) }
+    }
+    :remove_or_return(who) => {
+      is_leaving = not @model.removed.has(who)
+      @leader.send(Server.people.set_disabled(@dancer_ids[Int(who)], is_leaving))
+      if is_leaving {
+        @model.removed.add(who)
+      } else {
+        _ = @model.removed.swap_remove(who)
+        @dancers[Int(who)] = signed_in(who.name)
+      }
+    }
+    :call_off(event) => {
+      is_off = is_accepted(() => call_gig_off(@leader, @gig_ids[Int(event)]))
+      expect is_off == @model.is_open(event)
+      if is_off { @model.called_off.add(event) }
+    }
+    :next_day => {
+      move_clock(24h)
+      @model.day_in_march += 1
+    }
+    :crash => {
+      kill()
+      start([])
+    }
+  }
+}
+
+// A broken rule or a panic doesn't count as a refusal.
+fn is_accepted(send: fn() fails calls.CallError) -> Bool {
+  send() catch e {
+    expect e.kind is :invalid | :not_found | :signed_out
+    return false
+  }
+
+  true
+}
+
+fn Run.record(edit self, dance: Dance, knowing: Knowing) {
+  in_crew = knowing.map(part => part.filter(who => not @model.removed.has(who)))
+  parts = in_crew.map(part => part.map(who => @dancer_ids[Int(who)]).join(" "))
+  details = routine(dance.name, dance.seconds(), parts.map(it => it[..]))
+  if @model.routines.has(dance) {
+    rewrite(@leader, @routine_ids[Int(dance)], details)
+  } else {
+    @routine_ids[Int(dance)] = @leader.send(Server.routines.add(details))
+  }
+
+  @model.routines[dance] = in_crew
+}
+
+fn Run.save_list(edit self, event: Event, slot: Slot, dances: List<Dance>) {
+  gig_id = @gig_ids[Int(event)]
+  plan = Plan { name: slot.name, routine_ids: dances.map(it => @routine_ids[Int(it)]) }
+  is_saved = is_accepted(() => if list_in(@lists[Int(event)], slot)?.saved is some(saved) {
+    _ = @leader.send(Server.set_lists.update(gig_id, saved.id, Edit.of(saved.plan, plan)))
+  } else {
+    _ = @leader.send(Server.set_lists.add(gig_id, plan))
+  })
+
+  had: List<Dance> = @model.set_lists.get((event, slot)) else []
+  may_list = dances.all(it => had.has(it) or @model.can_dance(it, @model.coming(event)))
+  expect is_saved == (@model.is_open(event) and not dances.is_empty() and may_list)
+  if is_saved { @model.set_lists[(event, slot)] = dances }
+}
+
+// ## Comparing what's shown
+
+fn list_in(lists: [ShownSetList], slot: Slot) -> ShownSetList? {
+  lists.first_where(list => list.saved.plan.name == slot.name)
+}
+
+fn cast_of(spots: [Spot]) -> List<Who?> {
+  spots.map(spot => spot.dancer.map(it => Who.from_name(it.name) else never))
+}
+
+fn Run.cast_in(self, lists: [ShownSetList], dance: Dance) -> List<Who?>? {
+  numbers = lists.flat_map(list => list.numbers)
+  numbers.first_where(it => it.routine_id == @routine_ids[Int(dance)]).map(it => cast_of(it.spots))
+}
+
+fn Run.check_cast(self, event: Event, dance: Dance, spots: [Spot]) {
+  parts = @model.routines.get(dance) else never
+  expect @model.allows(event, dance, cast_of(spots))
+  expect spots.count(spot => spot.dancer is not none) == most_filled(parts, @model.coming(event))
+}
+
+fn Run.check_lists(self, event: Event, lists: [ShownSetList]) {
+  coming = @model.coming(event)
+  expect lists.size == @model.set_lists.count((key, _) => key.0 == event)
+  for slot in Slot.all {
+    dances = @model.set_lists.get((event, slot)) else continue
+    list = list_in(lists, slot) else never
+    expect list.numbers.map(it => it.title) == dances.map(it => Text(it.name))
+    expect list.is_broken == dances.any(it => not @model.can_dance(it, coming))
+    for at, number in list.numbers {
+      expect number.is_broken == not @model.can_dance(dances[at], coming)
+      @check_cast(event, dances[at], number.spots)
+    }
+  }
+}
+
+// A full cast stays as it is while it still can, unless the leader chooses otherwise.
+fn Run.check_casts_kept(self, event: Event, lists: [ShownSetList], step: Step) {
+  for dance in Dance.all {
+    if step is :choose(at, chosen, _, _) and at == event and chosen == dance { continue }
+    (earlier, cast) =
+      (@cast_in(@lists[Int(event)], dance) else continue, @cast_in(lists, dance) else continue)
+    if not earlier.has(none) and @model.allows(event, dance, earlier) { expect cast == earlier }
+  }
+}
+
+fn Run.check_outlook(self, event: Event) {
+  shown = @leader.send(Server.outlook.of_gig(@gig_ids[Int(event)])) else never
+  (coming, silent) = (@model.coming(event), @model.silent(event))
+  expect shown.ready_seconds == @model.show_seconds(coming)
+  expect shown.best_seconds == @model.show_seconds(coming + silent)
+
+  // The leader never answers, and knows no parts.
+  gains =
+    silent.map(who => (Text(who.name), @model.show_seconds(coming + [who]) - shown.ready_seconds))
+  ranking = shown.ranking.map(it => (it.dancer.name, it.extra_seconds))
+  expect ranking.sorted() == (gains + [(Text("Crew leader"), 0)]).sorted()
+  expect ranking == ranking.sorted_by(it => -it.1)
+
+  dances = Dance.all.filter(it => @model.routines.has(it))
+  expect shown.routines.map(it => it.title) == dances.map(it => Text(it.name))
+  for at, dance in dances {
+    prospect: Prospect = if @model.can_dance(dance, coming) {
+      :ready
+    } else if @model.can_dance(dance, coming + silent) {
+      :possible
+    } else {
+      :out_of_reach
+    }
+
+    expect shown.routines[at].prospect == prospect
+    @check_cast(event, dance, shown.routines[at].spots)
+  }
+}
+
+// The first screen, as one of the dancers sees it.
+fn Run.check_agenda(self) {
+  who = @model.members().first() else return
+  items = @dancers[Int(who)].send(Server.agenda.coming()).items
+  for event in Event.all.filter(it => @model.is_open(it)) {
+    item = items.first_where(it => it.gig.id == @gig_ids[Int(event)]) else never
+    (coming, lists) = (@model.coming(event), @lists[Int(event)])
+    expect (item.yes_count, item.silent_count) == (coming.size, @model.silent(event).size + 1)
+    expect item.ready_seconds == @model.show_seconds(coming)
+    expect item.broken_lists == names_of(lists.filter(it => it.is_broken))
+
+    at_risk = Dance.all.filter(
+      it => @model.can_dance(it, coming) and not @model.can_dance(it, without(coming, who))
+    )
+    relying = lists.filter(list => at_risk.any(it => @cast_in([list], it) is not none))
+    expect item.stakes.would_break == names_of(relying)
+    expect item.stakes.extra_seconds == @model.show_seconds(coming + [who]) - item.ready_seconds
+  }
+}
+
+fn names_of(lists: [ShownSetList]) -> List<Text> { lists.map(it => Text(it.saved.plan.name)) }
