@@ -52,6 +52,13 @@ pub fn with_choice(
   recast(Lineup { ..lineup, places: places_for(parts, cast) }, routine, yeses)
 }
 
+// If the clock is set back, a gig can reopen after one of its routines was deleted. That routine
+// can't be danced, so every part is a gap.
+fn vacated(lineup: Lineup) -> Lineup {
+  places = lineup.places.map(place => Place { ..place, dancer_id: none })
+  Lineup { ..lineup, places, missed_ids: [] }
+}
+
 // Parts are matched by id, since the routine may have been edited.
 fn dancers_in(places: [Place], parts: [Part]) -> Cast {
   parts.map(part => places.first_where(place => place.part_id == part.id)?.dancer_id)
@@ -90,9 +97,12 @@ fn recast_all(edit db: State, gig_id: Str, routine_ids: [Text], yeses: [Text]) {
   for at, id in routine_ids {
     invariant every i in 0..at { has_true_mark(db, gig_id, routine_ids[i], yeses) }
 
-    routine = db.routines.get(id) else continue
     earlier = db.lineups.get((gig_id, id))
-    lineup = recast(earlier, routine, yeses)
+    lineup = match db.routines.get(id) {
+      some(routine) => recast(earlier, routine, yeses)
+      none => vacated(earlier else continue)
+    }
+
     if earlier != lineup { db.lineups.put((gig_id, id), lineup) }
   }
 }

@@ -101,9 +101,8 @@ fn guard_set_lists(before: State, after: State, edit tx: saved_state.Tx) {
 fn has_true_marks(db: State, gig_id: Str) -> Bool {
   yeses = db.yeses(gig_id)
   db.listed_routine_ids(gig_id).all(id => {
-    // If the clock is set back, a gig can reopen after one of its routines was deleted.
-    routine = db.routines.get(id) else return true
-    lineup = db.lineups.get((gig_id, id)) else return false
+    lineup = db.lineups.get((gig_id, id)) else return not db.routines.has(id)
+    routine = db.routines.get(id) else return lineups.is_broken(lineup)
     lineups.is_broken(lineup) != casting.is_playable(routine.parts, yeses)
       and lineup.places.filter_map(place => place.dancer_id).all(dancer => yeses.has(dancer))
   })

@@ -1,6 +1,6 @@
 import tasks
 import test_tabs { css }
-import server/scenarios { TestClient, becomes_true, kill, start, wait }
+import server/scenarios { TestClient, becomes_true, kill, move_clock, start, wait }
 import ./gigs
 import ./gigs { call_gig_off, gig_on }
 import ./main { play }
@@ -139,6 +139,19 @@ test "a past gig's lists stay as they were, whatever happens to the routines" wi
     rewrite(crew.leader, crew.duet, routine("Trio", 200, ["", "", ""]))
     crew.leader.send(Server.people.set_disabled(id_of(crew.ann), true))
     expect lists_of(crew) == as_danced
+  })
+}
+
+test "a deleted routine marks its lists, if the clock is set back and reopens the gig"
+    with scenarios {
+  play(() => {
+    crew = booked_crew()
+    move_clock(144h)
+    delete_routine(crew.leader, crew.solo)
+    move_clock(-144h)
+    say(crew.bo, crew.gig, :no)
+    expect marks(crew) == [true, true]
+    expect lists_of(crew)[1].numbers[0].spots.map(spot => spot.dancer) == [none]
   })
 }
 
