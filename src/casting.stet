@@ -37,6 +37,20 @@ pub fn is_playable(parts: [Part], available: [Text]) -> Bool {
   best_cast(parts, available).all(dancer => dancer is not none)
 }
 
+// Tests a cast without searching, for the guard on saved lineups.
+pub fn passes_as_sound(cast: [Text?], parts: [Part], available: [Text]) -> Bool {
+  claim result == is_sound(cast, parts, available)
+
+  if cast.size != parts.size { return false }
+  for part, taken in cast {
+    dancer = taken else continue
+    if not available.has(dancer) or not parts[part].known_by.has(dancer) { return false }
+    if cast[..part].has(taken) { return false }
+  }
+
+  true
+}
+
 // Whether the routine is playable, and wouldn't be without this dancer.
 pub fn depends_on(parts: [Part], available: [Text], dancer: Str) -> Bool {
   is_playable(parts, available) and not is_playable(parts, available.filter(it => it != dancer))

@@ -1,17 +1,29 @@
 // Who dances each part of a routine that's in a set list. A lineup is saved, so that dancers keep
 // their parts as replies come in, and a past gig keeps its record when the routine changes.
+import server/store
 import ./casting { Cast, Part, best_cast, can_be_cast, gap_count, gaps_in, is_sound }
-import ./state { Lineup, Place, Routine, State }
+import ./state { Lineup, Place, Routine, RoutineIndexes, State }
 
 pub fn cast_of(lineup: Lineup) -> Cast { lineup.places.map(place => place.dancer_id) }
 
 // This is the mark. A set list is broken if any of its routines' lineups is.
-pub fn is_broken(lineup: Lineup) -> Bool { lineup.places.any(place => place.dancer_id is none) }
+pub fn is_broken(lineup: Lineup) -> Bool {
+  lineup.places.is_empty() or lineup.places.any(place => place.dancer_id is none)
+}
+
+// Whether the lineup has the routine's parts, a sound cast and a true mark.
+pub spec fn is_true_to(lineup: Lineup, routine: Routine, yeses: [Text]) -> Bool {
+  is_sound(cast_of(lineup), routine.parts, yeses)
+    and is_broken(lineup) == not can_be_cast(routine.parts, yeses)
+    and every i in 0..routine.parts.size {
+      lineup.places[i].part_id == routine.parts[i].id
+        and lineup.places[i].part == routine.parts[i].name
+    }
+}
 
 // Casts the routine from those who have said yes, staying close to the `earlier` lineup.
 pub fn recast(earlier: Lineup?, routine: Routine, yeses: [Text]) -> Lineup {
-  claim is_sound(cast_of(result), routine.parts, yeses)
-  claim is_broken(result) == not can_be_cast(routine.parts, yeses)
+  claim is_true_to(result, routine, yeses)
 
   old_places: List<Place> = earlier?.places else []
   cast = best_cast(routine.parts, yeses, dancers_in(old_places, routine.parts))
@@ -33,10 +45,7 @@ pub fn with_choice(
   part_id: Int,
   dancer_id: Text,
 ) -> Lineup? {
-  claim if result is some(changed) {
-    is_sound(cast_of(changed), routine.parts, yeses)
-      and is_broken(changed) == not can_be_cast(routine.parts, yeses)
-  }
+  claim if result is some(changed) { is_true_to(changed, routine, yeses) }
 
   at = try routine.parts.find_where(part => part.id == part_id)
   if not routine.parts[at].known_by.has(dancer_id) or not yeses.has(dancer_id) { return none }
@@ -55,6 +64,8 @@ pub fn with_choice(
 // If the clock is set back, a gig can reopen after one of its routines was deleted. That routine
 // can't be danced, so every part is a gap.
 fn vacated(lineup: Lineup) -> Lineup {
+  claim is_vacant(result)
+
   places = lineup.places.map(place => Place { ..place, dancer_id: none })
   Lineup { ..lineup, places, missed_ids: [] }
 }
@@ -78,38 +89,72 @@ fn still_missed(dancer_ids: [Text], parts: [Part], yeses: [Text]) -> List<Text> 
   dancer_ids.filter(id => not yeses.has(id) and gap_count(parts, yeses + [id]) < gaps)
 }
 
-// Brings the lineups of every open gig up to date. It's added to each change, so that no mutation
-// can forget to mark a set list.
-pub fn refresh(edit db: State, now: Moment) {
-  for gig_id in db.open_gig_ids(now) {
-    listed = db.listed_routine_ids(gig_id)
-    for key in db.lineups.all().under(gig_id).keys() {
-      if not listed.has(key.1) { db.lineups.remove(key) }
-    }
+pub fn is_vacant(lineup: Lineup) -> Bool { lineup.places.all(place => place.dancer_id is none) }
 
-    recast_all(edit db, gig_id, listed, db.yeses(gig_id))
+// Whether the saved lineup of each routine in the gig's set lists is true to the replies.
+pub spec fn is_up_to_date(db: State, gig_id: Str) -> Bool {
+  every id: Text {
+    if db.lists(gig_id, id) {
+      is_right(db.lineups.row((gig_id, id)), db.routines.row(id), db.yeses(gig_id))
+    }
   }
 }
 
-fn recast_all(edit db: State, gig_id: Str, routine_ids: [Text], yeses: [Text]) {
-  claim every id in routine_ids { has_true_mark(db, gig_id, id, yeses) }
+pub spec fn is_right(saved: Lineup?, routine: Routine?, yeses: [Text]) -> Bool {
+  lineup = saved else return routine is none
+  if routine is some(found) { is_true_to(lineup, found, yeses) } else { is_vacant(lineup) }
+}
 
-  for at, id in routine_ids {
-    invariant every i in 0..at { has_true_mark(db, gig_id, routine_ids[i], yeses) }
+// Brings the lineups of every open gig up to date. It's added to each change, so that no mutation
+// can forget to mark a set list.
+pub fn refresh(edit db: State, now: Moment) {
+  claim every gig_id: Text {
+    if db.is_open(gig_id, now) { is_up_to_date(db, gig_id) }
+  }
 
-    earlier = db.lineups.get((gig_id, id))
-    lineup = match db.routines.get(id) {
+  claim every key: (Text, Text) {
+    db.is_open(key.0, now) or identical(db.lineups.row(key), (old db).lineups.row(key))
+  }
+
+  open_ids = db.open_gig_ids(now)
+  for at, gig_id in open_ids {
+    invariant every i in 0..at { is_up_to_date(db, open_ids[i]) }
+    invariant every key: (Text, Text) {
+      open_ids.has(key.0) or identical(db.lineups.row(key), (old db).lineups.row(key))
+    }
+
+    (listed, yeses) = (db.listed_routine_ids(gig_id), db.yeses(gig_id))
+    refresh_gig(edit db.lineups, db.routines, gig_id, listed, yeses)
+  }
+}
+
+fn refresh_gig(
+  edit saved: store.Table<(Text, Text), Lineup>,
+  routines: store.Table<Text, Routine, store.InMemory, RoutineIndexes>,
+  gig_id: Str,
+  listed: [Text],
+  yeses: [Text],
+) {
+  claim every id in listed { is_right(saved.row((gig_id, id)), routines.row(id), yeses) }
+  claim every key: (Text, Text) {
+    key.0 == gig_id or identical(saved.row(key), (old saved).row(key))
+  }
+
+  for key in saved.all().under(gig_id).keys() {
+    if not listed.has(key.1) { saved.remove(key) }
+  }
+
+  for at, id in listed {
+    invariant every i in 0..at {
+      is_right(saved.row((gig_id, listed[i])), routines.row(listed[i]), yeses)
+    }
+
+    earlier = saved.get((gig_id, id))
+    lineup = match routines.get(id) {
       some(routine) => recast(earlier, routine, yeses)
       none => vacated(earlier else continue)
     }
 
-    if earlier != lineup { db.lineups.put((gig_id, id), lineup) }
-  }
-}
-
-spec fn has_true_mark(db: State, gig_id: Str, routine_id: Str, yeses: [Text]) -> Bool {
-  if db.routines.row(routine_id) is some(routine) {
-    db.lineups.row((gig_id, routine_id)) is some(lineup)
-      and is_broken(lineup) == not can_be_cast(routine.parts, yeses)
+    if earlier != lineup { saved.put((gig_id, id), lineup) }
   }
 }

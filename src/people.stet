@@ -23,6 +23,7 @@ pub fn add_first_leader() {
     database,
     Role.leader.rank(),
     (draft, leader) => {
+      if draft.tx.role < Role.leader.rank() { panic("the first leader adds themselves") }
       draft.state.names.insert(leader.id, "Crew leader")
       draft.state.crew.insert(leader.id, draft.tx.now)
     },

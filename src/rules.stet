@@ -6,7 +6,15 @@ pub State is saved_state.Stored {
   keeps_jobs = true
   staff_role = Role.leader.rank()  // The lowest rank for an export that takes `Staff`.
 
-  fn add_to_change(_before: State, edit after: State, edit tx: saved_state.Tx) {
+  fn add_to_change(before: State, edit after: State, edit tx: saved_state.Tx) {
+    // This rule comes before the refresh, which may move dancers after anyone's change.
+    same_lineups = after.lineups.all_changes(before.lineups, (_, _, _) => false)
+    kept_lineups = tx.keeps_rule(
+      "only a leader chooses who dances a part",
+      same_lineups or tx.role >= Role.leader.rank(),
+    )
+    proved require kept_lineups
+
     lineups.refresh(edit after, tx.now)
   }
 
@@ -18,10 +26,12 @@ pub State is saved_state.Stored {
     is_leader = tx.role >= Role.leader.rank()
 
     only_own_name = names.all_changes(before.names, (id, _, _) => id == tx.user_id)
-    tx.guard_rule("only a leader sets someone else's name", only_own_name or is_leader)
+    kept_names = tx.keeps_rule("only a leader sets someone else's name", only_own_name or is_leader)
+    proved require kept_names
 
     same_crew = crew.all_changes(before.crew, (_, _, _) => false)
-    tx.guard_rule("only a leader changes who is in the crew", same_crew or is_leader)
+    kept_crew = tx.keeps_rule("only a leader changes who is in the crew", same_crew or is_leader)
+    proved require kept_crew
 
     same_routines = routines.all_changes(before.routines, (_, _, _) => false)
     kept_routines = tx.keeps_rule("only a leader changes a routine", same_routines or is_leader)
@@ -60,7 +70,22 @@ pub State is saved_state.Stored {
       tx.keeps_rule("a closed gig never changes", changes_only_open_gigs(before, after, tx.now))
     proved require kept_history
 
-    guard_set_lists(before, after, edit tx)
+    kept_playable = tx.keeps_rule(
+      "only a playable routine is added to a set list",
+      adds_only_playable(before, after),
+    )
+    proved require kept_playable
+
+    deletes_none_listed = routines.all_changes(before.routines, (id, _, routine) => {
+      routine is not none or after.gig_that_lists(id, tx.now) is none
+    })
+
+    kept_listed = tx.keeps_rule("a routine in a coming set list isn't deleted", deletes_none_listed)
+    proved require kept_listed
+
+    kept_marks =
+      tx.keeps_rule("a coming set list's casts and marks are true", has_true_lineups(after, tx.now))
+    proved require kept_marks
   }
 }
 
@@ -69,10 +94,14 @@ fn changes_only_open_gigs(before: State, after: State, now: Moment) -> Bool {
     and after.replies.all_changes(before.replies, (key, _, _) => before.is_open(key.0, now))
     and after.notes.all_changes(before.notes, (key, _, _) => before.is_open(key.0, now))
     and after.set_lists.all_changes(before.set_lists, (key, _, _) => before.is_open(key.0, now))
+    and after.lineups.all_changes(
+      before.lineups,
+      (key, _, _) => before.is_open(key.0, now) or after.is_open(key.0, now),
+    )
 }
 
-fn guard_set_lists(before: State, after: State, edit tx: saved_state.Tx) {
-  adds_only_playable = after.set_lists.all_changes(before.set_lists, (key, old_list, new_list) => {
+fn adds_only_playable(before: State, after: State) -> Bool {
+  after.set_lists.all_changes(before.set_lists, (key, old_list, new_list) => {
     had: List<Text> = old_list?.routine_ids else []
     list = new_list else return true
     list.routine_ids.all(
@@ -81,29 +110,27 @@ fn guard_set_lists(before: State, after: State, edit tx: saved_state.Tx) {
           and casting.is_playable(routine.parts, after.yeses(key.0)))
     )
   })
-
-  tx.guard_rule("only a playable routine is added to a set list", adds_only_playable)
-
-  keeps_listed = after.routines.all_changes(before.routines, (id, _, routine) => {
-    routine is not none or after.gig_that_lists(id, tx.now) is none
-  })
-
-  tx.guard_rule("a routine in a coming set list isn't deleted", keeps_listed)
-
-  keeps_old_lineups =
-    after.lineups.all_changes(before.lineups, (key, _, _) => before.is_open(key.0, tx.now))
-  tx.guard_rule("a closed gig's lineups never change", keeps_old_lineups)
-
-  marks_are_true = after.open_gig_ids(tx.now).all(id => has_true_marks(after, id))
-  tx.guard_rule("a set list is marked exactly when it can't be danced", marks_are_true)
 }
 
-fn has_true_marks(db: State, gig_id: Str) -> Bool {
-  yeses = db.yeses(gig_id)
-  db.listed_routine_ids(gig_id).all(id => {
-    lineup = db.lineups.get((gig_id, id)) else return not db.routines.has(id)
-    routine = db.routines.get(id) else return lineups.is_broken(lineup)
-    lineups.is_broken(lineup) != casting.is_playable(routine.parts, yeses)
-      and lineup.places.filter_map(place => place.dancer_id).all(dancer => yeses.has(dancer))
+fn has_true_lineups(db: State, now: Moment) -> Bool {
+  claim result == every gig_id: Text {
+    if db.is_open(gig_id, now) { lineups.is_up_to_date(db, gig_id) }
+  }
+
+  db.open_gig_ids(now).all(gig_id => {
+    yeses = db.yeses(gig_id)
+    db.listed_routine_ids(gig_id)
+      .all(id => is_true_lineup(db.lineups.get((gig_id, id)), db.routines.get(id), yeses))
   })
+}
+
+fn is_true_lineup(saved: Lineup?, listed: Routine?, yeses: [Text]) -> Bool {
+  claim result == lineups.is_right(saved, listed, yeses)
+
+  lineup = saved else return listed is none
+  routine = listed else return lineups.is_vacant(lineup)
+  casting.passes_as_sound(lineups.cast_of(lineup), routine.parts, yeses)
+    and lineups.is_broken(lineup) != casting.is_playable(routine.parts, yeses)
+    and lineup.places.map(it => (it.part_id, it.part))
+      == routine.parts.map(it => (it.id, Text(it.name)))
 }

@@ -125,13 +125,11 @@ test "a routine in a coming set list isn't deleted" {
   expect rule_broken_by("lindi", next_week, db => db.routines.remove("ann's")) == ""
 }
 
-// `run_rules` would refresh the lineups first, as every real change does, so this skips it.
+// `run_rules` would refresh the lineups first, as every real change does, so this calls the rule.
 fn passes_without_refresh(make_edit: fn(edit State)) -> Bool {
-  before = sample_state()
-  var after = copy before, tx = saved_state.fake_tx("ann", monday)
+  var after = sample_state()
   make_edit(edit after)
-  guard_set_lists(before, after, edit tx)
-  tx.broken_rule is none
+  has_true_lineups(after, monday)
 }
 
 test "a withdrawal isn't saved without its mark" {
@@ -144,4 +142,43 @@ test "a set list that can be danced isn't marked" {
   marked = lineups.recast(none, solo_for("ann"), [])
   expect not passes_without_refresh(db => db.lineups.put(("bash", "ann's"), marked))
   expect passes_without_refresh(db => db.crew.remove("bo"))
+}
+
+// The duet can be danced only with Bo first and Ann second.
+fn passes_with_duet(dancer_ids: [Str], part_ids: [Int] = [0, 1]) -> Bool {
+  passes_without_refresh(db => {
+    parts = parts_known_by(["ann bo cy lindi", "ann"])
+    db.routines.put("ann's", Routine { title: "Duet", seconds: 60, parts })
+    for id in ["bo", "cy"] { db.replies.put(("bash", id), reply(:yes)) }
+    places = List.filled_by(dancer_ids.size, i => Place {
+      part_id: part_ids[i],
+      part: "Part {i + 1}",
+      dancer_id: Text(dancer_ids[i]),
+    })
+
+    db.lineups.put(("bash", "ann's"), Lineup { title: "Duet", seconds: 60, places, missed_ids: [] })
+  })
+}
+
+test "a saved cast has each part, with its own dancer who knows it and has said yes" {
+  expect passes_with_duet(["bo", "ann"])
+  expect not passes_with_duet(["ann", "bo"])  // Bo doesn't know the part.
+  expect not passes_with_duet(["ann", "ann"])
+  expect not passes_with_duet(["lindi", "ann"])  // Lindi is silent.
+  expect not passes_with_duet(["cy", "ann"])     // Cy isn't in the crew.
+  expect not passes_with_duet(["bo"])
+  expect not passes_with_duet(["bo", "ann"], part_ids: [1, 0])
+}
+
+test "a listed routine has a lineup, which is empty if the routine is gone" {
+  expect not passes_without_refresh(db => db.lineups.remove(("bash", "ann's")))
+  expect not passes_without_refresh(db => db.routines.remove("ann's"))
+}
+
+test "only a leader chooses who dances a part" {
+  chosen = lineups.recast(none, solo_for("bo"), ["bo"])
+  choosing = rule_broken_by(each("ann", "bo"), db => db.lineups.put(("bash", "ann's"), chosen))
+  expect choosing.contains("who dances a part")
+  expect rule_broken_by("ann", db => db.lineups.remove(("bash", "ann's"))).contains("who dances")
+  expect rule_broken_by("lindi", db => db.lineups.put(("bash", "ann's"), chosen)) == ""
 }
