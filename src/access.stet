@@ -91,7 +91,14 @@ pub fn silent(db: State, viewer: Viewer, gig_id: Str) -> List<Text> {
 
 // A gig's set lists and their ids, the oldest first.
 pub fn set_lists(db: State, _viewer: Viewer, gig_id: Str) -> List<(Text, SetList)> {
-  db.set_lists.all().under(gig_id).map(row => (row.key().1, row.value()))
+  claim every (id, list) in result { db.set_lists.row((gig_id, id)) == list }
+  claim every id: Text {
+    if db.set_lists.row((gig_id, id)) is not none {
+      any row in result { row.0 == id }
+    }
+  }
+
+  db.set_lists.all().under(gig_id).to_list().map(((key, list)) => (key.1, list))
 }
 
 pub fn set_list(db: State, _viewer: Viewer, gig_id: Str, id: Str) -> SetList {

@@ -4,7 +4,7 @@ import unicode
 import server/backend { Staff, Tx, User }
 import ./access { Viewer }
 import ./account
-import ./casting { is_playable }
+import ./casting { can_be_cast, is_playable, is_sound }
 import ./lineups
 import ./outlook { Spot }
 import ./repeats { has_repeats }
@@ -30,18 +30,32 @@ pub data Number {
 pub data ShownSetList { saved: SavedPlan, numbers: List<Number>, is_broken: Bool }
 
 export query of_gig(user: User, db: State, gig_id: Text) -> List<ShownSetList> {
+  claim if succeeds { shows_each_list(db, gig_id, result) }
+
   all_for(db, access.viewer(db, user), gig_id)
 }
 
 pub fn all_for(db: State, viewer: Viewer, gig_id: Str) -> List<ShownSetList> {
-  access.set_lists(db, viewer, gig_id).map(((id, list)) => {
-    numbers = list.routine_ids.map(it => number_for(db, viewer, gig_id, it))
-    is_broken = numbers.any(number => number.is_broken)
-    ShownSetList { saved: SavedPlan { gig_id, id, plan: plan_of(list) }, numbers, is_broken }
-  })
+  claim if succeeds { shows_each_list(db, gig_id, result) }
+
+  access.set_lists(db, viewer, gig_id).map(((id, list)) => shown(db, viewer, gig_id, id, list))
+}
+
+fn shown(db: State, viewer: Viewer, gig_id: Str, id: Str, list: SetList) -> ShownSetList {
+  claim if succeeds { result.saved.id == id }
+  claim if succeeds and db.set_lists.row((gig_id, id)) == list { is_true_list(db, gig_id, result) }
+
+  numbers = list.routine_ids.map(it => number_for(db, viewer, gig_id, it))
+  is_broken = numbers.any(number => number.is_broken)
+  ShownSetList { saved: SavedPlan { gig_id, id, plan: plan_of(list) }, numbers, is_broken }
 }
 
 fn number_for(db: State, viewer: Viewer, gig_id: Str, routine_id: Str) -> Number {
+  claim if succeeds { result.routine_id == routine_id }
+  claim if succeeds and lineups.is_up_to_date(db, gig_id) and db.lists(gig_id, routine_id) {
+    is_true_number(db, gig_id, result)
+  }
+
   lineup = access.listed_lineup(db, viewer, gig_id, routine_id)
   Number {
     routine_id,
@@ -120,4 +134,37 @@ fn checked(db: State, leader: Viewer, wanted: SavedPlan, had: [Text]) -> SetList
   }
 
   SetList { name, routine_ids }
+}
+
+// ## What the crew is shown
+
+pub spec fn shows_each_list(db: State, gig_id: Str, lists: [ShownSetList]) -> Bool {
+  (every list in lists { is_true_list(db, gig_id, list) }) and every id: Text {
+    if db.set_lists.row((gig_id, id)) is not none {
+      any list in lists { list.saved.id == id }
+    }
+  }
+}
+
+// The brief's rule, as a dancer sees it. rules.stet proves that each change leaves every open gig
+// up to date.
+spec fn is_true_list(db: State, gig_id: Str, list: ShownSetList) -> Bool {
+  saved = db.set_lists.row((gig_id, list.saved.id)) else return false
+  list.saved.plan.name == saved.name
+    and list.numbers.map(it => it.routine_id) == saved.routine_ids
+    and if lineups.is_up_to_date(db, gig_id) {
+      list.is_broken == (any id in saved.routine_ids { not can_be_danced(db, gig_id, id) })
+        and every number in list.numbers { is_true_number(db, gig_id, number) }
+    }
+}
+
+spec fn is_true_number(db: State, gig_id: Str, number: Number) -> Bool {
+  number.is_broken == not can_be_danced(db, gig_id, number.routine_id)
+    and if db.routines.row(number.routine_id) is some(routine) {
+      is_sound(number.spots.map(spot => spot.dancer?.id), routine.parts, db.yeses(gig_id))
+    }
+}
+
+spec fn can_be_danced(db: State, gig_id: Str, routine_id: Str) -> Bool {
+  db.routines.row(routine_id) is some(routine) and can_be_cast(routine.parts, db.yeses(gig_id))
 }
