@@ -32,6 +32,8 @@ pub fn crew_ids(db: State, _viewer: Viewer) -> List<Text> { db.crew.all().keys()
 
 // Every routine and its id, in order of title.
 pub fn routines(db: State, _viewer: Viewer) -> List<(Text, Routine)> {
+  claim is_permutation(result, db.routines.entries())
+
   var all = db.routines.all().to_list()
   text_order.sort_by(edit all, row => row.1.title)
   all
@@ -86,6 +88,8 @@ pub fn yeses(db: State, _viewer: Viewer, gig_id: Str) -> List<Text> { db.yeses(g
 
 // The ids of those in the crew who haven't answered.
 pub fn silent(db: State, viewer: Viewer, gig_id: Str) -> List<Text> {
+  claim every id: Text { result.count_of(id) == Int(db.is_silent(gig_id, id)) }
+
   crew_ids(db, viewer).filter(id => not db.replies.has((gig_id, id)))
 }
 

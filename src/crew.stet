@@ -13,8 +13,14 @@ pub fn dancer(db: State, id: Str) -> Dancer { Dancer { id, name: account.name_of
 
 // Puts names to the ids, and sorts them by name.
 pub fn named(db: State, ids: [Text]) -> List<Dancer> {
+  claim is_permutation(result.map(it => it.id), ids)
+
   var dancers = ids.map(id => dancer(db, id))
+  spec unsorted = dancers
+  prove unsorted.map(it => it.id) == ids
   text_order.sort_by(edit dancers, it => it.name)
+  prove is_permutation(dancers, unsorted)
+  proof permutation_map(dancers, unsorted, it => it.id)
   dancers
 }
 

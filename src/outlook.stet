@@ -1,10 +1,10 @@
 // What the replies to a gig add up to: the routines that can be danced, and whose answer matters.
 import server/backend { Now, User }
-import ./access
-import ./casting { is_playable }
+import ./access { Viewer }
+import ./casting { can_be_cast, is_playable, is_sound }
 import ./crew { Dancer }
 import ./lineups
-import ./ranking { playable_seconds }
+import ./ranking { playable_seconds, show_of }
 import ./state { Lineup, Routine, State }
 
 // A routine is `possible` if it would be playable with a yes from everyone who is silent.
@@ -36,20 +36,22 @@ pub data Outlook {
 
 // A gig that's closed has no outlook.
 export query of_gig(user: User, db: State, now: Now, gig_id: Text) -> Outlook? {
+  claim if succeeds { (result is not none) == db.is_open(gig_id, now) }
+  claim if succeeds and result is some(outlook) {
+    ranks_the_silent(db, gig_id, outlook.ranking)
+      and outlook.ready_seconds == show_with(db, db.yeses(gig_id))
+  }
+
+  claim if succeeds and result is some(outlook) { lists_each_routine(db, gig_id, outlook.routines) }
+
   viewer = access.viewer(db, user)
   if not access.gig(db, viewer, gig_id).is_open(now) { return none }
 
   rows = access.routines(db, viewer)
   routines = rows.map(row => row.1)
   yeses = access.yeses(db, viewer, gig_id)
-  silent = crew.named(db, access.silent(db, viewer, gig_id)).map(dancer => dancer.id)
-  ranked = ranking.rank(routines, yeses, silent).map(sway => RankedDancer {
-    dancer: crew.dancer(db, sway.dancer_id),
-    extra_seconds: sway.extra_seconds,
-    unlocks: sway.unlocks,
-    helps: sway.helps,
-  })
-
+  silent = silent_by_name(db, viewer, gig_id)
+  ranked = ranked_with_names(db, routines, yeses, silent)
   Outlook {
     ready_seconds: playable_seconds(routines, yeses),
     best_seconds: playable_seconds(routines, yeses + silent),
@@ -65,14 +67,43 @@ export query of_gig(user: User, db: State, now: Now, gig_id: Text) -> Outlook? {
   }
 }
 
+fn silent_by_name(db: State, viewer: Viewer, gig_id: Str) -> List<Text> {
+  claim every id: Text { result.count_of(id) == Int(db.is_silent(gig_id, id)) }
+
+  crew.named(db, access.silent(db, viewer, gig_id)).map(dancer => dancer.id)
+}
+
+fn ranked_with_names(
+  db: State,
+  routines: [Routine],
+  yeses: [Text],
+  silent: [Text],
+) -> List<RankedDancer> {
+  claim is_permutation(result.map(it => it.dancer.id), silent)
+  claim every it in result {
+    it.extra_seconds == show_of(routines, yeses + [it.dancer.id]) - show_of(routines, yeses)
+  }
+
+  claim every i in 1..result.size { result[i - 1].extra_seconds >= result[i].extra_seconds }
+
+  ranking.rank(routines, yeses, silent).map(sway => RankedDancer {
+    dancer: crew.dancer(db, sway.dancer_id),
+    extra_seconds: sway.extra_seconds,
+    unlocks: sway.unlocks,
+    helps: sway.helps,
+  })
+}
+
 fn prospect_of(routine: Routine, yeses: [Text], silent: [Text]) -> Prospect {
-  claim (result is :ready) == casting.can_be_cast(routine.parts, yeses)
+  claim (result is :ready) == can_be_cast(routine.parts, yeses)
 
   if is_playable(routine.parts, yeses) { return :ready }
   if is_playable(routine.parts, yeses + silent) { :possible } else { :out_of_reach }
 }
 
 pub fn spots_of(db: State, lineup: Lineup) -> List<Spot> {
+  claim result.map(spot => spot.dancer?.id) == lineups.cast_of(lineup)
+
   lineup.places.map(place => Spot {
     part_id: place.part_id,
     part: place.part,
@@ -83,4 +114,33 @@ pub fn spots_of(db: State, lineup: Lineup) -> List<Spot> {
 fn helpers_of(routine: Routine, ranked: [RankedDancer]) -> List<Text> {
   helpers = ranked.filter(it => it.unlocks.has(routine.title) or it.helps.has(routine.title))
   helpers.map(it => it.dancer.name)
+}
+
+// ## What the crew is shown
+
+// The seconds of show that these dancers can put on, from all of the saved routines.
+spec fn show_with(db: State, available: [Text]) -> Int {
+  show_of(db.routines.entries().map(row => row.1), available)
+}
+
+spec fn ranks_the_silent(db: State, gig_id: Str, ranked: [RankedDancer]) -> Bool {
+  yeses = db.yeses(gig_id)
+  (every id: Text {
+    ranked.map(it => it.dancer.id).count_of(id) == Int(db.is_silent(gig_id, id))
+  })
+    and (every it in ranked {
+      it.extra_seconds == show_with(db, yeses + [it.dancer.id]) - show_with(db, yeses)
+    })
+    and every i in 1..ranked.size { ranked[i - 1].extra_seconds >= ranked[i].extra_seconds }
+}
+
+spec fn lists_each_routine(db: State, gig_id: Str, listed: [RoutineOutlook]) -> Bool {
+  is_permutation(listed.map(it => it.id), db.routines.entries().map(row => row.0))
+    and every it in listed {
+      db.routines.row(it.id) is some(routine)
+        and it.title == routine.title
+        and it.seconds == routine.seconds
+        and (it.prospect is :ready) == can_be_cast(routine.parts, db.yeses(gig_id))
+        and is_sound(it.spots.map(spot => spot.dancer?.id), routine.parts, db.yeses(gig_id))
+    }
 }

@@ -8,7 +8,7 @@ import ./state { Routine }
 pub data Sway { dancer_id: Text, extra_seconds: Int, unlocks: List<Text>, helps: List<Text> }
 
 // The seconds of show that these dancers can put on.
-spec fn show_of(routines: [Routine], available: [Text]) -> Int {
+pub spec fn show_of(routines: [Routine], available: [Text]) -> Int {
   routines.sum(routine => if can_be_cast(routine.parts, available) { routine.seconds } else { 0 })
 }
 

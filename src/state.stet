@@ -152,6 +152,10 @@ pub fn State.yeses(self, gig_id: Str) -> List<Text> {
   @crew.all().keys().filter(id => @replies.get((gig_id, id))?.answer == :yes)
 }
 
+pub spec fn State.is_silent(self, gig_id: Str, id: Str) -> Bool {
+  @crew.row(id) is not none and @replies.row((gig_id, id)) is none
+}
+
 pub const database = saved_state.Database<State>.new()
 
 // Users sign in with an email address that they've shown is theirs. Their session is in a cookie.
