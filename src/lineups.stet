@@ -25,6 +25,10 @@ pub spec fn is_true_to(lineup: Lineup, routine: Routine, yeses: [Text]) -> Bool 
 pub fn recast(earlier: Lineup?, routine: Routine, yeses: [Text]) -> Lineup {
   claim is_true_to(result, routine, yeses)
 
+  // This runs in every change, so a panic here would refuse everyone's withdrawal.
+  claim never panics except ["deep recursion"]
+  claim terminates
+
   old_places: List<Place> = earlier?.places else []
   cast = best_cast(routine.parts, yeses, dancers_in(old_places, routine.parts))
   counted_on = (earlier?.missed_ids else []) + old_places.filter_map(place => place.dancer_id)

@@ -64,6 +64,12 @@ export mutation send(
   seen: Seen<Question>,
   answer: Answer,
 ) {
+  // Nothing about the routines or the set lists can stop a dancer from pulling out.
+  claim succeeds == may_answer(old db, user.id, seen.value, old tx.now)
+  claim if succeeds and user.id == tx.user_id {
+    db.replies.row((seen.value.gig_id, user.id))?.answer == answer
+  }
+
   (viewer, gig_id) = (access.viewer(db, user), seen.value.gig_id)
   asked = question(db, viewer, gig_id, access.open_gig(db, viewer, gig_id, tx.now))
   seen.check_unchanged(
@@ -73,4 +79,13 @@ export mutation send(
   if asked.my_answer == answer { return }
   db.replies.put((gig_id, tx.user_id), Reply { answer, at: tx.now })
   db.notes.remove((gig_id, tx.user_id))  // It was about the earlier answer.
+}
+
+spec fn may_answer(db: State, dancer_id: Str, shown: Question, now: Moment) -> Bool {
+  gig = db.gigs.row(shown.gig_id) else return false
+  db.crew.row(dancer_id) is not none
+    and gig.is_open(now)
+    and (shown.day, shown.starts) == (gig.details.day, gig.details.starts)
+    and shown.venue == gig.details.venue
+    and shown.my_answer == db.replies.row((shown.gig_id, dancer_id))?.answer
 }

@@ -126,6 +126,7 @@ fn has_true_lineups(db: State, now: Moment) -> Bool {
 
 fn is_true_lineup(saved: Lineup?, listed: Routine?, yeses: [Text]) -> Bool {
   claim result == lineups.is_right(saved, listed, yeses)
+  claim never panics except ["deep recursion"]
 
   lineup = saved else return listed is none
   routine = listed else return lineups.is_vacant(lineup)
