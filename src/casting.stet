@@ -70,6 +70,7 @@ pub fn gaps_in(cast: [Text?]) -> Int {
 pub fn best_cast(parts: [Part], available: [Text], preferred: [Text?] = []) -> Cast {
   claim is_sound(result, parts, available)
   claim is_full(result) == can_be_cast(parts, available)
+  claim if is_sound(preferred, parts, available) and is_full(preferred) { result == preferred }
 
   var cast = starting_cast(parts, available, preferred), tried = Set<Text>()
   for part in 0..parts.size {
@@ -79,6 +80,7 @@ pub fn best_cast(parts: [Part], available: [Text], preferred: [Text?] = []) -> C
     }
 
     invariant are_tied_up(tried, Set<Text>(), cast, parts, available)
+    invariant if is_sound(preferred, parts, available) and is_full(preferred) { cast == preferred }
 
     if cast[part] is not none { continue }
 
@@ -96,10 +98,16 @@ pub fn best_cast(parts: [Part], available: [Text], preferred: [Text?] = []) -> C
 // Keeps as much of `preferred` as is still sound.
 fn starting_cast(parts: [Part], available: [Text], preferred: [Text?]) -> Cast {
   claim is_sound(result, parts, available)
+  claim if is_sound(preferred, parts, available) { result == preferred }
 
   var cast: Cast = List.filled(parts.size, none)
   for part in 0..min(parts.size, preferred.size) {
     invariant is_sound(cast, parts, available)
+    invariant if is_sound(preferred, parts, available) {
+      every i in 0..cast.size {
+        cast[i] == if i < part { preferred[i] } else { none }
+      }
+    }
 
     dancer = preferred[part] else continue
     if available.has(dancer) and parts[part].known_by.has(dancer) and not cast.has(some(dancer)) {

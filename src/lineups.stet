@@ -21,9 +21,20 @@ pub spec fn is_true_to(lineup: Lineup, routine: Routine, yeses: [Text]) -> Bool 
     }
 }
 
+// routines.stet refuses a routine that has two parts with the same id.
+spec fn has_own_ids(parts: [Part]) -> Bool { parts.all_distinct(part => part.id) }
+
 // Casts the routine from those who have said yes, staying close to the `earlier` lineup.
 pub fn recast(earlier: Lineup?, routine: Routine, yeses: [Text]) -> Lineup {
   claim is_true_to(result, routine, yeses)
+
+  // Nobody loses their part in a full cast that can still be danced.
+  claim if earlier is some(kept)
+      and has_own_ids(routine.parts)
+      and is_true_to(kept, routine, yeses)
+      and not is_broken(kept) {
+    cast_of(result) == cast_of(kept)
+  }
 
   // This runs in every change, so a panic here would refuse everyone's withdrawal.
   claim never panics except ["deep recursion"]
@@ -50,6 +61,11 @@ pub fn with_choice(
   dancer_id: Text,
 ) -> Lineup? {
   claim if result is some(changed) { is_true_to(changed, routine, yeses) }
+  claim if result is some(changed)
+      and has_own_ids(routine.parts)
+      and can_be_cast(routine.parts, yeses) {
+    any place in changed.places { place.part_id == part_id and place.dancer_id == dancer_id }
+  }
 
   at = try routine.parts.find_where(part => part.id == part_id)
   if not routine.parts[at].known_by.has(dancer_id) or not yeses.has(dancer_id) { return none }
@@ -76,6 +92,12 @@ fn vacated(lineup: Lineup) -> Lineup {
 
 // Parts are matched by id, since the routine may have been edited.
 fn dancers_in(places: [Place], parts: [Part]) -> Cast {
+  claim if has_own_ids(parts)
+      and places.size == parts.size
+      and (every i in 0..parts.size { places[i].part_id == parts[i].id }) {
+    result == places.map(place => place.dancer_id)
+  }
+
   parts.map(part => places.first_where(place => place.part_id == part.id)?.dancer_id)
 }
 
