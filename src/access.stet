@@ -11,16 +11,15 @@ import ./state { Gig, Lineup, Note, Reply, Routine, SetList, State }
 // A caller who is in the crew. Only this module can make one, so a query can't skip the check.
 pub check Viewer { pub readonly id: Text, pub readonly is_leader: Bool }
 
+pub const not_let_in = "You've signed up. Now ask the crew's leader to let you in."
+
 pub fn viewer(db: State, user: User) -> Viewer {
   claim succeeds == db.crew.has(user.id)
   claim if succeeds {
     result.id == user.id and result.is_leader == (user.role >= Role.leader.rank())
   }
 
-  if not db.crew.has(user.id) {
-    fail calls.forbidden("You've signed up. Now ask the crew's leader to let you in.")
-  }
-
+  if not db.crew.has(user.id) { fail calls.forbidden(not_let_in) }
   Viewer { id: user.id, is_leader: is_leader(user) }
 }
 

@@ -11,9 +11,17 @@ pub data ShownNote { dancer_id: Text, text: NoteText }
 
 export query of_gig(user: User, db: State, gig_id: Text) -> List<ShownNote> {
   viewer = access.viewer(db, user)
-  access.replier_ids(db, viewer, gig_id).filter_map(dancer_id => {
-    access.note(db, viewer, gig_id, dancer_id).map(note => ShownNote { dancer_id, text: note.text })
-  })
+  ids = access.replier_ids(db, viewer, gig_id)
+  shown(ids, ids.map(id => access.note(db, viewer, gig_id, id)))
+}
+
+fn shown(dancer_ids: [Text], found: [Note?]) -> List<ShownNote> {
+  var notes = List<ShownNote>()
+  for at, note in found {
+    if note is some(Note { text }) { notes.push(ShownNote { dancer_id: dancer_ids[at], text }) }
+  }
+
+  notes
 }
 
 export mutation write(
