@@ -1,4 +1,4 @@
-import calls { Edit }
+import calls { Edit, Seen }
 import server/access_test { Customer }
 import server/scenarios { anonymous }
 import server/two_worlds
@@ -37,12 +37,25 @@ test "only a leader can tell what a dancer's email address is" with scenarios {
   set_time_limit(5m)
   two_worlds.run(play, worlds => {
     (leader, (bo, _)) = (signed_in("leader"), invited("bo"))
+    gig_id = leader.send(Server.gigs.post(gig_on(6)))
     _ = worlds.secretly_either(
       owner: leader,
-      outsiders: [bo, anonymous()],
+      outsiders: [copy bo, anonymous()],
       () => leader.post_call(Server.people.invite("Ann", "ann@example.com", :dancer)),
       () => leader.post_call(Server.people.invite("Ann", "amy@example.com", :dancer)),
     )
+
+    // The test can't make up a gig or an answer, so these writes are spelled out.
+    asked = bo.send(Server.replies.my_question(gig_id))
+    shown = bo.send(Server.gigs.one(gig_id))
+    guess = gig_on(7, "ann@example.com")
+    for outsider in [anonymous(), copy bo] {
+      _ = outsider.post_call(Server.replies.send(Seen.of(asked), :yes))
+      _ = outsider.post_call(Server.notes.write(gig_id, Edit.of("", "ann@example.com")))
+      _ = outsider.post_call(Server.gigs.post(guess))
+      _ = outsider.post_call(Server.gigs.update(gig_id, Edit.of(shown.details, guess)))
+      _ = outsider.post_call(Server.gigs.call_off(Seen.of(shown)))
+    }
   })
 }
 
@@ -71,14 +84,19 @@ const only_for_the_crew =
 fn set_up_users(name: Str) -> Customer {
   (leader, newcomer, signed_out) = (signed_in("leader"), joined("new-{name}"), joined("old-{name}"))
   expect signed_out.post("/_calls/sign_out", "").status() == 204
-  ((dancer, dancer_id), (leaver, leaver_id)) = (invited(name), invited("left-{name}"))
+  ((dancer, dancer_id), (removed, removed_id)) = (invited(name), invited("removed-{name}"))
+  (leaver, leaver_id) = invited("left-{name}", :leader)
   gig = leader.send(Server.gigs.post(gig_on(6, "Gig for {name}")))
-  both = "{dancer_id} {leaver_id}"
-  _ = leader.send(Server.routines.add(routines.routine("Duet for {name}", 200, [both, both])))
-  for person in [copy dancer, copy leaver] {
+  for person in [copy dancer, copy removed, copy leaver] {
     say(person, gig, :yes)
     _ = person.send(Server.notes.write(gig, Edit.of("", "From {name}")))
   }
+
+  // The test tries this after the leaver has gone, so it can't name them.
+  both = "{dancer_id} {removed_id}"
+  _ = leader.send(Server.routines.add(routines.routine("Duet for {name}", 200, [both, both])))
+  leader.send(Server.people.set_disabled(removed_id, true))
+  leader.send(Server.people.invite("Asked by {name}", "asked-{name}@example.com", :dancer))
 
   Customer {
     people: [dancer],
@@ -90,7 +108,11 @@ fn set_up_users(name: Str) -> Customer {
       "/_calls/set_lists/* except /_calls/set_lists/of_gig",
       "/_calls/swaps/*",
     ],
-    refused: [(signed_out, "/_calls/account/me"), (newcomer, only_for_the_crew)],
+    refused: [
+      (signed_out, "/_calls/account/me"),
+      (newcomer, only_for_the_crew),
+      (removed, only_for_the_crew),
+    ],
     leavers: [(leaver, leader.new_call(Server.people.set_disabled(leaver_id, true)))],
   }
 }
