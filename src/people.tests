@@ -1,3 +1,4 @@
+import tasks
 import test_tabs { css, open_tab }
 import server/scenarios { TestClient, anonymous, becomes_true, checkpoint }
 import ./account { join_by_form, joined, mailed_code, signed_in }
@@ -67,6 +68,17 @@ test "a leader can remove another, even the first, but not themselves" with scen
     ann.send(Server.people.set_disabled(id_of(first), true))
     expect first.send(Server.people.list()) fails e and e.kind is :signed_out
     expect ann.send(Server.people.set_disabled(ann_id, true)) fails e and e.kind is :forbidden
+  })
+}
+
+test "when two leaders demote each other at once, one is left" with scenarios {
+  play(() => {
+    leaders = [invited("ann", :leader).0, signed_in("leader")]
+    ids = leaders.map(id_of)
+    simulate(only: [], () => {
+      _ = tasks.map_index(2, i => leaders[i].post_call(Server.people.set_role(ids[1 - i], :dancer)))
+      expect leaders.count(it => it.send(Server.account.me()).is_leader) == 1
+    })
   })
 }
 

@@ -1,16 +1,18 @@
 import tasks
 import test_tabs { css }
 import server/scenarios { TestClient, becomes_true, kill, move_clock, start, wait }
+import ./account { signed_in }
 import ./gigs
 import ./gigs { call_gig_off, gig_on }
 import ./main { play }
 import ./people
-import ./people { id_of }
+import ./people { id_of, invited }
 import ./replies
 import ./replies { say }
 import ./routines
 import ./routines { rewrite, routine }
 import ./sample_crew { SampleCrew, sample_crew }
+import ./swaps
 
 // Ann and Bo have said yes. The main set is Solo and Duet, and the encore is Solo.
 pub fn booked_crew() -> SampleCrew {
@@ -83,6 +85,32 @@ test "a list that's saved during a withdrawal is either refused or marked" with 
 
       expect sent[1].status() == 200
       expect marks(crew) == List.filled(if sent[0].status() == 200 { 1 } else { 0 }, true)
+    })
+  })
+}
+
+test "two who cover for each other can both pull out at once, even as the leader swaps them"
+    with scenarios {
+  play(() => {
+    (leader, (ann, ann_id), (bo, bo_id)) = (signed_in("leader"), invited("Ann"), invited("Bo"))
+    solo = leader.send(Server.routines.add(routine("Solo", 65, ["{ann_id} {bo_id}"])))
+    gig = leader.send(Server.gigs.post(gig_on(6)))
+    dancers = [ann, bo]
+    for dancer in dancers { say(dancer, gig, :yes) }
+    _ = leader.send(Server.set_lists.add(gig, Plan { routine_ids: [solo] }))
+    pulling_out =
+      Server.replies.send(Seen.of(dancers[0].send(Server.replies.my_question(gig))), :no)
+    simulate(only: [], () => {
+      sent = tasks.map_index(3, i => if i < 2 {
+        dancers[i].post_call(pulling_out)
+      } else {
+        leader.post_call(Server.swaps.make(gig, solo, 0, bo_id))
+      })
+
+      expect sent[0].status() == 200 and sent[1].status() == 200
+      expect sent[2].status() == 200 or sent[2].contains("can't take that part")
+      list = leader.send(Server.set_lists.of_gig(gig))[0]
+      expect list.is_broken and list.numbers[0].spots[0].dancer is none
     })
   })
 }
