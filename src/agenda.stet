@@ -3,6 +3,7 @@ import time
 import server/backend { Now, User }
 import ./access { Viewer }
 import ./gigs { ShownGig }
+import ./lineups
 import ./ranking { playable_seconds }
 import ./replies { Question }
 import ./set_lists
@@ -33,7 +34,6 @@ export query coming(user: User, db: State, now: Now) -> Agenda {
 fn item_for(db: State, viewer: Viewer, id: Str, gig: Gig, now: Moment) -> AgendaItem {
   roll = replies.roll_of(db, viewer, id, now)
   routines = access.routines(db, viewer).map(row => row.1)
-  broken = set_lists.all_for(db, viewer, id).filter(list => list.is_broken)
   AgendaItem {
     gig: gigs.shown(id, gig, now),
     question: replies.question(db, viewer, id, gig),
@@ -42,6 +42,28 @@ fn item_for(db: State, viewer: Viewer, id: Str, gig: Gig, now: Moment) -> Agenda
     no_count: roll.count(entry => entry.answer == :no),
     silent_count: roll.count(entry => entry.answer is none),
     ready_seconds: playable_seconds(routines, access.yeses(db, viewer, id)),
-    broken_lists: broken.map(list => Text(list.saved.plan.name)),
+    broken_lists: broken_list_names(db, viewer, id),
   }
+}
+
+fn broken_list_names(db: State, viewer: Viewer, gig_id: Str) -> List<Text> {
+  claim if succeeds and lineups.is_up_to_date(db, gig_id) {
+    every name: Text {
+      result.has(name) == any id: Text { is_broken_list(db, gig_id, id, name) }
+    }
+  }
+
+  broken = set_lists.all_for(db, viewer, gig_id).filter(list => list.is_broken)
+  prove if lineups.is_up_to_date(db, gig_id) {
+    every list in broken {
+      is_broken_list(db, gig_id, list.saved.id, list.saved.plan.name)
+    }
+  }
+
+  broken.map(list => Text(list.saved.plan.name))
+}
+
+spec fn is_broken_list(db: State, gig_id: Str, id: Str, name: Str) -> Bool {
+  list = db.set_lists.row((gig_id, id)) else return false
+  list.name == name and any it in list.routine_ids { not set_lists.can_be_danced(db, gig_id, it) }
 }

@@ -121,7 +121,7 @@ pub fn is_vacant(lineup: Lineup) -> Bool { lineup.places.all(place => place.danc
 pub spec fn is_up_to_date(db: State, gig_id: Str) -> Bool {
   every id: Text {
     if db.lists(gig_id, id) {
-      is_right(db.lineups.row((gig_id, id)), db.routines.row(id), db.yeses(gig_id))
+      is_right(db.lineups.row((gig_id, id)), db.routines.row(id), db.said_yes(gig_id))
     }
   }
 }

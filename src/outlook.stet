@@ -39,7 +39,7 @@ export query of_gig(user: User, db: State, now: Now, gig_id: Text) -> Outlook? {
   claim if succeeds { (result is not none) == db.is_open(gig_id, now) }
   claim if succeeds and result is some(outlook) {
     ranks_the_silent(db, gig_id, outlook.ranking)
-      and outlook.ready_seconds == show_with(db, db.yeses(gig_id))
+      and outlook.ready_seconds == show_with(db, db.said_yes(gig_id))
   }
 
   claim if succeeds and result is some(outlook) { lists_each_routine(db, gig_id, outlook.routines) }
@@ -124,7 +124,7 @@ spec fn show_with(db: State, available: [Text]) -> Int {
 }
 
 spec fn ranks_the_silent(db: State, gig_id: Str, ranked: [RankedDancer]) -> Bool {
-  yeses = db.yeses(gig_id)
+  yeses = db.said_yes(gig_id)
   (every id: Text {
     ranked.map(it => it.dancer.id).count_of(id) == Int(db.is_silent(gig_id, id))
   })
@@ -140,7 +140,7 @@ spec fn lists_each_routine(db: State, gig_id: Str, listed: [RoutineOutlook]) -> 
       db.routines.row(it.id) is some(routine)
         and it.title == routine.title
         and it.seconds == routine.seconds
-        and (it.prospect is :ready) == can_be_cast(routine.parts, db.yeses(gig_id))
-        and is_sound(it.spots.map(spot => spot.dancer?.id), routine.parts, db.yeses(gig_id))
+        and (it.prospect is :ready) == can_be_cast(routine.parts, db.said_yes(gig_id))
+        and is_sound(it.spots.map(spot => spot.dancer?.id), routine.parts, db.said_yes(gig_id))
     }
 }

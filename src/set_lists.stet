@@ -161,10 +161,10 @@ spec fn is_true_list(db: State, gig_id: Str, list: ShownSetList) -> Bool {
 spec fn is_true_number(db: State, gig_id: Str, number: Number) -> Bool {
   number.is_broken == not can_be_danced(db, gig_id, number.routine_id)
     and if db.routines.row(number.routine_id) is some(routine) {
-      is_sound(number.spots.map(spot => spot.dancer?.id), routine.parts, db.yeses(gig_id))
+      is_sound(number.spots.map(spot => spot.dancer?.id), routine.parts, db.said_yes(gig_id))
     }
 }
 
-spec fn can_be_danced(db: State, gig_id: Str, routine_id: Str) -> Bool {
-  db.routines.row(routine_id) is some(routine) and can_be_cast(routine.parts, db.yeses(gig_id))
+pub spec fn can_be_danced(db: State, gig_id: Str, routine_id: Str) -> Bool {
+  db.routines.row(routine_id) is some(routine) and can_be_cast(routine.parts, db.said_yes(gig_id))
 }

@@ -145,11 +145,17 @@ pub fn State.gig_that_lists(self, routine_id: Str, now: Moment) -> Text? {
 
 // The ids of those in the crew who have said yes to a gig. All casting starts from these.
 pub fn State.yeses(self, gig_id: Str) -> List<Text> {
+  claim identical(result[..], @said_yes(gig_id))
   claim every id: Text {
     result.has(id) == (@crew.row(id) is not none and @replies.row((gig_id, id))?.answer == :yes)
   }
 
   @crew.all().keys().filter(id => @replies.get((gig_id, id))?.answer == :yes)
+}
+
+// What claims use in place of `yeses`.
+pub spec fn State.said_yes(self, gig_id: Str) -> [Text] {
+  @crew.entries().map(row => row.0).filter(id => @replies.row((gig_id, id))?.answer == :yes)
 }
 
 pub spec fn State.is_silent(self, gig_id: Str, id: Str) -> Bool {
