@@ -74,13 +74,11 @@ pub fn best_cast(parts: [Part], available: [Text], preferred: [Text?] = []) -> C
 
   var cast = starting_cast(parts, available, preferred), tried = Set<Text>()
   for part in 0..parts.size {
-    invariant is_sound(cast, parts, available)
     invariant if can_be_cast(parts, available) {
       every i in 0..part { cast[i] is not none }
     }
 
     invariant are_tied_up(tried, Set<Text>(), cast, parts, available)
-    invariant if is_sound(preferred, parts, available) and is_full(preferred) { cast == preferred }
 
     if cast[part] is not none { continue }
 
@@ -102,7 +100,6 @@ fn starting_cast(parts: [Part], available: [Text], preferred: [Text?]) -> Cast {
 
   var cast: Cast = List.filled(parts.size, none)
   for part in 0..min(parts.size, preferred.size) {
-    invariant is_sound(cast, parts, available)
     invariant if is_sound(preferred, parts, available) {
       every i in 0..cast.size {
         cast[i] == if i < part { preferred[i] } else { none }
@@ -159,14 +156,10 @@ fn fill(
     return true
   }
 
-  for at, dancer in parts[part].known_by {
+  for dancer in parts[part].known_by {
     invariant cast == old cast
     invariant every other: Text {
       if (old tried).has(other) { tried.has(other) }
-    }
-
-    invariant every i in 0..at {
-      tried.has(parts[part].known_by[i]) or not available.has(parts[part].known_by[i])
     }
 
     invariant are_tied_up(tried, old tried, cast, parts, available)
@@ -266,7 +259,11 @@ proof fn no_full_cast(
   if not is_full(full) { return }
   sent_to = range_list(0, parts.size)
     .map(i => if is_exhausted(parts[i], available, tried) { cast.find(full[i]) else i } else { i })
+
+  // Nothing is sent to the gap.
   prove every i in 0..parts.size { 0 <= sent_to[i] < parts.size and sent_to[i] != gap }
+
+  // No two parts are sent to the same one.
   prove every i in 0..parts.size {
     every j in 0..i { sent_to[i] != sent_to[j] }
   }

@@ -20,7 +20,6 @@ pub fn named(db: State, ids: [Text]) -> List<Dancer> {
   prove unsorted.map(it => it.id) == ids
   text_order.sort_by(edit dancers, it => it.name)
   prove is_permutation(dancers, unsorted)
-  proof permutation_map(dancers, unsorted, it => it.id)
   dancers
 }
 

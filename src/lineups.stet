@@ -145,9 +145,6 @@ pub fn refresh(edit db: State, now: Moment) {
   open_ids = db.open_gig_ids(now)
   for at, gig_id in open_ids {
     invariant every i in 0..at { is_up_to_date(db, open_ids[i]) }
-    invariant every key: (Text, Text) {
-      open_ids.has(key.0) or identical(db.lineups.row(key), (old db).lineups.row(key))
-    }
 
     (listed, yeses) = (db.listed_routine_ids(gig_id), db.yeses(gig_id))
     refresh_gig(edit db.lineups, db.routines, gig_id, listed, yeses)

@@ -59,6 +59,7 @@ fn sway_of(dancer_id: Text, routines: [Routine], starts: [Start], yeses: [Text])
   for at, routine in routines {
     invariant extra_seconds == show_of(routines[..at], with_them) - show_of(routines[..at], yeses)
 
+    // This is why a routine that's already playable can be skipped.
     proof a_yes_never_hurts(routine, yeses, dancer_id)
     gaps = gaps_in(starts[at].cast)
     if gaps == 0 { continue }
