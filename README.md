@@ -13,20 +13,32 @@ Open http://127.0.0.1:8081 and sign in with those details, as the crew's leader.
 `stet prove --thorough` and `stet test --thorough --scripts` check it. The tests need Node 22.15 or later, Python 3 and Chromium. Run `stet accept` after changing a saved type.
 
 ## What's proved
+These hold for every change that the server can make, by any request or job. src/rules.stet has them, and the server also checks them before it saves.
+- Dancers change only their own replies and notes, and only the crew can answer.
+- Only a leader changes who is in the crew, someone else's name, a routine, a gig or a set list, or chooses who dances a part. That the first leader is added with a leader's rights is checked as the server starts.
+- After each change, a routine in an open gig's set lists is marked exactly when it can't be cast. Each dancer in its cast is in the crew, has said yes, knows their part and has no other.
+- Only a playable routine is added to a set list, and a routine in an open gig's set list isn't deleted.
+- A gig that has answers keeps its day. A closed gig's details, replies, set lists and casts never change.
+
+These are about what the server works out and sends.
+
 | Proved | Where | Only tested |
 |-|-|-|
-| A routine counts as playable exactly when every part can go to a different dancer who knows it and is available. Those available are exactly the crew who have said yes. | src/casting.stet, src/state.stet | That each screen asks about the right gig, and that a routine that's short shows the fewest gaps |
-| A cast never gives anyone two parts, a part that they don't know, or a part while they're unavailable. | src/casting.stet, src/lineups.stet | That dancers keep their parts, and that a leader's choice is followed |
-| The ranking has each dancer that it's given, with exactly the time that their yes would add, the most first. A yes never costs a routine. | src/ranking.stet | Finding who is silent, settling ties, and naming the routines |
-| Whatever the request, dancers change only their own replies and notes, and only the crew can answer. | src/rules.stet | That a dancer's answer is accepted and saved |
-| Only a leader changes a routine, a gig, or a set list's name and running order. | src/rules.stet | That only a leader chooses who dances a part |
-| A gig that has answers keeps its day. A closed gig's details, replies and running orders never change. | src/rules.stet | When a gig closes |
-| After a gig's set lists are recast, a routine in them is marked exactly when it can't be cast. | src/lineups.stet | Finding the open gigs and their routines, and showing the mark |
-| One function can read a saved note, and gives it only to its writer or a leader. | src/access.stet, src/main.stet | That nothing else gives a note away |
+| A gig's outlook lists every routine once, and calls it ready exactly when every part can go to a different dancer in the crew who knows it and has said yes. Its cast follows the rule above, and the ready minutes add up. | src/outlook.stet, src/casting.stet | Which routines are out of reach, the minutes if everyone came, and that a routine that's short shows the fewest gaps |
+| The ranking has just the crew who haven't answered, once each, with exactly the time that their yes would add, the most first. A yes never costs a routine. | src/outlook.stet, src/ranking.stet | Settling ties, and naming the dancers and routines |
+| A gig's set lists are all sent, in their saved running order. While the saved marks are true, so are the marks and casts that are sent, and the agenda's names of a gig's broken lists. | src/set_lists.stet, src/agenda.stet | Naming who is missed, putting those names of lists on the right gig, and the agenda's other figures and warnings |
+| An answer is accepted exactly when the dancer is in the crew, the gig is open, and its day, time, place and their own answer are as they were shown. It's then saved, no rule can refuse it, and the casting search ends without a panic. | src/replies.stet, src/rules.stet, src/lineups.stet | That the store takes the change, and that it's the caller's user id that it's saved under |
+| Recasting leaves a full cast alone while it can still be danced. If a leader's choice is accepted for a playable routine, the new cast has that dancer in that part. Both take it that the parts have different ids. | src/lineups.stet | Refusing parts with the same id, starting from the saved cast, which choices are accepted, saving them, and both rules for a broken routine |
+| A gig closes when it's called off, or at the Soweto midnight that ends its day. | src/state.stet | Refusing a day that has passed |
+| Someone who isn't in the crew gets the same refusal from each of the twelve queries about it. None of those queries' replies or refusals to a dancer depends on another person's note. Only one function can read a note, and only for its writer or a leader. | src/privacy.stet, src/access.stet, src/main.stet | The same for mutations, and for a query that isn't listed in src/privacy.stet. That only leaders see email addresses |
 
-These aren't proved, but the server checks them on every change, and saves nothing if one fails: the marks on the open gigs' set lists are true, a closed gig's casts stay as they were, only a playable routine is added to a set list, and only a leader changes who is in the crew.
+The proofs stop in these places.
+- They take Stet's word for its store, and for who is signed in with what role. That the crew is just the enabled accounts that have been let in is only tested.
+- They don't say that a query succeeds for the crew, or that a leader's valid change is accepted.
+- The saved marks are proved true as of the last change. If the clock is set back and reopens a gig, its marks can be stale until the next one.
+- Nothing in the page is proved.
 
-The rest is only tested, including all that the page shows, and that outsiders see nothing. The tests also cover screens that are out of date, people acting at once, lost replies, crashes, and a crew of 60 with 60 routines on the built server.
+The rest is only tested. src/histories.tests plays drawn histories of replies, routine edits, set lists, choices of dancer, removals, crashes and passing days across three gigs, and compares the server with a plain model after each step. Each ends with everyone pulling out. Other tests cover the screens, screens that are out of date, lost replies, and a crew of 60 with 60 routines on the built server. The three tests of races each try only about ten orders, unless you give `stet test` a time with `--for`.
 
 ## The code
 src/ is the server. Start with state.stet for the data, rules.stet for its rules, and casting.stet for the search. site/src/ is the page, and gig_screen.stet is its main screen.

@@ -6,7 +6,8 @@ import ./state { Lineup, Place, Routine, RoutineIndexes, State }
 
 pub fn cast_of(lineup: Lineup) -> Cast { lineup.places.map(place => place.dancer_id) }
 
-// This is the mark. A set list is broken if any of its routines' lineups is.
+// This is the mark. A set list is broken if any of its routines' lineups is. The saved type
+// allows a lineup with no places, which doesn't count as a cast.
 pub fn is_broken(lineup: Lineup) -> Bool {
   lineup.places.is_empty() or lineup.places.any(place => place.dancer_id is none)
 }

@@ -153,7 +153,7 @@ pub fn State.yeses(self, gig_id: Str) -> List<Text> {
   @crew.all().keys().filter(id => @replies.get((gig_id, id))?.answer == :yes)
 }
 
-// What claims use in place of `yeses`.
+// Claims use this in place of `yeses`, since a walk of a table isn't known to return.
 pub spec fn State.said_yes(self, gig_id: Str) -> [Text] {
   @crew.entries().map(row => row.0).filter(id => @replies.row((gig_id, id))?.answer == :yes)
 }
