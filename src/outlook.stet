@@ -1,7 +1,7 @@
 // What the replies to a gig add up to: the routines that can be danced, and whose answer matters.
 import server/backend { Now, User }
 import ./access { Viewer }
-import ./casting { can_be_cast, is_playable, is_sound }
+import ./casting { can_be_cast, is_full, is_playable, is_sound }
 import ./crew { Dancer }
 import ./lineups
 import ./ranking { playable_seconds, show_of }
@@ -141,6 +141,12 @@ spec fn lists_each_routine(db: State, gig_id: Str, listed: [RoutineOutlook]) -> 
         and it.title == routine.title
         and it.seconds == routine.seconds
         and (it.prospect is :ready) == can_be_cast(routine.parts, db.said_yes(gig_id))
-        and is_sound(it.spots.map(spot => spot.dancer?.id), routine.parts, db.said_yes(gig_id))
+        and is_true_cast(it.spots, routine, db.said_yes(gig_id))
     }
+}
+
+// Whether the cast is sound, and is full if it can be.
+pub spec fn is_true_cast(spots: [Spot], routine: Routine, yeses: [Text]) -> Bool {
+  cast = spots.map(spot => spot.dancer?.id)
+  is_sound(cast, routine.parts, yeses) and is_full(cast) == can_be_cast(routine.parts, yeses)
 }

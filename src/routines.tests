@@ -44,11 +44,14 @@ test "a routine that makes no sense is refused, with the reason" with scenarios 
     _ = leader.send(Server.routines.add(routine("Kofifi", 200, [ann])))
     var twins = routine("Twins", 200, [ann, ann])
     twins.parts[1].name = "part 1"
+    var same_ids = routine("Clones", 200, [ann, ann])
+    same_ids.parts[1].id = 0
 
     mistakes = [
       (routine("kofifi", 200, [ann]), "Another routine already has that name."),
       (routine("Blink", 0, [ann]), "Say how long the routine is."),
       (twins, "Give each part a name of its own."),
+      (same_ids, "Give each part a name of its own."),
       (routine("Echo", 200, ["{ann} {ann}"]), "Someone is listed twice for Part 1."),
       (routine("Guest", 200, [newcomer]), "Someone who's listed for Part 1 isn't in the crew."),
     ]

@@ -4,7 +4,7 @@ import unicode
 import server/backend { Staff, Tx, User }
 import ./access { Viewer }
 import ./account
-import ./casting { can_be_cast, is_playable, is_sound }
+import ./casting { can_be_cast, is_playable }
 import ./lineups
 import ./outlook { Spot }
 import ./repeats { has_repeats }
@@ -161,7 +161,7 @@ spec fn is_true_list(db: State, gig_id: Str, list: ShownSetList) -> Bool {
 spec fn is_true_number(db: State, gig_id: Str, number: Number) -> Bool {
   number.is_broken == not can_be_danced(db, gig_id, number.routine_id)
     and if db.routines.row(number.routine_id) is some(routine) {
-      is_sound(number.spots.map(spot => spot.dancer?.id), routine.parts, db.said_yes(gig_id))
+      outlook.is_true_cast(number.spots, routine, db.said_yes(gig_id))
     }
 }
 
