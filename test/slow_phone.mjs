@@ -34,6 +34,8 @@ class Tab {
     })
     const { targetId } = await tab.#send('Target.createTarget', { url: 'about:blank' })
     tab.#session = (await tab.#send('Target.attachToTarget', { targetId, flatten: true })).sessionId
+    await tab.#send('Network.enable')
+    await tab.#send('Network.setCacheDisabled', { cacheDisabled: true })
     await tab.#send('Fetch.enable', { patterns: [{ urlPattern: '*.js*' }] })
     return tab
   }
@@ -118,6 +120,15 @@ async function play(tab) {
   await tab.pressEarly(gig, 'button.no')
   await tab.expectDone('an early no', '!!document.querySelector("button.no[aria-pressed=true]")')
   assert.equal((await tab.call('replies/my_question', { gig_id: gigId })).my_answer, 'no')
+
+  // A press is dropped on any screen that the page first draws differently from the server. The
+  // menu is on all of them. The screens that need `Staff` to load aren't drawn by the server.
+  const panes = ['routines', 'sets', 'replies'].map(pane => `${gig}?pane=${pane}`)
+  const forms = ['/gigs/new', `${gig}/edit`, `${gig}/sets/new`, '/routines/new', '/account']
+  for (const path of ['/', '/gigs/past', '/routines', '/crew', ...panes, ...forms]) {
+    await tab.pressEarly(path, '[aria-label="Your menu"]')
+    await tab.expectDone(`an early press at ${path}`, 'document.body.innerText.includes("Sign out")')
+  }
 
   await tab.pressEarly(gig, '.tools > :first-child')
   const shared = new URL(await eventually('WhatsApp', () => tab.whatsAppAddress()))
