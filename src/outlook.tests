@@ -79,11 +79,12 @@ test "a nudge says what the dancer would unlock, and links to the gig" with scen
   play(() => {
     sample = sample_crew()
     tab = sample.leader.open_tab("/gigs/{sample.gig}")
-    nudge = (tab.attribute("Nudge Bo on WhatsApp", "href") else "").replace("%20", " ")
+    expect not tab.is_visible("Nudge Crew leader on WhatsApp")
+    nudge = tab.leave_site(() => tab.click("Nudge Bo on WhatsApp")).replace("%20", " ")
     expect nudge.starts_with("https://wa.me/?text=Heita Bo") and nudge.contains("we can do Solo.")
     expect nudge.contains("Saturday 6 March 2027") and nudge.ends_with("%2Fgigs%2F{sample.gig}")
-    expect (tab.attribute("Share on WhatsApp", "href") else "").ends_with(sample.gig)
-    expect not tab.is_visible("Nudge Crew leader on WhatsApp")
+    tab.back()
+    expect tab.leave_site(() => tab.click("Share on WhatsApp")).ends_with(sample.gig)
   })
 }
 

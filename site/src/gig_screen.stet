@@ -16,7 +16,7 @@ import ./roll_call { RollCall }
 import ./routine_board { RoutineBoard }
 import ./set_list_cards { BrokenAlerts, SetListCards }
 import ./show_meter { ShowMeter }
-import ./whatsapp { InviteLink }
+import ./whatsapp { InviteButton }
 import ./words
 
 type Pane = routines | sets | replies
@@ -86,7 +86,7 @@ view Poster(gig: ShownGig, may_edit: Bool, children: view()) {
       if not @details.briefing.is_blank() { <p class="briefing muted">{@details.briefing}</p> }
       if gig.status is :open {
         <div class="row tools">
-          <InviteLink gig={gig}><Icon name={icons.send}/>"Share on WhatsApp"</InviteLink>
+          <InviteButton gig={gig}><Icon name={icons.send}/>"Share on WhatsApp"</InviteButton>
           if may_edit {
             <a class="button small" href="/gigs/{gig.id}/edit">
               <Icon name={icons.pencil}/>"Edit gig"

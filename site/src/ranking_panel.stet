@@ -2,7 +2,7 @@
 import locale
 import ../../src/gigs { ShownGig }
 import ../../src/outlook { RankedDancer }
-import ./whatsapp { NudgeLink }
+import ./whatsapp { NudgeButton }
 import ./words
 
 // On a phone the ranking is above the routines, so a long one would push them out of sight.
@@ -27,7 +27,7 @@ pub view RankingPanel(gig: ShownGig, ranking: [RankedDancer], my_id: Str) {
       <ol class="ranking">
         for ranked in ranking[..@shown] key ranked.dancer.id {
           <RankedRow ranked={ranked}>
-            if ranked.dancer.id != my_id { <NudgeLink gig={gig} ranked={ranked}/> }
+            if ranked.dancer.id != my_id { <NudgeButton gig={gig} ranked={ranked}/> }
           </RankedRow>
         }
       </ol>

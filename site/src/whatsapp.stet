@@ -1,22 +1,16 @@
-// Links that open WhatsApp with a message ready. The sender picks who gets it, so the app needs no
-// phone numbers.
+// Buttons that open WhatsApp with a message ready. The sender picks who gets it, so the app needs
+// no phone numbers.
 import browser
 import locale
 import ../../src/gigs { ShownGig }
 import ../../src/outlook { RankedDancer }
 import ./words
 
-var origin: Text = ""
-
-task find_origin { @origin = window.origin }
-
-pub view InviteLink(gig: ShownGig, children: view()) {
-  <MessageLink class="button small" text="Who can dance? {summary(gig, @origin)}">
-    children()
-  </MessageLink>
+pub view InviteButton(gig: ShownGig, children: view()) {
+  <button class="small" on.click={send("Who can dance?", gig)}>children()</button>
 }
 
-pub view NudgeLink(gig: ShownGig, ranked: RankedDancer) {
+pub view NudgeButton(gig: ShownGig, ranked: RankedDancer) {
   live name = ranked.dancer.name
   live plea = if ranked.unlocks.is_empty() {
     ""
@@ -24,21 +18,20 @@ pub view NudgeLink(gig: ShownGig, ranked: RankedDancer) {
     " With you we can do {locale.list(ranked.unlocks)}."
   }
 
-  <MessageLink
-    class="button small"
+  <button
+    class="small"
     aria-label="Nudge {@name} on WhatsApp"
-    text="Heita {@name}, can you dance?{@plea} {summary(gig, @origin)}"
+    on.click={send("Heita {@name}, can you dance?{@plea}", gig)}
   >
     "Nudge"
-  </MessageLink>
+  </button>
 }
 
-view MessageLink(text: Str, children: view(), ...a) {
-  <a href="https://wa.me/?text={text}" target="_blank" rel="noreferrer" ...>children()</a>
-}
-
-fn summary(gig: ShownGig, site: Str) -> Text {
+// The site's address is read at the press, since the server doesn't know it as it draws a screen.
+fn send(opening: Str, gig: ShownGig) {
   details = gig.details
   when = "{words.date(details.day)} at {words.clock(details.starts)}"
-  "{details.title}, {details.venue}, {when}. Answer here: {site}/gigs/{gig.id}"
+  link = "{window.origin}/gigs/{gig.id}"
+  text = "{opening} {details.title}, {details.venue}, {when}. Answer here: {link}"
+  window.location.assign("https://wa.me/?text={text}")
 }
