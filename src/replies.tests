@@ -59,6 +59,21 @@ test "a yes is refused if the venue has changed, or the dancer has since said no
   })
 }
 
+test "a yes that arrives late doesn't undo a newer no" with scenarios {
+  play(() => {
+    (leader, (ann, _)) = (signed_in("leader"), invited("Ann"))
+    gig = leader.send(Server.gigs.post(gig_on(6)))
+    say(ann, gig, :no)
+    late_yes = Server.replies.send(Seen.of(ann.send(Server.replies.my_question(gig))), :yes)
+
+    // It seems not to have worked, so she tries on another phone, and then thinks better of it.
+    say(ann, gig, :yes)
+    say(ann, gig, :no)
+    expect ann.send(late_yes) fails e and e.message.contains("answer again")
+    expect answers(leader, gig) == "Ann no, Crew leader silent"
+  })
+}
+
 test "a past gig keeps its replies, whoever joins or leaves" with scenarios {
   play(() => {
     (leader, (ann, ann_id)) = (signed_in("leader"), invited("Ann"))
