@@ -74,6 +74,27 @@ test "a yes that arrives late doesn't undo a newer no" with scenarios {
   })
 }
 
+test "a dancer's newest answer stands, whichever earlier screen a late one comes from" (
+  given: [Answer; 4],
+  late: Answer,
+) with scenarios {
+  play(() => {
+    leader = signed_in("leader")
+    gig = leader.send(Server.gigs.post(gig_on(6)))
+    var screens = List<Question>()
+    for answer in given {
+      screens.push(leader.send(Server.replies.my_question(gig)))
+      say(leader, gig, answer)
+      for shown in screens {
+        expect leader.send(Server.replies.send(Seen.of(shown), late)) fails e
+          and e.code == "changed_elsewhere"
+      }
+
+      expect answers(leader, gig) == "Crew leader {answer.name}"
+    }
+  })
+}
+
 test "a past gig keeps its replies, whoever joins or leaves" with scenarios {
   play(() => {
     (leader, (ann, ann_id)) = (signed_in("leader"), invited("Ann"))
