@@ -27,6 +27,7 @@ The brief is silent on these. Each has the answer that the app gives today.
 - Only someone in the crew can answer.
 - A dancer can always pull out until the gig is over, whatever that breaks.
 - Nobody's yes is moved to another day.
+- An answer that arrives late never undoes a newer one.
 - Once a gig is over or called off, its details, replies and set lists never change.
 
 ### Casting

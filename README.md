@@ -14,7 +14,7 @@ Open http://127.0.0.1:8081 and sign in with those details, as the crew's leader.
 
 ## What's proved
 These hold for every change that the server can make, by any request or job. src/rules.stet has them, and the server also checks them before it saves.
-- Dancers change only their own replies and notes, and only the crew can answer.
+- Dancers change only their own replies and notes, and only the crew can answer. A reply is only ever replaced by a later one.
 - Only a leader changes who is in the crew, someone else's name, a routine, a gig or a set list, or chooses who dances a part. That the first leader is added with a leader's rights is checked as the server starts.
 - After each change, a routine in an open gig's set lists is marked exactly when it can't be cast. Each dancer in its cast is in the crew, has said yes, knows their part and has no other.
 - Only a playable routine is added to a set list, and a routine in an open gig's set list isn't deleted.
@@ -27,7 +27,7 @@ These are about what the server works out and sends.
 | A gig's outlook lists every routine once, and calls it ready exactly when every part can go to a different dancer in the crew who knows it and has said yes. Its cast follows the rule above and is full when it's ready, and the ready minutes add up. | src/outlook.stet, src/casting.stet | Which routines are out of reach, the minutes if everyone came, and that a routine that's short shows the fewest gaps |
 | The ranking has just the crew who haven't answered, once each, with exactly the time that their yes would add, the most first. A yes never costs a routine. | src/outlook.stet, src/ranking.stet | Settling ties, and naming the dancers and routines |
 | A gig's set lists are all sent, in their saved running order. While the saved marks are true, so are the marks and casts that are sent, and the agenda's names of a gig's broken lists. | src/set_lists.stet, src/agenda.stet | Naming who is missed, putting those names of lists on the right gig, and the agenda's other figures and warnings |
-| An answer is accepted exactly when the dancer is in the crew, the gig is open, and its day, time, place and their own answer are as they were shown. It's then saved, no rule can refuse it, and the casting search ends without a panic. | src/replies.stet, src/rules.stet, src/lineups.stet | That the store takes the change, and that it's the caller's user id that it's saved under |
+| An answer is accepted exactly when the dancer is in the crew, the gig is open, its day, time and place are as they were shown, and they haven't answered since. It's then saved, no rule can refuse it, and the casting search ends without a panic. | src/replies.stet, src/rules.stet, src/lineups.stet | That the store takes the change, and that it's the caller's user id that it's saved under |
 | Recasting leaves a full cast alone while it can still be danced. If a leader's choice is accepted for a playable routine, the new cast has that dancer in that part. Both take it that the parts have different ids. | src/lineups.stet | Refusing parts with the same id, starting from the saved cast, which choices are accepted, saving them, and both rules for a broken routine |
 | A gig closes when it's called off, or at the Soweto midnight that ends its day. | src/state.stet | Refusing a day that has passed |
 | Someone who isn't in the crew gets the same refusal from each of the twelve queries about it. None of those queries' replies or refusals to a dancer depends on another person's note. Only one function can read a note, and only for its writer or a leader. | src/privacy.stet, src/access.stet, src/main.stet | The same for mutations, and for a query that isn't listed in src/privacy.stet. That only leaders see email addresses |

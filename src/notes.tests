@@ -1,6 +1,7 @@
 import test_tabs { css }
 import server/scenarios { wait }
 import ./main { play }
+import ./replies
 import ./replies { say }
 import ./sample_crew { sample_crew }
 
@@ -21,6 +22,19 @@ test "the leader reads a dancer's note, which goes when the answer changes"
     hers.click("Yes, I'm in")
     expect hers.value("Note for the leader only") == ""
     expect crew.leader.send(Server.notes.of_gig(crew.gig)).is_empty()
+  })
+}
+
+test "giving the same answer again keeps its note and its time" with scenarios {
+  play(() => {
+    crew = sample_crew()
+    say(crew.ann, crew.gig, :no)
+    _ = crew.ann.send(Server.notes.write(crew.gig, Edit.of("", "Working")))
+    roll = crew.leader.send(Server.replies.roll(crew.gig))
+    wait(1h)
+    say(crew.ann, crew.gig, :no)
+    expect crew.leader.send(Server.notes.of_gig(crew.gig)).map(it => it.text) == ["Working"]
+    expect crew.leader.send(Server.replies.roll(crew.gig)) == roll
   })
 }
 

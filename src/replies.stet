@@ -16,6 +16,7 @@ pub data Question {
   starts: time.TimeOfDay,
   venue: Text,
   my_answer: Answer?,
+  revision: Int,
 }
 
 // `answer` and `answered_at` are none for someone who is silent.
@@ -23,12 +24,14 @@ pub data RollEntry { dancer: Dancer, answer: Answer?, answered_at: Moment? }
 
 pub fn question(db: State, viewer: Viewer, gig_id: Str, gig: Gig) -> Question {
   state.GigDetails { day, starts, venue, .. } = gig.details
+  reply = access.reply(db, viewer, gig_id, viewer.id)
   Question {
     gig_id,
     day,
     starts,
     venue,
-    my_answer: access.reply(db, viewer, gig_id, viewer.id)?.answer,
+    my_answer: reply?.answer,
+    revision: reply?.revision else 0,
   }
 }
 
@@ -70,22 +73,37 @@ export mutation send(
     db.replies.row((seen.value.gig_id, user.id))?.answer == answer
   }
 
+  // Even the same answer again shuts out any that's still on its way from an earlier screen.
+  claim if succeeds and user.id == tx.user_id {
+    db.replies.row((seen.value.gig_id, user.id)) is some(saved)
+      and saved.revision > seen.value.revision
+  }
+
   (viewer, gig_id) = (access.viewer(db, user), seen.value.gig_id)
   asked = question(db, viewer, gig_id, access.open_gig(db, viewer, gig_id, tx.now))
   seen.check_unchanged(
     asked,
     message: "The gig or your answer has just changed. Have a look, and answer again.",
   )
-  if asked.my_answer == answer { return }
-  db.replies.put((gig_id, tx.user_id), Reply { answer, at: tx.now })
-  db.notes.remove((gig_id, tx.user_id))  // It was about the earlier answer.
+
+  key = (gig_id, tx.user_id)
+  var reply = db.replies.get(key) else Reply { answer, at: tx.now }
+  if reply.answer != answer {
+    reply = Reply { ..reply, answer, at: tx.now }
+    db.notes.remove(key)  // It was about the earlier answer.
+  }
+
+  reply.revision += 1
+  db.replies.put(key, reply)
 }
 
 spec fn may_answer(db: State, dancer_id: Str, shown: Question, now: Moment) -> Bool {
   gig = db.gigs.row(shown.gig_id) else return false
+  reply = db.replies.row((shown.gig_id, dancer_id))
   db.crew.row(dancer_id) is not none
     and gig.is_open(now)
     and (shown.day, shown.starts) == (gig.details.day, gig.details.starts)
     and shown.venue == gig.details.venue
-    and shown.my_answer == db.replies.row((shown.gig_id, dancer_id))?.answer
+    and shown.my_answer == reply?.answer
+    and shown.revision == (reply?.revision else 0)
 }

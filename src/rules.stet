@@ -70,6 +70,15 @@ pub State is saved_state.Stored {
       tx.keeps_rule("a closed gig never changes", changes_only_open_gigs(before, after, tx.now))
     proved require kept_history
 
+    // So a reply never comes back to what an earlier screen showed.
+    moves_on = replies.all_changes(before.replies, (_, old_reply, new_reply) => {
+      earlier = old_reply else return true
+      new_reply is some(later) and later.revision > earlier.revision
+    })
+
+    kept_order = tx.keeps_rule("a reply is only replaced by a later one", moves_on)
+    proved require kept_order
+
     kept_playable = tx.keeps_rule(
       "only a playable routine is added to a set list",
       adds_only_playable(before, after),

@@ -77,7 +77,10 @@ pub fn Gig.is_open(self, now: Moment) -> Bool {
 const end_of_calendar = (time.Date.of(9999, 12, 31) else never).start_of_day()
 
 pub type Answer = yes | no
-pub data Reply { answer: Answer, at: Moment }
+
+// `at` is when the answer last changed, and `revision` goes up each time that one is sent.
+pub data Reply { answer: Answer, at: Moment, revision: Int = 0 }
+
 pub data Note { text: ShortText }
 
 // The routines are in their running order.

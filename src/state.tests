@@ -11,7 +11,7 @@ fn sample_state() -> State {
   var sample = State {}
   for id in ["lindi", "ann", "bo"] { sample.crew.insert(id, monday) }
   sample.gigs.insert("bash", gig_in(5))
-  sample.replies.insert(("bash", "ann"), reply(:yes))
+  sample.replies.insert(("bash", "ann"), reply(:yes, revision: 1))
   sample.routines.insert("ann's", solo_for("ann"))
   sample.routines.insert("bo's", solo_for("bo"))
   sample.set_lists.insert(("bash", "main"), SetList { name: "Main", routine_ids: ["ann's"] })
@@ -35,7 +35,7 @@ fn gig_in(days: Int) -> Gig {
   }
 }
 
-fn reply(answer: Answer) -> Reply { Reply { answer, at: monday } }
+fn reply(answer: Answer, revision: Int = 2) -> Reply { Reply { answer, at: monday, revision } }
 
 // Returns the rule that `user_id` would break by this edit, or "" if it's allowed.
 fn rule_broken_by(user_id: Str, now: Moment = monday, make_edit: fn(edit State)) -> Text {
@@ -90,6 +90,12 @@ test "dancers write only their own notes" {
 test "only someone in the crew can answer" {
   expect rule_broken_by("cy", db => db.replies.put(("bash", "cy"), reply(:yes)))
     .contains("can answer")
+}
+
+test "a reply is only replaced by a later one" {
+  stale = reply(:no, revision: each(0, 1))
+  expect rule_broken_by("ann", db => db.replies.put(("bash", "ann"), stale)).contains("a later one")
+  expect rule_broken_by("ann", db => db.replies.remove(("bash", "ann"))).contains("a later one")
 }
 
 test "nobody's answer is moved to another day" {
