@@ -74,6 +74,19 @@ test "someone who leaves is off their parts until they're brought back" with sce
   })
 }
 
+test "someone who is brought back still knows their part, though the routine was edited"
+    with scenarios {
+  play(() => {
+    (leader, (_, ann), (_, bo)) = (signed_in("leader"), invited("ann"), invited("bo"))
+    id = leader.send(Server.routines.add(routine("Kofifi", 200, [ann])))
+    leader.send(Server.people.set_disabled(ann, true))
+    rewrite(leader, id, routine("Kofifi", 230, [bo, bo]))
+    leader.send(Server.people.set_disabled(ann, false))
+    expect leader.send(Server.routines.to_edit(id)).details
+      == routine("Kofifi", 230, ["{bo} {ann}", bo])
+  })
+}
+
 // ## Through the page
 
 fn pick(tab: BrowserTab, part: Int, name: Str) {
