@@ -204,7 +204,7 @@ fn Run.record(edit self, dance: Dance, knowing: Knowing) {
     @routine_ids[Int(dance)] = @leader.send(Server.routines.add(details))
   }
 
-  @model.routines[dance] = in_crew
+  @model.record(dance, in_crew)
 }
 
 fn Run.save_list(edit self, event: Event, slot: Slot, dances: List<Dance>) {

@@ -41,6 +41,16 @@ pub fn PlainCrew.silent(self, event: Event) -> List<Who> {
   @members().filter(who => not @said_yes.has((event, who)))
 }
 
+// Whoever is out of the crew still knows the parts that they knew.
+pub fn PlainCrew.record(edit self, dance: Dance, take knowing: Knowing) {
+  earlier: Knowing = @routines.get(dance) else []
+  for part in 0..min(earlier.size, knowing.size) {
+    knowing[part] += earlier[part].filter(who => @removed.has(who))
+  }
+
+  @routines[dance] = knowing
+}
+
 pub fn PlainCrew.is_listed(self, event: Event, dance: Dance) -> Bool {
   @set_lists.any((key, dances) => key.0 == event and dances.has(dance))
 }

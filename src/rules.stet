@@ -85,6 +85,12 @@ pub State is saved_state.Stored {
     )
     proved require kept_playable
 
+    kept_absent = tx.keeps_rule(
+      "an edit doesn't take a part from someone who is out of the crew",
+      spares_the_absent(before, after),
+    )
+    proved require kept_absent
+
     deletes_none_listed = routines.all_changes(before.routines, (id, _, routine) => {
       routine is not none or after.gig_that_lists(id, tx.now) is none
     })
@@ -117,6 +123,20 @@ fn adds_only_playable(before: State, after: State) -> Bool {
       id => had.has(id)
         or (after.routines.get(id) is some(routine)
           and casting.is_playable(routine.parts, after.yeses(key.0)))
+    )
+  })
+}
+
+// A routine's form only shows the crew, so a leader can't have meant to take anyone else off a
+// part.
+fn spares_the_absent(before: State, after: State) -> Bool {
+  after.routines.all_changes(before.routines, (_, old_routine, new_routine) => {
+    (earlier, later) = (old_routine else return true, new_routine else return true)
+    earlier.parts.all(
+      was => later.parts.all(
+        part => part.id != was.id
+          or was.known_by.all(id => before.crew.has(id) or part.known_by.has(id))
+      )
     )
   })
 }

@@ -6,7 +6,7 @@ const monday = Moment.epoch() + 96h
 const next_week = monday + 168h
 
 // Lindi leads a crew with Ann and Bo in it. Ann has said yes to Saturday's bash, and her solo is in
-// its set list.
+// its set list. Cy has a solo too, but has left.
 fn sample_state() -> State {
   var sample = State {}
   for id in ["lindi", "ann", "bo"] { sample.crew.insert(id, monday) }
@@ -14,6 +14,7 @@ fn sample_state() -> State {
   sample.replies.insert(("bash", "ann"), reply(:yes, revision: 1))
   sample.routines.insert("ann's", solo_for("ann"))
   sample.routines.insert("bo's", solo_for("bo"))
+  sample.routines.insert("cy's", solo_for("cy"))
   sample.set_lists.insert(("bash", "main"), SetList { name: "Main", routine_ids: ["ann's"] })
   lineups.refresh(edit sample, monday)
   sample
@@ -124,6 +125,13 @@ test "only a leader changes a set list, and adds only what's playable" {
   longer = SetList { name: "Main", routine_ids: ["ann's", each("bo's", "nobody's")] }
   expect rule_broken_by("lindi", db => db.set_lists.put(("bash", "main"), longer))
     .contains("playable")
+}
+
+test "an edit doesn't take a part from someone who is out of the crew" {
+  expect rule_broken_by("lindi", db => db.routines.put("bo's", solo_for("lindi"))) == ""
+  expect rule_broken_by("lindi", db => db.routines.put("cy's", solo_for("lindi")))
+    .contains("out of the crew")
+  expect rule_broken_by("lindi", db => db.routines.remove("cy's")) == ""
 }
 
 test "a routine in a coming set list isn't deleted" {
