@@ -57,8 +57,8 @@ The brief is silent on these. Each has the answer that the app gives today.
   only to fill a gap, or by a leader's choice. A routine has one cast for a gig, in all its set lists.
 - A broken routine names the dancers who dropped out of it and are still missed.
 - Someone who is removed from the crew can't sign in, and their yes stops counting, which marks set
-  lists as a withdrawal does. If they're brought back, so are their answers, and their parts in any
-  routine that wasn't edited meanwhile.
+  lists as a withdrawal does. If they're brought back, so are their answers and their parts, even in
+  a routine that was edited meanwhile.
 - Editing a routine updates the set lists of coming gigs, and marks them if it can't be cast any more.
 - A routine can't be deleted while it's in a set list for a coming gig.
 - If the server's clock is set back and a gig reopens, its set lists catch up at the next change. A

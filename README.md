@@ -18,6 +18,7 @@ These hold for every change that the server can make, by any request or job. src
 - Only a leader changes who is in the crew, someone else's name, a routine, a gig or a set list, or chooses who dances a part. That the first leader is added with a leader's rights is checked as the server starts.
 - After each change, a routine in an open gig's set lists is marked exactly when it can't be cast. Each dancer in its cast is in the crew, has said yes, knows their part and has no other.
 - Only a playable routine is added to a set list, and a routine in an open gig's set list isn't deleted.
+- Editing a routine doesn't take one of its remaining parts from someone who is out of the crew.
 - A gig that has answers keeps its day. A closed gig's details, replies, set lists and casts never change.
 
 These are about what the server works out and sends.

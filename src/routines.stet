@@ -54,8 +54,20 @@ export mutation add(_: Staff, edit db: State, edit tx: Tx, details: Details) -> 
 export mutation update(staff: Staff, edit db: State, id: Text, change: Edit<Details>) -> Details {
   saved = access.routine(db, access.leader(staff), id)
   details = change.over(details_of(db, saved))
-  db.routines.put(id, checked(db, id, details))
+  parts = details.parts.map(part => with_the_absent(db, part, saved.parts))
+  db.routines.put(id, Routine { ..checked(db, id, details), parts })
   details
+}
+
+// The form doesn't show those who have left the crew, who keep the part in case they come back.
+fn with_the_absent(db: State, part: Part, saved: [Part]) -> Part {
+  claim result.id == part.id
+  claim every was in saved {
+    was.id != part.id or every id in was.known_by { db.crew.has(id) or result.known_by.has(id) }
+  }
+
+  knew_it = saved.filter(it => it.id == part.id).flat_map(it => it.known_by)
+  Part { ..part, known_by: part.known_by + knew_it.filter(id => not db.crew.has(id)) }
 }
 
 export mutation delete(staff: Staff, edit db: State, edit tx: Tx, seen: Seen<ShownRoutine>) {
