@@ -2,6 +2,7 @@ import tasks
 import test_tabs { css }
 import server/scenarios { TestClient, becomes_true, kill, move_clock, start, wait }
 import ./account { signed_in }
+import ./agenda
 import ./gigs
 import ./gigs { call_gig_off, gig_on }
 import ./main { play }
@@ -180,6 +181,18 @@ test "a deleted routine marks its lists, if the clock is set back and reopens th
     say(crew.bo, crew.gig, :no)
     expect marks(crew) == [true, true]
     expect lists_of(crew)[1].numbers[0].spots.map(spot => spot.dancer) == [none]
+  })
+}
+
+test "a gig that reopens when the clock is set back has true marks at once" with scenarios {
+  play(() => {
+    crew = booked_crew()
+    move_clock(144h)
+    crew.leader.send(Server.people.set_disabled(id_of(crew.ann), true))
+    move_clock(-144h)
+    expect marks(crew) == [true, false]
+    expect lists_of(crew)[0].numbers[1].missed == [Missed { name: "Ann", has_left: true }]
+    expect crew.di.send(Server.agenda.coming()).items[0].broken_lists == ["Main set"]
   })
 }
 
