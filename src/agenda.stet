@@ -3,7 +3,6 @@ import time
 import server/backend { Now, User }
 import ./access { Viewer }
 import ./gigs { ShownGig }
-import ./lineups
 import ./ranking { playable_seconds }
 import ./replies { Question }
 import ./set_lists
@@ -42,19 +41,19 @@ fn item_for(db: State, viewer: Viewer, id: Str, gig: Gig, now: Moment) -> Agenda
     no_count: roll.count(entry => entry.answer == :no),
     silent_count: roll.count(entry => entry.answer is none),
     ready_seconds: playable_seconds(routines, access.yeses(db, viewer, id)),
-    broken_lists: broken_list_names(db, viewer, id),
+    broken_lists: broken_list_names(db, viewer, id, now),
   }
 }
 
-fn broken_list_names(db: State, viewer: Viewer, gig_id: Str) -> List<Text> {
-  claim if succeeds and lineups.is_up_to_date(db, gig_id) {
+fn broken_list_names(db: State, viewer: Viewer, gig_id: Str, now: Moment) -> List<Text> {
+  claim if succeeds and set_lists.is_current(db, gig_id, now) {
     every name: Text {
       result.has(name) == any id: Text { is_broken_list(db, gig_id, id, name) }
     }
   }
 
-  broken = set_lists.all_for(db, viewer, gig_id).filter(list => list.is_broken)
-  prove if lineups.is_up_to_date(db, gig_id) {
+  broken = set_lists.all_for(db, viewer, gig_id, now).filter(list => list.is_broken)
+  prove if set_lists.is_current(db, gig_id, now) {
     every list in broken {
       is_broken_list(db, gig_id, list.saved.id, list.saved.plan.name)
     }

@@ -59,7 +59,7 @@ fn reply_to(asked: Query, user: User, db: State, now: Now) -> Sent {
     :question(gig_id) => :question(replies.my_question(user, db, gig_id))
     :roll(gig_id) => :roll(replies.roll(user, db, now, gig_id))
     :routines => :routines(routines.list(user, db))
-    :set_lists(gig_id) => :set_lists(set_lists.of_gig(user, db, gig_id))
+    :set_lists(gig_id) => :set_lists(set_lists.of_gig(user, db, now, gig_id))
     :stakes(gig_id) => :stakes(stakes.mine(user, db, gig_id))
   }
 }

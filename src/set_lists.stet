@@ -1,7 +1,7 @@
 // The running orders that a leader saves for a gig. lineups.stet casts them and marks them.
 import calls { Edit, Seen }
 import unicode
-import server/backend { Staff, Tx, User }
+import server/backend { Now, Staff, Tx, User }
 import ./access { Viewer }
 import ./account
 import ./casting { can_be_cast, is_playable }
@@ -29,30 +29,39 @@ pub data Number {
 
 pub data ShownSetList { saved: SavedPlan, numbers: List<Number>, is_broken: Bool }
 
-export query of_gig(user: User, db: State, gig_id: Text) -> List<ShownSetList> {
-  claim if succeeds { shows_each_list(db, gig_id, result) }
+export query of_gig(user: User, db: State, now: Now, gig_id: Text) -> List<ShownSetList> {
+  claim if succeeds { shows_each_list(db, gig_id, now, result) }
 
-  all_for(db, access.viewer(db, user), gig_id)
+  all_for(db, access.viewer(db, user), gig_id, now)
 }
 
-pub fn all_for(db: State, viewer: Viewer, gig_id: Str) -> List<ShownSetList> {
-  claim if succeeds { shows_each_list(db, gig_id, result) }
+pub fn all_for(db: State, viewer: Viewer, gig_id: Str, now: Moment) -> List<ShownSetList> {
+  claim if succeeds { shows_each_list(db, gig_id, now, result) }
 
-  access.set_lists(db, viewer, gig_id).map(((id, list)) => shown(db, viewer, gig_id, id, list))
+  access.set_lists(db, viewer, gig_id).map(((id, list)) => shown(db, viewer, gig_id, id, list, now))
 }
 
-fn shown(db: State, viewer: Viewer, gig_id: Str, id: Str, list: SetList) -> ShownSetList {
+fn shown(
+  db: State,
+  viewer: Viewer,
+  gig_id: Str,
+  id: Str,
+  list: SetList,
+  now: Moment,
+) -> ShownSetList {
   claim if succeeds { result.saved.id == id }
-  claim if succeeds and db.set_lists.row((gig_id, id)) == list { is_true_list(db, gig_id, result) }
+  claim if succeeds and db.set_lists.row((gig_id, id)) == list {
+    is_true_list(db, gig_id, now, result)
+  }
 
-  numbers = list.routine_ids.map(it => number_for(db, viewer, gig_id, it))
+  numbers = list.routine_ids.map(it => number_for(db, viewer, gig_id, it, now))
   is_broken = numbers.any(number => number.is_broken)
   ShownSetList { saved: SavedPlan { gig_id, id, plan: plan_of(list) }, numbers, is_broken }
 }
 
-fn number_for(db: State, viewer: Viewer, gig_id: Str, routine_id: Str) -> Number {
+fn number_for(db: State, viewer: Viewer, gig_id: Str, routine_id: Str, now: Moment) -> Number {
   claim if succeeds { result.routine_id == routine_id }
-  claim if succeeds and lineups.is_up_to_date(db, gig_id) and db.lists(gig_id, routine_id) {
+  claim if succeeds and is_current(db, gig_id, now) and db.lists(gig_id, routine_id) {
     is_true_number(db, gig_id, result)
   }
 
@@ -138,21 +147,25 @@ fn checked(db: State, leader: Viewer, wanted: SavedPlan, had: [Text]) -> SetList
 
 // ## What the crew is shown
 
-pub spec fn shows_each_list(db: State, gig_id: Str, lists: [ShownSetList]) -> Bool {
-  (every list in lists { is_true_list(db, gig_id, list) }) and every id: Text {
+pub spec fn shows_each_list(db: State, gig_id: Str, now: Moment, lists: [ShownSetList]) -> Bool {
+  (every list in lists { is_true_list(db, gig_id, now, list) }) and every id: Text {
     if db.set_lists.row((gig_id, id)) is not none {
       any list in lists { list.saved.id == id }
     }
   }
 }
 
-// The brief's rule, as a dancer sees it. rules.stet proves that each change leaves every open gig
-// up to date.
-spec fn is_true_list(db: State, gig_id: Str, list: ShownSetList) -> Bool {
+// A closed gig shows its lineups as they were, so they're only true until something changes.
+pub spec fn is_current(db: State, gig_id: Str, now: Moment) -> Bool {
+  db.is_open(gig_id, now) or lineups.is_up_to_date(db, gig_id)
+}
+
+// The brief's rule, as a dancer sees it.
+spec fn is_true_list(db: State, gig_id: Str, now: Moment, list: ShownSetList) -> Bool {
   saved = db.set_lists.row((gig_id, list.saved.id)) else return false
   list.saved.plan.name == saved.name
     and list.numbers.map(it => it.routine_id) == saved.routine_ids
-    and if lineups.is_up_to_date(db, gig_id) {
+    and if is_current(db, gig_id, now) {
       list.is_broken == (any id in saved.routine_ids { not can_be_danced(db, gig_id, id) })
         and every number in list.numbers { is_true_number(db, gig_id, number) }
     }
