@@ -61,8 +61,8 @@ The brief is silent on these. Each has the answer that the app gives today.
   a routine that was edited meanwhile.
 - Editing a routine updates the set lists of coming gigs, and marks them if it can't be cast any more.
 - A routine can't be deleted while it's in a set list for a coming gig.
-- If the server's clock is set back and a gig reopens, its set lists catch up at the next change. A
-  routine that was deleted meanwhile is then marked, with every part empty.
+- If the server's clock is set back and a gig reopens, its set lists catch up at once. A routine that
+  was deleted meanwhile is marked, with every part empty.
 - No two routines share a name, and nor do two of a gig's set lists. Two dancers may.
 - A routine that has broken may stay in its set list while the leader edits the rest.
 - A routine has 1 to 24 parts with different names, and lasts less than an hour.

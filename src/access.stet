@@ -5,6 +5,7 @@ import extra/text_order
 import server/backend { Staff, User }
 import server/private_rows
 import server/store
+import ./lineups
 import ./roles { Role }
 import ./state { Gig, Lineup, Note, Reply, Routine, SetList, State }
 
@@ -113,7 +114,17 @@ pub fn lineup(db: State, _viewer: Viewer, gig_id: Str, routine_id: Str) -> Lineu
   db.lineups.get((gig_id, routine_id))
 }
 
-pub fn listed_lineup(db: State, viewer: Viewer, gig_id: Str, routine_id: Str) -> Lineup {
-  lineup(db, viewer, gig_id, routine_id)
+// Each change updates the open gigs' lineups, but setting the clock back can reopen a gig without
+// one. So an open gig's are updated here too.
+pub fn listed_lineup(
+  db: State,
+  viewer: Viewer,
+  gig_id: Str,
+  routine_id: Str,
+  now: Moment,
+) -> Lineup {
+  saved = lineup(db, viewer, gig_id, routine_id)
     else fail calls.not_found("That routine isn't in a set list any more.")
+  if not db.is_open(gig_id, now) { return saved }
+  lineups.updated(saved, db.routines.get(routine_id), db.yeses(gig_id))
 }

@@ -82,6 +82,13 @@ pub fn with_choice(
   recast(Lineup { ..lineup, places: places_for(parts, cast) }, routine, yeses)
 }
 
+// Brings a saved lineup up to date. `routine` is none if it has been deleted.
+pub fn updated(saved: Lineup, routine: Routine?, yeses: [Text]) -> Lineup {
+  claim is_right(result, routine, yeses)
+
+  if routine is some(found) { recast(saved, found, yeses) } else { vacated(saved) }
+}
+
 // If the clock is set back, a gig can reopen after one of its routines was deleted. That routine
 // can't be danced, so every part is a gap.
 fn vacated(lineup: Lineup) -> Lineup {

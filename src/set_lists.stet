@@ -65,7 +65,7 @@ fn number_for(db: State, viewer: Viewer, gig_id: Str, routine_id: Str, now: Mome
     is_true_number(db, gig_id, result)
   }
 
-  lineup = access.listed_lineup(db, viewer, gig_id, routine_id)
+  lineup = access.listed_lineup(db, viewer, gig_id, routine_id, now)
   Number {
     routine_id,
     title: lineup.title,

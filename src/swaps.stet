@@ -1,6 +1,6 @@
 // A leader's choice of who dances a part, in a routine that's in a set list.
 import calls
-import server/backend { Staff, Tx }
+import server/backend { Now, Staff, Tx }
 import ./access
 import ./crew { Dancer }
 import ./lineups
@@ -10,12 +10,13 @@ import ./state { State }
 export query candidates(
   staff: Staff,
   db: State,
+  now: Now,
   gig_id: Text,
   routine_id: Text,
   part_id: Int,
 ) -> List<Dancer> {
   leader = access.leader(staff)
-  lineup = access.listed_lineup(db, leader, gig_id, routine_id)
+  lineup = access.listed_lineup(db, leader, gig_id, routine_id, now)
   (routine, yeses) = (access.routine(db, leader, routine_id), access.yeses(db, leader, gig_id))
   able = yeses.filter(
     id => lineups.with_choice(lineup, routine, yeses, part_id, id) is some(changed)
@@ -35,7 +36,7 @@ export mutation make(
 ) {
   leader = access.leader(staff)
   _ = access.open_gig(db, leader, gig_id, tx.now)
-  lineup = access.listed_lineup(db, leader, gig_id, routine_id)
+  lineup = access.listed_lineup(db, leader, gig_id, routine_id, tx.now)
   (routine, yeses) = (access.routine(db, leader, routine_id), access.yeses(db, leader, gig_id))
   changed = lineups.with_choice(lineup, routine, yeses, part_id, dancer_id) else fail calls.invalid(
     "They can't take that part. They may have pulled out, or be needed for another."
