@@ -48,7 +48,7 @@ pub fn recast(earlier: Lineup?, routine: Routine, yeses: [Text]) -> Lineup {
     title: routine.title,
     seconds: routine.seconds,
     places: places_for(routine.parts, cast),
-    missed_ids: still_missed(counted_on, routine.parts, yeses),
+    missed_ids: still_missed(counted_on, cast, routine.parts, yeses),
   }
 }
 
@@ -117,10 +117,11 @@ fn places_for(parts: [Part], cast: [Text?]) -> List<Place> {
   })
 }
 
-// Those of `dancer_ids` whose yes would fill a gap.
-fn still_missed(dancer_ids: [Text], parts: [Part], yeses: [Text]) -> List<Text> {
-  gaps = gap_count(parts, yeses)
-  dancer_ids.filter(id => not yeses.has(id) and gap_count(parts, yeses + [id]) < gaps)
+// Those of `dancer_ids` whose yes would fill a gap in `cast`, which is as full as it can be.
+fn still_missed(dancer_ids: [Text], cast: [Text?], parts: [Part], yeses: [Text]) -> List<Text> {
+  dancer_ids.filter(
+    id => not yeses.has(id) and gaps_in(best_cast(parts, yeses + [id], cast)) < gaps_in(cast)
+  )
 }
 
 pub fn is_vacant(lineup: Lineup) -> Bool { lineup.places.all(place => place.dancer_id is none) }
