@@ -253,6 +253,25 @@ test "a leader is told if a withdrawal overtakes their save" with scenarios, tes
   })
 }
 
+test "a routine that's deleted while a list is being made can be taken out of it"
+    with scenarios, test_tabs {
+  play(() => {
+    crew = booked_crew()
+    say(crew.di, crew.gig, :yes)
+    tab = crew.leader.open_tab("/gigs/{crew.gig}/sets/new")
+    tab.type("Name", "Late")
+    tab.click("Add Taxi")
+    tab.click("Add Duet")
+    delete_routine(crew.leader, crew.taxi)
+    tab.click("Save")
+    expect tab.is_visible("That routine has been deleted.")
+    expect tab.texts(css(".chosen b")) == ["A deleted routine", "Duet"]
+    tab.click("Take out A deleted routine")
+    tab.click("Save")
+    expect lists_of(crew)[2].saved.plan.routine_ids == [crew.duet]
+  })
+}
+
 test "a past gig shows its set lists, with nothing to edit" with scenarios, test_tabs {
   play(() => {
     crew = booked_crew()
