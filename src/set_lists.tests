@@ -255,6 +255,7 @@ test "a leader is told if a withdrawal overtakes their save" with scenarios, tes
 
 test "a routine that's deleted while a list is being made can be taken out of it"
     with scenarios, test_tabs {
+  set_time_limit(2m)  // Taking a row out needs a layout, so this runs in Chromium.
   play(() => {
     crew = booked_crew()
     say(crew.di, crew.gig, :yes)
@@ -269,6 +270,43 @@ test "a routine that's deleted while a list is being made can be taken out of it
     tab.click("Take out A deleted routine")
     tab.click("Save")
     expect lists_of(crew)[2].saved.plan.routine_ids == [crew.duet]
+  })
+}
+
+type Upset = withdrawal | removal | rewrite | deletion | calling_off | day_passing
+
+test "whatever happens meanwhile, a list's form shows all that it would save, or says why it can't"
+    with scenarios, test_tabs {
+  set_time_limit(5m)  // It runs in Chromium, once for each choice.
+  play(() => {
+    crew = booked_crew()
+    say(crew.di, crew.gig, :yes)
+    path = each("new", "{lists_of(crew)[1].saved.id}/edit")
+    tab = crew.leader.open_tab("/gigs/{crew.gig}/sets/{path}")
+    if path == "new" { tab.click("Add Solo") }
+    tab.click("Add Taxi")
+    upset: Upset = each(:withdrawal, :removal, :rewrite, :deletion, :calling_off, :day_passing)
+    match upset {
+      :withdrawal => say(crew.di, crew.gig, :no)
+      :removal => crew.leader.send(Server.people.set_disabled(id_of(crew.di), true))
+      :rewrite => rewrite(crew.leader, crew.taxi, routine("Taxi", 320, [""]))
+      :deletion => delete_routine(crew.leader, crew.taxi)
+      :calling_off => call_gig_off(crew.leader, crew.gig)
+      :day_passing => move_clock(144h)
+    }
+
+    wait(10s)
+    if upset is :calling_off | :day_passing {
+      expect tab.has_text(css("main"), "its set lists can't change") and not tab.is_visible("Save")
+      return
+    }
+
+    expect tab.count(css(".chosen")) == 2 and tab.count(css(".chosen .badge")) == 1
+    tab.click(css(".chosen:has(.badge) button"))
+    tab.type("Name", "Late")
+    tab.click("Save")
+    lists = crew.leader.send(Server.set_lists.of_gig(crew.gig))
+    expect lists.last()?.saved.plan == Plan { name: "Late", routine_ids: [crew.solo] }
   })
 }
 
