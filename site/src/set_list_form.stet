@@ -17,6 +17,10 @@ view NewSetList(gig_id: Text) at "/gigs/{gig_id}/sets/new" in LeaderForm {
   var draft = Draft<Plan>.blank()
 
   <title>"New set list"</title>
+  if @prospects is none { <Closed gig={@gig}/> }
+
+  now = @prospects else return
+
   <hgroup><h1>"New set list"</h1><p>{@gig.details.title}</p></hgroup>
   <form
     edits={edit @draft}
@@ -26,7 +30,7 @@ view NewSetList(gig_id: Text) at "/gigs/{gig_id}/sets/new" in LeaderForm {
       show_lists(gig_id)
     }
   >
-    <PlanFields plan={edit @draft} gig={@gig} routines={@prospects?.routines else []}/>
+    <PlanFields plan={edit @draft} gig={@gig} routines={now.routines}/>
   </form>
 }
 
@@ -38,6 +42,10 @@ view EditSetList(gig_id: Text, id: Text) at "/gigs/{gig_id}/sets/{id}/edit" in L
   var draft = Draft.of(@saved.plan)
 
   <title>"Edit the set list"</title>
+  if @prospects is none { <Closed gig={@gig}/> }
+
+  now = @prospects else return
+
   <header class="card-top">
     <hgroup><h1>"Edit the set list"</h1><p>{@gig.details.title}</p></hgroup>
     <button
@@ -64,18 +72,37 @@ view EditSetList(gig_id: Text, id: Text) at "/gigs/{gig_id}/sets/{id}/edit" in L
       show_lists(gig_id)
     }
   >
-    <PlanFields plan={edit @draft} gig={@gig} routines={@prospects?.routines else []}/>
+    <PlanFields plan={edit @draft} gig={@gig} routines={now.routines}/>
   </form>
 }
 
 fn show_lists(gig_id: Str) { router.push("/gigs/{gig_id}?pane=sets") }
 
+// A routine that's deleted while the form is open keeps a row, so that it can be taken out.
+fn deleted(id: Str) -> RoutineOutlook {
+  RoutineOutlook {
+    id,
+    title: "A deleted routine",
+    seconds: 0,
+    prospect: :out_of_reach,
+    spots: [],
+    could_help: [],
+  }
+}
+
+view Closed(gig: ShownGig) {
+  <p class="empty">
+    <a href="/gigs/{gig.id}">{gig.details.title}</a>
+    if gig.status is :called_off { " has been called off" } else { " is over" }
+    ", so its set lists can't change."
+  </p>
+}
+
 view PlanFields(edit plan: Draft<Plan>, gig: ShownGig, routines: [RoutineOutlook]) {
   live ids = @plan.routine_ids.value() else []
-  live chosen = @ids.filter_map(id => routines.first_where(routine => routine.id == id))
+  live chosen = @ids.map(id => routines.first_where(routine => routine.id == id) else deleted(id))
   live spare = routines.filter(routine => routine.prospect is :ready and not @ids.has(routine.id))
 
-  // Each change starts from the rows that are shown, which drops a routine that has been deleted.
   fn choose(rows: [RoutineOutlook]) { @plan.routine_ids.set(rows.map(routine => routine.id)) }
 
   fn reorder(move: Move<Text>) {
