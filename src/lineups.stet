@@ -28,6 +28,7 @@ spec fn has_own_ids(parts: [Part]) -> Bool { parts.all_distinct(part => part.id)
 // Casts the routine from those who have said yes, staying close to the `earlier` lineup.
 pub fn recast(earlier: Lineup?, routine: Routine, yeses: [Text]) -> Lineup {
   claim is_true_to(result, routine, yeses)
+  claim result.title == routine.title and result.seconds == routine.seconds
 
   // Nobody loses their part in a full cast that can still be danced.
   claim if earlier is some(kept)
@@ -85,6 +86,9 @@ pub fn with_choice(
 // Brings a saved lineup up to date. `routine` is none if it has been deleted.
 pub fn updated(saved: Lineup, routine: Routine?, yeses: [Text]) -> Lineup {
   claim is_right(result, routine, yeses)
+  claim if routine is some(found) {
+    result.title == found.title and result.seconds == found.seconds
+  }
 
   if routine is some(found) { recast(saved, found, yeses) } else { vacated(saved) }
 }

@@ -103,6 +103,9 @@ fn prospect_of(routine: Routine, yeses: [Text], silent: [Text]) -> Prospect {
 
 pub fn spots_of(db: State, lineup: Lineup) -> List<Spot> {
   claim result.map(spot => spot.dancer?.id) == lineups.cast_of(lineup)
+  claim every i in 0..result.size {
+    result[i].part_id == lineup.places[i].part_id and result[i].part == lineup.places[i].part
+  }
 
   lineup.places.map(place => Spot {
     part_id: place.part_id,
@@ -145,8 +148,12 @@ spec fn lists_each_routine(db: State, gig_id: Str, listed: [RoutineOutlook]) -> 
     }
 }
 
-// Whether the cast is sound, and is full if it can be.
+// Whether the cast is sound, is full if it can be, and has each dancer under the right part.
 pub spec fn is_true_cast(spots: [Spot], routine: Routine, yeses: [Text]) -> Bool {
   cast = spots.map(spot => spot.dancer?.id)
-  is_sound(cast, routine.parts, yeses) and is_full(cast) == can_be_cast(routine.parts, yeses)
+  is_sound(cast, routine.parts, yeses)
+    and is_full(cast) == can_be_cast(routine.parts, yeses)
+    and every i, part in routine.parts {
+      spots[i].part_id == part.id and spots[i].part == part.name
+    }
 }

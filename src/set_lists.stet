@@ -62,7 +62,7 @@ fn shown(
 fn number_for(db: State, viewer: Viewer, gig_id: Str, routine_id: Str, now: Moment) -> Number {
   claim if succeeds { result.routine_id == routine_id }
   claim if succeeds and is_current(db, gig_id, now) and db.lists(gig_id, routine_id) {
-    is_true_number(db, gig_id, result)
+    is_true_number(db, gig_id, now, result)
   }
 
   lineup = access.listed_lineup(db, viewer, gig_id, routine_id, now)
@@ -167,14 +167,17 @@ spec fn is_true_list(db: State, gig_id: Str, now: Moment, list: ShownSetList) ->
     and list.numbers.map(it => it.routine_id) == saved.routine_ids
     and if is_current(db, gig_id, now) {
       list.is_broken == (any id in saved.routine_ids { not can_be_danced(db, gig_id, id) })
-        and every number in list.numbers { is_true_number(db, gig_id, number) }
+        and every number in list.numbers { is_true_number(db, gig_id, now, number) }
     }
 }
 
-spec fn is_true_number(db: State, gig_id: Str, number: Number) -> Bool {
+spec fn is_true_number(db: State, gig_id: Str, now: Moment, number: Number) -> Bool {
   number.is_broken == not can_be_danced(db, gig_id, number.routine_id)
     and if db.routines.row(number.routine_id) is some(routine) {
       outlook.is_true_cast(number.spots, routine, db.said_yes(gig_id))
+        and if db.is_open(gig_id, now) {
+          number.title == routine.title and number.seconds == routine.seconds
+        }
     }
 }
 
