@@ -11,6 +11,13 @@ The brief is silent on these. Each has the answer that the app gives today.
   and place can change, and the answers then stand.
 - **Do the extra minutes stop at the length of the gig's slot?** No. They count every routine that a
   yes would make playable.
+- **Should a "no" go through even if the dancer's screen is out of date?** It doesn't. Like a yes,
+  it's refused once if the gig's day, time or place has just changed, or if their last answer hasn't
+  shown yet. They're told, but stay in until they press again.
+- **Does a leader who was removed come back as a leader?** Yes. "Bring back" restores their role,
+  which the list of accounts doesn't show while they're removed.
+- **May a dancer take a name that another has?** Yes, at any time. The ranking, the casts and a
+  routine's form then can't tell the two apart.
 
 ## Rules that always hold
 
@@ -48,7 +55,6 @@ The brief is silent on these. Each has the answer that the app gives today.
   for a day that has passed.
 - Calling a gig off can't be undone.
 - An answer can be changed between yes and no, but not back to silence. Changing it removes its note.
-- An answer is refused once if the gig's day, time or place has changed since it was shown.
 - The app sends no message about a gig, a mark or a change of cast. People share links on WhatsApp.
 - Silent dancers who would unlock the same minutes are ranked by how many other routines their yes
   would bring closer, and then by name. A routine that the silent dancers together couldn't complete
@@ -63,6 +69,6 @@ The brief is silent on these. Each has the answer that the app gives today.
 - A routine can't be deleted while it's in a set list for a coming gig.
 - If the server's clock is set back and a gig reopens, its set lists catch up at once. A routine that
   was deleted meanwhile is marked, with every part empty.
-- No two routines share a name, and nor do two of a gig's set lists. Two dancers may.
+- No two routines share a name, and nor do two of a gig's set lists.
 - A routine that has broken may stay in its set list while the leader edits the rest.
 - A routine has 1 to 24 parts with different names, and lasts less than an hour.

@@ -36,9 +36,10 @@ These are about what the server works out and sends.
 The proofs stop in these places.
 - They take Stet's word for its store, and for who is signed in with what role. That the crew is just the enabled accounts that have been let in is only tested.
 - They don't say that a query succeeds for the crew, or that a leader's valid change is accepted.
+- They don't limit how long anything takes. Every change recasts every open gig's set lists, and the first screen casts every routine for every gig. With 20 dancers, 20 routines and 12 open gigs, each takes about 50 ms or less. With 60 dancers, 60 routines of 24 parts and 20 open gigs, a change takes 1 s and the first screen 3 s. The server stops a request after 10 s, even a withdrawal.
 - Nothing in the page is proved.
 
-The rest is only tested. src/histories.tests plays drawn histories of replies, routine edits, set lists, choices of dancer, removals, crashes and passing days across three gigs, and compares the server with a plain model after each step. Each ends with everyone pulling out. Other tests cover the screens, screens that are out of date, lost replies, and a crew of 60 with 60 routines on the built server. The three tests of races each try only about ten orders, unless you give `stet test` a time with `--for`.
+The rest is only tested. src/histories.tests plays drawn histories of replies, routine edits, set lists, choices of dancer, removals, crashes and passing days across three gigs, and compares the server with a plain model after each step. Each ends with everyone pulling out. Other tests cover the screens, screens that are out of date, lost replies, presses that come before the page's script does, and a crew of 60 with 60 routines on the built server. The three tests of races each try only about ten orders, unless you give `stet test` a time with `--for`.
 
 ## The code
 src/ is the server. Start with state.stet for the data, rules.stet for its rules, and casting.stet for the search. site/src/ is the page, and gig_screen.stet is its main screen.
