@@ -3,14 +3,6 @@
 ## Open questions
 The brief is silent on these. Each has the answer that the app gives today.
 
-- **Does a withdrawal break a set list if someone else can cover the part?** No. The routine is
-  recast, and the list is marked only when no cast is left.
-- **Does the mark stay once the gap is filled?** No. It goes as soon as the routine can be cast again.
-- **What happens to a yes when a gig moves to another day?** It can't move once anyone has answered,
-  since that would change what they agreed to. The leader calls it off and posts a new one. Its time
-  and place can change, and the answers then stand.
-- **Do the extra minutes stop at the length of the gig's slot?** No. They count every routine that a
-  yes would make playable.
 - **Should a "no" go through even if the dancer's screen is out of date?** It doesn't. Like a yes,
   it's refused once if the gig's day, time or place has just changed, or if their last answer hasn't
   shown yet. They're told, but stay in until they press again.
@@ -53,14 +45,19 @@ The brief is silent on these. Each has the answer that the app gives today.
 - One server is one crew.
 - Days and times are Soweto's. A gig is over at the midnight that ends its day, and can't be posted
   for a day that has passed.
+- A gig can't move to another day once anyone has answered. The leader calls it off and posts a new
+  one. Its time and place can change, and the answers then stand.
 - Calling a gig off can't be undone.
 - An answer can be changed between yes and no, but not back to silence. Changing it removes its note.
 - The app sends no message about a gig, a mark or a change of cast. People share links on WhatsApp.
+- A silent dancer's extra minutes don't stop at the length of the gig's slot.
 - Silent dancers who would unlock the same minutes are ranked by how many other routines their yes
   would bring closer, and then by name. A routine that the silent dancers together couldn't complete
   isn't counted.
 - Once a routine is in a set list, its dancers keep their parts when others say yes. They're moved
   only to fill a gap, or by a leader's choice. A routine has one cast for a gig, in all its set lists.
+- If someone else can cover for a dancer who pulls out, the routine is recast and its set lists aren't
+  marked. A mark goes as soon as the routine can be cast again.
 - A broken routine names the dancers who dropped out of it and are still missed.
 - Someone who is removed from the crew can't sign in, and their yes stops counting, which marks set
   lists as a withdrawal does. If they're brought back, so are their answers and their parts, even in
