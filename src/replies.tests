@@ -1,4 +1,5 @@
 import tasks
+import test_tabs { BrowserTab, css }
 import server/scenarios { TestClient, anonymous, kill, start, wait }
 import ./account { joined, signed_in }
 import ./gigs
@@ -6,6 +7,9 @@ import ./gigs { change_gig, gig_on }
 import ./main { play }
 import ./people
 import ./people { invited }
+import ./routines
+import ./routines { routine }
+import ./set_lists
 
 pub fn say(dancer: TestClient, gig_id: Str, answer: Answer) {
   asked = dancer.send(Server.replies.my_question(gig_id))
@@ -104,5 +108,114 @@ test "a past gig keeps its replies, whoever joins or leaves" with scenarios {
     _ = invited("Bo")
     leader.send(Server.people.set_disabled(ann_id, true))
     expect answers(leader, gig) == "Ann yes"
+  })
+}
+
+// ## Through the page
+
+fn moved_to_durban() -> gigs.Details { gigs.Details { ..gig_on(6), venue: "Durban" } }
+
+fn moved_to_six() -> gigs.Details {
+  gigs.Details { ..gig_on(6), starts: time.TimeOfDay.of(18, 0, 0) else never }
+}
+
+// A tab that's offline misses changes, and sends what was pressed once it's back.
+fn reconnect(tab: BrowserTab) {
+  tab.set_network(:ok)
+  wait(15s)
+}
+
+test "a dancer pulls out with one press after the time or place has changed"
+    with scenarios, test_tabs {
+  play(() => {
+    (leader, (ann, ann_id)) = (signed_in("leader"), invited("Ann"))
+    solo = leader.send(Server.routines.add(routine("Solo", 65, [ann_id])))
+    gig = leader.send(Server.gigs.post(gig_on(6)))
+    say(ann, gig, :yes)
+    _ = leader.send(Server.set_lists.add(gig, set_lists.Plan { routine_ids: [solo] }))
+
+    (details, news) = each((moved_to_durban(), "Durban"), (moved_to_six(), "18:00"))
+    (tab, is_shown) =
+      (ann.open_tab(if each(true, false) { "/gigs/{gig}" } else { "/" }), each(true, false))
+    if not is_shown { tab.set_network(:offline) }
+    change_gig(leader, gig, details)
+    if is_shown { wait(10m) }
+    expect tab.has_text(css("main"), news) == is_shown
+
+    tab.click("No, I can't")
+    tab.click("Pull out")
+    reconnect(tab)
+    expect answers(leader, gig) == "Ann no, Crew leader silent"
+    expect leader.send(Server.set_lists.of_gig(gig))[0].is_broken
+    expect tab.is_visible("You've said you can't.")
+  })
+}
+
+test "a time that hasn't been shown stops a yes, but not a no" with scenarios, test_tabs {
+  play(() => {
+    (leader, (bo, _)) = (signed_in("leader"), invited("Bo"))
+    gig = leader.send(Server.gigs.post(gig_on(6)))
+    tab = bo.open_tab("/gigs/{gig}")
+    tab.set_network(:offline)
+    change_gig(leader, gig, moved_to_six())
+    expect tab.has_text(css("main"), "15:00")
+
+    (button, outcome) = each(("Yes, I'm in", "silent"), ("No, I can't", "no"))
+    tab.click(button)
+    reconnect(tab)
+    expect answers(leader, gig) == "Bo {outcome}, Crew leader silent"
+  })
+}
+
+test "a no that's pressed before a slow yes has shown is saved" with scenarios, test_tabs {
+  play(() => {
+    (leader, (bo, _)) = (signed_in("leader"), invited("Bo"))
+    gig = leader.send(Server.gigs.post(gig_on(6)))
+    tab = bo.open_tab("/gigs/{gig}")
+    tab.set_network(each(:late_request(5s), :late_reply(5s)))
+    tab.click("Yes, I'm in")
+    expect tab.is_visible("Can you dance Saturday?")
+    tab.click("No, I can't")
+    wait(10s)
+    expect answers(leader, gig) == "Bo no, Crew leader silent"
+    expect tab.is_visible("You've said you can't.")
+  })
+}
+
+test "a no that's held up doesn't undo a later yes, and its phone says so"
+    with scenarios, test_tabs {
+  play(() => {
+    (leader, (ann, _)) = (signed_in("leader"), invited("Ann"))
+    gig = leader.send(Server.gigs.post(gig_on(6)))
+    say(ann, gig, :yes)
+    (first, second) = (ann.open_tab("/", browser: "first"), ann.open_tab("/", browser: "second"))
+    first.set_network(:lost_request(3))
+    first.click("No, I can't")
+    second.click("No, I can't")
+    wait(1s)
+    second.click("Yes, I'm in")
+    wait(30s)
+    expect answers(leader, gig) == "Ann yes, Crew leader silent"
+    expect first.screen().contains("You're still in")
+  })
+}
+
+test "a day that has moved stops either answer once, even if it has been shown"
+    with scenarios, test_tabs {
+  play(() => {
+    (leader, (bo, _)) = (signed_in("leader"), invited("Bo"))
+    gig = leader.send(Server.gigs.post(gig_on(6)))
+    (tab, is_shown) = (bo.open_tab("/gigs/{gig}"), each(true, false))
+    if not is_shown { tab.set_network(:offline) }
+    change_gig(leader, gig, gig_on(7))
+    wait(5s)
+    expect tab.has_text(css("main"), "Sunday") == is_shown
+
+    (button, outcome) = each(("Yes, I'm in", "yes"), ("No, I can't", "no"))
+    tab.click(button)
+    reconnect(tab)
+    expect answers(leader, gig) == "Bo silent, Crew leader silent"
+    tab.click(button)
+    expect answers(leader, gig) == "Bo {outcome}, Crew leader silent"
   })
 }
