@@ -73,6 +73,9 @@ export mutation send(
     db.replies.row((seen.value.gig_id, user.id))?.answer == answer
   }
 
+  // Whoever can see their own answer to an open gig can pull out, whatever time and place they see.
+  claim if answer is :no and sees_own_answer(old db, user.id, seen.value, old tx.now) { succeeds }
+
   // Even the same answer again shuts out any that's still on its way from an earlier screen.
   claim if succeeds and user.id == tx.user_id {
     db.replies.row((seen.value.gig_id, user.id)) is some(saved)
@@ -106,4 +109,12 @@ spec fn may_answer(db: State, dancer_id: Str, shown: Question, now: Moment) -> B
     and shown.venue == gig.details.venue
     and shown.my_answer == reply?.answer
     and shown.revision == (reply?.revision else 0)
+}
+
+spec fn sees_own_answer(db: State, dancer_id: Str, shown: Question, now: Moment) -> Bool {
+  reply = db.replies.row((shown.gig_id, dancer_id))
+  db.crew.row(dancer_id) is not none
+    and db.is_open(shown.gig_id, now)
+    and db.gigs.row(shown.gig_id)?.details.day == shown.day
+    and (shown.my_answer, shown.revision) == (reply?.answer, reply?.revision else 0)
 }

@@ -1,4 +1,5 @@
 import tasks
+import test_server { NetworkMode, every_time }
 import test_tabs { BrowserTab, css }
 import server/scenarios { TestClient, anonymous, kill, start, wait }
 import ./account { joined, signed_in }
@@ -217,5 +218,52 @@ test "a day that has moved stops either answer once, even if it has been shown"
     expect answers(leader, gig) == "Bo silent, Crew leader silent"
     tab.click(button)
     expect answers(leader, gig) == "Bo {outcome}, Crew leader silent"
+  })
+}
+
+type Happening = yes | no | new_venue | new_time | pause
+
+table Line.mode(self) -> NetworkMode {
+  :good       => :ok
+  :down       => :offline
+  :slow_there => :late_request(45s)
+  :slow_back  => :late_reply(45s)
+  :lost_there => :lost_request(every_time)
+  :lost_back  => :lost_reply(every_time)
+}
+
+type Line = good | down | slow_there | slow_back | lost_there | lost_back
+
+test "a dancer whose last press is No ends up out, whatever came before and however bad the line" (
+  before: [(Line, Happening); 3],
+  last_line: Line,
+  is_on_the_list: Bool,
+  is_long_outage: Bool,
+) with scenarios, test_tabs {
+  set_time_limit(2m)
+  play(() => {
+    leader = signed_in("leader")
+    gig = leader.send(Server.gigs.post(gig_on(6)))
+    tab = leader.open_tab(if is_on_the_list { "/" } else { "/gigs/{gig}" })
+    for (line, happening) in before {
+      tab.set_network(line.mode(), optional: true)
+      match happening {
+        :yes => tab.click("Yes, I'm in")
+        :no => tab.click("No, I can't")
+        :new_venue => change_gig(leader, gig, moved_to_durban())
+        :new_time => change_gig(leader, gig, moved_to_six())
+        :pause => wait(50s)
+      }
+
+      wait(1s)
+    }
+
+    tab.set_network(last_line.mode(), optional: true)
+    tab.click("No, I can't")
+    wait(if is_long_outage { 3m } else { 3s })
+    tab.set_network(:ok)
+    wait(2m)
+    expect answers(leader, gig) == "Crew leader no"
+    expect tab.is_visible("You've said you can't.")
   })
 }
