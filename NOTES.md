@@ -3,9 +3,6 @@
 ## Open questions
 The brief is silent on these. Each has the answer that the app gives today.
 
-- **Should a "no" go through even if the dancer's screen is out of date?** It doesn't. Like a yes,
-  it's refused once if the gig's day, time or place has just changed, or if their last answer hasn't
-  shown yet. They're told, but stay in until they press again.
 - **Does a leader who was removed come back as a leader?** Yes. "Bring back" restores their role,
   which the list of accounts doesn't show while they're removed.
 - **May a dancer take a name that another has?** Yes, at any time. The ranking, the casts and a
@@ -24,7 +21,9 @@ The brief is silent on these. Each has the answer that the app gives today.
 ### Replies
 - Nobody changes another person's reply or note, not even a leader.
 - Only someone in the crew can answer.
-- A dancer can always pull out until the gig is over, whatever that breaks.
+- A dancer can always pull out until the gig is over, whatever that breaks. A change of time or place
+  never stops a no.
+- Yes and then No on one screen leaves the dancer out, however slow the connection is.
 - Nobody's yes is moved to another day.
 - An answer that arrives late never undoes a newer one.
 - Once a gig is over or called off, its details, replies and set lists never change.
@@ -48,6 +47,13 @@ The brief is silent on these. Each has the answer that the app gives today.
 - A gig can't move to another day once anyone has answered. The leader calls it off and posts a new
   one. Its time and place can change, and the answers then stand.
 - Calling a gig off can't be undone.
+- A yes is refused if the gig's day, time or place, or the dancer's own answer, has changed and their
+  screen hasn't shown it. It's stopped once even if the screen has, in case they didn't notice.
+- A no is refused in the same way if the day has moved. Otherwise it's only refused if it would undo a
+  yes that the dancer gave later, or gave on another screen and this one hasn't shown. They're then
+  told that they're still in. A screen is one browser tab, until it's reloaded.
+- A no that can't reach the server is sent again for as long as the page is open, unless the dancer
+  presses Yes. A yes is given up after 30 seconds.
 - An answer can be changed between yes and no, but not back to silence. Changing it removes its note.
 - The app sends no message about a gig, a mark or a change of cast. People share links on WhatsApp.
 - A silent dancer's extra minutes don't stop at the length of the gig's slot.

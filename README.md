@@ -28,7 +28,7 @@ These are about what the server works out and sends.
 | A gig's outlook lists every routine once, and calls it ready exactly when every part can go to a different dancer in the crew who knows it and has said yes. Its cast follows the rule above, has each dancer under the right part and is full when it's ready, and the ready minutes add up. | src/outlook.stet, src/casting.stet | Which routines are out of reach, the minutes if everyone came, and that a routine that's short shows the fewest gaps |
 | The ranking has just the crew who haven't answered, once each, with exactly the time that their yes would add, the most first. A yes never costs a routine. | src/outlook.stet, src/ranking.stet | Settling ties, and naming the dancers and routines |
 | A gig's set lists are all sent, in their saved running order. For an open gig, the routines' names, lengths, marks and casts that are sent are true, and so are the agenda's names of its broken lists. | src/set_lists.stet, src/agenda.stet | What a closed gig shows, naming who is missed, putting those names of lists on the right gig, and the agenda's other figures and warnings |
-| An answer is accepted exactly when the dancer is in the crew, the gig is open, its day, time and place are as they were shown, and they haven't answered since. It's then saved, no rule can refuse it, and the casting search ends without a panic. | src/replies.stet, src/rules.stet, src/lineups.stet | That the store takes the change, and that it's the caller's user id that it's saved under |
+| A yes is accepted exactly when the dancer is in the crew, the gig is open, its day, time and place are as they were shown, and they haven't answered since. A no is accepted exactly when they're in the crew, the gig is open, its day is as shown, and any yes that it undoes was shown, or was an earlier press on the same screen. Either is then saved, no rule can refuse it, and the casting search ends without a panic. | src/replies.stet, src/rules.stet, src/lineups.stet | That the store takes the change, and that it's the caller's user id that it's saved under. That the page numbers its presses in order and keeps sending a no, and what a refusal says |
 | Recasting leaves a full cast alone while it can still be danced. If a leader's choice is accepted for a playable routine, the new cast has that dancer in that part. Both take it that the parts have different ids. | src/lineups.stet | Refusing parts with the same id, starting from the saved cast, which choices are accepted, saving them, and both rules for a broken routine |
 | A gig closes when it's called off, or at the Soweto midnight that ends its day. | src/state.stet | Refusing a day that has passed |
 | Someone who isn't in the crew gets the same refusal from each of the twelve queries about it. None of those queries' replies or refusals to a dancer depends on another person's note. Only one function can read a note, and only for its writer or a leader. | src/privacy.stet, src/access.stet, src/main.stet | The same for mutations, and for a query that isn't listed in src/privacy.stet. That only leaders see email addresses |

@@ -7,6 +7,7 @@ import ./crew { Dancer }
 import ./state { Gig, Reply, State }
 
 pub type Answer = state.Answer
+pub type Press = state.Press
 
 // What a dancer sees as they answer. It's sent back with the answer, so that nobody agrees to a
 // time or a place that they weren't shown, and an answer that arrives late can't undo a newer one.
@@ -59,35 +60,54 @@ export query roll(user: User, db: State, now: Now, gig_id: Text) -> List<RollEnt
   roll_of(db, access.viewer(db, user), gig_id, now)
 }
 
-// It takes no dancer's id, since a reply is always the caller's own.
+// It takes no dancer's id, since a reply is always the caller's own. An answer with no `press` is
+// taken to come from a screen of its own.
 export mutation send(
   user: User,
   edit db: State,
   edit tx: Tx,
   seen: Seen<Question>,
   answer: Answer,
+  press: Press? = none,
 ) {
+  spec earlier = (old db).replies.row((seen.value.gig_id, user.id))
+
   // Nothing about the routines or the set lists can stop a dancer from pulling out.
-  claim succeeds == may_answer(old db, user.id, seen.value, old tx.now)
-  claim if succeeds and user.id == tx.user_id {
-    db.replies.row((seen.value.gig_id, user.id))?.answer == answer
-  }
+  claim succeeds == may_answer(old db, user.id, seen.value, answer, press, old tx.now)
 
   // Whoever can see their own answer to an open gig can pull out, whatever time and place they see.
   claim if answer is :no and sees_own_answer(old db, user.id, seen.value, old tx.now) { succeeds }
 
-  // Even the same answer again shuts out any that's still on its way from an earlier screen.
+  // An answer is only reversed by someone who has seen it, or by a later press on its own screen.
+  claim if succeeds and earlier is some(undone) and undone.answer != answer {
+    (seen.value.my_answer == undone.answer and seen.value.revision == undone.revision)
+      or (undone.press is some(first)
+        and press is some(second)
+        and first.screen_id == second.screen_id
+        and first.number < second.number)
+  }
+
+  // Even the same answer again shuts out any yes that's still on its way from an earlier screen.
   claim if succeeds and user.id == tx.user_id {
     db.replies.row((seen.value.gig_id, user.id)) is some(saved)
-      and saved.revision > seen.value.revision
+      and saved.answer == answer
+      and saved.press == press
+      and saved.revision > (earlier?.revision else 0)
   }
 
   (viewer, gig_id) = (access.viewer(db, user), seen.value.gig_id)
   asked = question(db, viewer, gig_id, access.open_gig(db, viewer, gig_id, tx.now))
-  seen.check_unchanged(
-    asked,
-    message: "The gig or your answer has just changed. Have a look, and answer again.",
-  )
+  if answer is :no and access.reply(db, viewer, gig_id, viewer.id) is some(standing) {
+    check_undoes_no_newer_yes(standing, seen.value, press)
+  }
+
+  // A no only has to be for the right day.
+  if answer is :yes or seen.value.day != asked.day {
+    seen.check_unchanged(
+      asked,
+      message: "The gig or your answer has just changed. Have a look, and answer again.",
+    )
+  }
 
   key = (gig_id, tx.user_id)
   var reply = db.replies.get(key) else Reply { answer, at: tx.now }
@@ -96,19 +116,47 @@ export mutation send(
     db.notes.remove(key)  // It was about the earlier answer.
   }
 
-  reply.revision += 1
-  db.replies.put(key, reply)
+  db.replies.put(key, Reply { ..reply, revision: reply.revision + 1, press })
 }
 
-spec fn may_answer(db: State, dancer_id: Str, shown: Question, now: Moment) -> Bool {
+// A no is known to be the newer only if its screen had shown the yes, or had sent it.
+fn check_undoes_no_newer_yes(standing: Reply, shown: Question, press: Press?) {
+  if standing.answer is :no { return }
+  if shown.my_answer == :yes and shown.revision == standing.revision { return }
+  if (standing.press, press) is (some(yes), some(no))
+      and yes.screen_id == no.screen_id
+      and yes.number < no.number {
+    return
+  }
+
+  fail calls.invalid(
+    "You're still in, since you've also said yes. To pull out, press “No, I can't” again."
+  ).with_code("changed_elsewhere")
+}
+
+spec fn may_answer(
+  db: State,
+  dancer_id: Str,
+  shown: Question,
+  answer: Answer,
+  press: Press?,
+  now: Moment,
+) -> Bool {
   gig = db.gigs.row(shown.gig_id) else return false
   reply = db.replies.row((shown.gig_id, dancer_id))
+  is_reply_shown = shown.my_answer == reply?.answer and shown.revision == (reply?.revision else 0)
+  follows_own_press = reply?.press is some(last)
+    and press is some(this)
+    and last.screen_id == this.screen_id
+    and last.number < this.number
   db.crew.row(dancer_id) is not none
     and gig.is_open(now)
-    and (shown.day, shown.starts) == (gig.details.day, gig.details.starts)
-    and shown.venue == gig.details.venue
-    and shown.my_answer == reply?.answer
-    and shown.revision == (reply?.revision else 0)
+    and shown.day == gig.details.day
+    and match answer {
+      :yes =>
+        shown.starts == gig.details.starts and shown.venue == gig.details.venue and is_reply_shown
+      :no => reply?.answer != :yes or is_reply_shown or follows_own_press
+    }
 }
 
 spec fn sees_own_answer(db: State, dancer_id: Str, shown: Question, now: Moment) -> Bool {

@@ -1,3 +1,4 @@
+import random
 import tasks
 import test_server { NetworkMode, every_time }
 import test_tabs { BrowserTab, css }
@@ -91,11 +92,86 @@ test "a dancer's newest answer stands, whichever earlier screen a late one comes
       screens.push(leader.send(Server.replies.my_question(gig)))
       say(leader, gig, answer)
       for shown in screens {
-        expect leader.send(Server.replies.send(Seen.of(shown), late)) fails e
-          and e.code == "changed_elsewhere"
+        sending = Server.replies.send(Seen.of(shown), late)
+        if late is :no and answer is :no {
+          leader.send(sending)  // It has no yes to undo.
+        } else {
+          expect leader.send(sending) fails e and e.code == "changed_elsewhere"
+        }
       }
 
       expect answers(leader, gig) == "Crew leader {answer.name}"
+    }
+  })
+}
+
+type Screen = phone | laptop
+type Move = look(Screen) | press(Screen, Answer) | deliver(which: u8) | new_venue
+
+// `order` counts every press, on either screen. `saves_shown` is how many answers had been saved
+// when its screen last looked.
+data Pressed { screen: Screen, answer: Answer, order: Int, shown: Question, saves_shown: Int }
+
+// The weights leave several presses on their way at once.
+fn any_move(edit rng: random.Rng) -> Move {
+  screen = Screen.all[rng.below(2)]
+  match rng.below(20) {
+    0..=5 => :look(screen)
+    6..=12 => :press(screen, Answer.all[rng.below(2)])
+    13..=18 => :deliver(u8(rng.below(256)))
+    else => :new_venue
+  }
+}
+
+// The rule in NOTES.md, for someone who knows when each button was really pressed.
+fn should_be_saved(arrival: Pressed, saved: [Pressed], venue: Str) -> Bool {
+  is_current = arrival.saves_shown == saved.size
+  if arrival.answer is :yes { return is_current and arrival.shown.venue == venue }
+  last = saved.last() else return true
+  is_in_the_way = last.order > arrival.order or (last.screen != arrival.screen and not is_current)
+  not (last.answer is :yes and is_in_the_way)
+}
+
+test "in whatever order two screens' presses arrive, a no is only stopped by a newer or unseen yes" (
+  seed: u32,
+) with scenarios {
+  set_time_limit(2m)
+  play(() => {
+    leader = signed_in("leader")
+    gig = leader.send(Server.gigs.post(gig_on(6)))
+    var rng = random.new(seed), venue: Text = gig_on(6).venue
+    var screens = List.filled(2, (leader.send(Server.replies.my_question(gig)), 0))
+    var on_the_way = List<Pressed>(), saved = List<Pressed>()
+    for order in 0..60 {
+      match any_move(edit rng) {
+        :look(screen) =>
+          screens[Int(screen)] = (leader.send(Server.replies.my_question(gig)), saved.size)
+        :press(screen, answer) => {
+          (shown, saves_shown) = screens[Int(screen)]
+          on_the_way.push(Pressed { screen, answer, order, shown, saves_shown })
+        }
+        :deliver(which) => {
+          if on_the_way.is_empty() { continue }
+          arrival = on_the_way.remove(Int(which) % on_the_way.size)
+          press = Press { screen_id: Int(arrival.screen), number: arrival.order }
+          sending = Server.replies.send(Seen.of(arrival.shown), arrival.answer, press)
+          if should_be_saved(arrival, saved, venue) {
+            leader.send(sending)
+            is_a_change = saved.last()?.answer != arrival.answer
+            if is_a_change { expect saved.all(it => it.order < arrival.order) }
+            saved.push(arrival)
+          } else {
+            expect leader.send(sending) fails e
+              and e.message.starts_with("You're still in") == (arrival.answer is :no)
+          }
+
+          expect leader.send(Server.replies.my_question(gig)).my_answer == saved.last()?.answer
+        }
+        :new_venue => {
+          venue = "Hall {order}"
+          change_gig(leader, gig, gigs.Details { ..gig_on(6), venue })
+        }
+      }
     }
   })
 }
@@ -183,6 +259,26 @@ test "a no that's pressed before a slow yes has shown is saved" with scenarios, 
   })
 }
 
+test "a no outlasts an outage, and says nothing stale once it's saved" with scenarios, test_tabs {
+  play(() => {
+    leader = signed_in("leader")
+    gig = leader.send(Server.gigs.post(gig_on(6)))
+    tab = leader.open_tab("/")
+    tab.set_network(each(:offline, :lost_request(every_time), :lost_reply(every_time)))
+    if each(false, true) {
+      tab.click("No, I can't")
+      wait(31s)
+    }
+
+    tab.click("Yes, I'm in")
+    tab.click("No, I can't")
+    wait(3m)
+    reconnect(tab)
+    expect answers(leader, gig) == "Crew leader no"
+    expect tab.is_visible("You've said you can't.") and not tab.screen().contains("still in")
+  })
+}
+
 test "a no that's held up doesn't undo a later yes, and its phone says so"
     with scenarios, test_tabs {
   play(() => {
@@ -197,7 +293,24 @@ test "a no that's held up doesn't undo a later yes, and its phone says so"
     second.click("Yes, I'm in")
     wait(30s)
     expect answers(leader, gig) == "Ann yes, Crew leader silent"
-    expect first.screen().contains("You're still in")
+    expect first.screen().contains("You're still in, since")
+
+    first.click("No, I can't")
+    expect answers(leader, gig) == "Ann no, Crew leader silent"
+    expect not first.screen().contains("still in")
+  })
+}
+
+test "a dancer's own no doesn't stop their next yes" with scenarios, test_tabs {
+  play(() => {
+    leader = signed_in("leader")
+    gig = leader.send(Server.gigs.post(gig_on(6)))
+    tab = leader.open_tab("/gigs/{gig}")
+    tab.set_network(each(:ok, :offline, :late_request(5s), :late_reply(5s)))
+    tab.click("No, I can't")
+    reconnect(tab)
+    tab.click("Yes, I'm in")
+    expect answers(leader, gig) == "Crew leader yes"
   })
 }
 

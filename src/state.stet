@@ -78,8 +78,13 @@ const end_of_calendar = (time.Date.of(9999, 12, 31) else never).start_of_day()
 
 pub type Answer = yes | no
 
-// `at` is when the answer last changed, and `revision` goes up each time that one is sent.
-pub data Reply { answer: Answer, at: Moment, revision: Int = 0 }
+// A press of Yes or No. Each screen draws an id at random, and its number goes up whenever the
+// dancer changes their mind there.
+pub data Press { screen_id: Int, number: Int }
+
+// `at` is when the answer last changed. `revision` goes up each time that one is sent, and `press`
+// is the one that sent it.
+pub data Reply { answer: Answer, at: Moment, revision: Int = 0, press: Press? = none }
 
 pub data Note { text: ShortText }
 

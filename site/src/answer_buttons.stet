@@ -1,14 +1,45 @@
 // Where a dancer says yes or no.
-import calls
+import calls { Seen }
 import icons { Icon }
 import locale
 import widgets/dialog
-import ../../src/replies { Question }
+import ../../src/replies { Answer, Press, Question }
 import ../../src/stakes { Stakes }
 import ./words
 
+var last_pressed: (Answer, Press)? = none
+
 pub view AnswerButtons(question: Question, stakes: Stakes) {
   live decision = calls.deciding_on(question)
+  var known_day = question.day  // as it was when the dancer last pressed, or first saw it
+
+  fn say_yes() {
+    send_no.stop()
+    @known_day = question.day
+    await Server.replies.send(@decision.seen, :yes, next_press(:yes))
+  }
+
+  // The decision stops a press after any change, and only a new day should stop a no. A gig that
+  // the dancer has answered can't have moved since.
+  fn say_no() {
+    has_moved = question.my_answer is none and question.day != @known_day
+    @known_day = question.day
+    // allow(unchecked-edit): a change of time or place mustn't stop a no.
+    send_no(if has_moved { @decision.seen } else { Seen.of(question) }, next_press(:no))
+  }
+
+  action send_no(seen: Seen<Question>, press: Press) {
+    queue if running
+
+    while not await is_no_saved(seen, press) { await sleep(2s) }
+  }
+
+  // A new day may come with the refusal of a no, and mustn't stop the next one too.
+  task note_the_day {
+    restart on send_no.running
+
+    @known_day = question.day
+  }
 
   <div class="answer">
     <div>
@@ -29,21 +60,43 @@ pub view AnswerButtons(question: Question, stakes: Stakes) {
       <button
         class="yes"
         aria-pressed={question.my_answer == :yes}
-        on.click={await Server.replies.send(@decision.seen, :yes)}
+        on.click={await say_yes()}
       >
         <Icon name={icons.check}/>"Yes, I'm in"
       </button>
       <button
         class="no"
         aria-pressed={question.my_answer == :no}
+        aria-busy={send_no.running}
         on.click={
-          if await is_sure(stakes.would_break) { await Server.replies.send(@decision.seen, :no) }
+          if await is_sure(stakes.would_break) { say_no() }
         }
       >
         <Icon name={icons.x}/>"No, I can't"
       </button>
     </div>
   </div>
+}
+
+// The same answer again keeps its number, so that the page takes it for another try. The id is
+// drawn here, since the server can't draw a screen whose vars need `Random`.
+fn next_press(answer: Answer) -> Press {
+  (last_answer, last) =
+    @last_pressed else (answer, Press { screen_id: Random.below(1 << 53), number: 0 })
+  press = if answer == last_answer { last } else { Press { ..last, number: last.number + 1 } }
+  @last_pressed = (answer, press)
+  press
+}
+
+// The page gives up on a call after 30 seconds, even one that has only waited behind a slow yes.
+// This is false then. It's safe to try again, since the server won't let a no undo a later yes.
+fn is_no_saved(seen: Seen<Question>, press: Press) -> Bool {
+  await Server.replies.send(seen, :no, press) catch error {
+    if error.kind is :unreachable | :uncertain { return false }
+    fail error
+  }
+
+  true
 }
 
 // Asks first only if the crew is counting on the dancer.
