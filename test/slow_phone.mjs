@@ -76,23 +76,30 @@ class Tab {
     return targetInfos.map(target => target.url).find(url => url.startsWith('https://wa.me/'))
   }
 
-  // Opens the screen and presses the control, and only then lets the script come.
-  async pressEarly(path, selector) {
+  #boxOf(selector) {
+    return this.run(`{
+      const control = document.querySelector(${JSON.stringify(selector)})
+      control?.scrollIntoView({ block: "center" })
+      control?.checkVisibility({ visibilityProperty: true }) && control.getBoundingClientRect().toJSON()
+    }`)
+  }
+
+  // Opens the screen and presses each control, and only then lets the script come.
+  async pressEarly(path, ...selectors) {
     this.#held = []
 
     // A busy server may send a screen undrawn, so this asks until it has drawn one.
-    const box = await eventually(`${selector} to be drawn at ${path}`, async () => {
+    await eventually(`${selectors[0]} to be drawn at ${path}`, async () => {
       await this.visit(path)
       await sleep(300)
-      return this.run(`{
-        const control = document.querySelector(${JSON.stringify(selector)})
-        control?.scrollIntoView({ block: "center" })
-        control?.checkVisibility({ visibilityProperty: true }) && control.getBoundingClientRect().toJSON()
-      }`)
+      return this.#boxOf(selectors[0])
     })
-    for (const type of ['mousePressed', 'mouseReleased']) {
-      const at = { x: box.x + box.width / 2, y: box.y + box.height / 2 }
-      await this.#send('Input.dispatchMouseEvent', { type, ...at, button: 'left', clickCount: 1 })
+    for (const selector of selectors) {
+      const box = await this.#boxOf(selector)
+      for (const type of ['mousePressed', 'mouseReleased']) {
+        const at = { x: box.x + box.width / 2, y: box.y + box.height / 2 }
+        await this.#send('Input.dispatchMouseEvent', { type, ...at, button: 'left', clickCount: 1 })
+      }
     }
 
     assert(this.#held.length > 0, 'no script was held back')
@@ -120,6 +127,13 @@ async function play(tab) {
   await tab.pressEarly(gig, 'button.no')
   await tab.expectDone('an early no', '!!document.querySelector("button.no[aria-pressed=true]")')
   assert.equal((await tab.call('replies/my_question', { gig_id: gigId })).my_answer, 'no')
+
+  for (const answers of [['yes'], ['yes', 'no']]) {
+    const [gig_id, last] = [await tab.call('gigs/post', { details }), answers.at(-1)]
+    await tab.pressEarly(`/gigs/${gig_id}`, ...answers.map(answer => `button.${answer}`))
+    await tab.expectDone(`an early ${answers}`, `!!document.querySelector("button.${last}[aria-pressed=true]")`)
+    assert.equal((await tab.call('replies/my_question', { gig_id })).my_answer, last)
+  }
 
   // A press is dropped on any screen that the page first draws differently from the server. The
   // menu is on all of them. The screens that need `Staff` to load aren't drawn by the server.
