@@ -42,7 +42,7 @@ The proofs stop in these places.
 The rest is only tested. src/histories.tests plays drawn histories of replies, routine edits, set lists, choices of dancer, removals, crashes and passing days across three gigs, and compares the server with a plain model after each step. Each ends with everyone pulling out. Other tests cover the screens, screens that are out of date, lost replies, presses that come before the page's script does, and a crew of 60 with 60 routines on the built server. The three tests of races each try only about ten orders, unless you give `stet test` a time with `--for`.
 
 ## The code
-src/ is the server. Start with state.stet for the data, rules.stet for its rules, and casting.stet for the search. site/src/ is the page, and gig_screen.stet is its main screen.
+src/ is the server. Start with state.stet for the data, rules.stet for its rules, and casting.stet for the search. site/src/ is the page, and gig_screen.stet is its main screen. site/index.html has its only JavaScript, which keeps a No that's tapped after a Yes before the page's script has come. That leans on how Stet holds an early press, and test/slow_phone.mjs checks it in Chromium alone.
 
 The page uses Stet's look, data tables, sortable list, MultiSelect, tabs, menus, dialogs and toasts. Gigs, replies and the ranking aren't data tables, since they're cards and lists whose order is fixed. It has no tooltips, since the crew is mostly on phones.
 
