@@ -1,3 +1,4 @@
+import calls { Edit }
 import tasks
 import test_tabs { css, open_tab }
 import server/scenarios { TestClient, anonymous, becomes_true, checkpoint }
@@ -7,6 +8,13 @@ import ./people
 import ./reset
 import ./roles { Role }
 import ./crew
+import ./gigs
+import ./gigs { gig_on }
+import ./notes
+import ./outlook
+import ./replies { say }
+import ./routines
+import ./routines { routine }
 
 // Returns someone whom the leader has invited, and their account's id.
 pub fn invited(name: Str, role: Role = :dancer) -> (TestClient, Text) {
@@ -116,5 +124,35 @@ test "a leader invites another leader, demotes them and removes them" with scena
     tab.click("Remove")
     expect ann.send(Server.crew.list()) fails e and e.kind is :signed_out
     expect tab.texts(css("td .badge")) == ["Removed", "Leader"]
+  })
+}
+
+test "a leader who is brought back is a dancer, with their yes and their part"
+    with scenarios, test_tabs {
+  play(() => {
+    (leader, (ann, _), (cy, cy_id)) = (signed_in("leader"), invited("Ann"), invited("Cy", :leader))
+    _ = leader.send(Server.routines.add(routine("Solo", 65, [cy_id])))
+    gig = leader.send(Server.gigs.post(gig_on(6)))
+    say(cy, gig, :yes)
+    say(ann, gig, :no)
+    _ = ann.send(Server.notes.write(gig, Edit.of("", "Funeral")))
+    leader.send(Server.people.set_disabled(cy_id, true))
+    expect leader.send(Server.outlook.of_gig(gig))?.ready_seconds == 0
+
+    tab = leader.open_tab("/people")
+    tab.click("Change Cy")
+    tab.click("Bring back")
+    expect tab.texts(css("td .badge")) == ["Dancer", "Leader", "Dancer"]
+    expect leader.send(Server.outlook.of_gig(gig))?.ready_seconds == 65
+    back = signed_in("Cy")
+    expect back.send(Server.people.list()) fails e and e.kind is :forbidden
+    expect back.send(Server.gigs.post(gig_on(7))) fails e and e.kind is :forbidden
+    expect back.send(Server.notes.of_gig(gig)).is_empty()
+
+    tab.click("Change Cy")
+    tab.click("Make a leader")
+    expect back.send(Server.people.list()).size == 3
+    _ = back.send(Server.gigs.post(gig_on(7)))
+    expect back.send(Server.notes.of_gig(gig)).map(it => Text(it.text)) == ["Funeral"]
   })
 }
