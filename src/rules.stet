@@ -33,6 +33,15 @@ pub State is saved_state.Stored {
     kept_crew = tx.keeps_rule("only a leader changes who is in the crew", same_crew or is_leader)
     proved require kept_crew
 
+    // The first leader adds themselves.
+    enter_as_dancers = crew.all_changes(before.crew, (id, was, _) => {
+      was is not none
+        or id == tx.user_id
+        or not is_leftover_leader(id, tx.members.get(id)?.role else 0, tx.members.new_roles())
+    })
+
+    tx.guard_rule("nobody enters the crew as a leader unless they're made one", enter_as_dancers)
+
     same_routines = routines.all_changes(before.routines, (_, _, _) => false)
     kept_routines = tx.keeps_rule("only a leader changes a routine", same_routines or is_leader)
     proved require kept_routines
@@ -102,6 +111,11 @@ pub State is saved_state.Stored {
       tx.keeps_rule("a coming set list's casts and marks are true", has_true_lineups(after, tx.now))
     proved require kept_marks
   }
+}
+
+// Whether they have a leader's role that this change didn't give them.
+fn is_leftover_leader(id: Str, role: Int, new_roles: [members.NewRole]) -> Bool {
+  role >= Role.leader.rank() and not new_roles.any(it => it.id == id and it.role == role)
 }
 
 fn changes_only_open_gigs(before: State, after: State, now: Moment) -> Bool {

@@ -59,6 +59,15 @@ test "only a leader changes who is in the crew" {
   expect rule_broken_by("ann", db => db.crew.remove("bo")).contains("in the crew")
 }
 
+// A fake Tx can't have a member from an earlier change, so this calls the rule.
+test "nobody enters the crew as a leader unless they're made one" {
+  leader = Role.leader.rank()
+  promotion = members.NewRole { id: "cy", role: leader }
+  expect is_leftover_leader("cy", leader, []) and is_leftover_leader("di", leader, [promotion])
+  expect not is_leftover_leader("cy", leader, [promotion])
+  expect not is_leftover_leader("cy", Role.dancer.rank(), [])
+}
+
 test "only a leader changes a routine" {
   solo = solo_for("lindi")
   expect rule_broken_by("lindi", db => db.routines.put("solo", solo)) == ""
