@@ -3,8 +3,6 @@
 ## Open questions
 The brief is silent on these. Each has the answer that the app gives today.
 
-- **Does a leader who was removed come back as a leader?** Yes. "Bring back" restores their role,
-  which the list of accounts doesn't show while they're removed.
 - **May a dancer take a name that another has?** Yes, at any time. The ranking, the casts and a
   routine's form then can't tell the two apart.
 
@@ -15,6 +13,8 @@ The brief is silent on these. Each has the answer that the app gives today.
 - A dancer sees the crew, the routines, the gigs, everyone's yes or no, and the set lists.
 - Only a leader lets people in, records routines, posts gigs, saves set lists and chooses who dances
   a part. A leader is in the crew, and answers like anyone else.
+- Being brought back never gives anyone a leader's rights. Whoever was removed from the crew comes back
+  as a dancer, and a newcomer who was turned away goes back to waiting.
 - Only a leader sees email addresses.
 - A note that goes with a reply is seen only by its writer and the leaders.
 

@@ -8,7 +8,7 @@ NOTES.md has the rules, and the questions that the brief left open.
 
     ADMIN_EMAIL=you@example.com ADMIN_PASSWORD=choose-a-password stet run --watch
 
-Open http://127.0.0.1:8081 and sign in with those details, as the crew's leader. Dancers sign up with a code that's mailed to them, which `stet run` prints, and you let them in under Accounts. Leaders can demote or remove each other.
+Open http://127.0.0.1:8081 and sign in with those details, as the crew's leader. Dancers sign up with a code that's mailed to them, which `stet run` prints, and you let them in under Accounts. Leaders can demote or remove each other, and whoever is brought back is a dancer.
 
 `stet prove --thorough` and `stet test --thorough --scripts` check it. The tests need Node 22.15 or later, Python 3 and Chromium. Run `stet accept` after changing a saved type.
 
@@ -34,7 +34,7 @@ These are about what the server works out and sends.
 | Someone who isn't in the crew gets the same refusal from each of the twelve queries about it. None of those queries' replies or refusals to a dancer depends on another person's note. Only one function can read a note, and only for its writer or a leader. | src/privacy.stet, src/access.stet, src/main.stet | The same for mutations, and for a query that isn't listed in src/privacy.stet. That only leaders see email addresses |
 
 The proofs stop in these places.
-- They take Stet's word for its store, and for who is signed in with what role. That the crew is just the enabled accounts that have been let in is only tested.
+- They take Stet's word for its store, and for who is signed in with what role. That the crew is just the enabled accounts that have been let in is only tested. That nobody is brought back as a leader isn't proved, but the server checks it before it saves any change.
 - They don't say that a query succeeds for the crew, or that a leader's valid change is accepted.
 - They don't limit how long anything takes. Every change recasts every open gig's set lists, and the first screen casts every routine for every gig. With 20 dancers, 20 routines and 12 open gigs, each takes about 50 ms or less. With 60 dancers, 60 routines of 24 parts and 20 open gigs, a change takes 1 s and the first screen 3 s. The server stops a request after 10 s, even a withdrawal.
 - Nothing in the page is proved.

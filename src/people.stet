@@ -85,7 +85,8 @@ export mutation set_role(staff: Staff, edit db: State, edit tx: Tx, id: Text, ro
   update_crew(edit db, tx, id)
 }
 
-// For someone who has left. They're signed out and can't sign in, and their rows stay.
+// For someone who has left. They're signed out and can't sign in, and their rows stay. A leader
+// comes back as a dancer.
 export mutation set_disabled(
   staff: Staff,
   edit db: State,
@@ -96,6 +97,11 @@ export mutation set_disabled(
   if is_disabled {
     members.disable(edit tx, id, members.as_staff(staff), database)
   } else {
+    // This is done now, and not as they're removed, so that it covers any role they have by then.
+    if tx.members.get(id) is some(member) and member.disabled and member.role > Role.dancer.rank() {
+      members.set_role(edit tx, id, Role.dancer.rank(), members.as_staff(staff), database)
+    }
+
     members.enable(edit tx, id, members.as_staff(staff), database)
   }
 

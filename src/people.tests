@@ -49,6 +49,35 @@ test "a newcomer is in the crew from when they're let in until they're removed" 
   })
 }
 
+fn role_of(id: Str) -> Role? {
+  signed_in("leader").send(Server.people.list()).first_where(it => it.id == id)?.role
+}
+
+test "nobody comes back as more than a dancer, and a newcomer goes back to waiting" with scenarios {
+  play(() => {
+    (leader, id) = (signed_in("leader"), id_of(joined("Zodwa")))
+    (role, role_when_back) =
+      each((Role.waiting, Role.waiting), (Role.dancer, Role.dancer), (Role.leader, Role.dancer))
+
+    // A screen that's out of date can still give a role to someone who has been removed.
+    changes: List<calls.ExportCall<()>> = [
+      Server.people.set_role(id, role),
+      Server.people.set_disabled(id, true),
+    ]
+    for change in each(changes, changes.reversed()) { leader.send(change) }
+    leader.send(Server.people.set_disabled(id, false))
+    expect role_of(id) == role_when_back
+  })
+}
+
+test "a late Bring back doesn't demote a leader who is in the crew" with scenarios {
+  play(() => {
+    (_, cy_id) = invited("Cy", :leader)
+    signed_in("leader").send(Server.people.set_disabled(cy_id, false))
+    expect role_of(cy_id) == :leader
+  })
+}
+
 test "someone who is invited is in the crew until that's taken back" with scenarios {
   play(() => {
     leader = signed_in("leader")
