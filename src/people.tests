@@ -27,7 +27,7 @@ pub fn invited(name: Str, role: Role = :dancer) -> (TestClient, Text) {
 
 pub fn id_of(person: TestClient) -> Text { person.send(Server.account.me()).id }
 
-fn crew_names(viewer: TestClient) -> List<Text> {
+pub fn crew_names(viewer: TestClient) -> List<Text> {
   viewer.send(Server.crew.list()).map(it => it.name)
 }
 
