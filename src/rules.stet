@@ -29,6 +29,12 @@ pub State is saved_state.Stored {
     kept_names = tx.keeps_rule("only a leader sets someone else's name", only_own_name or is_leader)
     proved require kept_names
 
+    // Two who were saved with one name before this rule may keep it.
+    own_names = names.all_changes(before.names, (id, _, _) => takes_no_name(before, after, id))
+      and crew.all_changes(before.crew, (id, _, _) => takes_no_name(before, after, id))
+    kept_apart = tx.keeps_rule("nobody in the crew is given another's name", own_names)
+    proved require kept_apart
+
     same_crew = crew.all_changes(before.crew, (_, _, _) => false)
     kept_crew = tx.keeps_rule("only a leader changes who is in the crew", same_crew or is_leader)
     proved require kept_crew
@@ -111,6 +117,19 @@ pub State is saved_state.Stored {
       tx.keeps_rule("a coming set list's casts and marks are true", has_true_lineups(after, tx.now))
     proved require kept_marks
   }
+}
+
+fn takes_no_name(before: State, after: State, id: Str) -> Bool {
+  claim result
+    == (after.crew_name_key(id) is none
+      or after.crew_name_key(id) == before.crew_name_key(id)
+      or every other: Text {
+        other == id or after.crew_name_key(other) != after.crew_name_key(id)
+      })
+
+  key = after.crew_name_key(id) else return true
+  before.crew_name_key(id) == key
+    or after.crew.all().keys().all(other => other == id or after.crew_name_key(other) != key)
 }
 
 // Whether they have a leader's role that this change didn't give them.

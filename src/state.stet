@@ -112,6 +112,15 @@ pub type State {
 
 pub State is store.Tables
 
+// Two in the crew have the same name if this is the same. It's none for anyone outside the crew.
+pub fn State.crew_name_key(self, id: Str) -> Text? {
+  claim result
+    == if @crew.row(id) is not none { @names.row(id).map(it => unicode.name_key(it)) } else { none }
+
+  if not @crew.has(id) { return none }
+  unicode.name_key(try @names.get(id))
+}
+
 pub fn State.is_open(self, gig_id: Str, now: Moment) -> Bool {
   @gigs.get(gig_id) is some(gig) and gig.is_open(now)
 }

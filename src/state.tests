@@ -53,6 +53,33 @@ test "only a leader sets someone else's name" {
   expect rule_broken_by("bo", db => db.names.put("ann", "Ann")).contains("someone else's name")
 }
 
+// Ann and Bo were saved as `ann` and `bo`. Cy, who has left, was called Ann.
+fn is_naming_refused(ann: UserName, bo: UserName, make_edit: fn(edit State)) -> Bool {
+  var before = sample_state()
+  before.names.put("ann", ann)
+  before.names.put("bo", bo)
+  before.names.put("cy", "Ann")
+  var after = copy before, tx = saved_state.fake_tx("lindi", monday, Role.leader.rank())
+  make_edit(edit after)
+  saved_state.run_rules(before, after, edit tx)
+  tx.broken_rule is some(rule) and "{rule.text()}".contains("another's name")
+}
+
+test "nobody in the crew is given another's name" {
+  expect is_naming_refused("Ann", "Bo", db => db.names.put("bo", each("Ann", " aNN ")))
+  expect is_naming_refused("Zoë", "Bo", db => db.names.put("bo", "ZOË"))
+  expect is_naming_refused("Ann", "Bo", db => db.crew.put("cy", monday))
+  expect not is_naming_refused("Ann", "Bo", db => db.names.put("bo", each("BO", "Ann M")))
+  expect not is_naming_refused("Ann", "Bo", db => db.names.put("cy", "Bo"))
+  expect not is_naming_refused("Amy", "Bo", db => db.names.put("bo", "Ann"))
+}
+
+test "two who already have one name can keep it, but a third can't take it" {
+  expect not is_naming_refused("Ann", "Ann", db => db.names.put("bo", each("ANN", "Bo")))
+  expect not is_naming_refused("Ann", "Ann", db => db.names.put("lindi", "Lindi"))
+  expect is_naming_refused("Ann", "Ann", db => db.names.put("lindi", "Ann"))
+}
+
 test "only a leader changes who is in the crew" {
   expect rule_broken_by("lindi", db => db.crew.put("cy", monday)) == ""
   expect rule_broken_by(each("ann", "cy"), db => db.crew.put("cy", monday)).contains("in the crew")
