@@ -1,10 +1,7 @@
 # Notes
 
 ## Open questions
-The brief is silent on these. Each has the answer that the app gives today.
-
-- **May a dancer take a name that another has?** Yes, at any time. The ranking, the casts and a
-  routine's form then can't tell the two apart.
+There are none.
 
 ## Rules that always hold
 
@@ -17,6 +14,11 @@ The brief is silent on these. Each has the answer that the app gives today.
   as a dancer, and a newcomer who was turned away goes back to waiting.
 - Only a leader sees email addresses.
 - A note that goes with a reply is seen only by its writer and the leaders.
+
+### Names
+- No change gives someone in the crew a name that another in the crew has. Two names are the same if
+  they differ only in capitals or in spaces at the ends, as for routines.
+- Signing up, and renaming while waiting, are never refused over a name.
 
 ### Replies
 - Nobody changes another person's reply or note, not even a leader.
@@ -42,6 +44,12 @@ The brief is silent on these. Each has the answer that the app gives today.
 
 ## Other rules that you'd notice
 - One server is one crew.
+- A crew member's rename, or an invitation, is refused if the name is another's in the crew. Someone
+  who is waiting or has been removed doesn't hold their name.
+- If "Let in" or "Bring back" would make two of a name, the leader gives that person another, or
+  cancels. A leader who is added as the server starts gets a free one, such as "Crew leader 2".
+- Two who were saved with one name keep it until one renames, and may change its capitals. If one is
+  removed, they need another name to come back.
 - Days and times are Soweto's. A gig is over at the midnight that ends its day, and can't be posted
   for a day that has passed.
 - A gig can't move to another day once anyone has answered. The leader calls it off and posts a new

@@ -16,6 +16,7 @@ Open http://127.0.0.1:8081 and sign in with those details, as the crew's leader.
 These hold for every change that the server can make, by any request or job. src/rules.stet has them, and the server also checks them before it saves.
 - Dancers change only their own replies and notes, and only the crew can answer. A reply is only ever replaced by a later one.
 - Only a leader changes who is in the crew, someone else's name, a routine, a gig or a set list, or chooses who dances a part. That the first leader is added with a leader's rights is checked as the server starts.
+- No change gives someone in the crew a name that another in the crew has, whether by a rename or by their entering it. Two who were saved with one name earlier may keep it. That a free name is accepted, and that a newcomer's is never refused, are only tested.
 - After each change, a routine in an open gig's set lists is marked exactly when it can't be cast. Each dancer in its cast is in the crew, has said yes, knows their part and has no other.
 - Only a playable routine is added to a set list, and a routine in an open gig's set list isn't deleted.
 - Editing a routine doesn't take one of its remaining parts from someone who is out of the crew.
@@ -39,10 +40,10 @@ The proofs stop in these places.
 - They don't limit how long anything takes. Every change recasts every open gig's set lists, and the first screen casts every routine for every gig. With 20 dancers, 20 routines and 12 open gigs, each takes about 50 ms or less. With 60 dancers, 60 routines of 24 parts and 20 open gigs, a change takes 1 s and the first screen 3 s. The server stops a request after 10 s, even a withdrawal.
 - Nothing in the page is proved.
 
-The rest is only tested. src/histories.tests plays drawn histories of replies, routine edits, set lists, choices of dancer, removals, crashes and passing days across three gigs, and compares the server with a plain model after each step. Each ends with everyone pulling out. Other tests cover the screens, screens that are out of date, lost replies, presses that come before the page's script does, and a crew of 60 with 60 routines on the built server. The three tests of races each try only about ten orders, unless you give `stet test` a time with `--for`.
+The rest is only tested. src/histories.tests plays drawn histories of replies, routine edits, set lists, choices of dancer, removals, crashes and passing days across three gigs, and compares the server with a plain model after each step. Each ends with everyone pulling out. src/names.tests draws histories of renames, roles and removals, and src/replies.tests draws presses that arrive out of order or over a bad connection. Other tests cover the screens, screens that are out of date, lost replies, presses that come before the page's script does, and a crew of 60 with 60 routines on the built server. The four tests of races each try only about ten orders, unless you give `stet test` a time with `--for`.
 
 ## The code
-src/ is the server. Start with state.stet for the data, rules.stet for its rules, and casting.stet for the search. site/src/ is the page, and gig_screen.stet is its main screen. site/index.html has its only JavaScript, which keeps a No that's tapped after a Yes before the page's script has come. That leans on how Stet holds an early press, and test/slow_phone.mjs checks it in Chromium alone.
+src/ is the server. Start with state.stet for the data, rules.stet for its rules, and casting.stet for the search. site/src/ is the page, and gig_screen.stet is its main screen. site/index.html has its only JavaScript, which keeps a No that's tapped after a Yes before the page's script has come. That leans on how Stet holds an early press, and test/slow_phone.mjs checks it in Chromium alone. It also makes every page test run in Chromium, since the simulated browser can't run it.
 
 The page uses Stet's look, data tables, sortable list, MultiSelect, tabs, menus, dialogs and toasts. Gigs, replies and the ranking aren't data tables, since they're cards and lists whose order is fixed. It has no tooltips, since the crew is mostly on phones.
 

@@ -4,6 +4,7 @@ import server/backend { Password, Session, User }
 import ../share/joining { anyone_may_join }
 import ./access
 import ./account_mail
+import ./names
 import ./state { database, State }
 
 pub type UserName = state.UserName
@@ -23,6 +24,7 @@ export query me(user: User, db: State) -> Me {
 
 export mutation rename(user: User, edit db: State, change: Edit<UserName>) -> UserName {
   name = change.over(own_name(db, user))
+  if db.crew.has(user.id) { names.check_free(db, user.id, name) }
   db.names.put(user.id, name)
   name
 }
@@ -43,6 +45,7 @@ export mutation join(
   if not anyone_may_join { fail calls.forbidden("You need an invitation to join.") }
   account_mail.check_can_send()
   backend.sign_up_with_code(edit session, email, password, code, database, (draft, user) => {
+    if draft.state.crew.has(user.id) { panic("a new account isn't in the crew yet") }
     draft.state.names.insert(user.id, name)
   })
 }

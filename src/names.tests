@@ -1,4 +1,5 @@
 import calls { Edit }
+import random
 import tasks
 import test_tabs { css, in_row }
 import server/scenarios { TestClient, start }
@@ -11,6 +12,7 @@ import ./people
 import ./people { crew_names, id_of, invited }
 import ./replies
 import ./replies { say }
+import ./roles { Role }
 import ./routines
 import ./routines { routine }
 
@@ -48,6 +50,17 @@ test "someone can be invited again, but not under another's name" with scenarios
   })
 }
 
+test "two who were saved with one name can keep it, or change its capitals" {
+  var db = State {}
+  for (id, name) in [("ann", "Ann"), ("amy", "Ann"), ("bo", "Bo")] {
+    db.names.put(id, name)
+    db.crew.put(id, Moment.epoch())
+  }
+
+  check_free(db, each("ann", "amy"), each("Ann", "ANN", "Ann M"))
+  expect check_free(db, "bo", "Ann") fails e and e.message == refusal
+}
+
 test "a leader who is added as the server starts gets a free name" with scenarios {
   play(() => {
     rename(invited("Ann").0, "CREW LEADER 3")
@@ -71,6 +84,81 @@ test "of three who go for one name at once, just one gets it" with scenarios {
         and sent.count(it => it.contains(refusal)) == 2
       expect crew_names(leader).count(it => it == "Ann") == 1
     })
+  })
+}
+
+test "a new name is only for someone who is entering the crew" with scenarios {
+  play(() => {
+    (leader, (_, bo_id)) = (signed_in("leader"), invited("Bo"))
+    leader.send(Server.people.set_role(bo_id, :dancer, "Bo K"))
+    leader.send(Server.people.set_disabled(bo_id, false, "Bo M"))
+    expect crew_names(leader) == ["Bo", "Crew leader"]
+  })
+}
+
+// ## Drawn histories
+
+// A plain model of an account, from the rules in NOTES.md.
+data Account { id: Text, name: Text, role: Role = :waiting, is_removed: Bool = false }
+
+fn Account.is_in_crew(self) -> Bool { not @is_removed and @role is not :waiting }
+
+fn has_two_of_a_name(accounts: [Account]) -> Bool {
+  taken = accounts.filter(it => it.is_in_crew()).map(it => it.name.trim().lower_ascii())
+  taken.any(name => taken.count(it => it == name) > 1)
+}
+
+const spellings: List<Text> = ["Ann", " ann ", "ANN", "Bo", "bo ", "Ann M"]
+
+test "a change to an account is refused just when it would put two of a name in the crew" (
+  seed: u32,
+) with scenarios {
+  set_time_limit(2m)
+  play(() => {
+    (leader, logins) = (signed_in("leader"), ["Ann", "Bo", "Cy"])
+    var rng = random.new(seed)
+    var accounts = logins.map(name => Account { id: id_of(joined(name)), name })
+    var clients = logins.map(name => signed_in(name))
+    for _ in 0..40 {
+      (at, name) = (rng.below(3), spellings[rng.below(spellings.size)])
+      (was, new_name) =
+        (copy accounts[at], if rng.below(2) == 0 { UserName.of(name) } else { none })
+      var wanted = copy accounts
+      kind = rng.below(3)
+      sent = if kind == 0 and not was.is_removed {
+        wanted[at].name = name
+        clients[at].post_call(Server.account.rename(Edit.of(was.name, name)))
+      } else if kind == 1 {
+        wanted[at].role = Role.all[rng.below(3)]
+        leader.post_call(Server.people.set_role(was.id, wanted[at].role, new_name))
+      } else {
+        wanted[at].is_removed = not was.is_removed
+        if was.is_removed and was.role is :leader { wanted[at].role = :dancer }
+        leader.post_call(Server.people.set_disabled(was.id, not was.is_removed, new_name))
+      }
+
+      if wanted[at].is_in_crew() and not was.is_in_crew() {
+        wanted[at].name = new_name else was.name
+      }
+
+      if has_two_of_a_name(wanted) {
+        expect sent.contains(refusal)
+      } else {
+        expect sent.status() == 200
+        accounts = wanted
+        if was.is_removed and not accounts[at].is_removed { clients[at] = signed_in(logins[at]) }
+      }
+
+      shown = leader.send(Server.people.list()).filter(it => it.may_change)
+      expect accounts == shown.map(it => Account {
+        id: it.id,
+        name: it.name,
+        role: it.role,
+        is_removed: it.is_disabled,
+      })
+
+      expect crew_names(leader).size == 1 + accounts.count(it => it.is_in_crew())
+    }
   })
 }
 
@@ -114,6 +202,11 @@ test "a newcomer with a taken name is let in under another" with scenarios, test
     tab.click("Let in")
     expect tab.count(css("dialog")) == 0 and crew_names(newcomer) == ["Ann", "Ann K", "Crew leader"]
     expect newcomer.send(Server.account.me()).name == "Ann K"
+
+    tab.click("Change Ann K")
+    tab.click("Remove from the crew")
+    tab.click("Remove")
+    expect tab.count(css("dialog")) == 0 and crew_names(leader) == ["Ann", "Crew leader"]
   })
 }
 

@@ -10,6 +10,7 @@ import server/password_reset
 import ./account
 import ./account { UserName }
 import ./account_mail
+import ./names
 import ./roles
 import ./roles { Role }
 import ./state { database, State }
@@ -24,7 +25,8 @@ pub fn add_first_leader() {
     Role.leader.rank(),
     (draft, leader) => {
       if draft.tx.role < Role.leader.rank() { panic("the first leader adds themselves") }
-      draft.state.names.insert(leader.id, "Crew leader")
+      name = names.free_for_leader(draft.state, leader.id)
+      draft.state.names.insert(leader.id, name)
       draft.state.crew.insert(leader.id, draft.tx.now)
     },
   )
@@ -68,6 +70,7 @@ Invitation is backend.Change {
   fn save(self, staff: Staff, edit db: State, edit tx: Tx) {
     member = password_reset.invite(edit tx, @email, members.as_staff(staff), database)
     members.set_role(edit tx, member.id, @role.rank(), members.as_staff(staff), database)
+    names.check_free(db, member.id, @name, field: "name")
     db.names.put(member.id, @name)
     update_crew(edit db, tx, member.id)
   }
@@ -80,9 +83,16 @@ export mutation withdraw(staff: Staff, edit db: State, edit tx: Tx, id: Text) {
   update_crew(edit db, tx, id)
 }
 
-export mutation set_role(staff: Staff, edit db: State, edit tx: Tx, id: Text, role: Role) {
+export mutation set_role(
+  staff: Staff,
+  edit db: State,
+  edit tx: Tx,
+  id: Text,
+  role: Role,
+  new_name: UserName? = none,
+) {
   members.set_role(edit tx, id, role.rank(), members.as_staff(staff), database)
-  update_crew(edit db, tx, id)
+  update_crew(edit db, tx, id, new_name)
 }
 
 // For someone who has left. They're signed out and can't sign in, and their rows stay. A leader
@@ -93,6 +103,7 @@ export mutation set_disabled(
   edit tx: Tx,
   id: Text,
   is_disabled: Bool,
+  new_name: UserName? = none,
 ) {
   if is_disabled {
     members.disable(edit tx, id, members.as_staff(staff), database)
@@ -105,12 +116,19 @@ export mutation set_disabled(
     members.enable(edit tx, id, members.as_staff(staff), database)
   }
 
-  update_crew(edit db, tx, id)
+  update_crew(edit db, tx, id, new_name)
 }
 
-// Someone is in the crew while they have an account that's enabled and has been let in.
-fn update_crew(edit db: State, tx: Tx, id: Str) {
+// Someone is in the crew while they have an account that's enabled and has been let in. They can't
+// enter under a name that's taken. `new_name` is for that, and is ignored unless they're entering.
+fn update_crew(edit db: State, tx: Tx, id: Str, new_name: UserName? = none) {
   belongs =
     tx.members.get(id) is some(member) and not member.disabled and member.role >= Role.dancer.rank()
-  if not belongs { db.crew.remove(id) } else if not db.crew.has(id) { db.crew.insert(id, tx.now) }
+  if not belongs {
+    db.crew.remove(id)
+  } else if not db.crew.has(id) {
+    if new_name is some(name) { db.names.put(id, name) }
+    names.check_free(db, id, account.name_of(db, id), field: "name")
+    db.crew.insert(id, tx.now)
+  }
 }

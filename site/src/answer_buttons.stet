@@ -24,6 +24,7 @@ pub view AnswerButtons(question: Question, stakes: Stakes) {
   fn say_no() {
     has_moved = question.my_answer is none and question.day != @known_day
     @known_day = question.day
+
     // allow(unchecked-edit): a change of time or place mustn't stop a no.
     send_no(if has_moved { @decision.seen } else { Seen.of(question) }, next_press(:no))
   }
@@ -57,20 +58,14 @@ pub view AnswerButtons(question: Question, stakes: Stakes) {
       }
     </div>
     <div class="choices">
-      <button
-        class="yes"
-        aria-pressed={question.my_answer == :yes}
-        on.click={await say_yes()}
-      >
+      <button class="yes" aria-pressed={question.my_answer == :yes} on.click={await say_yes()}>
         <Icon name={icons.check}/>"Yes, I'm in"
       </button>
       <button
         class="no"
         aria-pressed={question.my_answer == :no}
         aria-busy={send_no.running}
-        on.click={
-          if await is_sure(stakes.would_break) { say_no() }
-        }
+        on.click={if await is_sure(stakes.would_break) { say_no() }}
       >
         <Icon name={icons.x}/>"No, I can't"
       </button>

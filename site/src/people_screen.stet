@@ -3,6 +3,7 @@ import icons { Icon }
 import extra/data_table
 import widgets/dialog
 import widgets/menus
+import ../../src/account { UserName }
 import ../../src/people { Person }
 import ../../src/roles { Role }
 import ./layout { Field, Shell }
@@ -10,6 +11,22 @@ import ./layout { Field, Shell }
 view PeopleScreen() at "/people" in Shell {
   live everyone = await Server.people.list()
   live newcomers = @everyone.filter(is_waiting)
+  var namesake_id: Text? = none
+  live namesake = @everyone.first_where(it => it.id == @namesake_id and is_at_the_door(it))
+
+  // The dialog closes once they're in, whoever did that, and mustn't open again if they're removed.
+  task forget_namesake {
+    run while @namesake is none
+
+    @namesake_id = none
+  }
+
+  fn try_to_admit(person: Person) {
+    await admit(person, none) catch error {
+      if error.code != "name_taken" { fail error }
+      @namesake_id = person.id
+    }
+  }
 
   <title>"Accounts"</title>
   <header>
@@ -22,17 +39,58 @@ view PeopleScreen() at "/people" in Shell {
     <div class="card stack">
       <h2>"Waiting to be let in"</h2>
       <ul class="list">
-        for person in @newcomers { <NewcomerRow person={person}/> }
+        for person in @newcomers {
+          <NewcomerRow person={person} on.admit={await try_to_admit(person)}/>
+        }
       </ul>
     </div>
   }
-  <PeopleTable everyone={@everyone.filter(person => not is_waiting(person))}/>
+  <PeopleTable
+    everyone={@everyone.filter(person => not is_waiting(person))}
+    on.admit={await try_to_admit(value)}
+  />
   <InviteForm/>
+  if @namesake is some(person) {
+    <NamesakeDialog key={person.id} person={person} on.close={@namesake_id = none}/>
+  }
 }
 
 pub fn is_waiting(person: Person) -> Bool { person.role is :waiting and not person.is_disabled }
 
-view NewcomerRow(person: Person) {
+// Whether "Let in" or "Bring back" would put them in the crew.
+fn is_at_the_door(person: Person) -> Bool {
+  if person.role is :waiting { not person.is_disabled } else { person.is_disabled }
+}
+
+fn admit(person: Person, new_name: UserName?) {
+  if person.is_disabled {
+    await Server.people.set_disabled(person.id, false, new_name)
+  } else {
+    await Server.people.set_role(person.id, :dancer, new_name)
+  }
+}
+
+view NamesakeDialog(person: Person, on.close) {
+  fn admit_as(name: UserName) { await admit(person, name) }
+
+  <dialog.Dialog aria-label="That name is taken" on.close={on.close()}>
+    <form on.submit={await admit_as(form)}>
+      <h2>"That name is taken"</h2>
+      <p>
+        "Someone in the crew is already called {person.name}. What should the crew call {person.email}?"
+      </p>
+      <Field label="Another name" name="name" required autocomplete="off" autofocus/>
+      <footer>
+        <button type="button" on.click={on.close()}>"Cancel"</button>
+        <button class="primary">
+          if person.is_disabled { "Bring back" } else { "Let in" }
+        </button>
+      </footer>
+    </form>
+  </dialog.Dialog>
+}
+
+view NewcomerRow(person: Person, on.admit) {
   <li>
     <div>{person.name}<small>{person.email}</small></div>
     <button
@@ -42,17 +100,13 @@ view NewcomerRow(person: Person) {
     >
       "Turn away"
     </button>
-    <button
-      class="primary"
-      aria-label="Let {person.name} in"
-      on.click={await Server.people.set_role(person.id, :dancer)}
-    >
+    <button class="primary" aria-label="Let {person.name} in" on.click={await on.admit()}>
       "Let in"
     </button>
   </li>
 }
 
-view PeopleTable(everyone: List<Person>) {
+view PeopleTable(everyone: List<Person>, on.admit: Person) {
   live columns = [
     data_table.column("name", "Name"),
     data_table.column("email", "Email"),
@@ -65,7 +119,9 @@ view PeopleTable(everyone: List<Person>) {
     view cell(person, field) {
       match field {
         "role" => <RoleBadges person={person}/>
-        "actions" => if person.may_change { <PersonMenu person={person}/> }
+        "actions" => if person.may_change {
+          <PersonMenu person={person} on.admit={await on.admit(person)}/>
+        }
         else => "{@table.cell_text(person, field)}"
       }
     }
@@ -86,7 +142,7 @@ view RoleBadges(person: Person) {
   </span>
 }
 
-view PersonMenu(person: Person) {
+view PersonMenu(person: Person, on.admit) {
   action remove() {
     skip if running
 
@@ -104,9 +160,7 @@ view PersonMenu(person: Person) {
   <menus.Menu class="ghost icon" aria-label="Change {person.name}">
     view label() { <Icon name={icons.ellipsis}/> }
     if person.is_disabled {
-      <menus.MenuItem on.click={Server.people.set_disabled(person.id, false)}>
-        "Bring back"
-      </menus.MenuItem>
+      <menus.MenuItem on.click={await on.admit()}>"Bring back"</menus.MenuItem>
     } else {
       other_role = if person.role is :leader { Role.dancer } else { Role.leader }
       <menus.MenuItem on.click={Server.people.set_role(person.id, other_role)}>
