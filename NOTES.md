@@ -1,7 +1,8 @@
 # Notes
 
 ## Open questions
-There are none.
+- **Should names that only look alike count as the same?** They don't. "Ann K" typed with two spaces,
+  or with a lookalike letter, is another name, though a screen shows the two alike.
 
 ## Rules that always hold
 

@@ -2,7 +2,7 @@
 
 Gig invitations for a Soweto pantsula crew. The leader records each routine's length, its parts and who knows them, and posts a gig. Dancers answer yes or no. The app shows which routines can be danced and by whom, and ranks the silent dancers by the minutes of show that their yes would add, with a WhatsApp nudge for each. The leader saves set lists, which are recast when someone pulls out, and marked as broken when nobody can cover.
 
-NOTES.md has the rules, and the questions that the brief left open.
+NOTES.md has the rules, and any question that's still open.
 
 ## Starting it
 

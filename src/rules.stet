@@ -48,6 +48,9 @@ pub State is saved_state.Stored {
 
     tx.guard_rule("nobody enters the crew as a leader unless they're made one", enter_as_dancers)
 
+    // The prover can't follow a role, so this only shows that the rule never stops an answer.
+    proved require enter_as_dancers or not same_crew
+
     same_routines = routines.all_changes(before.routines, (_, _, _) => false)
     kept_routines = tx.keeps_rule("only a leader changes a routine", same_routines or is_leader)
     proved require kept_routines
