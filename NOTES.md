@@ -1,8 +1,7 @@
 # Notes
 
 ## Open questions
-- **Should names that only look alike count as the same?** They don't. "Ann K" typed with two spaces,
-  or with a lookalike letter, is another name, though a screen shows the two alike.
+None.
 
 ## Rules that always hold
 
@@ -15,6 +14,7 @@
   as a dancer, and a newcomer who was turned away goes back to waiting.
 - Only a leader sees email addresses.
 - A note that goes with a reply is seen only by its writer and the leaders.
+- Only the dancer and the leaders can learn whether that dancer has confirmed their call, or what.
 
 ### Names
 - No change gives someone in the crew a name that another in the crew has. Two names are the same if
@@ -43,8 +43,22 @@
 - A routine can be added to a set list only while it's playable, and only once.
 - A set list for a coming gig is marked as broken exactly when one of its routines isn't playable.
 
+### Calls
+- Everyone in the crew who has said yes to an open gig has a call, and nobody else has. It's the start
+  time, the venue, and the parts that they're cast in across the set lists, even in a broken routine.
+- A dancer is confirmed exactly when their call is the same as the one that they last confirmed. Names
+  of routines and parts, the running order, marks and other people's parts make no difference, and a
+  routine in two lists counts once.
+- Nobody is shown as confirmed for a time, a venue or parts other than those that they themselves saw
+  and confirmed.
+- Nobody confirms for another person, not even a leader.
+- Confirming, or not confirming, never changes a reply, a note, a cast or what can be danced, and never
+  keeps anyone from pulling out.
+
 ## Other rules that you'd notice
 - One server is one crew.
+- Names that only look alike are different, such as "Ann K" typed with two spaces, or with a lookalike
+  letter.
 - A crew member's rename, or an invitation, is refused if the name is another's in the crew. Someone
   who is waiting or has been removed doesn't hold their name.
 - If "Let in" or "Bring back" would make two of a name, the leader gives that person another, or
@@ -64,7 +78,20 @@
 - A no that can't reach the server is sent again for as long as the page is open, unless the dancer
   presses Yes. A yes is given up after 30 seconds.
 - An answer can be changed between yes and no, but not back to silence. Changing it removes its note.
-- The app sends no message about a gig, a mark or a change of cast. People share links on WhatsApp.
+- "Got it" confirms the call that the screen showed as it was pressed. It's refused if that's no longer
+  the dancer's call, or if they have none. Pressing it twice is harmless.
+- A yes from someone who was silent or out confirms the time and venue, with no parts. Yes again
+  confirms nothing, and a no forgets what was confirmed. What a removed dancer confirmed still stands
+  if they're brought back.
+- A yes that was saved before there were calls has confirmed nothing. Its whole call is shown to be
+  confirmed, with no "was".
+- A lost part goes by its name and its routine's as they are now. One that has been deleted has the
+  name that it had when the dancer confirmed it. A part that's deleted and added again is a new part.
+- "Still to confirm" begins with whoever dances the most minutes in the set lists, counting each routine
+  once, broken or not. Ties go by name. It includes the leaders, and so does the count on their list
+  of gigs.
+- The app sends no message about a gig, a mark, a call or a change of cast. People share links on
+  WhatsApp.
 - A silent dancer's extra minutes don't stop at the length of the gig's slot.
 - Silent dancers who would unlock the same minutes are ranked by how many other routines their yes
   would bring closer, and then by name. A routine that the silent dancers together couldn't complete
