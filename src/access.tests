@@ -19,6 +19,7 @@ test "each route keeps users apart" with scenarios {
     :shared("/_calls/account/join"),
     :shared("/_calls/reset/*"),
     :shared("/_calls/agenda/coming"),
+    :shared("/_calls/call_sheets/mine"),
     :shared("/_calls/crew/*"),
     :shared("/_calls/outlook/of_gig"),
     :shared("/_calls/routines/list"),

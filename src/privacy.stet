@@ -5,6 +5,7 @@ import server/backend { Now, User }
 import server/private_rows { Private }
 import ./access
 import ./agenda
+import ./call_sheets
 import ./crew
 import ./gigs
 import ./notes
@@ -19,6 +20,7 @@ import ./state { Note, State }
 // Every query about the crew that doesn't take `Staff`. Add a case for each new one.
 pub type Query =
   | agenda
+  | call(gig_id: Text)
   | crew
   | standings
   | gig(id: Text)
@@ -33,6 +35,7 @@ pub type Query =
 
 type Sent =
   | agenda(agenda.Agenda)
+  | call(call_sheets.CallSheet?)
   | crew(List<crew.Dancer>)
   | standings(List<crew.Standing>)
   | gig(gigs.ShownGig)
@@ -50,6 +53,7 @@ type Sent =
 fn reply_to(asked: Query, user: User, db: State, now: Now) -> Sent {
   match asked {
     :agenda => :agenda(agenda.coming(user, db, now))
+    :call(gig_id) => :call(call_sheets.mine(user, db, now, gig_id))
     :crew => :crew(crew.list(user, db))
     :standings => :standings(crew.standings(user, db))
     :gig(id) => :gig(gigs.one(user, db, now, id))

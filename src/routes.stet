@@ -4,6 +4,7 @@ import server/http
 import ./account
 import ./account_mail
 import ./agenda
+import ./call_sheets
 import ./crew
 import ./gigs
 import ./notes
@@ -28,6 +29,7 @@ pub fn config() -> http.Config {
 pub fn add(edit router: backend.Router) {
   account.add_routes(edit router)
   agenda.add_routes(edit router)
+  call_sheets.add_routes(edit router)
   crew.add_routes(edit router)
   gigs.add_routes(edit router)
   notes.add_routes(edit router)

@@ -97,6 +97,11 @@ pub data Place { part_id: Int, part: Text, dancer_id: Text? }
 // A routine as it's cast for one gig. `missed_ids` are the dancers who dropped out and left a gap.
 pub data Lineup { title: Text, seconds: Length, places: List<Place>, missed_ids: List<Text> }
 
+// A part that's in a dancer's call. `title` is its routine's.
+pub data CalledPart { routine_id: Text, part_id: Int, title: Text, name: Text }
+
+pub data Call { starts: time.TimeOfDay, venue: Text, parts: List<CalledPart> }
+
 pub type State {
   // By user id. Show these to others, and not email addresses.
   pub names: store.Table<Text, UserName> = store.Table(),

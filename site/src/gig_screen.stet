@@ -2,6 +2,7 @@
 import icons { Icon }
 import widgets/tabs
 import ../../src/account
+import ../../src/call_sheets
 import ../../src/gigs { ShownGig }
 import ../../src/notes
 import ../../src/outlook
@@ -9,6 +10,7 @@ import ../../src/replies
 import ../../src/set_lists
 import ../../src/stakes
 import ./answer_buttons { AnswerButtons }
+import ./call_card { CallCard }
 import ./layout { Shell }
 import ./note_form { NoteForm }
 import ./ranking_panel { RankingPanel }
@@ -26,6 +28,7 @@ view GigScreen(id: Text, edit pane: Pane = :routines) at "/gigs/{id}" in Shell {
   live gig = await Server.gigs.one(id)
   live question = await Server.replies.my_question(id)
   live my_stakes = await Server.stakes.mine(id)
+  live my_call = await Server.call_sheets.mine(id)
   live roll = await Server.replies.roll(id)
   live readable_notes = await Server.notes.of_gig(id)
   live prospects = await Server.outlook.of_gig(id)
@@ -36,6 +39,7 @@ view GigScreen(id: Text, edit pane: Pane = :routines) at "/gigs/{id}" in Shell {
   <title>{@gig.details.title}</title>
   <Poster gig={@gig} may_edit={@me.is_leader}>
     <AnswerButtons question={@question} stakes={@my_stakes}/>
+    if @my_call is some(sheet) { <CallCard sheet={sheet}/> }
     if @question.my_answer is not none { <NoteForm gig_id={id} saved={@my_note?.text else ""}/> }
   </Poster>
   if @prospects is some(now) {

@@ -1,0 +1,130 @@
+import calls { Edit }
+import test_tabs { css }
+import server/scenarios { TestClient, move_clock, wait }
+import ./account { signed_in }
+import ./gigs
+import ./gigs { call_gig_off, gig_on }
+import ./main { play }
+import ./people
+import ./people { id_of, invited }
+import ./replies { say }
+import ./routines
+import ./routines { Part }
+import ./set_lists
+import ./set_lists { Plan }
+
+// `gig`, `solo`, `duet` and `main_set` are ids.
+pub data CalledCrew {
+  leader: TestClient,
+  ann: TestClient,
+  bo: TestClient,
+  cy: TestClient,
+  di: TestClient,
+  gig: Text,
+  solo: Text,
+  duet: Text,
+  main_set: Text,
+}
+
+pub fn in_orlando() -> gigs.Details { gigs.Details { ..gig_on(6), venue: "Orlando" } }
+
+// The main set is Solo and then Duet. Bo has Lead and Front, and Ann has Back. Cy, who knows Front,
+// and Di have said yes too.
+pub fn called_crew() -> CalledCrew {
+  leader = signed_in("leader")
+  ((ann, a), (bo, b), (cy, c), (di, _)) =
+    (invited("Ann"), invited("Bo"), invited("Cy"), invited("Di"))
+  lead = Part { id: 0, name: "Lead", known_by: [b] }
+  front = Part { id: 0, name: "Front", known_by: [b, c] }
+  back = Part { id: 1, name: "Back", known_by: [a] }
+  solo = record(leader, routines.Details { title: "Solo", minutes: 1, seconds: 5, parts: [lead] })
+  duet = record(leader, routines.Details {
+    title: "Duet",
+    minutes: 2,
+    seconds: 10,
+    parts: [front, back],
+  })
+
+  gig = leader.send(Server.gigs.post(in_orlando()))
+  for dancer in [copy ann, copy bo] { say(dancer, gig, :yes) }
+  main_set = leader.send(Server.set_lists.add(gig, Plan { routine_ids: [solo, duet] }))
+  for dancer in [copy cy, copy di] { say(dancer, gig, :yes) }
+  CalledCrew { leader, ann, bo, cy, di, gig, solo, duet, main_set }
+}
+
+fn record(leader: TestClient, details: routines.Details) -> Text {
+  leader.send(Server.routines.add(details))
+}
+
+pub fn CalledCrew.add_encore(self) -> Text {
+  @leader.send(Server.set_lists.add(@gig, Plan { name: "Encore", routine_ids: [@solo] }))
+}
+
+pub fn CalledCrew.sheet_of(self, dancer: TestClient) -> CallSheet? {
+  dancer.send(Server.call_sheets.mine(@gig))
+}
+
+fn CalledCrew.parts_of(self, dancer: TestClient) -> Text? {
+  @sheet_of(dancer).map(it => it.call.parts.map(part => "{part.title} {part.name}").join(", "))
+}
+
+test "a call has each of the dancer's parts once, even in a broken routine" with scenarios {
+  play(() => {
+    crew = called_crew()
+    _ = crew.add_encore()
+    expect crew.parts_of(crew.bo) == "Solo Lead, Duet Front"
+    expect crew.parts_of(crew.ann) == "Duet Back" and crew.parts_of(crew.cy) == ""
+    say(crew.ann, crew.gig, :no)
+    expect crew.parts_of(crew.bo) == "Solo Lead, Duet Front"
+  })
+}
+
+test "only a yes to an open gig has a call" with scenarios {
+  play(() => {
+    crew = called_crew()
+    say(crew.di, crew.gig, :no)
+    expect crew.sheet_of(crew.di) is none and crew.sheet_of(crew.leader) is none
+    if each(true, false) { call_gig_off(crew.leader, crew.gig) } else { wait(144h) }
+    expect crew.sheet_of(crew.ann) is none
+  })
+}
+
+test "a call catches up at once if the clock is set back and reopens the gig" with scenarios {
+  play(() => {
+    crew = called_crew()
+    move_clock(144h)
+    crew.leader.send(Server.people.set_disabled(id_of(crew.bo), true))
+    move_clock(-144h)
+    expect crew.parts_of(crew.cy) == "Duet Front"
+  })
+}
+
+test "a dancer reads their call under the answer buttons" with scenarios, test_tabs {
+  play(() => {
+    crew = called_crew()
+    _ = crew.add_encore()
+    tab = crew.ann.open_tab("/gigs/{crew.gig}")
+    expect tab.texts(css(".answer + .call :is(h2, .where, h3)"))
+      == ["Your call", "15:00 · Orlando", "Main set", "Encore"]
+    expect tab.texts(css(".cues :is(span, b)"))
+      == ["1. Solo", "Sit out", "2. Duet", "Back", "1. Solo", "Sit out"]
+
+    say(crew.bo, crew.gig, :no)
+    wait(5s)
+    expect tab.texts(css(".cues span")) == ["1. Solo", "Broken", "2. Duet", "1. Solo", "Broken"]
+
+    tab.click("No, I can't")
+    tab.click("Pull out")
+    expect not tab.is_visible("Your call")
+  })
+}
+
+test "a call has just the time and the venue until there's a set list" with scenarios, test_tabs {
+  play(() => {
+    leader = signed_in("leader")
+    tab = leader.open_tab("/gigs/{leader.send(Server.gigs.post(in_orlando()))}")
+    expect not tab.is_visible("Your call")
+    tab.click("Yes, I'm in")
+    expect tab.texts(css(".call p")) == ["15:00 · Orlando", "No set list yet."]
+  })
+}
