@@ -3,11 +3,11 @@
 import calls
 import extra/text_order
 import server/backend { Staff, User }
-import server/private_rows
+import server/private_rows { Private }
 import server/store
 import ./lineups
 import ./roles { Role }
-import ./state { Gig, Lineup, Note, Reply, Routine, SetList, State }
+import ./state { Call, Gig, Lineup, Note, Reply, Routine, SetList, State }
 
 // A caller who is in the crew. Only this module can make one, so a query can't skip the check.
 pub check Viewer { pub readonly id: Text, pub readonly is_leader: Bool }
@@ -43,6 +43,8 @@ pub fn routine(db: State, _viewer: Viewer, id: Str) -> Routine {
   db.routines.get(id) else fail calls.not_found("That routine has been deleted.")
 }
 
+pub fn routine_if_kept(db: State, _viewer: Viewer, id: Str) -> Routine? { db.routines.get(id) }
+
 pub fn gigs_by_date(
   db: State,
   _viewer: Viewer,
@@ -69,15 +71,24 @@ pub fn reply(db: State, _viewer: Viewer, gig_id: Str, dancer_id: Str) -> Reply? 
   db.replies.get((gig_id, dancer_id))
 }
 
-// This is the only way to look inside a note, as main.stet claims.
+// This is the only way to look inside a note or a confirmation, as main.stet claims.
+pub fn opened<T: Copy + Owned>(viewer: Viewer, stored: Private<T>) -> T? {
+  claim (result is not none) == (viewer.is_leader or stored.owner == viewer.id)
+
+  if not viewer.is_leader and stored.owner != viewer.id { return none }
+  stored.read(private_rows.read_as(stored.owner))
+}
+
 pub fn note(db: State, viewer: Viewer, gig_id: Str, dancer_id: Str) -> Note? {
   claim if result is not none {
     viewer.is_leader or db.notes.row((gig_id, dancer_id))?.owner == viewer.id
   }
 
-  stored = try db.notes.get((gig_id, dancer_id))
-  if not viewer.is_leader and stored.owner != viewer.id { return none }
-  stored.read(private_rows.read_as(stored.owner))
+  opened(viewer, try db.notes.get((gig_id, dancer_id)))
+}
+
+pub fn confirmed_call(db: State, viewer: Viewer, gig_id: Str, dancer_id: Str) -> Call? {
+  opened(viewer, try db.confirmations.get((gig_id, dancer_id)))?.call
 }
 
 pub fn replier_ids(db: State, _viewer: Viewer, gig_id: Str) -> List<Text> {

@@ -3,8 +3,10 @@ import server/access_test { Customer }
 import server/scenarios { anonymous }
 import server/two_worlds
 import ./account { joined, signed_in }
+import ./agenda
+import ./call_sheets
 import ./gigs
-import ./gigs { gig_on }
+import ./gigs { change_gig, gig_on }
 import ./main { play }
 import ./notes
 import ./people { invited }
@@ -19,7 +21,7 @@ test "each route keeps users apart" with scenarios {
     :shared("/_calls/account/join"),
     :shared("/_calls/reset/*"),
     :shared("/_calls/agenda/coming"),
-    :shared("/_calls/call_sheets/mine"),
+    :shared("/_calls/call_sheets/*"),
     :shared("/_calls/crew/*"),
     :shared("/_calls/outlook/of_gig"),
     :shared("/_calls/routines/list"),
@@ -50,9 +52,11 @@ test "only a leader can tell what a dancer's email address is" with scenarios {
     asked = bo.send(Server.replies.my_question(gig_id))
     shown = bo.send(Server.gigs.one(gig_id))
     guess = gig_on(7, "ann@example.com")
+    call = call_sheets.Call { starts: guess.starts, venue: guess.venue, parts: [] }
     for outsider in [anonymous(), copy bo] {
       _ = outsider.post_call(Server.replies.send(Seen.of(asked), :yes))
       _ = outsider.post_call(Server.notes.write(gig_id, Edit.of("", "ann@example.com")))
+      _ = outsider.post_call(Server.call_sheets.confirm(gig_id, call))
       _ = outsider.post_call(Server.gigs.post(guess))
       _ = outsider.post_call(Server.gigs.update(gig_id, Edit.of(shown.details, guess)))
       _ = outsider.post_call(Server.gigs.call_off(Seen.of(shown)))
@@ -73,6 +77,24 @@ test "another dancer can't tell that a reply has a note" with scenarios {
     )
     say(bo, gig_id, :yes)
     _ = bo.send(Server.notes.write(gig_id, Edit.of("", "Late")))
+  })
+}
+
+test "another dancer can't tell whether a call has been confirmed" with scenarios {
+  set_time_limit(5m)
+  two_worlds.run(play, worlds => {
+    (leader, (ann, _), (cy, _)) = (signed_in("leader"), invited("ann"), invited("cy"))
+    gig_id = leader.send(Server.gigs.post(gig_on(6)))
+    for dancer in [copy ann, copy cy] { say(dancer, gig_id, :yes) }
+    change_gig(leader, gig_id, gigs.Details { ..gig_on(6), venue: "Dube Hall" })
+
+    // Their calls are alike.
+    got_it =
+      Server.call_sheets.confirm(gig_id, cy.send(Server.call_sheets.mine(gig_id))?.call else never)
+    _ = worlds.secretly(owner: cy, outsiders: [copy ann, anonymous()], () => cy.post_call(got_it))
+    _ = ann.send(Server.call_sheets.mine(gig_id))
+    _ = ann.send(Server.agenda.coming())
+    ann.send(got_it)
   })
 }
 

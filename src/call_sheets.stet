@@ -1,8 +1,11 @@
 // A dancer's call: when and where a gig is, and the parts that they're cast in.
-import server/backend { Now, User }
-import ./access
+import calls
+import server/backend { Now, Tx, User }
+import server/private_rows { Private }
+import ./access { Viewer }
+import ./differences { Difference }
 import ./set_lists { Number, ShownSetList }
-import ./state { CalledPart, GigDetails, State }
+import ./state { CalledPart, Confirmation, GigDetails, State }
 
 pub type Call = state.Call
 
@@ -10,7 +13,8 @@ pub type Call = state.Call
 pub data Cue { key routine_id: Text, title: Text, part: Text?, is_broken: Bool }
 pub data RunningOrder { key id: Text, name: Text, cues: List<Cue> }
 
-pub data CallSheet { call: Call, orders: List<RunningOrder> }
+// The dancer is confirmed if there are no `differences`.
+pub data CallSheet { call: Call, orders: List<RunningOrder>, differences: List<Difference> }
 
 // This is none for someone who has no call.
 export query mine(user: User, db: State, now: Now, gig_id: Text) -> CallSheet? {
@@ -21,10 +25,40 @@ export query mine(user: User, db: State, now: Now, gig_id: Text) -> CallSheet? {
   }
 
   lists = set_lists.all_for(db, viewer, gig_id, now)
+  call = call_of(viewer.id, gig.details, each_once(lists))
+  found = differences.between(access.confirmed_call(db, viewer, gig_id, viewer.id), call)
   CallSheet {
-    call: call_of(viewer.id, gig.details, each_once(lists)),
+    call,
     orders: lists.map(list => order_for(viewer.id, list)),
+    differences: found.map(it => as_named_now(db, viewer, it)),
   }
+}
+
+// It takes no dancer's id, since a confirmation is always the caller's own. `shown` isn't a `Seen`,
+// which would refuse a call whose parts had only been renamed or reordered.
+export mutation confirm(user: User, edit db: State, edit tx: Tx, gig_id: Text, shown: Call) {
+  viewer = access.viewer(db, user)
+  gig = access.open_gig(db, viewer, gig_id, tx.now)
+  if access.reply(db, viewer, gig_id, viewer.id)?.answer != :yes {
+    fail calls.invalid("You aren't in this gig, so you have no call to confirm.")
+  }
+
+  call = call_of(viewer.id, gig.details, each_once(set_lists.all_for(db, viewer, gig_id, tx.now)))
+  if not differences.between(shown, call).is_empty() {
+    fail calls.invalid("Your call has just changed. Look again, and then press “Got it”.")
+      .with_code("changed_elsewhere")
+  }
+
+  // The leader may be shown these names, so they aren't taken from the browser.
+  db.confirmations.put((gig_id, tx.user_id), Private(tx.user_id, Confirmation { call }))
+}
+
+// A lost part has the names that it was confirmed under, which are kept only for what's deleted.
+fn as_named_now(db: State, viewer: Viewer, difference: Difference) -> Difference {
+  :lost(part) = difference else return difference
+  routine = access.routine_if_kept(db, viewer, part.routine_id) else return difference
+  name = routine.parts.first_where(it => it.id == part.part_id).map(it => Text(it.name))
+  :lost(CalledPart { ..part, title: routine.title, name: name else part.name })
 }
 
 // The routines in the lists, in running order. One that's in two has the same cast in both.

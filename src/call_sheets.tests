@@ -1,15 +1,17 @@
 import calls { Edit }
 import test_tabs { css }
-import server/scenarios { TestClient, move_clock, wait }
+import server/scenarios { TestClient, kill, move_clock, start, wait }
 import ./account { signed_in }
 import ./gigs
-import ./gigs { call_gig_off, gig_on }
+import ./gigs { call_gig_off, change_gig, gig_on }
 import ./main { play }
+import ./notes
 import ./people
 import ./people { id_of, invited }
+import ./replies
 import ./replies { say }
 import ./routines
-import ./routines { Part }
+import ./routines { Part, rewrite }
 import ./set_lists
 import ./set_lists { Plan }
 
@@ -64,6 +66,40 @@ pub fn CalledCrew.sheet_of(self, dancer: TestClient) -> CallSheet? {
   dancer.send(Server.call_sheets.mine(@gig))
 }
 
+// What "Got it" would send from the dancer's screen as it is now.
+pub fn CalledCrew.got_it(self, dancer: TestClient) -> calls.ExportCall<()> {
+  Server.call_sheets.confirm(@gig, @sheet_of(dancer)?.call else never)
+}
+
+pub fn confirmed_crew() -> CalledCrew {
+  crew = called_crew()
+  for dancer in [copy crew.ann, copy crew.bo] { dancer.send(crew.got_it(dancer)) }
+  crew
+}
+
+pub fn CalledCrew.move_to(self, venue: Str) {
+  change_gig(@leader, @gig, gigs.Details { ..in_orlando(), venue })
+}
+
+pub fn CalledCrew.is_confirmed(self, dancer: TestClient) -> Bool {
+  @sheet_of(dancer) is some(sheet) and sheet.differences.is_empty()
+}
+
+// Gives the routine a title, and its last part a name.
+pub fn CalledCrew.rename(self, routine_id: Str, title: Str, last_part: Str) {
+  var details = @leader.send(Server.routines.to_edit(routine_id)).details
+  details.title = title
+  details.parts[details.parts.size - 1].name = last_part
+  rewrite(@leader, routine_id, details)
+}
+
+fn CalledCrew.lost_by(self, dancer: TestClient) -> List<Text> {
+  (@sheet_of(dancer) else never).differences.map(it => {
+    :lost(part) = it else never
+    "{part.title} {part.name}"
+  })
+}
+
 fn CalledCrew.parts_of(self, dancer: TestClient) -> Text? {
   @sheet_of(dancer).map(it => it.call.parts.map(part => "{part.title} {part.name}").join(", "))
 }
@@ -98,6 +134,97 @@ test "a call catches up at once if the clock is set back and reopens the gig" wi
     expect crew.parts_of(crew.cy) == "Duet Front"
   })
 }
+
+// ## Confirming
+
+test "a first yes confirms the time and venue, and another confirms nothing" with scenarios {
+  play(() => {
+    crew = called_crew()
+    expect crew.is_confirmed(crew.di) and not crew.is_confirmed(crew.ann)
+    crew.move_to("Dube Hall")
+    say(crew.di, crew.gig, :yes)
+    expect crew.sheet_of(crew.di)?.differences == [:venue("Dube Hall", "Orlando")]
+    say(crew.di, crew.gig, :no)
+    say(crew.di, crew.gig, :yes)
+    expect crew.is_confirmed(crew.di)
+  })
+}
+
+test "confirming lasts, can be repeated, and leaves replies, notes and casts alone" with scenarios {
+  play(() => {
+    crew = called_crew()
+    _ = crew.ann.send(Server.notes.write(crew.gig, Edit.of("", "Late")))
+    earlier = all_else(crew)
+    got_it = crew.got_it(crew.ann)
+    for _ in 0..2 {
+      wait(1m)
+      crew.ann.send(got_it)
+      kill()
+      start([])
+      expect crew.is_confirmed(crew.ann) and not crew.is_confirmed(crew.bo)
+      expect all_else(crew) == earlier
+    }
+  })
+}
+
+fn all_else(crew: CalledCrew) -> List<Text> {
+  [
+    crew.ann.post_call(Server.replies.my_question(crew.gig)).body,
+    crew.ann.post_call(Server.replies.roll(crew.gig)).body,
+    crew.ann.post_call(Server.notes.of_gig(crew.gig)).body,
+    crew.ann.post_call(Server.set_lists.of_gig(crew.gig)).body,
+  ]
+}
+
+test "a call is refused once it isn't theirs, but not over a new name" with scenarios {
+  play(() => {
+    crew = called_crew()
+    got_it = crew.got_it(crew.ann)
+    expect crew.bo.send(got_it) fails e and e.message.contains("Look again")
+    expect crew.leader.send(got_it) fails e and e.message.contains("no call")
+    crew.move_to("Dube Hall")
+    expect crew.ann.send(got_it) fails e and e.message.contains("Look again")
+
+    crew.move_to("Orlando")
+    crew.rename(crew.duet, "Pair", "Rear")
+    expect not crew.is_confirmed(crew.ann)
+    crew.ann.send(got_it)
+    expect crew.is_confirmed(crew.ann)
+  })
+}
+
+test "nobody who is out, or whose gig has closed, can confirm" with scenarios {
+  play(() => {
+    crew = called_crew()
+    got_it = crew.got_it(crew.ann)
+    reason = each("no call", "called off", "is over")
+    match reason {
+      "no call" => say(crew.ann, crew.gig, :no)
+      "called off" => call_gig_off(crew.leader, crew.gig)
+      else => wait(144h)
+    }
+
+    expect crew.ann.send(got_it) fails e and e.message.contains(reason)
+  })
+}
+
+test "a lost part goes by its new name, or by the confirmed one once it's deleted" with scenarios {
+  play(() => {
+    crew = confirmed_crew()
+    var made_up = crew.sheet_of(crew.ann)?.call else never
+    made_up.parts[0].name = "Star"
+    crew.ann.send(Server.call_sheets.confirm(crew.gig, made_up))
+
+    var duet = crew.leader.send(Server.routines.to_edit(crew.duet)).details
+    duet.parts[1] = Part { id: 1, name: "Rear" }
+    rewrite(crew.leader, crew.duet, routines.Details { ..duet, title: "Pair" })
+    expect crew.lost_by(crew.ann) == ["Pair Rear"]
+    rewrite(crew.leader, crew.duet, routines.Details { ..duet, parts: [duet.parts[0]] })
+    expect crew.lost_by(crew.ann) == ["Duet Back"]
+  })
+}
+
+// ## Through the page
 
 test "a dancer reads their call under the answer buttons" with scenarios, test_tabs {
   play(() => {

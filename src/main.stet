@@ -18,8 +18,8 @@ import ./privacy
 import ./routes
 import ./state { database }
 
-// Only access.note can look inside a saved note.
-claim never uses private_rows.read_as except [access.note]
+// Only access.opened can look inside a saved note or confirmation.
+claim never uses private_rows.read_as except [access.opened]
 
 fn main() {
   system.private_file_modes()  // so that this machine's other users can't read what it saves

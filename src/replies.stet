@@ -2,9 +2,10 @@
 import calls { Seen }
 import time
 import server/backend { Now, Tx, User }
+import server/private_rows { Private }
 import ./access { Viewer }
 import ./crew { Dancer }
-import ./state { Gig, Reply, State }
+import ./state { Call, Confirmation, Gig, Reply, State }
 
 pub type Answer = state.Answer
 pub type Press = state.Press
@@ -110,6 +111,14 @@ export mutation send(
   }
 
   key = (gig_id, tx.user_id)
+  if answer is :no {
+    db.confirmations.remove(key)
+  } else if asked.my_answer != :yes {
+    // They've seen the time and the venue, but no parts yet.
+    call = Call { starts: asked.starts, venue: asked.venue, parts: [] }
+    db.confirmations.put(key, Private(tx.user_id, Confirmation { call }))
+  }
+
   var reply = db.replies.get(key) else Reply { answer, at: tx.now }
   if reply.answer != answer {
     reply = Reply { ..reply, answer, at: tx.now }

@@ -22,7 +22,8 @@ pub State is saved_state.Stored {
   // nothing is saved. A `proved require` also has `stet prove` show that no change can break it.
   fn rules(before: State, after: State, edit tx: saved_state.Tx) {
     // A new table won't compile until it's listed here.
-    State { names, crew, routines, gigs, replies, notes, set_lists, lineups: _ } = after
+    State { names, crew, routines, gigs, replies, notes, set_lists, lineups: _, confirmations } =
+      after
     is_leader = tx.role >= Role.leader.rank()
 
     only_own_name = names.all_changes(before.names, (id, _, _) => id == tx.user_id)
@@ -70,6 +71,13 @@ pub State is saved_state.Stored {
       )
     kept_own_replies = tx.keeps_rule("dancers change only their own replies", only_own_replies)
     proved require kept_own_replies
+
+    only_own_calls = confirmations.all_changes(
+      before.confirmations,
+      (key, _, row) => key.1 == tx.user_id and (row is none or row?.owner == tx.user_id),
+    )
+    kept_own_calls = tx.keeps_rule("nobody confirms for another person", only_own_calls)
+    proved require kept_own_calls
 
     from_the_crew = replies.all_changes(before.replies, (key, _, _) => before.crew.has(key.1))
     kept_crew_only = tx.keeps_rule("only someone in the crew can answer", from_the_crew)
@@ -144,6 +152,10 @@ fn changes_only_open_gigs(before: State, after: State, now: Moment) -> Bool {
   after.gigs.all_old_rows(before.gigs, gig => gig.is_open(now))
     and after.replies.all_changes(before.replies, (key, _, _) => before.is_open(key.0, now))
     and after.notes.all_changes(before.notes, (key, _, _) => before.is_open(key.0, now))
+    and after.confirmations.all_changes(
+      before.confirmations,
+      (key, _, _) => before.is_open(key.0, now),
+    )
     and after.set_lists.all_changes(before.set_lists, (key, _, _) => before.is_open(key.0, now))
     and after.lineups.all_changes(
       before.lineups,

@@ -101,6 +101,7 @@ pub data Lineup { title: Text, seconds: Length, places: List<Place>, missed_ids:
 pub data CalledPart { routine_id: Text, part_id: Int, title: Text, name: Text }
 
 pub data Call { starts: time.TimeOfDay, venue: Text, parts: List<CalledPart> }
+pub data Confirmation { call: Call }
 
 pub type State {
   // By user id. Show these to others, and not email addresses.
@@ -113,6 +114,8 @@ pub type State {
   pub notes: store.Table<(Text, Text), Private<Note>> = store.Table(),  // by gig and dancer
   pub set_lists: store.Table<(Text, Text), SetList> = store.Table(),    // by gig and id
   pub lineups: store.Table<(Text, Text), Lineup> = store.Table(),       // by gig and routine
+  // The call that each dancer last confirmed, by gig and dancer.
+  pub confirmations: store.Table<(Text, Text), Private<Confirmation>> = store.Table(),
 }
 
 pub State is store.Tables

@@ -124,6 +124,21 @@ test "dancers write only their own notes" {
     .contains("their own")
 }
 
+fn confirmed_by(id: Str) -> Private<Confirmation> {
+  call = Call { starts: gig_in(5).details.starts, venue: "Orlando", parts: [] }
+  Private(id, Confirmation { call })
+}
+
+test "nobody confirms for another person" {
+  key = (Text("bash"), Text("ann"))
+  hers = confirmed_by("ann")
+  expect rule_broken_by("ann", db => db.confirmations.put(key, hers)) == ""
+  other = each("bo", "lindi")
+  expect rule_broken_by(other, db => db.confirmations.put(key, hers)).contains("nobody confirms")
+  expect rule_broken_by(each("ann", other), db => db.confirmations.put(key, confirmed_by(other)))
+    .contains("nobody confirms")
+}
+
 test "only someone in the crew can answer" {
   expect rule_broken_by("cy", db => db.replies.put(("bash", "cy"), reply(:yes)))
     .contains("can answer")
@@ -144,6 +159,9 @@ test "a closed gig never changes" {
   expect rule_broken_by("lindi", next_week, db => db.gigs.put("bash", called_off))
     .contains("closed gig")
   expect rule_broken_by("ann", next_week, db => db.replies.remove(("bash", "ann")))
+    .contains("closed gig")
+  hers = confirmed_by("ann")
+  expect rule_broken_by("ann", next_week, db => db.confirmations.put(("bash", "ann"), hers))
     .contains("closed gig")
 }
 
