@@ -1,5 +1,7 @@
-import calls { Edit }
-import test_tabs { css }
+import calls { Edit, Seen }
+import tasks
+import test_server { every_time }
+import test_tabs { BrowserTab, css }
 import server/scenarios { TestClient, kill, move_clock, start, wait }
 import ./account { signed_in }
 import ./gigs
@@ -224,7 +226,38 @@ test "a lost part goes by its new name, or by the confirmed one once it's delete
   })
 }
 
+test "whichever of a confirmation, a no and a new venue comes first, none is misread"
+    with scenarios {
+  play(() => {
+    (leader, (ann, _), (bo, _)) = (signed_in("leader"), invited("Ann"), invited("Bo"))
+    gig = leader.send(Server.gigs.post(in_orlando()))
+    for dancer in [copy ann, copy bo] { say(dancer, gig, :yes) }
+    in_dube = gigs.Details { ..in_orlando(), venue: "Dube Hall" }
+    change_gig(leader, gig, in_dube)
+    got_it =
+      Server.call_sheets.confirm(gig, ann.send(Server.call_sheets.mine(gig))?.call else never)
+    no = Server.replies.send(Seen.of(bo.send(Server.replies.my_question(gig))), :no)
+    move = Server.gigs.update(gig, Edit.of(in_dube, gigs.Details { ..in_dube, venue: "Jabulani" }))
+    simulate(only: [], () => {
+      sent = tasks.map_index(4, i => match i {
+        0 => ann.post_call(got_it)
+        1 => bo.post_call(got_it)
+        2 => bo.post_call(no)
+        else => leader.post_call(move)
+      })
+
+      expect sent[2].status() == 200 and sent[3].status() == 200
+      expect sent[0].status() == 200 or sent[0].contains("Look again")
+      was: Text = if sent[0].status() == 200 { "Dube Hall" } else { "Orlando" }
+      expect ann.send(Server.call_sheets.mine(gig))?.differences == [:venue("Jabulani", was)]
+      expect bo.send(Server.call_sheets.mine(gig)) is none
+    })
+  })
+}
+
 // ## Through the page
+
+pub fn news(tab: BrowserTab) -> List<Text> { tab.texts(css(".news li")) }
 
 test "a dancer reads their call under the answer buttons" with scenarios, test_tabs {
   play(() => {
@@ -253,5 +286,50 @@ test "a call has just the time and the venue until there's a set list" with scen
     expect not tab.is_visible("Your call")
     tab.click("Yes, I'm in")
     expect tab.texts(css(".call p")) == ["15:00 · Orlando", "No set list yet."]
+  })
+}
+
+test "Got it confirms what the screen shows, even a change that came while it was open"
+    with scenarios, test_tabs {
+  set_time_limit(2m)
+  play(() => {
+    crew = called_crew()
+    tab = crew.ann.open_tab("/gigs/{crew.gig}")
+    expect news(tab) == ["New: Duet, Back"] and not tab.is_visible("Confirmed")
+    crew.move_to("Dube Hall")
+    wait(5s)
+    expect news(tab) == ["Dube Hall, was Orlando", "New: Duet, Back"]
+
+    tab.set_network(each(:ok, :lost_request(1), :lost_reply(1), :repeat(5s)))
+    tab.click("Got it")
+    wait(45s)
+    expect tab.is_visible("Confirmed") and not tab.is_visible("Got it")
+    expect crew.is_confirmed(crew.ann) and not tab.screen().contains("Look again")
+  })
+}
+
+test "a dancer who presses Got it and then No is out, however bad the line"
+    with scenarios, test_tabs {
+  set_time_limit(2m)
+  play(() => {
+    crew = called_crew()
+    tab = crew.ann.open_tab("/gigs/{crew.gig}")
+    tab.set_network(
+      each(
+        :offline,
+        :late_request(45s),
+        :late_reply(45s),
+        :lost_request(every_time),
+        :lost_reply(every_time),
+      )
+    )
+    tab.click("Got it")
+    tab.click("No, I can't")
+    tab.click("Pull out")
+    wait(each(3s, 3m))
+    tab.set_network(:ok)
+    wait(2m)
+    expect crew.ann.send(Server.replies.my_question(crew.gig)).my_answer == :no
+    expect tab.is_visible("You've said you can't.")
   })
 }

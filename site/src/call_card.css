@@ -1,5 +1,8 @@
 .call { --gap: .75rem; padding: 1rem; color: var(--foreground); font-size: 1.05rem; overflow-wrap: anywhere }
-.where { color: inherit; font-size: inherit; font-weight: 600 }
+.where { font-weight: 600 }
+.news { display: grid; gap: .6rem; padding: .75rem; border-radius: var(--radius); background: color-mix(in srgb, var(--yellow) 30%, transparent); font-weight: 600 }
+.news ul, .news li { margin: 0; padding: 0; list-style: none }
+.got-it { min-height: 2.9rem; font-weight: 600 }
 h3 { color: var(--muted-foreground); font-size: .9rem }
 .cues { margin: .25rem 0 0; padding: 0; list-style: none }
 .cues li { display: flex; align-items: center; gap: .75rem; margin: 0; padding-block: .45rem; border-top: 1px solid var(--border) }

@@ -2,12 +2,29 @@
 import ../../src/call_sheets { CallSheet, RunningOrder }
 import ./words
 
-pub view CallCard(sheet: CallSheet) {
+// "Got it" sends the call from the same `sheet` that's drawn.
+pub view CallCard(gig_id: Str, sheet: CallSheet) {
   <section class="call card stack light" aria-label="Your call">
-    <hgroup>
-      <h2>"Your call"</h2>
+    <div>
+      <div class="card-top">
+        <h2>"Your call"</h2>
+        if sheet.differences.is_empty() { <span class="badge success">"Confirmed"</span> }
+      </div>
       <p class="where">"{words.clock(sheet.call.starts)} · {sheet.call.venue}"</p>
-    </hgroup>
+    </div>
+    if not sheet.differences.is_empty() {
+      <div class="news">
+        <ul aria-label="What to confirm" aria-live="polite">
+          for i, difference in sheet.differences key i { <li>{words.difference(difference)}</li> }
+        </ul>
+        <button
+          class="primary got-it"
+          on.click={await Server.call_sheets.confirm(gig_id, sheet.call)}
+        >
+          "Got it"
+        </button>
+      </div>
+    }
     for order in sheet.orders { <Cues order={order}/> }
     if sheet.orders.is_empty() { <p class="muted">"No set list yet."</p> }
   </section>
