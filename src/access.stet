@@ -97,6 +97,11 @@ pub fn replier_ids(db: State, _viewer: Viewer, gig_id: Str) -> List<Text> {
 
 pub fn yeses(db: State, _viewer: Viewer, gig_id: Str) -> List<Text> { db.yeses(gig_id) }
 
+// The yeses whose confirmations the viewer keeps track of. A dancer has none.
+pub fn yeses_to_oversee(db: State, viewer: Viewer, gig_id: Str) -> List<Text> {
+  if viewer.is_leader { db.yeses(gig_id) } else { [] }
+}
+
 // The ids of those in the crew who haven't answered.
 pub fn silent(db: State, viewer: Viewer, gig_id: Str) -> List<Text> {
   claim every id: Text { result.count_of(id) == Int(db.is_silent(gig_id, id)) }

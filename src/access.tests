@@ -30,6 +30,7 @@ test "each route keeps users apart" with scenarios {
     :shared("/_calls/replies/*"),
     :shared("/_calls/set_lists/of_gig"),
     :shared("/_calls/stakes/mine"),
+    :shared("/_calls/unconfirmed/of_gig"),
     :shared_input("/_calls/notes/*", "gig_id"),
   ])
 }

@@ -26,11 +26,10 @@ export query mine(user: User, db: State, now: Now, gig_id: Text) -> CallSheet? {
 
   lists = set_lists.all_for(db, viewer, gig_id, now)
   call = call_of(viewer.id, gig.details, each_once(lists))
-  found = differences.between(access.confirmed_call(db, viewer, gig_id, viewer.id), call)
   CallSheet {
     call,
     orders: lists.map(list => order_for(viewer.id, list)),
-    differences: found.map(it => as_named_now(db, viewer, it)),
+    differences: still_to_confirm(db, viewer, gig_id, viewer.id, call),
   }
 }
 
@@ -53,6 +52,18 @@ export mutation confirm(user: User, edit db: State, edit tx: Tx, gig_id: Text, s
   db.confirmations.put((gig_id, tx.user_id), Private(tx.user_id, Confirmation { call }))
 }
 
+// How `call`, which is the dancer's, differs from the one that they last confirmed.
+pub fn still_to_confirm(
+  db: State,
+  viewer: Viewer,
+  gig_id: Str,
+  dancer_id: Str,
+  call: Call,
+) -> List<Difference> {
+  confirmed = access.confirmed_call(db, viewer, gig_id, dancer_id)
+  differences.between(confirmed, call).map(it => as_named_now(db, viewer, it))
+}
+
 // A lost part has the names that it was confirmed under, which are kept only for what's deleted.
 fn as_named_now(db: State, viewer: Viewer, difference: Difference) -> Difference {
   :lost(part) = difference else return difference
@@ -62,7 +73,7 @@ fn as_named_now(db: State, viewer: Viewer, difference: Difference) -> Difference
 }
 
 // The routines in the lists, in running order. One that's in two has the same cast in both.
-fn each_once(lists: [ShownSetList]) -> List<Number> {
+pub fn each_once(lists: [ShownSetList]) -> List<Number> {
   var numbers = List<Number>()
   for list in lists {
     for number in list.numbers {
@@ -73,7 +84,7 @@ fn each_once(lists: [ShownSetList]) -> List<Number> {
   numbers
 }
 
-fn call_of(dancer_id: Str, details: GigDetails, numbers: [Number]) -> Call {
+pub fn call_of(dancer_id: Str, details: GigDetails, numbers: [Number]) -> Call {
   parts = numbers.filter_map(number => part_in(number, dancer_id))
   Call { starts: details.starts, venue: details.venue, parts }
 }

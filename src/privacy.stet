@@ -16,6 +16,7 @@ import ./routines
 import ./set_lists
 import ./stakes
 import ./state { Note, State }
+import ./unconfirmed
 
 // Every query about the crew that doesn't take `Staff`. Add a case for each new one.
 pub type Query =
@@ -32,6 +33,7 @@ pub type Query =
   | routines
   | set_lists(gig_id: Text)
   | stakes(gig_id: Text)
+  | unconfirmed(gig_id: Text)
 
 type Sent =
   | agenda(agenda.Agenda)
@@ -47,6 +49,7 @@ type Sent =
   | routines(List<routines.ShownRoutine>)
   | set_lists(List<set_lists.ShownSetList>)
   | stakes(stakes.Stakes)
+  | unconfirmed(List<unconfirmed.Unconfirmed>?)
   | refusal(CallError)
   | bad_cursor(error.Error)
 
@@ -65,6 +68,7 @@ fn reply_to(asked: Query, user: User, db: State, now: Now) -> Sent {
     :routines => :routines(routines.list(user, db))
     :set_lists(gig_id) => :set_lists(set_lists.of_gig(user, db, now, gig_id))
     :stakes(gig_id) => :stakes(stakes.mine(user, db, gig_id))
+    :unconfirmed(gig_id) => :unconfirmed(unconfirmed.of_gig(user, db, now, gig_id))
   }
 }
 

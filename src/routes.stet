@@ -17,6 +17,7 @@ import ./set_lists
 import ./stakes
 import ./state { database }
 import ./swaps
+import ./unconfirmed
 
 // To keep one user from filling the server, add `calls_per_tenant` (`stet doc OVERLOAD`).
 pub fn config() -> http.Config {
@@ -41,6 +42,7 @@ pub fn add(edit router: backend.Router) {
   set_lists.add_routes(edit router)
   stakes.add_routes(edit router)
   swaps.add_routes(edit router)
+  unconfirmed.add_routes(edit router)
   backend.add_sign_out(edit router, database)
   router.background(() => account_mail.send_codes(database))
   router.background(() => account_mail.send_links(database))

@@ -9,6 +9,7 @@ import ../../src/outlook
 import ../../src/replies
 import ../../src/set_lists
 import ../../src/stakes
+import ../../src/unconfirmed
 import ./answer_buttons { AnswerButtons }
 import ./call_card { CallCard }
 import ./layout { Shell }
@@ -18,6 +19,7 @@ import ./roll_call { RollCall }
 import ./routine_board { RoutineBoard }
 import ./set_list_cards { BrokenAlerts, SetListCards }
 import ./show_meter { ShowMeter }
+import ./unconfirmed_panel { UnconfirmedPanel }
 import ./whatsapp { InviteButton }
 import ./words
 
@@ -33,6 +35,7 @@ view GigScreen(id: Text, edit pane: Pane = :routines) at "/gigs/{id}" in Shell {
   live readable_notes = await Server.notes.of_gig(id)
   live prospects = await Server.outlook.of_gig(id)
   live lists = await Server.set_lists.of_gig(id)
+  live to_warn = await Server.unconfirmed.of_gig(id)
   live my_note = @readable_notes.first_where(note => note.dancer_id == @me.id)
   live slot = @gig.details.slot_minutes.map(minutes => minutes * 60)
 
@@ -44,6 +47,9 @@ view GigScreen(id: Text, edit pane: Pane = :routines) at "/gigs/{id}" in Shell {
   </Poster>
   if @prospects is some(now) {
     <BrokenAlerts lists={@lists}/>
+    if @to_warn is some(rows) {
+      <UnconfirmedPanel gig={@gig} rows={rows} my_id={@me.id}/>
+    }
     <ShowMeter ready={now.ready_seconds} best={now.best_seconds} slot={@slot}/>
     <div class="workspace">
       <RankingPanel gig={@gig} ranking={now.ranking} my_id={@me.id}/>

@@ -1,0 +1,89 @@
+import test_tabs { BrowserTab, css }
+import url
+import server/scenarios { wait }
+import ./account { signed_in }
+import ./call_sheets { CalledCrew, called_crew, confirmed_crew, in_orlando }
+import ./gigs
+import ./gigs { call_gig_off }
+import ./main { play }
+import ./people { id_of, invited }
+import ./replies { say }
+import ./swaps
+
+pub const all_confirmed = "Everyone who's in has confirmed their call."
+
+// Each row as a name and then what differs.
+pub fn rows_on(tab: BrowserTab) -> List<Text> { tab.texts(css(".unconfirmed :is(b, small)")) }
+
+pub fn message_in(address: Str) -> Text {
+  query = address.cut('#').0.strip_prefix("https://wa.me/?") else never
+  url.find_param(query, "text") else never
+}
+
+fn order(crew: CalledCrew) -> List<Text> {
+  (crew.leader.send(Server.unconfirmed.of_gig(crew.gig)) else never).map(it => it.dancer.name)
+}
+
+test "a routine's minutes count once, broken or not, and ties go by name" with scenarios {
+  play(() => {
+    crew = confirmed_crew()
+    say(invited("abe").0, crew.gig, :yes)
+    crew.leader.send(Server.swaps.make(crew.gig, crew.duet, 0, id_of(crew.cy)))
+    crew.move_to("Dube Hall")
+    expect order(crew) == ["Ann", "Cy", "Bo", "abe", "Di"]
+
+    // Solo twice would be as long as Duet.
+    _ = crew.add_encore()
+    say(crew.ann, crew.gig, :no)
+    expect order(crew) == ["Cy", "Bo", "abe", "Di"]
+  })
+}
+
+test "only a leader is told who is still to confirm, and only for an open gig" with scenarios {
+  play(() => {
+    crew = called_crew()
+    expect crew.ann.send(Server.unconfirmed.of_gig(crew.gig)) is none
+    expect order(crew) == ["Bo", "Ann"]
+    if each(true, false) { call_gig_off(crew.leader, crew.gig) } else { wait(144h) }
+    expect crew.leader.send(Server.unconfirmed.of_gig(crew.gig)) is none
+  })
+}
+
+test "a leader confirms like anyone else, and has no button to remind themselves"
+    with scenarios, test_tabs {
+  play(() => {
+    (leader, (ann, _)) = (signed_in("leader"), invited("Ann"))
+    gig = leader.send(Server.gigs.post(in_orlando()))
+    (tab, hers) = (leader.open_tab("/gigs/{gig}"), ann.open_tab("/gigs/{gig}"))
+    expect not tab.is_visible(all_confirmed) and not tab.is_visible("Still to confirm")
+    tab.click("Yes, I'm in")
+    hers.click("Yes, I'm in")
+    expect tab.is_visible(all_confirmed) and not hers.is_visible(all_confirmed)
+
+    gigs.change_gig(leader, gig, gigs.Details { ..in_orlando(), venue: "Dube Hall" })
+    wait(5s)
+    expect rows_on(tab)
+      == ["Ann", "Dube Hall, was Orlando", "Crew leader", "Dube Hall, was Orlando"]
+    expect tab.count(css(".unconfirmed button")) == 1 and tab.is_visible("Remind Ann on WhatsApp")
+    expect not tab.is_visible(all_confirmed) and not hers.is_visible("Still to confirm")
+    tab.click("Got it")
+    expect rows_on(tab) == ["Ann", "Dube Hall, was Orlando"]
+  })
+}
+
+test "a reminder has the dancer's name, the gig, all that differs and the link"
+    with scenarios, test_tabs {
+  play(() => {
+    crew = called_crew()
+    crew.move_to("Bar & Grill #2")
+    tab = crew.leader.open_tab("/gigs/{crew.gig}")
+    text = message_in(tab.leave_site(() => tab.click("Remind Bo on WhatsApp")))
+    expect text.lines()[..4] == [
+      "Heita Bo, please check your call for Street bash, Saturday 6 March 2027.",
+      "Bar & Grill #2, was Orlando",
+      "New: Solo, Lead",
+      "New: Duet, Front",
+    ]
+    expect text.lines()[4].starts_with("Confirm here: http") and text.ends_with("/gigs/{crew.gig}")
+  })
+}
