@@ -97,9 +97,13 @@ pub fn replier_ids(db: State, _viewer: Viewer, gig_id: Str) -> List<Text> {
 
 pub fn yeses(db: State, _viewer: Viewer, gig_id: Str) -> List<Text> { db.yeses(gig_id) }
 
-// The yeses whose confirmations the viewer keeps track of. A dancer has none.
-pub fn yeses_to_oversee(db: State, viewer: Viewer, gig_id: Str) -> List<Text> {
-  if viewer.is_leader { db.yeses(gig_id) } else { [] }
+pub fn has_call(db: State, viewer: Viewer, gig_id: Str, now: Moment) -> Bool {
+  db.is_open(gig_id, now) and reply(db, viewer, gig_id, viewer.id)?.answer == :yes
+}
+
+// The ids of everyone who has a call, if the viewer is a leader.
+pub fn calls_to_oversee(db: State, viewer: Viewer, gig_id: Str, now: Moment) -> List<Text> {
+  if viewer.is_leader and db.is_open(gig_id, now) { db.yeses(gig_id) } else { [] }
 }
 
 // The ids of those in the crew who haven't answered.

@@ -2,14 +2,17 @@
 import time
 import server/backend { Now, User }
 import ./access { Viewer }
+import ./call_sheets
+import ./differences
 import ./gigs { ShownGig }
 import ./ranking { playable_seconds }
 import ./replies { Question }
-import ./set_lists
+import ./set_lists { Number, ShownSetList }
 import ./stakes { Stakes }
 import ./state { Gig, State }
 
-// `broken_lists` has the names of the set lists that are marked.
+// `broken_lists` has the names of the set lists that are marked. `unconfirmed_count` is 0 for
+// anyone but a leader.
 pub data AgendaItem {
   gig: ShownGig,
   question: Question,
@@ -19,6 +22,8 @@ pub data AgendaItem {
   silent_count: Int,
   ready_seconds: Int,
   broken_lists: List<Text>,
+  has_call_to_check: Bool,
+  unconfirmed_count: Int,
 }
 
 pub data Agenda { today: time.Date, items: List<AgendaItem> }
@@ -33,6 +38,8 @@ export query coming(user: User, db: State, now: Now) -> Agenda {
 fn item_for(db: State, viewer: Viewer, id: Str, gig: Gig, now: Moment) -> AgendaItem {
   roll = replies.roll_of(db, viewer, id, now)
   routines = access.routines(db, viewer).map(row => row.1)
+  lists = set_lists.all_for(db, viewer, id, now)
+  numbers = call_sheets.each_once(lists)
   AgendaItem {
     gig: gigs.shown(id, gig, now),
     question: replies.question(db, viewer, id, gig),
@@ -41,18 +48,36 @@ fn item_for(db: State, viewer: Viewer, id: Str, gig: Gig, now: Moment) -> Agenda
     no_count: roll.count(entry => entry.answer == :no),
     silent_count: roll.count(entry => entry.answer is none),
     ready_seconds: playable_seconds(routines, access.yeses(db, viewer, id)),
-    broken_lists: broken_list_names(db, viewer, id, now),
+    broken_lists: broken_list_names(db, id, now, lists),
+    has_call_to_check: access.has_call(db, viewer, id, now)
+      and is_unconfirmed(db, viewer, id, gig, numbers, viewer.id),
+    unconfirmed_count: access.calls_to_oversee(db, viewer, id, now)
+      .map(dancer_id => is_unconfirmed(db, viewer, id, gig, numbers, dancer_id))
+      .count(it => it),
   }
 }
 
-fn broken_list_names(db: State, viewer: Viewer, gig_id: Str, now: Moment) -> List<Text> {
-  claim if succeeds and set_lists.is_current(db, gig_id, now) {
+fn is_unconfirmed(
+  db: State,
+  viewer: Viewer,
+  gig_id: Str,
+  gig: Gig,
+  numbers: [Number],
+  dancer_id: Str,
+) -> Bool {
+  call = call_sheets.call_of(dancer_id, gig.details, numbers)
+  not differences.between(access.confirmed_call(db, viewer, gig_id, dancer_id), call).is_empty()
+}
+
+fn broken_list_names(db: State, gig_id: Str, now: Moment, lists: [ShownSetList]) -> List<Text> {
+  proved require set_lists.shows_each_list(db, gig_id, now, lists)
+  claim if set_lists.is_current(db, gig_id, now) {
     every name: Text {
       result.has(name) == any id: Text { is_broken_list(db, gig_id, id, name) }
     }
   }
 
-  broken = set_lists.all_for(db, viewer, gig_id, now).filter(list => list.is_broken)
+  broken = lists.filter(list => list.is_broken)
   prove if set_lists.is_current(db, gig_id, now) {
     every list in broken {
       is_broken_list(db, gig_id, list.saved.id, list.saved.plan.name)

@@ -1,6 +1,7 @@
 import test_tabs { css }
 import server/scenarios { becomes_true, wait }
 import ./account { signed_in }
+import ./call_sheets { called_crew }
 import ./gigs { call_gig_off, gig_on }
 import ./main { play }
 import ./replies { say }
@@ -60,5 +61,23 @@ test "gigs are listed soonest first, until their day is over" with scenarios, te
     expect later.texts(css("article h2")) == ["Launch", "Wedding"]
     later.click("Past gigs")
     expect later.texts(css(".list a")) == ["Rally"]
+  })
+}
+
+test "the first screen says whose call is to be checked, on just that gig"
+    with scenarios, test_tabs {
+  play(() => {
+    crew = called_crew()
+    say(crew.ann, crew.leader.send(Server.gigs.post(gig_on(7))), :yes)
+    say(crew.leader, crew.gig, :yes)
+    (hers, leaders) = (crew.ann.open_tab("/"), crew.leader.open_tab("/"))
+    expect hers.texts(css(".gig:first-child .badge")) == ["Check your call"]
+    expect hers.count(css(".badge")) == 1 and leaders.texts(css(".badge")) == ["2 to confirm"]
+
+    crew.move_to("Dube Hall")
+    crew.ann.send(crew.got_it(crew.ann))
+    wait(5s)
+    expect hers.count(css(".badge")) == 0
+    expect leaders.texts(css(".badge")) == ["Check your call", "4 to confirm"]
   })
 }

@@ -20,9 +20,7 @@ pub data CallSheet { call: Call, orders: List<RunningOrder>, differences: List<D
 export query mine(user: User, db: State, now: Now, gig_id: Text) -> CallSheet? {
   viewer = access.viewer(db, user)
   gig = access.gig(db, viewer, gig_id)
-  if not gig.is_open(now) or access.reply(db, viewer, gig_id, viewer.id)?.answer != :yes {
-    return none
-  }
+  if not access.has_call(db, viewer, gig_id, now) { return none }
 
   lists = set_lists.all_for(db, viewer, gig_id, now)
   call = call_of(viewer.id, gig.details, each_once(lists))
@@ -38,7 +36,7 @@ export query mine(user: User, db: State, now: Now, gig_id: Text) -> CallSheet? {
 export mutation confirm(user: User, edit db: State, edit tx: Tx, gig_id: Text, shown: Call) {
   viewer = access.viewer(db, user)
   gig = access.open_gig(db, viewer, gig_id, tx.now)
-  if access.reply(db, viewer, gig_id, viewer.id)?.answer != :yes {
+  if not access.has_call(db, viewer, gig_id, tx.now) {
     fail calls.invalid("You aren't in this gig, so you have no call to confirm.")
   }
 

@@ -15,8 +15,8 @@ pub data Unconfirmed { dancer: Dancer, seconds: Int, differences: List<Differenc
 export query of_gig(user: User, db: State, now: Now, gig_id: Text) -> List<Unconfirmed>? {
   viewer = access.viewer(db, user)
   gig = access.gig(db, viewer, gig_id)
-  ids = access.yeses_to_oversee(db, viewer, gig_id)
-  if not gig.is_open(now) or ids.is_empty() { return none }
+  ids = access.calls_to_oversee(db, viewer, gig_id, now)
+  if ids.is_empty() { return none }
 
   numbers = call_sheets.each_once(set_lists.all_for(db, viewer, gig_id, now))
   rows =
