@@ -3,59 +3,11 @@
 
 Every screen has to answer in good time, and a withdrawal has to mark the set list.
 """
-import json
-import os
 import random
-import re
-import subprocess
-import time
-import urllib.request
+
+from helpers.served import PASSWORD, Client, logged, server, signed_in
 
 DANCERS, ROUTINES, PARTS = 60, 60, 24
-PASSWORD = "a-password"
-SLOWEST_SECONDS = 10
-
-
-class Client:
-    def __init__(self):
-        self.opener = urllib.request.build_opener(
-            urllib.request.HTTPCookieProcessor(), urllib.request.ProxyHandler({}))
-
-    def call(self, export, **arguments):
-        request = urllib.request.Request(
-            f"{os.environ['URL']}/_calls/{export}",
-            json.dumps(arguments).encode(),
-            {"content-type": "application/json", "origin": os.environ["URL"]})
-        with self.opener.open(request, timeout=30) as reply:
-            return json.load(reply)
-
-    def timed(self, export, **arguments):
-        began = time.monotonic()
-        result = self.call(export, **arguments)
-        seconds = time.monotonic() - began
-        print(f"{export}: {seconds:.3f} s")
-        assert seconds < SLOWEST_SECONDS
-        return result
-
-    def answer(self, gig_id, answer):
-        self.call("replies/send", seen=self.call("replies/my_question", gig_id=gig_id), answer=answer)
-
-
-def signed_in(email):
-    client = Client()
-    client.call("account/sign_in", email=email, password=PASSWORD)
-    return client
-
-
-def logged(pattern, count=1):
-    """Waits until the server's log has that many matches, and returns the last."""
-    for _ in range(1000):
-        with open("server.log") as log:
-            found = re.findall(pattern, log.read())
-        if len(found) >= count:
-            return found[-1]
-        time.sleep(0.02)
-    raise TimeoutError(pattern)
 
 
 def recruit(leader):
@@ -102,12 +54,5 @@ def play():
     assert leader.timed("swaps/candidates", gig_id=gig_id, routine_id=routine_ids[0], part_id=0)
 
 
-settings = {"SMTP": "log", "ADMIN_EMAIL": "leader@example.com", "ADMIN_PASSWORD": PASSWORD}
-with open("server.log", "w") as output:
-    server = subprocess.Popen([os.environ["PROGRAM"]], env=os.environ | settings, stdout=output, stderr=output)
-try:
-    logged(r"ready \d+")
+with server():
     play()
-finally:
-    server.terminate()
-    server.wait()
