@@ -84,18 +84,23 @@ class Tab {
     }`)
   }
 
-  // Opens the screen and presses each control, and only then lets the script come.
-  async pressEarly(path, ...selectors) {
+  // Opens the screen and takes each step, and only then lets the script come. A step is the selector
+  // of a control to press, or a function to call.
+  async pressEarly(path, ...steps) {
     this.#held = []
 
     // A busy server may send a screen undrawn, so this asks until it has drawn one.
-    await eventually(`${selectors[0]} to be drawn at ${path}`, async () => {
+    await eventually(`${steps[0]} to be drawn at ${path}`, async () => {
       await this.visit(path)
       await sleep(300)
-      return this.#boxOf(selectors[0])
+      return this.#boxOf(steps[0])
     })
-    for (const selector of selectors) {
-      const box = await this.#boxOf(selector)
+    for (const step of steps) {
+      if (typeof step === 'function') {
+        await step()
+        continue
+      }
+      const box = await this.#boxOf(step)
       for (const type of ['mousePressed', 'mouseReleased']) {
         const at = { x: box.x + box.width / 2, y: box.y + box.height / 2 }
         await this.#send('Input.dispatchMouseEvent', { type, ...at, button: 'left', clickCount: 1 })
@@ -134,6 +139,39 @@ async function play(tab) {
     await tab.expectDone(`an early ${answers}`, `!!document.querySelector("button.${last}[aria-pressed=true]")`)
     assert.equal((await tab.call('replies/my_question', { gig_id })).my_answer, last)
   }
+
+  // The first screen's buttons sit in other markup. An earlier day puts this gig first.
+  const listed = await tab.call('gigs/post', { details: { ...details, day: '2998-01-01' } })
+  await tab.pressEarly('/', 'button.yes', 'button.no')
+  await tab.expectDone('an early yes,no on the list', 'document.querySelector("button.no").ariaPressed === "true"')
+  assert.equal((await tab.call('replies/my_question', { gig_id: listed })).my_answer, 'no')
+
+  // The leader is in, and the venue has changed since.
+  const moved = async () => {
+    const gig_id = await tab.call('gigs/post', { details })
+    await tab.call('replies/send', { seen: await tab.call('replies/my_question', { gig_id }), answer: 'yes' })
+    await move(gig_id, 'Dube Hall')
+    return gig_id
+  }
+  const move = async (id, venue) => {
+    const was = (await tab.call('gigs/one', { id })).details
+    await tab.call('gigs/update', { id, change: { was, now: { ...was, venue } } })
+  }
+
+  await tab.pressEarly(`/gigs/${await moved()}`, '.got-it')
+  await tab.expectDone('an early Got it', '!!document.querySelector(".call .badge.success")')
+
+  const left = await moved()
+  await tab.pressEarly(`/gigs/${left}`, '.got-it', 'button.no')
+  await tab.expectDone('a no after an early Got it', '!!document.querySelector("button.no[aria-pressed=true]")')
+  assert.equal((await tab.call('replies/my_question', { gig_id: left })).my_answer, 'no')
+
+  // A press that's held mustn't confirm a call that changed while it waited.
+  const movedAgain = await moved()
+  await tab.pressEarly(`/gigs/${movedAgain}`, '.got-it', () => move(movedAgain, 'Jabulani'))
+  await tab.expectDone('a stale Got it', 'document.body.innerText.includes("Look again")')
+  const { differences } = await tab.call('call_sheets/mine', { gig_id: movedAgain })
+  assert.deepEqual(differences, [{ venue: ['Jabulani', 'Orlando'] }])
 
   // A press is dropped on any screen that the page first draws differently from the server. The
   // menu is on all of them. The screens that need `Staff` to load aren't drawn by the server.
