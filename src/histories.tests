@@ -1,23 +1,29 @@
 // Plays drawn histories on the server and on plain_crew.tests, and compares them after each step.
 import calls { Edit, Seen }
 import random
+import time
 import server/scenarios { TestClient, kill, move_clock, start }
 import ./account { signed_in }
 import ./agenda
+import ./call_sheets
+import ./differences { Difference }
 import ./gigs
-import ./gigs { call_gig_off, gig_on }
+import ./gigs { call_gig_off, change_gig, gig_on }
 import ./main { play }
 import ./outlook
 import ./outlook { Prospect, Spot }
 import ./people
 import ./people { invited }
-import ./plain_crew { Dance, Event, Knowing, PlainCrew, Slot, Who, most_filled, without }
+import ./plain_crew {
+  Dance, Event, Knowing, Meeting, PlainCall, PlainCrew, Slot, Who, most_filled, without,
+}
 import ./replies { say }
 import ./routines
 import ./routines { rewrite, routine }
 import ./set_lists
 import ./set_lists { Plan, ShownSetList }
 import ./swaps
+import ./unconfirmed
 
 type Step =
   | answer(Event, Who, is_yes: Bool)
@@ -27,6 +33,8 @@ type Step =
   | delete_list(Event, Slot)
   | choose(Event, Dance, part: Int, Who)
   | remove_or_return(Who)
+  | move(Event, Meeting)
+  | got_it(Event, Who, looks_first: Bool)
   | call_off(Event)
   | next_day
   | crash
@@ -36,18 +44,20 @@ test "after any history the server agrees with a plain model, and everyone can p
   set_time_limit(2m)
   play(() => {
     var rng = random.new(seed), run = booked_run()
-    for _ in 0..30 { run.take_step(any_step(edit rng, run.model)) }
+    for _ in 0..40 { run.take_step(any_step(edit rng, run.model)) }
     for event in Event.all {
       for who in run.model.coming(event) { run.take_step(:answer(event, who, false)) }
     }
   })
 }
 
+const venues: List<Text> = ["Vilakazi Street", "Dube Hall"]
+
 // The weights keep set lists close to breaking, and gigs open for most of a history.
 fn any_step(edit rng: random.Rng, model: PlainCrew) -> Step {
   (event, who) = (Event.all[rng.below(3)], Who.all[rng.below(4)])
   (dance, slot) = (Dance.all[rng.below(4)], Slot.all[rng.below(2)])
-  match rng.below(40) {
+  match rng.below(53) {
     0..=11 => :answer(event, who, rng.below(5) < 3)
     12..=16 => :record(dance, List.filled_by(1 + rng.below(3), _ => some_of(edit rng, Who.all)))
     17..=18 => :delete_routine(dance)
@@ -57,7 +67,9 @@ fn any_step(edit rng: random.Rng, model: PlainCrew) -> Step {
     34..=36 => :remove_or_return(model.removed.keys().first() else who)
     37 => :call_off(event)
     38 => :next_day
-    else => :crash
+    39 => :crash
+    40..=42 => :move(event, Meeting { hour: 15 + rng.below(2), venue: venues[rng.below(2)] })
+    else => :got_it(event, who, rng.below(2) == 0)
   }
 }
 
@@ -70,7 +82,8 @@ fn some_of<T: Copy + Owned>(edit rng: random.Rng, all: [T]) -> List<T> {
 
 // ## Taking a step
 
-// `lists` has each gig's set lists as they were after the last step.
+// `lists` has each gig's set lists as they were after the last step. `screens` has the call that
+// each dancer last looked at, as the server and the model had it.
 type Run {
   leader: TestClient,
   dancers: List<TestClient>,
@@ -78,6 +91,7 @@ type Run {
   gig_ids: List<Text>,
   routine_ids: List<Text> = ["none", "none", "none", "none"],
   lists: List<List<ShownSetList>> = [[], [], []],
+  screens: Map<(Event, Who), (call_sheets.Call, PlainCall)> = Map(),
   model: PlainCrew = PlainCrew {},
 }
 
@@ -98,6 +112,7 @@ fn booked_run() -> Run {
   for event in Event.all {
     for who in without(Who.all, Who.all[Int(event) + 1]) { run.apply(:answer(event, who, true)) }
     run.take_step(:save_list(event, :main, [:solo, :kofifi, :duet]))
+    for who in Who.all { run.look(event, who) }
   }
 
   run
@@ -111,12 +126,16 @@ fn Run.take_step(edit self, step: Step) {
       @check_lists(event, lists)
       @check_casts_kept(event, lists, step)
       @check_outlook(event)
+      for dance in Dance.all {
+        @model.casts[(event, dance)] = @cast_in(lists, dance) else continue
+      }
     } else {
       expect lists == @lists[Int(event)]
       expect @leader.send(Server.outlook.of_gig(@gig_ids[Int(event)])) is none
     }
 
     @lists[Int(event)] = lists
+    @check_calls(event)
   }
 
   @check_agenda()
@@ -129,7 +148,7 @@ fn Run.apply(edit self, step: Step) {
       (dancer, gig_id) = (@dancers[Int(who)], @gig_ids[Int(event)])
       is_saved = is_accepted(() => say(dancer, gig_id, if is_yes { :yes } else { :no }))
       expect is_saved == (@model.is_open(event) and not @model.removed.has(who))
-      if is_saved { @model.said_yes[(event, who)] = is_yes }
+      if is_saved { @model.answer(event, who, is_yes) }
     }
     :record(dance, knowing) => @record(dance, knowing)
     :delete_routine(dance) => {
@@ -140,7 +159,10 @@ fn Run.apply(edit self, step: Step) {
 
       is_needed = Event.all.any(event => @model.is_open(event) and @model.is_listed(event, dance))
       expect is_deleted == (@model.routines.has(dance) and not is_needed)
-      if is_deleted { _ = @model.routines.swap_remove(dance) }
+      if is_deleted {
+        _ = @model.routines.swap_remove(dance)
+        @model.editions[Int(dance)] += 1
+      }
     }
     :save_list(event, slot, dances) => @save_list(event, slot, dances)
     :delete_list(event, slot) => {
@@ -168,6 +190,22 @@ fn Run.apply(edit self, step: Step) {
         @dancers[Int(who)] = signed_in(who.name)
       }
     }
+    :move(event, meeting) => {
+      starts = time.TimeOfDay.from_ms_since_midnight(meeting.hour * 3_600_000)
+      details = gigs.Details { ..gig_on(event.day_in_march()), starts, venue: meeting.venue }
+      is_moved = is_accepted(() => change_gig(@leader, @gig_ids[Int(event)], details))
+      expect is_moved == @model.is_open(event)
+      if is_moved { @model.meetings[Int(event)] = meeting }
+    }
+    :got_it(event, who, looks_first) => {
+      if looks_first { @look(event, who) }
+      (shown, seen) = @screens.get((event, who)) else return
+      got_it = Server.call_sheets.confirm(@gig_ids[Int(event)], shown)
+      is_saved = is_accepted(() => @dancers[Int(who)].send(got_it))
+      expect is_saved == (@model.call(event, who) == seen)
+      expect @leader.send(Server.set_lists.of_gig(@gig_ids[Int(event)])) == @lists[Int(event)]
+      if is_saved { @model.confirmed[(event, who)] = seen }
+    }
     :call_off(event) => {
       is_off = is_accepted(() => call_gig_off(@leader, @gig_ids[Int(event)]))
       expect is_off == @model.is_open(event)
@@ -182,6 +220,28 @@ fn Run.apply(edit self, step: Step) {
       start([])
     }
   }
+}
+
+// A screen with no call keeps the last one, as if its Got it were still on the way.
+fn Run.look(edit self, event: Event, who: Who) {
+  if @model.removed.has(who) { return }
+  sent = @dancers[Int(who)].send(Server.call_sheets.mine(@gig_ids[Int(event)]))
+  expect (sent is none) == (@model.call(event, who) is none)
+  (sheet, call) = (sent else return, @model.call(event, who) else never)
+  expect in_words(sheet.differences) == @model.news(event, who)
+  expect sheet.orders.size == @lists[Int(event)].size
+  for order in sheet.orders {
+    dances = @model.set_lists.get((event, Slot.from_name(order.name) else never)) else never
+    expect order.cues.map(cue => (cue.title, cue.part, cue.is_broken)) == dances.map(
+      dance => (
+        Text(dance.name),
+        call.duties.first_where(it => it.dance == dance).map(it => "Part {it.part + 1}"),
+        not @model.can_dance(dance, @model.coming(event)),
+      )
+    )
+  }
+
+  @screens[(event, who)] = (sheet.call, call)
 }
 
 // A broken rule or a panic doesn't count as a refusal.
@@ -297,6 +357,25 @@ fn Run.check_outlook(self, event: Event) {
   }
 }
 
+fn Run.check_calls(self, event: Event) {
+  sent = @leader.send(Server.unconfirmed.of_gig(@gig_ids[Int(event)]))
+  expect (sent is none) == Who.all.all(who => @model.call(event, who) is none)
+  rows = sent else return
+  expect rows.map(row => (row.dancer.name, in_words(row.differences)))
+    == @model.unconfirmed(event).map(who => (Text(who.name), @model.news(event, who)))
+}
+
+fn in_words(found: [Difference]) -> List<Text> {
+  lines = found.map(it => match it {
+    :starts(at, was) => "{at.hour}, was {was?.hour else never}"
+    :venue(at, was) => "{at}, was {was else never}"
+    :gained(part) => "New: {part.title}, {part.name}"
+    :lost(part) => "Lost: {part.title}, {part.name}"
+  })
+
+  lines.sorted()
+}
+
 // The first screen, as one of the dancers sees it.
 fn Run.check_agenda(self) {
   who = @model.members().first() else return
@@ -305,6 +384,8 @@ fn Run.check_agenda(self) {
     item = items.first_where(it => it.gig.id == @gig_ids[Int(event)]) else never
     (coming, lists) = (@model.coming(event), @lists[Int(event)])
     expect (item.yes_count, item.silent_count) == (coming.size, @model.silent(event).size + 1)
+    expect item.has_call_to_check == @model.unconfirmed(event).has(who)
+    expect item.unconfirmed_count == 0
     expect item.ready_seconds == @model.show_seconds(coming)
     expect item.broken_lists == names_of(lists.filter(it => it.is_broken))
 

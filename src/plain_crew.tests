@@ -9,6 +9,13 @@ pub type Slot = main | encore
 // Who knows each part.
 pub type Knowing = List<List<Who>>
 
+pub data Meeting { hour: Int = 15, venue: Text = "Vilakazi Street" }
+
+// A routine that's deleted and recorded again is another `edition`, with other parts.
+pub data Duty { dance: Dance, edition: Int, part: Int }
+pub data PlainCall { meeting: Meeting, duties: List<Duty> }
+
+// Several casts may be right, so `casts` has the ones that the server chose.
 pub data PlainCrew {
   removed: Set<Who> = Set(),
   routines: Map<Dance, Knowing> = Map(),
@@ -16,6 +23,10 @@ pub data PlainCrew {
   set_lists: Map<(Event, Slot), List<Dance>> = Map(),
   called_off: Set<Event> = Set(),
   day_in_march: Int = 1,
+  meetings: List<Meeting> = [Meeting {}, Meeting {}, Meeting {}],
+  editions: List<Int> = [0, 0, 0, 0],
+  casts: Map<(Event, Dance), List<Who?>> = Map(),
+  confirmed: Map<(Event, Who), PlainCall> = Map(),
 }
 
 // No two choices of routines have the same length.
@@ -93,3 +104,55 @@ pub fn most_filled(parts: [List<Who>], free: [Who]) -> Int {
 }
 
 pub fn without(dancers: [Who], who: Who) -> List<Who> { dancers.filter(it => it != who) }
+
+// ## Calls
+
+pub fn PlainCrew.answer(edit self, event: Event, who: Who, is_yes: Bool) {
+  if not is_yes { _ = @confirmed.swap_remove((event, who)) }
+  if is_yes and @said_yes.get((event, who)) != true {
+    @confirmed[(event, who)] = PlainCall { meeting: @meetings[Int(event)], duties: [] }
+  }
+
+  @said_yes[(event, who)] = is_yes
+}
+
+pub fn PlainCrew.call(self, event: Event, who: Who) -> PlainCall? {
+  if not @is_open(event) or not @coming(event).has(who) { return none }
+  duties = Dance.all.filter(dance => @is_listed(event, dance)).filter_map(dance => {
+    part = try (@casts.get((event, dance)) else never).find(some(who))
+    Duty { dance, edition: @editions[Int(dance)], part }
+  })
+
+  PlainCall { meeting: @meetings[Int(event)], duties }
+}
+
+pub fn PlainCrew.seconds_danced(self, event: Event, who: Who) -> Int {
+  (@call(event, who) else never).duties.sum(duty => duty.dance.seconds())
+}
+
+// Those who are still to confirm, in the leader's order. `Who` is in order of name.
+pub fn PlainCrew.unconfirmed(self, event: Event) -> List<Who> {
+  Who.all
+    .filter(who => @call(event, who) is some(call) and @confirmed.get((event, who)) != call)
+    .sorted_by(who => (-@seconds_danced(event, who), Int(who)))
+}
+
+// What differs for someone who has a call, in alphabetical order.
+pub fn PlainCrew.news(self, event: Event, who: Who) -> List<Text> {
+  (now, was) = (@call(event, who) else never, @confirmed.get((event, who)) else never)
+  var lines = List<Text>()
+  if now.meeting.hour != was.meeting.hour {
+    lines.push("{now.meeting.hour}, was {was.meeting.hour}")
+  }
+
+  if now.meeting.venue != was.meeting.venue {
+    lines.push("{now.meeting.venue}, was {was.meeting.venue}")
+  }
+
+  for duty in now.duties + was.duties {
+    if not was.duties.has(duty) { lines.push("New: {duty.dance.name}, Part {duty.part + 1}") }
+    if not now.duties.has(duty) { lines.push("Lost: {duty.dance.name}, Part {duty.part + 1}") }
+  }
+
+  lines.sorted()
+}
