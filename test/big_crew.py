@@ -46,6 +46,12 @@ def play():
     for dancer in active[PARTS // 2:]:
         dancer.answer(gig_id, "yes")
     leader.timed("set_lists/add", gig_id=gig_id, plan={"routine_ids": routine_ids})
+    assert len(leader.timed("unconfirmed/of_gig", gig_id=gig_id)) == PARTS
+    call = active[1].timed("call_sheets/mine", gig_id=gig_id)["call"]
+    assert len(call["parts"]) == ROUTINES
+    active[1].timed("call_sheets/confirm", gig_id=gig_id, shown=call)
+    assert leader.timed("agenda/coming")["items"][0]["unconfirmed_count"] == PARTS - 1
+
     active[0].timed("replies/send", seen=active[0].call("replies/my_question", gig_id=gig_id), answer="no")
 
     assert leader.timed("agenda/coming")["items"][0]["broken_lists"] == ["Main set"]
