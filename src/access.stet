@@ -5,6 +5,7 @@ import extra/text_order
 import server/backend { Staff, User }
 import server/private_rows { Private }
 import server/store
+import ./call_sheets
 import ./lineups
 import ./roles { Role }
 import ./state { Call, Gig, Lineup, Note, Reply, Routine, SetList, State }
@@ -88,7 +89,12 @@ pub fn note(db: State, viewer: Viewer, gig_id: Str, dancer_id: Str) -> Note? {
 }
 
 pub fn confirmed_call(db: State, viewer: Viewer, gig_id: Str, dancer_id: Str) -> Call? {
-  opened(viewer, try db.confirmations.get((gig_id, dancer_id)))?.call
+  stored = try db.confirmations.get((gig_id, dancer_id))
+  if stored.owner != dancer_id {
+    panic("rules.stet saves a confirmation under its owner's id")
+  }
+
+  opened(viewer, stored)?.call
 }
 
 pub fn replier_ids(db: State, _viewer: Viewer, gig_id: Str) -> List<Text> {
@@ -103,7 +109,22 @@ pub fn has_call(db: State, viewer: Viewer, gig_id: Str, now: Moment) -> Bool {
 
 // The ids of everyone who has a call, if the viewer is a leader.
 pub fn calls_to_oversee(db: State, viewer: Viewer, gig_id: Str, now: Moment) -> List<Text> {
+  claim every id: Text {
+    result.has(id) == (viewer.is_leader and call_sheets.has_call(db, gig_id, id, now))
+  }
+
   if viewer.is_leader and db.is_open(gig_id, now) { db.yeses(gig_id) } else { [] }
+}
+
+// Everyone who has a call and whom the viewer may know about, with what they last confirmed.
+pub fn confirmed_calls(db: State, viewer: Viewer, gig_id: Str, now: Moment) -> List<(Text, Call?)> {
+  if viewer.is_leader {
+    ids = calls_to_oversee(db, viewer, gig_id, now)
+    return ids.map(id => (id, confirmed_call(db, viewer, gig_id, id)))
+  }
+
+  if not has_call(db, viewer, gig_id, now) { return [] }
+  [(viewer.id, confirmed_call(db, viewer, gig_id, viewer.id))]
 }
 
 // The ids of those in the crew who haven't answered.

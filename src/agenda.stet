@@ -2,14 +2,14 @@
 import time
 import server/backend { Now, User }
 import ./access { Viewer }
-import ./call_sheets
+import ./call_sheets { Programme }
 import ./differences
 import ./gigs { ShownGig }
 import ./ranking { playable_seconds }
 import ./replies { Question }
-import ./set_lists { Number, ShownSetList }
+import ./set_lists { ShownSetList }
 import ./stakes { Stakes }
-import ./state { Gig, State }
+import ./state { Call, Gig, State }
 
 // `broken_lists` has the names of the set lists that are marked. `unconfirmed_count` is 0 for
 // anyone but a leader.
@@ -32,14 +32,36 @@ pub data Agenda { today: time.Date, items: List<AgendaItem> }
 export query coming(user: User, db: State, now: Now) -> Agenda {
   (viewer, today) = (access.viewer(db, user), state.today(now))
   rows = access.gigs_by_date(db, viewer).from(today.start_of_day()).to_list()
-  Agenda { today, items: rows.map(((id, gig)) => item_for(db, viewer, id, gig, now)) }
+
+  // The proof in privacy.stet needs the confirmations to be read apart from the rest.
+  with_calls = rows.map(((id, gig)) => (id, gig, access.confirmed_calls(db, viewer, id, now)))
+  Agenda { today, items: items_for(db, viewer, with_calls, now) }
 }
 
-fn item_for(db: State, viewer: Viewer, id: Str, gig: Gig, now: Moment) -> AgendaItem {
+fn items_for(
+  db: State,
+  viewer: Viewer,
+  rows: [(Text, Gig, List<(Text, Call?)>)],
+  now: Moment,
+) -> List<AgendaItem> {
+  rows.map(((id, gig, confirmed)) => item_for(db, viewer, id, gig, confirmed, now))
+}
+
+fn item_for(
+  db: State,
+  viewer: Viewer,
+  id: Str,
+  gig: Gig,
+  confirmed: [(Text, Call?)],
+  now: Moment,
+) -> AgendaItem {
   roll = replies.roll_of(db, viewer, id, now)
   routines = access.routines(db, viewer).map(row => row.1)
-  lists = set_lists.all_for(db, viewer, id, now)
-  numbers = call_sheets.each_once(lists)
+  Programme { lists, numbers } = call_sheets.programme(db, viewer, id, now)
+  unconfirmed = confirmed.filter(((dancer_id, call)) => {
+    not differences.between(call, call_sheets.call_of(dancer_id, gig.details, numbers)).is_empty()
+  })
+
   AgendaItem {
     gig: gigs.shown(id, gig, now),
     question: replies.question(db, viewer, id, gig),
@@ -49,24 +71,9 @@ fn item_for(db: State, viewer: Viewer, id: Str, gig: Gig, now: Moment) -> Agenda
     silent_count: roll.count(entry => entry.answer is none),
     ready_seconds: playable_seconds(routines, access.yeses(db, viewer, id)),
     broken_lists: broken_list_names(db, id, now, lists),
-    has_call_to_check: access.has_call(db, viewer, id, now)
-      and is_unconfirmed(db, viewer, id, gig, numbers, viewer.id),
-    unconfirmed_count: access.calls_to_oversee(db, viewer, id, now)
-      .map(dancer_id => is_unconfirmed(db, viewer, id, gig, numbers, dancer_id))
-      .count(it => it),
+    has_call_to_check: unconfirmed.any(row => row.0 == viewer.id),
+    unconfirmed_count: if viewer.is_leader { unconfirmed.size } else { 0 },
   }
-}
-
-fn is_unconfirmed(
-  db: State,
-  viewer: Viewer,
-  gig_id: Str,
-  gig: Gig,
-  numbers: [Number],
-  dancer_id: Str,
-) -> Bool {
-  call = call_sheets.call_of(dancer_id, gig.details, numbers)
-  not differences.between(access.confirmed_call(db, viewer, gig_id, dancer_id), call).is_empty()
 }
 
 fn broken_list_names(db: State, gig_id: Str, now: Moment, lists: [ShownSetList]) -> List<Text> {

@@ -139,6 +139,10 @@ fn Run.take_step(edit self, step: Step) {
   }
 
   @check_agenda()
+  for item in @leader.send(Server.agenda.coming()).items {
+    event = Event.all[@gig_ids.find(item.gig.id) else never]
+    expect item.unconfirmed_count == @model.unconfirmed(event).size and not item.has_call_to_check
+  }
 }
 
 // The server has to accept the step exactly when the model does.

@@ -15,7 +15,7 @@ import ./roles { Role }
 import ./routines
 import ./set_lists
 import ./stakes
-import ./state { Note, State }
+import ./state { Confirmation, Note, State }
 import ./unconfirmed
 
 // Every query about the crew that doesn't take `Staff`. Add a case for each new one.
@@ -114,6 +114,31 @@ pub fn a_note_changes_no_reply(
     db.notes.put(key, Private(writer_id, note))
   } else {
     db.notes.remove(key)
+  }
+
+  after = sent_for(asked, user, db, now)
+  proof_only(identical(before, after))
+}
+
+// Whether a dancer has confirmed, and what, makes no difference to what another dancer is sent.
+pub fn a_confirmation_changes_no_reply(
+  asked: Query,
+  user: User,
+  edit db: State,
+  now: Now,
+  gig_id: Text,
+  dancer_id: Text,
+  other: Confirmation?,
+) -> ProofOnly<Bool> fails nothing {
+  claim result
+
+  if user.id == dancer_id or user.role >= Role.leader.rank() { return proof_only(true) }
+
+  before = sent_for(asked, user, db, now)
+  if other is some(confirmation) {
+    db.confirmations.put((gig_id, dancer_id), Private(dancer_id, confirmation))
+  } else {
+    db.confirmations.remove((gig_id, dancer_id))
   }
 
   after = sent_for(asked, user, db, now)

@@ -4,6 +4,7 @@ import time
 import server/backend { Now, Tx, User }
 import server/private_rows { Private }
 import ./access { Viewer }
+import ./call_sheets { last_confirmed }
 import ./crew { Dancer }
 import ./state { Call, Confirmation, Gig, Reply, State }
 
@@ -94,6 +95,18 @@ export mutation send(
       and saved.answer == answer
       and saved.press == press
       and saved.revision > (earlier?.revision else 0)
+  }
+
+  // A new yes confirms the time and venue that were shown, and no parts. A no forgets.
+  claim if succeeds and user.id == tx.user_id {
+    confirmed = last_confirmed(db, seen.value.gig_id, user.id)
+    if answer is :no {
+      confirmed is none
+    } else if earlier?.answer == :yes {
+      identical(db.confirmations, (old db).confirmations)
+    } else {
+      confirmed == Call { starts: seen.value.starts, venue: seen.value.venue, parts: [] }
+    }
   }
 
   (viewer, gig_id) = (access.viewer(db, user), seen.value.gig_id)

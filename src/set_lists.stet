@@ -37,6 +37,11 @@ export query of_gig(user: User, db: State, now: Now, gig_id: Text) -> List<Shown
 
 pub fn all_for(db: State, viewer: Viewer, gig_id: Str, now: Moment) -> List<ShownSetList> {
   claim if succeeds { shows_each_list(db, gig_id, now, result) }
+  claim if succeeds and db.is_open(gig_id, now) {
+    every list in result {
+      every number in list.numbers { shows_its_cast(db, gig_id, number) }
+    }
+  }
 
   access.set_lists(db, viewer, gig_id).map(((id, list)) => shown(db, viewer, gig_id, id, list, now))
 }
@@ -54,6 +59,10 @@ fn shown(
     is_true_list(db, gig_id, now, result)
   }
 
+  claim if succeeds and db.is_open(gig_id, now) {
+    every number in result.numbers { shows_its_cast(db, gig_id, number) }
+  }
+
   numbers = list.routine_ids.map(it => number_for(db, viewer, gig_id, it, now))
   is_broken = numbers.any(number => number.is_broken)
   ShownSetList { saved: SavedPlan { gig_id, id, plan: plan_of(list) }, numbers, is_broken }
@@ -64,6 +73,8 @@ fn number_for(db: State, viewer: Viewer, gig_id: Str, routine_id: Str, now: Mome
   claim if succeeds and is_current(db, gig_id, now) and db.lists(gig_id, routine_id) {
     is_true_number(db, gig_id, now, result)
   }
+
+  claim if succeeds and db.is_open(gig_id, now) { shows_its_cast(db, gig_id, result) }
 
   lineup = access.listed_lineup(db, viewer, gig_id, routine_id, now)
   Number {
@@ -179,6 +190,24 @@ spec fn is_true_number(db: State, gig_id: Str, now: Moment, number: Number) -> B
           number.title == routine.title and number.seconds == routine.seconds
         }
     }
+}
+
+// Whether an open gig's lineup for the routine has the dancer in that part.
+pub spec fn is_cast(db: State, gig_id: Str, routine_id: Str, part_id: Int, dancer_id: Str) -> Bool {
+  saved = db.lineups.row((gig_id, routine_id)) else return false
+  yeses = db.said_yes(gig_id)
+  if yeses.size > Size.max_items() { return false }  // No real list is longer.
+  lineup = lineups.updated(saved, db.routines.row(routine_id), yeses)
+  any place in lineup.places { place.part_id == part_id and place.dancer_id == dancer_id }
+}
+
+pub spec fn shows_its_cast(db: State, gig_id: Str, number: Number) -> Bool {
+  every part_id: Int {
+    every dancer_id: Text {
+      is_cast(db, gig_id, number.routine_id, part_id, dancer_id)
+        == any spot in number.spots { spot.part_id == part_id and spot.dancer?.id == dancer_id }
+    }
+  }
 }
 
 pub spec fn can_be_danced(db: State, gig_id: Str, routine_id: Str) -> Bool {
