@@ -79,7 +79,8 @@ None.
   presses Yes. A yes is given up after 30 seconds.
 - An answer can be changed between yes and no, but not back to silence. Changing it removes its note.
 - "Got it" confirms the call that the screen showed as it was pressed. It's refused if that's no longer
-  the dancer's call, or if they have none. Pressing it twice is harmless.
+  the dancer's call, or if they have none. Unlike a yes, it isn't stopped by a change that the screen
+  has already shown. Pressing it twice is harmless.
 - A yes from someone who was silent or out confirms the time and venue, with no parts. Yes again
   confirms nothing, and a no forgets what was confirmed. What a removed dancer confirmed still stands
   if they're brought back.
