@@ -7,5 +7,5 @@ h3 { color: var(--muted-foreground); font-size: .9rem }
 .cues { margin: .25rem 0 0; padding: 0; list-style: none }
 .cues li { display: flex; align-items: center; gap: .75rem; margin: 0; padding-block: .45rem; border-top: 1px solid var(--border) }
 .cues li > div { display: flex; flex: 1; flex-wrap: wrap; align-items: center; gap: 0 .5rem; min-width: 0 }
-.part { max-width: 50%; padding: .1rem .5rem; border-radius: 6px }
-.part:not(.mine) { color: var(--muted-foreground); font-weight: 400 }
+.part { max-width: 50%; padding: .1rem .5rem; border-radius: 6px; background: var(--yellow) }
+.resting { background: none; color: var(--muted-foreground); font-weight: 400 }

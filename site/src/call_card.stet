@@ -40,7 +40,7 @@ view Cues(order: RunningOrder) {
             <span class="routine">"{i + 1}. {cue.title}"</span>
             if cue.is_broken { <span class="badge danger">"Broken"</span> }
           </div>
-          <b class="part" class.mine={cue.part is not none}>{cue.part else "Sit out"}</b>
+          <b class="part" class.resting={cue.part is none}>{cue.part else "Sit out"}</b>
         </li>
       }
     </ol>
