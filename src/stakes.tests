@@ -12,7 +12,7 @@ test "a dancer is warned of what they'd break, and can still pull out" with scen
     tab.click("No, I can't")
     expect tab.has_text(css("dialog"), "so this breaks Main set.")
     tab.click("Stay in")
-    expect tab.is_visible("You're in. Sharp!") and tab.count(css(".badge")) == 0
+    expect tab.is_visible("You're in. Sharp!") and tab.texts(css(".badge")) == ["Check your call"]
 
     tab.click("No, I can't")
     tab.click("Pull out")
