@@ -2,6 +2,7 @@
 .where { font-weight: 600 }
 .news { display: grid; gap: .6rem; padding: .75rem; border-radius: var(--radius); background: color-mix(in srgb, var(--yellow) 30%, transparent); font-weight: 600 }
 .news ul, .news li { margin: 0; padding: 0; list-style: none }
+.news li + li { margin-top: .4rem }
 .got-it { min-height: 2.9rem; font-weight: 600 }
 h3 { color: var(--muted-foreground); font-size: .9rem }
 .cues { margin: .25rem 0 0; padding: 0; list-style: none }

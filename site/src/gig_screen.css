@@ -1,6 +1,5 @@
 .poster { display: grid; grid-template-columns: 1fr 20rem; align-items: center; gap: 1.25rem 2.5rem }
-.poster:has(.call) { align-items: start }
-.about { display: grid; gap: .4rem; min-width: 0; overflow-wrap: anywhere }
+.about { display: grid; align-self: start; gap: .4rem; min-width: 0; overflow-wrap: anywhere }
 .when, .stamp { color: var(--yellow); font-family: var(--font-heading); font-size: 1.15rem; font-weight: 700; text-transform: uppercase; letter-spacing: .04em }
 h1 { font-size: clamp(2rem, 6vw, 3.25rem) }
 .venue { display: flex; align-items: center; gap: .4rem }
