@@ -1,15 +1,19 @@
 # Notes
 
 ## Open questions
-None.
+- **What should reusing a set list do with a routine that can't be danced at this gig?** The ticket
+  copies the whole running order, but a routine can be added to a set list only while it's playable.
+  That rule is kept: the copy leaves such a routine out and the leader is told, and if none is left,
+  nothing is saved. So a list can't be reused before anyone has said yes. Copying it whole and marked
+  as broken would need that rule to change.
 
 ## Rules that always hold
 
 ### Who may see and do what
 - A visitor, or a newcomer who hasn't been let in, sees nothing of the crew, its routines or its gigs.
 - A dancer sees the crew, the routines, the gigs, everyone's yes or no, and the set lists.
-- Only a leader lets people in, records routines, posts gigs, saves set lists and chooses who dances
-  a part. A leader is in the crew, and answers like anyone else.
+- Only a leader lets people in, records routines, posts gigs, saves or reuses set lists and chooses who
+  dances a part. A leader is in the crew, and answers like anyone else.
 - Being brought back never gives anyone a leader's rights. Whoever was removed from the crew comes back
   as a dancer, and a newcomer who was turned away goes back to waiting.
 - Only a leader sees email addresses.
@@ -42,6 +46,7 @@ None.
 ### Set lists
 - A routine can be added to a set list only while it's playable, and only once.
 - A set list for a coming gig is marked as broken exactly when one of its routines isn't playable.
+- Reusing a set list never changes the gig that it came from, and never answers or confirms for anyone.
 
 ### Calls
 - Everyone in the crew who has said yes to an open gig has a call, and nobody else has. It's the start
@@ -111,4 +116,19 @@ None.
   was deleted meanwhile is marked, with every part empty.
 - No two routines share a name, and nor do two of a gig's set lists.
 - A routine that has broken may stay in its set list while the leader edits the rest.
+- "Reuse a set list" offers the first 20 of the other gigs' set lists, whether those are coming, over or
+  called off. The gig that starts latest comes first, or of two that start together, the one posted
+  later. A gig's lists go by name.
+- A copy is made from the list as it's saved when it's chosen, with the routines as they are today. It
+  leaves out those that have been deleted or aren't playable at this gig, and keeps the rest in order.
+  From then on, neither list depends on the other.
+- In a copy, a routine that's already in one of this gig's set lists keeps the cast that it has here.
+  Any other keeps its dancers. A part whose dancer isn't in for this gig, or no longer knows it, goes to
+  someone else, and the others are moved only if the routine can't be cast with them all in place.
+- If a copy's name is taken, it gets the first free number from 2 after the whole name, so a second
+  "Set 2" is "Set 2 2". The name is shortened if the number wouldn't fit in its 60 characters.
+- After choosing a list to reuse, the leader is told what was copied, what was left out and whose cast
+  is different, or why nothing was copied. Unless it's an exact copy, that stays until it's dismissed.
+- The warning that a set list is broken comes first on the gig's screen. On a phone its reasons stop
+  after two lines, and the set list has them all.
 - A routine has 1 to 24 parts with different names, and lasts less than an hour.
