@@ -40,13 +40,13 @@ view GigScreen(id: Text, edit pane: Pane = :routines) at "/gigs/{id}" in Shell {
   live slot = @gig.details.slot_minutes.map(minutes => minutes * 60)
 
   <title>{@gig.details.title}</title>
+  if @prospects is not none { <BrokenAlerts lists={@lists}/> }
   <Poster gig={@gig} may_edit={@me.is_leader}>
     <AnswerButtons question={@question} stakes={@my_stakes}/>
     if @my_call is some(sheet) { <CallCard gig_id={id} sheet={sheet}/> }
     if @question.my_answer is not none { <NoteForm gig_id={id} saved={@my_note?.text else ""}/> }
   </Poster>
   if @prospects is some(now) {
-    <BrokenAlerts lists={@lists}/>
     if @to_warn is some(rows) {
       <UnconfirmedPanel gig={@gig} rows={rows} my_id={@me.id}/>
     }

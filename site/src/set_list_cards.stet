@@ -82,9 +82,11 @@ pub view BrokenAlerts(lists: [ShownSetList]) {
       <Icon name={icons.triangle_alert}/>
       <div>
         <b>"{list.saved.plan.name} is broken."</b>
-        for number in list.numbers.filter(it => it.is_broken) {
-          " {number.title}: {cause(number.missed)}"
-        }
+        <span class="reasons">
+          for number in list.numbers.filter(it => it.is_broken) {
+            " {number.title}: {cause(number.missed)}"
+          }
+        </span>
       </div>
     </div>
   }

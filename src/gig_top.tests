@@ -1,0 +1,58 @@
+// The top of a gig's screen, as it's laid out on a phone and on a desktop.
+import test_tabs { BrowserTab, css }
+import server/scenarios { TestClient }
+import ./account { signed_in }
+import ./gigs
+import ./gigs { gig_on }
+import ./main { play }
+import ./people { invited }
+import ./replies { say }
+import ./routines
+import ./routines { routine }
+import ./set_lists
+import ./set_lists { Plan }
+
+data LongShow { leader: TestClient, ann: TestClient, bo: TestClient, gig: Text, ids: List<Text> }
+
+// Every routine in the main set needs both Ann and Bo.
+fn long_show(routine_count: Int) -> LongShow {
+  (leader, (ann, a), (bo, b)) = (signed_in("leader"), invited("Ann"), invited("Bo"))
+  ids = List.filled_by(
+    routine_count,
+    i => leader.send(Server.routines.add(routine("Sophiatown shuffle {i + 1}", 130, [a, b]))),
+  )
+  details = gigs.Details { ..gig_on(6), briefing: "Wear red, and meet at the taxi rank at two." }
+  gig = leader.send(Server.gigs.post(details))
+  for dancer in [copy ann, copy bo] { say(dancer, gig, :yes) }
+  _ = leader.send(Server.set_lists.add(gig, Plan { routine_ids: ids }))
+  LongShow { leader, ann, bo, gig, ids }
+}
+
+// A phone's bar of links covers the foot of its window.
+fn is_in_sight(phone: BrowserTab, target: Str) -> Bool {
+  (box, bar) = (phone.bounding_box(target), phone.bounding_box(css("nav")))
+  box.y >= 0.0 and box.y + box.height <= bar.y and bar.y < 800.0
+}
+
+test "a phone shows each broken list and both answers without scrolling, however long the call"
+    with scenarios, test_tabs {
+  set_time_limit(2m)
+  play(() => {
+    show = long_show(each(8, 30))
+    _ = show.leader.send(Server.set_lists.add(show.gig, Plan {
+      name: "Encore",
+      routine_ids: show.ids,
+    }))
+
+    say(show.ann, show.gig, :no)
+    phone = show.bo.open_tab("/gigs/{show.gig}")
+    phone.resize(390, 800)
+    expect phone.count(css(".cues li")) == 2 * show.ids.size
+    for target in ["Main set is broken.", "Encore is broken."] {
+      expect is_in_sight(phone, css(".alert b", text: target))
+    }
+
+    expect is_in_sight(phone, "Yes, I'm in") and is_in_sight(phone, "No, I can't")
+    expect not phone.overflows_horizontally(css("html"))
+  })
+}
