@@ -56,3 +56,19 @@ test "a phone shows each broken list and both answers without scrolling, however
     expect not phone.overflows_horizontally(css("html"))
   })
 }
+
+test "on a desktop, a call spreads across the poster" with scenarios, test_tabs {
+  play(() => {
+    show = long_show(5)
+    desktop = show.bo.open_tab("/gigs/{show.gig}")
+    desktop.resize(1280, 800)
+    (poster, call) = (desktop.bounding_box(css(".poster")), desktop.bounding_box(css(".call")))
+    expect call.width > poster.width * 0.9 and poster.y + poster.height < 800.0
+    cues = desktop.bounding_boxes(css(".cues li"))
+    expect cues[4].x > cues[0].x + cues[0].width
+    for target in ["No, I can't", "Save note"] {
+      box = desktop.bounding_box(target)
+      expect box.x > poster.x + poster.width / 2.0 and box.y + box.height < call.y
+    }
+  })
+}

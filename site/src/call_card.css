@@ -10,3 +10,10 @@ h3 { color: var(--muted-foreground); font-size: .9rem }
 .cues li > div { display: flex; flex: 1; flex-wrap: wrap; align-items: center; gap: 0 .5rem; min-width: 0 }
 .part { max-width: 50%; padding: .1rem .5rem; border-radius: 6px; background: var(--yellow) }
 .resting { background: none; color: var(--muted-foreground); font-weight: 400 }
+
+/* On a wide card, a long call runs on in columns. */
+@media (width > 52rem) {
+  .news { grid-template-columns: 1fr 10rem; align-items: center; column-gap: 2rem }
+  .news ul, .cues { columns: 18rem; column-gap: 2rem }
+  .news li, .cues li { break-inside: avoid }
+}

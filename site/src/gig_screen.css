@@ -7,6 +7,14 @@ h1 { font-size: clamp(2rem, 6vw, 3.25rem) }
 .tools { margin-top: .4rem }
 .stamp { margin-inline: auto; padding: .4rem 1rem; border: 3px solid; border-radius: var(--radius); font-size: 1.6rem; rotate: -4deg }
 
+/* The answer and its note are beside the title, and the call has the poster's width below them. */
+@media (width > 52rem) {
+  .poster:has(> :global(.note)) { grid-template-rows: auto 1fr }
+  .poster:has(> :global(.note)) > .about { grid-row: 1 / 3 }
+  .poster > :global(.note) { grid-area: 2 / 2; align-self: start }
+  .poster > :global(.call) { grid-column: 1 / -1 }
+}
+
 /* The ranking is beside the tabs, or above them on a phone. */
 .workspace { display: grid; grid-template-columns: minmax(0, 1fr) 22rem; align-items: start; gap: 1.5rem 2rem }
 .panes { order: -1 }

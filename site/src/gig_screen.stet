@@ -105,12 +105,10 @@ view Poster(gig: ShownGig, may_edit: Bool, children: view()) {
         </div>
       }
     </div>
-    <div class="stack">
-      match gig.status {
-        :open => children()
-        :over => <p class="stamp">"This gig is over"</p>
-        :called_off => <p class="stamp">"Called off"</p>
-      }
-    </div>
+    match gig.status {
+      :open => children()
+      :over => <p class="stamp">"This gig is over"</p>
+      :called_off => <p class="stamp">"Called off"</p>
+    }
   </div>
 }
