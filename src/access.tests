@@ -130,6 +130,7 @@ fn set_up_users(name: Str) -> Customer {
       "/_calls/routines/* except /_calls/routines/list",
       "/_calls/gigs/* except /_calls/gigs/one /_calls/gigs/past",
       "/_calls/set_lists/* except /_calls/set_lists/of_gig",
+      "/_calls/reuse/*",
       "/_calls/swaps/*",
     ],
     refused: [

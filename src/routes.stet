@@ -12,6 +12,7 @@ import ./outlook
 import ./people
 import ./replies
 import ./reset
+import ./reuse
 import ./routines
 import ./set_lists
 import ./stakes
@@ -38,6 +39,7 @@ pub fn add(edit router: backend.Router) {
   people.add_routes(edit router)
   replies.add_routes(edit router)
   reset.add_routes(edit router)
+  reuse.add_routes(edit router)
   routines.add_routes(edit router)
   set_lists.add_routes(edit router)
   stakes.add_routes(edit router)
