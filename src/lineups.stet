@@ -83,6 +83,23 @@ pub fn with_choice(
   recast(Lineup { ..lineup, places: places_for(parts, cast) }, routine, yeses)
 }
 
+// Casts the routine for another gig. Several dancers may be missing there at once, and `recast`
+// fills one gap at a time, which can move someone who needn't move. So this first tries it with
+// everyone else held in place.
+pub fn carried_over(original: Lineup, routine: Routine, yeses: [Text]) -> Lineup {
+  had = dancers_in(original.places, routine.parts)
+  held = List.filled_by(routine.parts.size, i => held_for(routine.parts[i], had[i], yeses))
+  around_them = best_cast(held, yeses)
+  preferred = if gaps_in(around_them) == 0 { around_them } else { had }
+  recast(Lineup { ..original, places: places_for(routine.parts, preferred) }, routine, yeses)
+}
+
+// Lists nobody else for the part, if the dancer can still take it.
+fn held_for(part: Part, dancer_id: Text?, yeses: [Text]) -> Part {
+  id = dancer_id else return part
+  if part.known_by.has(id) and yeses.has(id) { Part { ..part, known_by: [id] } } else { part }
+}
+
 // Brings a saved lineup up to date. `routine` is none if it has been deleted.
 pub fn updated(saved: Lineup, routine: Routine?, yeses: [Text]) -> Lineup {
   claim is_right(result, routine, yeses)

@@ -54,3 +54,18 @@ test "however replies come and go, those who are named could mend the lineup" (
     expect recast(lineup, drawn, yeses) == lineup
   }
 }
+
+fn carried(parts: [Str], there: Str, here: Str) -> Text {
+  lineup = carried_over(after_turns(parts, [there]), routine(parts), ids(here))
+  cast_of(lineup).map(id => id else "gap").join(" ")
+}
+
+test "at another gig, dancers keep their parts unless a gap can't be filled around them" {
+  expect carried(["ann bo"], there: "bo", here: "ann bo") == "bo"
+  expect carried(["ann bo", "bo cy"], there: "ann bo", here: "bo cy") == "bo cy"
+  expect carried(["ann bo", "cy"], there: "bo", here: "ann bo cy") == "bo cy"
+
+  // Giving Di the first gap would leave only Cy for the second.
+  parts: [Str] = ["ann di ed", "bo cy di", "cy ed"]
+  expect carried(parts, there: "ann bo cy", here: "cy di ed") == "ed di cy"
+}
