@@ -1,9 +1,13 @@
 // Lets a leader copy another gig's set list, with its running order and its casts.
+import calls
 import time
+import unicode
 import extra/text_order
-import server/backend { Staff }
-import ./access
-import ./state { State }
+import server/backend { Staff, Tx }
+import ./access { Viewer }
+import ./casting { is_playable }
+import ./lineups
+import ./state { Lineup, SetList, State, Title }
 
 // A set list that can be reused. `gig` is its gig's title.
 pub data Offer { gig_id: Text, key id: Text, name: Text, gig: Text, day: time.Date }
@@ -33,4 +37,114 @@ export query offers(staff: Staff, db: State, gig_id: Text) -> List<Offer> {
 
   found.truncate(most_offers)
   found
+}
+
+// What becomes of one of the original's routines. The last two are left out of the copy.
+pub type Fate = same_cast | other_cast | unplayable | deleted
+
+pub data Outcome { title: Text, fate: Fate }
+
+// `outcomes` has each of the original's routines, in running order.
+pub data Copied { name: Text, outcomes: List<Outcome> }
+
+export mutation copy_list(
+  staff: Staff,
+  edit db: State,
+  edit tx: Tx,
+  gig_id: Text,
+  from_gig_id: Text,
+  id: Text,
+) -> Copied {
+  leader = access.leader(staff)
+  _ = access.open_gig(db, leader, gig_id, tx.now)
+  if from_gig_id == gig_id { fail calls.invalid("Choose a set list from another gig.") }
+  original = access.set_list(db, leader, from_gig_id, id)
+
+  routine_ids = still_playable(db, leader, gig_id, original)
+  name = free_name(original.name, access.set_lists(db, leader, gig_id).map(row => row.1.name))
+
+  // A routine that's already in one of this gig's lists has a lineup here, and keeps it.
+  yeses = access.yeses(db, leader, gig_id)
+  for routine_id in routine_ids {
+    if access.lineup(db, leader, gig_id, routine_id) is not none { continue }
+    there = access.listed_lineup(db, leader, from_gig_id, routine_id, tx.now)
+    here = lineups.carried_over(there, access.routine(db, leader, routine_id), yeses)
+    db.lineups.put((gig_id, routine_id), here)
+  }
+
+  db.set_lists.insert((gig_id, tx.new_id()), SetList { name, routine_ids })
+  outcomes = original.routine_ids.map(it => outcome_of(db, leader, gig_id, from_gig_id, it, tx.now))
+  Copied { name, outcomes }
+}
+
+// The routines to copy, since only a playable one may be added to a set list. Fails if there are
+// none.
+fn still_playable(db: State, leader: Viewer, gig_id: Str, original: SetList) -> List<Text> {
+  if original.routine_ids.all(id => access.routine_if_kept(db, leader, id) is none) {
+    fail calls.invalid("Every routine in {original.name} has been deleted.")
+  }
+
+  yeses = access.yeses(db, leader, gig_id)
+  playable = original.routine_ids.filter(
+    id => access.routine_if_kept(db, leader, id) is some(it) and is_playable(it.parts, yeses)
+  )
+  if playable.is_empty() {
+    fail calls.invalid("No routine in {original.name} can be cast from those who have said yes.")
+  }
+
+  playable
+}
+
+// Compares the two gigs, once the copy is saved.
+fn outcome_of(
+  db: State,
+  leader: Viewer,
+  gig_id: Str,
+  from_gig_id: Str,
+  routine_id: Str,
+  now: Moment,
+) -> Outcome {
+  there = access.listed_lineup(db, leader, from_gig_id, routine_id, now)
+  routine = access.routine_if_kept(db, leader, routine_id)
+    else return Outcome { title: there.title, fate: :deleted }
+  here = lineups.recast(
+    access.lineup(db, leader, gig_id, routine_id),
+    routine,
+    access.yeses(db, leader, gig_id),
+  )
+  fate: Fate = if lineups.is_broken(here) {
+    :unplayable
+  } else if has_same_cast(here, there) {
+    :same_cast
+  } else {
+    :other_cast
+  }
+
+  Outcome { title: routine.title, fate }
+}
+
+// The parts may have been renamed or reordered since.
+fn has_same_cast(a: Lineup, b: Lineup) -> Bool {
+  a.places.map(it => (it.part_id, it.dancer_id)).sorted_by(it => it.0)
+    == b.places.map(it => (it.part_id, it.dancer_id)).sorted_by(it => it.0)
+}
+
+fn free_name(wanted: Title, taken: [Title]) -> Title {
+  keys = Set.of(taken.map(it => unicode.name_key(it)))
+  var name = wanted, number = 1
+  while keys.has(unicode.name_key(name)) {
+    number += 1
+    name = numbered(wanted, number)
+  }
+
+  name
+}
+
+// Shortens the name if it has to, without parting a letter from its accent.
+fn numbered(name: Title, number: Int) -> Title {
+  var stem = Text(unicode.trim(name))
+  loop {
+    if Title.of("{stem} {number}") is some(fitting) { return fitting }
+    stem = unicode.trim(unicode.first_graphemes(stem, unicode.grapheme_count(stem) - 1))
+  }
 }

@@ -1,15 +1,19 @@
+import calls { Seen }
+import tasks
 import server/scenarios { TestClient, move_clock }
 import ./account { signed_in }
 import ./call_sheets
 import ./gigs
 import ./gigs { call_gig_off, gig_on }
 import ./main { play }
-import ./people { invited }
+import ./people
+import ./people { id_of, invited }
+import ./replies
 import ./replies { say }
 import ./routines
-import ./routines { Part }
+import ./routines { Part, rewrite }
 import ./set_lists
-import ./set_lists { Plan }
+import ./set_lists { Plan, ShownSetList }
 import ./swaps
 
 // The gigs, the routines and `main_set` are ids.
@@ -114,5 +118,177 @@ test "only the first 20 are offered, even if that's part of a gig" with scenario
     for day in [7, 8, 9] { _ = crew.post(gig_on(day, "Market"), names) }
     offered = crew.offered()
     expect offered.size == 20 and offered[0] == "A, Market, 9" and offered[19] == "F, Market, 7"
+  })
+}
+
+// ## The copy's name
+
+test "a name that's taken gets the first free number from 2" {
+  expect free_name("Main set", ["Encore", "Main set 2"]) == "Main set"
+  expect free_name("Main set ", ["MAIN SET"]) == "Main set 2"
+  expect free_name("Main set", ["main set", "main set 2", "Main set 4"]) == "Main set 3"
+  expect free_name("Set 2", ["Set 2"]) == "Set 2 2"
+}
+
+test "a long name is shortened to fit its number, between letters" {
+  (fits, long) = ("é".repeat(58), "é".repeat(60))
+  expect numbered(fits, 2) == "{fits} 2" and numbered(long, 9) == "{fits} 9"
+  expect numbered(long, 10) == "{"é".repeat(57)} 10"
+  stem = "a".repeat(57)
+  expect numbered("{stem}{each(" bc", "e\u{301}s", "🇿🇦")}", 2) == "{stem} 2"
+  expect free_name(long, [long, "{fits} 2"]) == "{fits} 3"
+}
+
+test "however often a name is reused, each copy has its own" (name: Title) {
+  var taken: List<Title> = [name]
+  for _ in 0..11 { taken.push(free_name(name, taken)) }
+  expect Set.of(taken.map(it => unicode.name_key(it))).size == 12
+}
+
+// ## The copy
+
+pub fn TwoGigs.reusing(self) -> calls.ExportCall<Copied> {
+  Server.reuse.copy_list(@wedding, @bash, @main_set)
+}
+
+fn TwoGigs.reuse(self) -> List<(Text, Fate)> {
+  @leader.send(@reusing()).outcomes.map(it => (it.title, it.fate))
+}
+
+pub fn TwoGigs.lists_at(self, gig_id: Str) -> List<ShownSetList> {
+  @leader.send(Server.set_lists.of_gig(gig_id))
+}
+
+// Each list's name, and its routines with their dancers.
+pub fn TwoGigs.casts_at(self, gig_id: Str) -> List<Text> {
+  @lists_at(gig_id).map(list => {
+    numbers = list.numbers.map(
+      it => "{it.title} {it.spots.map(spot => spot.dancer?.name else "gap").join(" ")}"
+    )
+    "{list.saved.plan.name}: {numbers.join(", ")}"
+  })
+}
+
+fn TwoGigs.delete_routine(self, id: Str) {
+  @leader.send(Server.routines.delete(Seen.of(@leader.send(Server.routines.to_edit(id)))))
+}
+
+test "a copy has the original's name, order and dancers" with scenarios {
+  play(() => {
+    crew = two_gigs()
+    original = crew.lists_at(crew.bash)
+    expect crew.reuse() == [("Solo", :same_cast), ("Duet", :same_cast)]
+    expect crew.casts_at(crew.wedding) == ["Main set: Solo Bo, Duet Cy Ann"]
+    expect crew.lists_at(crew.bash) == original
+  })
+}
+
+test "a part whose dancer can't take it here goes to someone else" with scenarios {
+  play(() => {
+    crew = two_gigs()
+    move_clock(168h)
+    match each("out", "removed", "forgot") {
+      "out" => say(crew.cy, crew.wedding, :no)
+      "removed" => crew.leader.send(Server.people.set_disabled(id_of(crew.cy), true))
+      else => {
+        var details = crew.leader.send(Server.routines.to_edit(crew.duet)).details
+        details.parts[0].known_by = [id_of(crew.bo)]
+        rewrite(crew.leader, crew.duet, details)
+      }
+    }
+
+    expect crew.reuse() == [("Solo", :same_cast), ("Duet", :other_cast)]
+    expect crew.casts_at(crew.wedding) == ["Main set: Solo Bo, Duet Bo Ann"]
+    expect crew.casts_at(crew.bash) == ["Main set: Solo Bo, Duet Cy Ann"]
+  })
+}
+
+test "a broken list is whole at a gig where it can be danced" with scenarios {
+  play(() => {
+    crew = two_gigs()
+    say(crew.ann, crew.bash, :no)
+    expect crew.reuse() == [("Solo", :same_cast), ("Duet", :other_cast)]
+    expect crew.casts_at(crew.wedding) == ["Main set: Solo Bo, Duet Cy Ann"]
+    expect crew.casts_at(crew.bash) == ["Main set: Solo Bo, Duet Cy gap"]
+  })
+}
+
+test "dancers follow their parts, if those have been reordered since" with scenarios {
+  play(() => {
+    crew = two_gigs()
+    move_clock(168h)
+    var details = crew.leader.send(Server.routines.to_edit(crew.duet)).details
+    details.parts = details.parts.reversed()
+    rewrite(crew.leader, crew.duet, details)
+    expect crew.reuse() == [("Solo", :same_cast), ("Duet", :same_cast)]
+    expect crew.casts_at(crew.wedding) == ["Main set: Solo Bo, Duet Ann Cy"]
+  })
+}
+
+test "a routine that can't be danced here is left out, even if a list here has it" with scenarios {
+  play(() => {
+    crew = two_gigs()
+    if each(false, true) { _ = crew.save(crew.wedding, "Encore", [crew.duet]) }
+    say(crew.ann, crew.wedding, :no)
+    expect crew.reuse() == [("Solo", :same_cast), ("Duet", :unplayable)]
+    expect crew.casts_at(crew.wedding).last() == "Main set: Solo Bo"
+
+    say(crew.bo, crew.wedding, :no)
+    before = crew.lists_at(crew.wedding)
+    expect crew.reuse() fails e and e.message.starts_with("No routine in Main set can be cast")
+    expect crew.lists_at(crew.wedding) == before
+  })
+}
+
+test "a routine that has been deleted is left out" with scenarios {
+  play(() => {
+    crew = two_gigs()
+    solos = crew.save(crew.bash, "Solos", [crew.solo])
+    move_clock(168h)
+    crew.delete_routine(crew.solo)
+    expect crew.reuse() == [("Solo", :deleted), ("Duet", :same_cast)]
+    expect crew.leader.send(Server.reuse.copy_list(crew.wedding, crew.bash, solos)) fails e
+      and e.message == "Every routine in Solos has been deleted."
+    expect crew.casts_at(crew.wedding) == ["Main set: Duet Cy Ann"]
+  })
+}
+
+test "a list isn't reused by a dancer, at its own gig or at one that's over" with scenarios {
+  play(() => {
+    crew = two_gigs()
+    expect crew.ann.send(crew.reusing()) fails e and e.kind is :forbidden
+    expect crew.leader.send(Server.reuse.copy_list(crew.bash, crew.bash, crew.main_set)) fails e
+      and e.message == "Choose a set list from another gig."
+    move_clock(336h)
+    expect signed_in("leader").send(crew.reusing()) fails e and e.message == "That gig is over."
+    expect crew.lists_at(crew.wedding).is_empty() and crew.lists_at(crew.bash).size == 1
+  })
+}
+
+test "two leaders can reuse a list at once, as a dancer pulls out" with scenarios {
+  play(() => {
+    crew = two_gigs()
+    leaders = [copy crew.leader, invited("Di", :leader).0]
+    asked = crew.cy.send(Server.replies.my_question(crew.wedding))
+    simulate(only: [], () => {
+      sent = tasks.map_index(3, i => if i < 2 {
+        leaders[i].post_call(crew.reusing())
+      } else {
+        crew.cy.post_call(Server.replies.send(Seen.of(asked), :no))
+      })
+
+      expect sent.all(it => it.status() == 200)
+      expect crew.casts_at(crew.wedding).sorted()
+        == ["Main set 2: Solo Bo, Duet Bo Ann", "Main set: Solo Bo, Duet Bo Ann"]
+    })
+  })
+}
+
+test "a copy and its casts are saved together, even if the server crashes" with scenarios {
+  play(() => {
+    crew = two_gigs()
+    _ = simulate(() => crew.leader.post_call(crew.reusing()))
+    casts = crew.casts_at(crew.wedding)
+    expect casts.is_empty() or casts == ["Main set: Solo Bo, Duet Cy Ann"]
   })
 }
