@@ -128,7 +128,7 @@
 - If a copy's name is taken, it gets the first free number from 2 after the whole name, so a second
   "Set 2" is "Set 2 2". The name is shortened if the number wouldn't fit in its 60 characters.
 - After choosing a list to reuse, the leader is told what was copied, what was left out and whose cast
-  is different, or why nothing was copied. Unless it's an exact copy, that stays until it's dismissed.
+  is different, or why nothing was copied. The screen moves to the copy, which has that report above it.
 - The warning that a set list is broken comes first on the gig's screen. On a phone its reasons stop
   after two lines, and the set list has them all.
 - A routine has 1 to 24 parts with different names, and lasts less than an hour.

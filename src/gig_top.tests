@@ -29,7 +29,7 @@ fn long_show(routine_count: Int) -> LongShow {
 }
 
 // A phone's bar of links covers the foot of its window.
-fn is_in_sight(phone: BrowserTab, target: Str) -> Bool {
+pub fn is_in_sight(phone: BrowserTab, target: Str) -> Bool {
   (box, bar) = (phone.bounding_box(target), phone.bounding_box(css("nav")))
   box.y >= 0.0 and box.y + box.height <= bar.y and bar.y < 800.0
 }

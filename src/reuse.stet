@@ -45,7 +45,7 @@ pub type Fate = same_cast | other_cast | unplayable | deleted
 pub data Outcome { title: Text, fate: Fate }
 
 // `outcomes` has each of the original's routines, in running order.
-pub data Copied { name: Text, outcomes: List<Outcome> }
+pub data Copied { id: Text, name: Text, outcomes: List<Outcome> }
 
 export mutation copy_list(
   staff: Staff,
@@ -72,9 +72,10 @@ export mutation copy_list(
     db.lineups.put((gig_id, routine_id), here)
   }
 
-  db.set_lists.insert((gig_id, tx.new_id()), SetList { name, routine_ids })
+  new_id = tx.new_id()
+  db.set_lists.insert((gig_id, new_id), SetList { name, routine_ids })
   outcomes = original.routine_ids.map(it => outcome_of(db, leader, gig_id, from_gig_id, it, tx.now))
-  Copied { name, outcomes }
+  Copied { id: new_id, name, outcomes }
 }
 
 // The routines to copy, since only a playable one may be added to a set list. Fails if there are

@@ -169,7 +169,7 @@ pub fn TwoGigs.casts_at(self, gig_id: Str) -> List<Text> {
   })
 }
 
-fn TwoGigs.delete_routine(self, id: Str) {
+pub fn TwoGigs.delete_routine(self, id: Str) {
   @leader.send(Server.routines.delete(Seen.of(@leader.send(Server.routines.to_edit(id)))))
 }
 

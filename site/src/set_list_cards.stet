@@ -4,24 +4,30 @@ import locale
 import ../../src/account { Me }
 import ../../src/set_lists { Missed, Number, ShownSetList }
 import ./formation { Formation }
+import ./reuse_button { CopyReport, ReuseButton, Reused }
 import ./swap_button { SwapButton }
 import ./words
 
 pub view SetListCards(gig_id: Str, lists: [ShownSetList], me: Me, is_open: Bool) {
   live may_edit = me.is_leader and is_open
+  var last_reused: Reused? = none
 
   for list in lists key list.saved.id {
+    if @last_reused is some(reused) and reused.copied.id == list.saved.id {
+      <CopyReport reused={reused}/>
+    }
     <SetListCard list={list} my_id={me.id} may_edit={@may_edit}/>
   }
   if lists.is_empty() and is_open {
     <p class="empty">"No set list yet. The leader makes one from the routines that are ready."</p>
   }
   if @may_edit {
-    <p>
+    <div class="row">
       <a class="button primary" href="/gigs/{gig_id}/sets/new">
         <Icon name={icons.plus}/>"New set list"
       </a>
-    </p>
+      <ReuseButton gig_id={gig_id} last_reused={edit @last_reused}/>
+    </div>
   }
 }
 
