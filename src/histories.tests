@@ -18,6 +18,8 @@ import ./plain_crew {
   Dance, Event, Knowing, Meeting, PlainCall, PlainCrew, Slot, Who, most_filled, without,
 }
 import ./replies { say }
+import ./reuse
+import ./reuse { Fate }
 import ./routines
 import ./routines { rewrite, routine }
 import ./set_lists
@@ -31,6 +33,7 @@ type Step =
   | delete_routine(Dance)
   | save_list(Event, Slot, List<Dance>)
   | delete_list(Event, Slot)
+  | reuse_list(Event, source: Event, Slot)
   | choose(Event, Dance, part: Int, Who)
   | remove_or_return(Who)
   | move(Event, Meeting)
@@ -44,20 +47,22 @@ test "after any history the server agrees with a plain model, and everyone can p
   set_time_limit(2m)
   play(() => {
     var rng = random.new(seed), run = booked_run()
-    for _ in 0..40 { run.take_step(any_step(edit rng, run.model)) }
+    for _ in 0..45 { run.take_step(any_step(edit rng, run.model)) }
     for event in Event.all {
       for who in run.model.coming(event) { run.take_step(:answer(event, who, false)) }
     }
   })
 }
 
+const usual_slots: List<Slot> = ["main", "encore"]
 const venues: List<Text> = ["Vilakazi Street", "Dube Hall"]
 
 // The weights keep set lists close to breaking, and gigs open for most of a history.
 fn any_step(edit rng: random.Rng, model: PlainCrew) -> Step {
   (event, who) = (Event.all[rng.below(3)], Who.all[rng.below(4)])
-  (dance, slot) = (Dance.all[rng.below(4)], Slot.all[rng.below(2)])
-  match rng.below(53) {
+  slots = usual_slots + model.slots(event).filter(it => not usual_slots.has(it))
+  (dance, slot) = (Dance.all[rng.below(4)], slots[rng.below(slots.size)])
+  match rng.below(60) {
     0..=11 => :answer(event, who, rng.below(5) < 3)
     12..=16 => :record(dance, List.filled_by(1 + rng.below(3), _ => some_of(edit rng, Who.all)))
     17..=18 => :delete_routine(dance)
@@ -69,6 +74,7 @@ fn any_step(edit rng: random.Rng, model: PlainCrew) -> Step {
     38 => :next_day
     39 => :crash
     40..=42 => :move(event, Meeting { hour: 15 + rng.below(2), venue: venues[rng.below(2)] })
+    43..=49 => :reuse_list(Event.all[rng.below(3)], event, slot)
     else => :got_it(event, who, rng.below(2) == 0)
   }
 }
@@ -111,7 +117,7 @@ fn booked_run() -> Run {
   run.apply(:record(:taxi, [[:ann], [:bo], [:cy, :di], [:cy, :di]]))
   for event in Event.all {
     for who in without(Who.all, Who.all[Int(event) + 1]) { run.apply(:answer(event, who, true)) }
-    run.take_step(:save_list(event, :main, [:solo, :kofifi, :duet]))
+    run.take_step(:save_list(event, "main", [:solo, :kofifi, :duet]))
     for who in Who.all { run.look(event, who) }
   }
 
@@ -128,6 +134,7 @@ fn Run.take_step(edit self, step: Step) {
       @check_outlook(event)
       for dance in Dance.all {
         @model.casts[(event, dance)] = @cast_in(lists, dance) else continue
+        @model.cast_editions[(event, dance)] = @model.editions[Int(dance)]
       }
     } else {
       expect lists == @lists[Int(event)]
@@ -175,6 +182,7 @@ fn Run.apply(edit self, step: Step) {
       expect is_deleted == @model.is_open(event)
       if is_deleted { _ = @model.set_lists.swap_remove((event, slot)) }
     }
+    :reuse_list(event, source, slot) => @reuse_list(event, source, slot)
     :choose(event, dance, part, who) => {
       (gig_id, routine_id) = (@gig_ids[Int(event)], @routine_ids[Int(dance)])
       choice = Server.swaps.make(gig_id, routine_id, part, @dancer_ids[Int(who)])
@@ -235,7 +243,7 @@ fn Run.look(edit self, event: Event, who: Who) {
   expect in_words(sheet.differences) == @model.news(event, who)
   expect sheet.orders.size == @lists[Int(event)].size
   for order in sheet.orders {
-    dances = @model.set_lists.get((event, Slot.from_name(order.name) else never)) else never
+    dances = @model.set_lists.get((event, order.name)) else never
     expect order.cues.map(cue => (cue.title, cue.part, cue.is_broken)) == dances.map(
       dance => (
         Text(dance.name),
@@ -273,7 +281,7 @@ fn Run.record(edit self, dance: Dance, knowing: Knowing) {
 
 fn Run.save_list(edit self, event: Event, slot: Slot, dances: List<Dance>) {
   gig_id = @gig_ids[Int(event)]
-  plan = Plan { name: slot.name, routine_ids: dances.map(it => @routine_ids[Int(it)]) }
+  plan = Plan { name: slot, routine_ids: dances.map(it => @routine_ids[Int(it)]) }
   is_saved = is_accepted(() => if list_in(@lists[Int(event)], slot)?.saved is some(saved) {
     _ = @leader.send(Server.set_lists.update(gig_id, saved.id, Edit.of(saved.plan, plan)))
   } else {
@@ -286,10 +294,39 @@ fn Run.save_list(edit self, event: Event, slot: Slot, dances: List<Dance>) {
   if is_saved { @model.set_lists[(event, slot)] = dances }
 }
 
+fn Run.reuse_list(edit self, event: Event, source: Event, slot: Slot) {
+  (gig_id, source_id) = (@gig_ids[Int(event)], @gig_ids[Int(source)])
+  expect @leader.send(Server.reuse.offers(gig_id)).map(it => (it.gig_id, it.name))
+    == @model.offers(event).map(it => (@gig_ids[Int(it.0)], it.1))
+
+  id: Text = list_in(@lists[Int(source)], slot)?.saved.id else "none"
+  var sent: reuse.Copied? = none
+  is_saved = is_accepted(() => {
+    sent = @leader.send(Server.reuse.copy_list(gig_id, source_id, id))
+  })
+
+  dances = @model.dances_to_copy(event, source, slot)
+  expect is_saved == not dances.is_empty()
+  expect @leader.send(Server.set_lists.of_gig(source_id)) == @lists[Int(source)]
+
+  (copied, lists) = (sent else return, @leader.send(Server.set_lists.of_gig(gig_id)))
+  fates = (@model.set_lists.get((source, slot)) else never).map(dance => {
+    if @model.is_deleted_since(source, dance) { return Fate.deleted }
+    if not dances.has(dance) { return Fate.unplayable }
+    cast = @cast_in(lists, dance) else never
+    for (part, who) in @model.to_keep(event, source, dance) { expect cast[part] == who }
+    if cast == @model.casts.get((source, dance)) { Fate.same_cast } else { Fate.other_cast }
+  })
+
+  expect copied.outcomes.map(it => it.fate) == fates
+  expect copied.name == @model.free_slot(event, slot)
+  @model.set_lists[(event, copied.name)] = dances
+}
+
 // ## Comparing what's shown
 
 fn list_in(lists: [ShownSetList], slot: Slot) -> ShownSetList? {
-  lists.first_where(list => list.saved.plan.name == slot.name)
+  lists.first_where(list => list.saved.plan.name == slot)
 }
 
 fn cast_of(spots: [Spot]) -> List<Who?> {
@@ -310,8 +347,8 @@ fn Run.check_cast(self, event: Event, dance: Dance, spots: [Spot]) {
 fn Run.check_lists(self, event: Event, lists: [ShownSetList]) {
   coming = @model.coming(event)
   expect lists.size == @model.set_lists.count((key, _) => key.0 == event)
-  for slot in Slot.all {
-    dances = @model.set_lists.get((event, slot)) else continue
+  for slot in @model.slots(event) {
+    dances = @model.set_lists.get((event, slot)) else never
     list = list_in(lists, slot) else never
     expect list.numbers.map(it => it.title) == dances.map(it => Text(it.name))
     expect list.is_broken == dances.any(it => not @model.can_dance(it, coming))

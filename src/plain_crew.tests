@@ -4,7 +4,7 @@
 pub type Who = ann | bo | cy | di
 pub type Dance = duet | kofifi | solo | taxi
 pub type Event = today | tomorrow | saturday
-pub type Slot = main | encore
+pub type Slot = Text  // A set list's name.
 
 // Who knows each part.
 pub type Knowing = List<List<Who>>
@@ -15,7 +15,8 @@ pub data Meeting { hour: Int = 15, venue: Text = "Vilakazi Street" }
 pub data Duty { dance: Dance, edition: Int, part: Int }
 pub data PlainCall { meeting: Meeting, duties: List<Duty> }
 
-// Several casts may be right, so `casts` has the ones that the server chose.
+// Several casts may be right, so `casts` has the ones that the server chose. `cast_editions`
+// says which edition each of those was for.
 pub data PlainCrew {
   removed: Set<Who> = Set(),
   routines: Map<Dance, Knowing> = Map(),
@@ -26,6 +27,7 @@ pub data PlainCrew {
   meetings: List<Meeting> = [Meeting {}, Meeting {}, Meeting {}],
   editions: List<Int> = [0, 0, 0, 0],
   casts: Map<(Event, Dance), List<Who?>> = Map(),
+  cast_editions: Map<(Event, Dance), Int> = Map(),
   confirmed: Map<(Event, Who), PlainCall> = Map(),
 }
 
@@ -104,6 +106,52 @@ pub fn most_filled(parts: [List<Who>], free: [Who]) -> Int {
 }
 
 pub fn without(dancers: [Who], who: Who) -> List<Who> { dancers.filter(it => it != who) }
+
+// ## Reusing a set list
+
+pub fn PlainCrew.slots(self, event: Event) -> List<Slot> {
+  @set_lists.keys().filter(key => key.0 == event).map(key => key.1).sorted()
+}
+
+// `Event` is in order of day.
+pub fn PlainCrew.offers(self, event: Event) -> List<(Event, Slot)> {
+  others = Event.all.reversed().filter(it => it != event)
+  all = others.flat_map(other => @slots(other).map(slot => (other, slot)))
+  all[..min(all.size, 20)]
+}
+
+pub fn PlainCrew.is_deleted_since(self, event: Event, dance: Dance) -> Bool {
+  @cast_editions.get((event, dance)) != @editions[Int(dance)]
+}
+
+pub fn PlainCrew.dances_to_copy(self, event: Event, source: Event, slot: Slot) -> List<Dance> {
+  if not @is_open(event) or event == source { return [] }
+  dances: List<Dance> = @set_lists.get((source, slot)) else []
+  dances.filter(it => not @is_deleted_since(source, it) and @can_dance(it, @coming(event)))
+}
+
+pub fn PlainCrew.free_slot(self, event: Event, slot: Slot) -> Slot {
+  names = [slot] + List.filled_by(50, i => "{slot} {i + 2}")
+  names.first_where(it => not @set_lists.has((event, it))) else never
+}
+
+// The parts whose dancers a copy has to keep. If the routine is new to the gig, that's everyone who
+// can still take theirs, so long as the other parts can be filled around them.
+pub fn PlainCrew.to_keep(self, event: Event, source: Event, dance: Dance) -> List<(Int, Who)> {
+  (parts, coming) = (@routines.get(dance) else never, @coming(event))
+  cast = @casts.get((if @is_listed(event, dance) { event } else { source }, dance)) else never
+  var staying = List<(Int, Who)>(), gaps = Knowing(), free = copy coming
+  for part, knowers in parts {
+    if part < cast.size and cast[part] is some(who) and knowers.has(who) and coming.has(who) {
+      staying.push((part, who))
+      free = without(free, who)
+    } else {
+      gaps.push(knowers)
+    }
+  }
+
+  if most_filled(gaps, free) == gaps.size { staying } else { [] }
+}
 
 // ## Calls
 
