@@ -33,6 +33,17 @@ def add_routines(leader):
         yield leader.call("routines/add", details={"title": f"No. {number}", "minutes": 1, "parts": parts})
 
 
+def reuse(leader, active):
+    """Copies the set list to a gig that the same dancers are in for."""
+    gig_id = leader.call(
+        "gigs/post", details={"title": "Wedding", "venue": "Dube", "day": "2999-01-08", "starts": "15:00"})
+    for dancer in active:
+        dancer.answer(gig_id, "yes")
+    [offer] = leader.timed("reuse/offers", gig_id=gig_id)
+    copied = leader.timed("reuse/copy_list", gig_id=gig_id, from_gig_id=offer["gig_id"], id=offer["id"])
+    assert [outcome["fate"] for outcome in copied["outcomes"]] == ["same_cast"] * ROUTINES
+
+
 def play():
     leader = signed_in("leader@example.com")
     active = recruit(leader)
@@ -51,6 +62,7 @@ def play():
     assert len(call["parts"]) == ROUTINES
     active[1].timed("call_sheets/confirm", gig_id=gig_id, shown=call)
     assert leader.timed("agenda/coming")["items"][0]["unconfirmed_count"] == PARTS - 1
+    reuse(leader, active)
 
     active[0].timed("replies/send", seen=active[0].call("replies/my_question", gig_id=gig_id), answer="no")
 

@@ -182,6 +182,9 @@ async function play(tab) {
     await tab.expectDone(`an early press at ${path}`, 'document.body.innerText.includes("Sign out")')
   }
 
+  await tab.pressEarly(`${gig}?pane=sets`, '.pane .row > button')
+  await tab.expectDone('an early Reuse', 'document.body.innerText.includes("no set lists at other gigs")')
+
   await tab.pressEarly(gig, '.tools > :first-child')
   const shared = new URL(await eventually('WhatsApp', () => tab.whatsAppAddress()))
   assert.equal(shared.searchParams.get('text').split('Answer here: ')[1], site + gig)
