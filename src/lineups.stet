@@ -87,11 +87,59 @@ pub fn with_choice(
 // fills one gap at a time, which can move someone who needn't move. So this first tries it with
 // everyone else held in place.
 pub fn carried_over(original: Lineup, routine: Routine, yeses: [Text]) -> Lineup {
+  claim is_true_to(result, routine, yeses)
+  claim is_carried_over(result, original, routine.parts, yeses)
+
   had = dancers_in(original.places, routine.parts)
   held = List.filled_by(routine.parts.size, i => held_for(routine.parts[i], had[i], yeses))
   around_them = best_cast(held, yeses)
   preferred = if gaps_in(around_them) == 0 { around_them } else { had }
-  recast(Lineup { ..original, places: places_for(routine.parts, preferred) }, routine, yeses)
+  start = Lineup { ..original, places: places_for(routine.parts, preferred) }
+
+  // If the search around them fills every part, `recast` leaves that cast alone.
+  prove cast_of(start) == preferred
+  prove is_sound(around_them, routine.parts, yeses)
+  prove if gaps_in(around_them) == 0 {
+    is_true_to(start, routine, yeses) and keeps_dancers(around_them, original, routine.parts, yeses)
+  }
+
+  // And it does, if any full cast keeps them.
+  prove every cast: Cast {
+    if is_sound(cast, routine.parts, yeses)
+        and keeps_dancers(cast, original, routine.parts, yeses) {
+      is_sound(cast, held, yeses)
+    }
+  }
+
+  recast(start, routine, yeses)
+}
+
+// Nobody loses their part unless every full cast would take one from somebody.
+pub spec fn is_carried_over(
+  lineup: Lineup,
+  original: Lineup,
+  parts: [Part],
+  yeses: [Text],
+) -> Bool {
+  every cast: Cast {
+    if has_own_ids(parts)
+        and is_sound(cast, parts, yeses)
+        and casting.is_full(cast)
+        and keeps_dancers(cast, original, parts, yeses) {
+      keeps_dancers(cast_of(lineup), original, parts, yeses)
+    }
+  }
+}
+
+// Whether each of the original's dancers has their part, if they've said yes and still know it.
+spec fn keeps_dancers(cast: [Text?], original: Lineup, parts: [Part], yeses: [Text]) -> Bool {
+  cast.size == parts.size and every i, part in parts {
+    if original.places.first_where(it => it.part_id == part.id)?.dancer_id is some(id)
+        and yeses.has(id)
+        and part.known_by.has(id) {
+      cast[i] == id
+    }
+  }
 }
 
 // Lists nobody else for the part, if the dancer can still take it.

@@ -62,7 +62,14 @@ view Offers(gig_id: Str, on.choose: Offer) {
 pub view CopyReport(reused: Reused) {
   live is_exact = reused.copied.outcomes.all(it => it.fate is :same_cast)
 
-  <div id="copy-report" class="alert" class.success={@is_exact} class.warning={not @is_exact} role="status" tabindex="-1">
+  <div
+    id="copy-report"
+    class="alert"
+    class.success={@is_exact}
+    class.warning={not @is_exact}
+    role="status"
+    tabindex="-1"
+  >
     <Icon name={if @is_exact { icons.check } else { icons.triangle_alert }}/>
     <div>{report(reused.offer, reused.copied)}</div>
   </div>
@@ -73,7 +80,8 @@ fn report(offer: Offer, copied: Copied) -> Text {
     (titles(copied, :other_cast), titles(copied, :unplayable), titles(copied, :deleted))
   count = copied.outcomes.size - unplayable.size - deleted.size
   renamed = if copied.name == offer.name { "" } else { " as {copied.name}" }
-  var text = "Copied {offer.name} from {offer.gig}{renamed}, with {count.with_noun("routine", "routines")}."
+  var text =
+    "Copied {offer.name} from {offer.gig}{renamed}, with {count.with_noun("routine", "routines")}."
   if not unplayable.is_empty() {
     text += " Left out {locale.list(unplayable)}, which can't be cast from those who have said yes."
   }
@@ -83,7 +91,10 @@ fn report(offer: Offer, copied: Copied) -> Text {
     text += " Left out {locale.list(deleted)}, which {verb} been deleted."
   }
 
-  if not recast.is_empty() { text += " The cast is different here for {locale.list(recast)}." }
+  if not recast.is_empty() {
+    text += " The cast is different here for {locale.list(recast)}."
+  }
+
   text
 }
 
