@@ -1,6 +1,6 @@
 # Who Can Dance Saturday
 
-Gig invitations for a Soweto pantsula crew. The leader records each routine's length, its parts and who knows them, and posts a gig. Dancers answer yes or no. The app shows which routines can be danced and by whom, and ranks the silent dancers by the minutes of show that their yes would add, with a WhatsApp nudge for each. The leader saves set lists, which are recast when someone pulls out, and marked as broken when nobody can cover. Each dancer who is in gets their call, which is the time, the venue and their parts, and confirms it with "Got it". The leader sees who is still to confirm and what has changed for them, with a WhatsApp reminder for each.
+Gig invitations for a Soweto pantsula crew. The leader records each routine's length, its parts and who knows them, and posts a gig. Dancers answer yes or no. The app shows which routines can be danced and by whom, and ranks the silent dancers by the minutes of show that their yes would add, with a WhatsApp nudge for each. The leader saves set lists, which are recast when someone pulls out, and marked as broken when nobody can cover. A set list can be reused at another gig, with its running order and its dancers. Each dancer who is in gets their call, which is the time, the venue and their parts, and confirms it with "Got it". The leader sees who is still to confirm and what has changed for them, with a WhatsApp reminder for each.
 
 NOTES.md has the rules, and any question that's still open.
 
@@ -35,6 +35,7 @@ These are about what the server works out and sends.
 | "Got it" is only accepted if the call that it brings is the dancer's call now. It saves that time, venue and parts, and edits no other table. A yes from someone who was silent or out saves the time and venue that it was shown with no parts, another yes leaves what's confirmed alone, and a no forgets it. | src/call_sheets.stet, src/replies.stet | That a current call is accepted, that it's saved under the caller's user id, and that the recasting which follows every change then moves nobody. That nothing else changes what's confirmed, and that the page sends the call that it shows |
 | "Still to confirm" is sent just to leaders, while anyone has a call, and has exactly those who have a call and aren't confirmed. It's in order of the minutes that it gives for each. | src/unconfirmed.stet | Adding up those minutes, settling ties, the WhatsApp message, and the count on the list of gigs |
 | Recasting leaves a full cast alone while it can still be danced. If a leader's choice is accepted for a playable routine, the new cast has that dancer in that part. Both take it that the parts have different ids. | src/lineups.stet | Refusing parts with the same id, starting from the saved cast, which choices are accepted, saving them, and both rules for a broken routine |
+| Reusing a set list adds one list to this gig, with just those of the original's routines that are playable here, in their order. Its name is the original's if that's free, and is never one that the gig has. It edits no reply, note or confirmation, no other gig's lists or casts, and no cast that this gig already has. In a routine that's new to this gig, everyone who has said yes and still knows their part keeps it, if any full cast allows that. That takes it that the parts have different ids. | src/reuse.stet, src/lineups.stet | Which lists are offered and in what order, which choices are accepted, the name's number and its shortening, who is moved when someone has to be, what the leader is told, and that a double tap makes one copy. That the recasting which follows every change then moves nobody, at either gig |
 | A gig closes when it's called off, or at the Soweto midnight that ends its day. | src/state.stet | Refusing a day that has passed |
 | Someone who isn't in the crew gets the same refusal from each of the fourteen queries about it. None of those queries' replies or refusals to a dancer depends on another person's note or confirmation. Only one function can read either, and only for its owner or a leader. | src/privacy.stet, src/access.stet, src/main.stet | The same for mutations, and for a query that isn't listed in src/privacy.stet. That only leaders see email addresses |
 
@@ -44,12 +45,12 @@ The proofs stop in these places.
 - They don't limit how long anything takes. Every change recasts every open gig's set lists, and the first screen casts every routine for every gig. With 20 dancers, 20 routines and 12 open gigs, each takes about 50 ms or less. With 60 dancers, 60 routines of 24 parts and 20 open gigs, a change takes 1 s and the first screen 3 s. The server stops a request after 10 s, even a withdrawal.
 - Nothing in the page is proved.
 
-The rest is only tested. src/histories.tests plays drawn histories of replies, routine edits, set lists, choices of dancer, new times and venues, fresh and stale confirmations, removals, crashes and passing days across three gigs, and compares the server with a plain model after each step. Each ends with everyone pulling out. src/names.tests draws histories of renames, roles and removals, and src/replies.tests draws presses that arrive out of order or over a bad connection. src/call_stories.tests follows calls on the leader's and the dancers' screens, and test/old_yeses.py opens data that was saved before there were calls. Other tests cover the screens, screens that are out of date, lost replies, presses that come before the page's script does, and a crew of 60 with 60 routines on the built server. The five tests of races each try only about ten orders, unless you give `stet test` a time with `--for`.
+The rest is only tested. src/histories.tests plays drawn histories of replies, routine edits, new and reused set lists, choices of dancer, new times and venues, fresh and stale confirmations, removals, crashes and passing days across three gigs, and compares the server with a plain model after each step. Each ends with everyone pulling out. src/names.tests draws histories of renames, roles and removals, and src/replies.tests draws presses that arrive out of order or over a bad connection. src/call_stories.tests follows calls on the leader's and the dancers' screens, src/reuse_stories.tests follows a reused set list, src/gig_top.tests measures what a phone shows without scrolling, and test/old_yeses.py opens data that was saved before there were calls. Other tests cover the screens, screens that are out of date, lost replies, presses that come before the page's script does, and a crew of 60 with 60 routines on the built server. The six tests of races each try only about ten orders, unless you give `stet test` a time with `--for`.
 
 ## The code
 src/ is the server. Start with state.stet for the data, rules.stet for its rules, and casting.stet for the search. site/src/ is the page, and gig_screen.stet is its main screen. site/index.html has its only JavaScript, which keeps a No that's tapped after a Yes or a Got it before the page's script has come. That leans on how Stet holds an early press, and test/slow_phone.mjs checks it in Chromium alone. It also makes every page test run in Chromium, since the simulated browser can't run it.
 
-The page uses Stet's look, data tables, sortable list, MultiSelect, tabs, menus, dialogs and toasts. Gigs, replies, calls, the ranking and "Still to confirm" aren't data tables, since they're cards and lists whose order is fixed. It has no tooltips, since the crew is mostly on phones.
+The page uses Stet's look, data tables, sortable list, MultiSelect, tabs, menus, dialogs and toasts. Gigs, replies, calls, the ranking, "Still to confirm" and the set lists to reuse aren't data tables, since they're cards and lists whose order is fixed. The report on a reused set list isn't a toast, since it may be long and has to stay until it's read. It has no tooltips, since the crew is mostly on phones.
 
 ## Putting it online
 Stet's pages are experimental, and `stet doc KNOWN.pages` lists their known bugs.
