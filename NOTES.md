@@ -1,11 +1,7 @@
 # Notes
 
 ## Open questions
-- **What should reusing a set list do with a routine that can't be danced at this gig?** The ticket
-  copies the whole running order, but a routine can be added to a set list only while it's playable.
-  That rule is kept: the copy leaves such a routine out and the leader is told, and if none is left,
-  nothing is saved. So a list can't be reused before anyone has said yes. Copying it whole and marked
-  as broken would need that rule to change.
+None.
 
 ## Rules that always hold
 
@@ -121,7 +117,7 @@
   later. A gig's lists go by name.
 - A copy is made from the list as it's saved when it's chosen, with the routines as they are today. It
   leaves out those that have been deleted or aren't playable at this gig, and keeps the rest in order.
-  From then on, neither list depends on the other.
+  If none is left, nothing is saved. Once it's made, neither list depends on the other.
 - In a copy, a routine that's already in one of this gig's set lists keeps the cast that it has here.
   Any other keeps its dancers. A part whose dancer isn't in for this gig, or no longer knows it, goes to
   someone else, and the others are moved only if the routine can't be cast with them all in place.
