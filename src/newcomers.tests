@@ -1,4 +1,5 @@
 // Letting newcomers in and turning them away, by touch on a phone.
+import random
 import test_tabs { BoundingBox, BrowserTab, css }
 import server/scenarios { TestClient, wait }
 import ./account { joined, signed_in }
@@ -14,8 +15,10 @@ fn accounts_on_a_phone(leader: TestClient, width: Int = 390) -> BrowserTab {
 
 // Taps whatever is now in the middle of where `spot` was.
 fn tap_at(phone: BrowserTab, spot: BoundingBox) {
-  page = phone.bounding_box(css("html"))
-  phone.finger_down(css("html"), spot.x + spot.width / 2.0, spot.y + spot.height / 2.0 - page.y)
+  surface = css(if phone.count(css("dialog")) > 0 { "dialog" } else { "html" })
+  origin = phone.bounding_box(surface)
+  (x, y) = (spot.x + spot.width / 2.0, spot.y + spot.height / 2.0)
+  phone.finger_down(surface, x - origin.x, y - origin.y)
   phone.finger_up()
 }
 
@@ -70,5 +73,93 @@ test "Turn away is refused for someone whom another leader has let in" with scen
     wait(15s)
     expect crew_names(di) == ["Crew leader", "Di", "Lindi"]
     expect phone.has_text(css("body"), "Di has already been let in")
+  })
+}
+
+// ## Drawn taps
+
+type Standing = waiting | in_crew | out
+
+fn standings(leader: TestClient, ids: [Text]) -> List<Standing> {
+  everyone = leader.send(Server.people.list())
+  ids.map(id => {
+    person = everyone.first_where(it => it.id == id) else never
+    if person.is_disabled { expect person.role is :waiting }
+    if person.is_disabled { :out } else if person.role is :waiting { :waiting } else { :in_crew }
+  })
+}
+
+// The leader aims at where each button was as the screen opened. The other leader may get there
+// first, and this screen may not have shown that.
+test "Let in and Turn away decide only about whoever was aimed at, and only while they're waiting" (
+  seed: u32,
+) with scenarios, test_tabs {
+  set_time_limit(2m)
+  play(() => {
+    (leader, (other, _)) = (signed_in("leader"), invited("Lindi", :leader))
+    names = ["Di", "Ed", "Nomathemba", "Gu"]
+    ids = names.map(name => id_of(joined(name)))
+    var rng = random.new(seed), wanted = List.filled(names.size, Standing.waiting)
+    phone = accounts_on_a_phone(leader, 320 + rng.below(100))
+    spots =
+      names.map(name => ["Let {name} in", "Turn {name} away"].map(it => phone.bounding_box(it)))
+    for _ in 0..5 {
+      is_behind = rng.below(3) == 0
+      if is_behind { phone.set_network(:offline, optional: true) }
+
+      rival = rng.below(2 * names.size)
+      if wanted.get(rival) == :waiting {
+        wanted[rival] = if rng.below(2) == 0 { :in_crew } else { :out }
+        other.send(
+          if wanted[rival] is :in_crew {
+            Server.people.set_role(ids[rival], :dancer)
+          } else {
+            Server.people.set_disabled(ids[rival], true)
+          }
+        )
+
+        wait(1ms * rng.below(3_000))
+      }
+
+      (at, button, request) = (rng.below(names.size), rng.below(2), rng.below(1_500))
+      if not is_behind {
+        phone.set_network(:late_reply(1ms * request), optional: true)
+      }
+
+      tap_at(phone, spots[at][button])
+      wait(1ms * rng.below(request + 1_000))
+      tap_at(phone, spots[at][button])
+      phone.set_network(:ok)
+      wait(15s)
+
+      if wanted[at] is :waiting {
+        wanted[at] = if button == 0 { :in_crew } else { :out }
+      }
+
+      expect standings(leader, ids) == wanted
+      expect phone.count(css("[aria-expanded=true]")) == 0
+    }
+  })
+}
+
+test "a second tap neither closes the question about a name, nor reaches what was behind it"
+    with scenarios, test_tabs {
+  set_time_limit(2m)
+  play(() => {
+    (leader, others) = (signed_in("leader"), ["Bo", "Cy", "Di", "Ed", "Fi", "Gu"])
+    leader.send(Server.people.invite("Ann", "amy@example.com", :dancer))
+    _ = joined("Ann")
+    for name in others { _ = joined(name) }
+    phone = accounts_on_a_phone(leader)
+    behind = phone.bounding_boxes(css(".list button"))
+    gap = each(200ms, 700ms, 1_300ms)
+    tap_twice(phone, "Let Ann in", 400ms, gap)
+    phone.type("Another name", "Ann K")
+
+    expect behind.any(it => it.overlaps(phone.bounding_box("Let in")))
+    tap_twice(phone, "Let in", 400ms, gap)
+    expect crew_names(leader) == ["Ann", "Ann K", "Crew leader"]
+    expect waiting_names(leader) == others.map(it => Text(it))
+    expect phone.is_visible("Ann K was let in.")
   })
 }
