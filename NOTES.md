@@ -12,6 +12,8 @@ None.
   dances a part. A leader is in the crew, and answers like anyone else.
 - Being brought back never gives anyone a leader's rights. Whoever was removed from the crew comes back
   as a dancer, and a newcomer who was turned away goes back to waiting.
+- "Let in" and "Turn away" only ever act on the newcomer whom the leader aimed at, and never remove
+  anyone from the crew.
 - Only a leader sees email addresses.
 - A note that goes with a reply is seen only by its writer and the leaders.
 - Only the dancer and the leaders can learn whether that dancer has confirmed their call, or what.
@@ -62,6 +64,11 @@ None.
   letter.
 - A crew member's rename, or an invitation, is refused if the name is another's in the crew. Someone
   who is waiting or has been removed doesn't hold their name.
+- "Let in" and "Turn away" are refused for someone who is no longer waiting. The leader is told, by
+  name, who was let in or turned away. That newcomer's row stays, with the outcome, until the leader
+  leaves the screen.
+- Tapping the spot of "Let in" or "Turn away" again does nothing, while the first tap is under way and
+  for a second afterwards.
 - If "Let in" or "Bring back" would make two of a name, the leader gives that person another, or
   cancels. A leader who is added as the server starts gets a free one, such as "Crew leader 2".
 - Two who were saved with one name keep it until one renames, and may change its capitals. If one is

@@ -119,18 +119,24 @@ test "a change to an account is refused just when it would put two of a name in 
     var rng = random.new(seed)
     var accounts = logins.map(name => Account { id: id_of(joined(name)), name })
     var clients = logins.map(name => signed_in(name))
-    for _ in 0..40 {
+    for _ in 0..70 {
       (at, name) = (rng.below(3), spellings[rng.below(spellings.size)])
       (was, new_name) =
         (copy accounts[at], if rng.below(2) == 0 { UserName.of(name) } else { none })
       var wanted = copy accounts
-      kind = rng.below(3)
+      (kind, is_waiting) = (rng.below(5), was.role is :waiting and not was.is_removed)
       sent = if kind == 0 and not was.is_removed {
         wanted[at].name = name
         clients[at].post_call(Server.account.rename(Edit.of(was.name, name)))
       } else if kind == 1 {
         wanted[at].role = Role.all[rng.below(3)]
         leader.post_call(Server.people.set_role(was.id, wanted[at].role, new_name))
+      } else if kind == 2 {
+        if is_waiting { wanted[at].role = :dancer }
+        leader.post_call(Server.people.let_in(was.id, new_name))
+      } else if kind == 3 {
+        if is_waiting { wanted[at].is_removed = true }
+        leader.post_call(Server.people.turn_away(was.id))
       } else {
         wanted[at].is_removed = not was.is_removed
         if was.is_removed and was.role is :leader { wanted[at].role = :dancer }
@@ -141,7 +147,9 @@ test "a change to an account is refused just when it would put two of a name in 
         wanted[at].name = new_name else was.name
       }
 
-      if has_two_of_a_name(wanted) {
+      if kind is 2 | 3 and not is_waiting {
+        expect sent.contains("has already been")
+      } else if has_two_of_a_name(wanted) {
         expect sent.contains(refusal)
       } else {
         expect sent.status() == 200

@@ -112,9 +112,9 @@ test "Let in and Turn away decide only about whoever was aimed at, and only whil
         wanted[rival] = if rng.below(2) == 0 { :in_crew } else { :out }
         other.send(
           if wanted[rival] is :in_crew {
-            Server.people.set_role(ids[rival], :dancer)
+            Server.people.let_in(ids[rival])
           } else {
-            Server.people.set_disabled(ids[rival], true)
+            Server.people.turn_away(ids[rival])
           }
         )
 
@@ -146,14 +146,15 @@ test "a second tap neither closes the question about a name, nor reaches what wa
     with scenarios, test_tabs {
   set_time_limit(2m)
   play(() => {
-    (leader, others) = (signed_in("leader"), ["Bo", "Cy", "Di", "Ed", "Fi", "Gu"])
+    (leader, others) = (signed_in("leader"), ["Bo", "Cy", "Di"])
     leader.send(Server.people.invite("Ann", "amy@example.com", :dancer))
-    _ = joined("Ann")
     for name in others { _ = joined(name) }
+    _ = joined("Ann")
     phone = accounts_on_a_phone(leader)
     behind = phone.bounding_boxes(css(".list button"))
-    gap = each(200ms, 700ms, 1_300ms)
+    (gap, spot) = (each(200ms, 700ms, 1_300ms), phone.bounding_box("Let Ann in"))
     tap_twice(phone, "Let Ann in", 400ms, gap)
+    expect not phone.bounding_box(css("dialog")).overlaps(spot)
     phone.type("Another name", "Ann K")
 
     expect behind.any(it => it.overlaps(phone.bounding_box("Let in")))

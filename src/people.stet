@@ -3,6 +3,7 @@
 //
 // Nothing here sets a password or an address, since whoever can do that can sign in as anyone, and
 // read what's private to them. People choose their own passwords, by a link that's mailed to them.
+import calls
 import fields
 import server/backend { After, Staff, Tx }
 import server/members
@@ -81,6 +82,48 @@ export mutation withdraw(staff: Staff, edit db: State, edit tx: Tx, id: Text) {
   members.withdraw_invitation(edit tx, id, members.as_staff(staff), database)
   db.names.remove(id)
   update_crew(edit db, tx, id)
+}
+
+export mutation let_in(
+  staff: Staff,
+  edit db: State,
+  edit tx: Tx,
+  id: Text,
+  new_name: UserName? = none,
+) {
+  // It lets in nobody else, and takes nobody out of the crew.
+  claim every other: Text {
+    if other != id or (old db).crew.row(other) is not none {
+      db.crew.row(other) == (old db).crew.row(other)
+    }
+  }
+
+  check_waiting(db, tx, id)
+  members.set_role(edit tx, id, Role.dancer.rank(), members.as_staff(staff), database)
+  update_crew(edit db, tx, id, new_name)
+}
+
+export mutation turn_away(staff: Staff, edit db: State, edit tx: Tx, id: Text) {
+  // It never shuts out anyone in the crew, or anyone but this newcomer.
+  claim before members.disable(_, shut_out, _, _) { shut_out == id }
+  claim if (old db).crew.row(id) is not none { fails and members.disable never called }
+  claim identical(db.crew, (old db).crew)
+
+  check_waiting(db, tx, id)
+  members.disable(edit tx, id, members.as_staff(staff), database)
+}
+
+// The screen may not have shown what another leader has decided.
+fn check_waiting(db: State, tx: Tx, id: Str) {
+  member = tx.members.get(id) else fail calls.not_found("That account has gone.")
+  name = account.name_of(db, id)
+  if db.crew.has(id) {
+    fail calls.invalid("{name} has already been let in, and stays in the crew.")
+  }
+
+  if member.disabled {
+    fail calls.invalid("{name} has already been turned away or removed.")
+  }
 }
 
 export mutation set_role(

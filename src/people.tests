@@ -78,6 +78,31 @@ test "a late Bring back doesn't demote a leader who is in the crew" with scenari
   })
 }
 
+test "Let in and Turn away change nothing for someone who is no longer waiting" with scenarios {
+  play(() => {
+    (leader, id) = (signed_in("leader"), id_of(joined("Di")))
+    (role, is_disabled) =
+      each((Role.dancer, false), (Role.leader, false), (Role.waiting, true), (Role.dancer, true))
+    leader.send(Server.people.set_role(id, role))
+    leader.send(Server.people.set_disabled(id, is_disabled))
+    accounts = leader.send(Server.people.list())
+    expect leader.send(each(Server.people.let_in(id), Server.people.turn_away(id))) fails e
+      and e.message.starts_with("Di has already been")
+    expect leader.send(Server.people.list()) == accounts
+  })
+}
+
+test "when one leader lets a newcomer in as another turns them away, just one does" with scenarios {
+  play(() => {
+    (leaders, id) = ([invited("Ann", :leader).0, signed_in("leader")], id_of(joined("Di")))
+    decisions = [Server.people.let_in(id), Server.people.turn_away(id)]
+    simulate(only: [], () => {
+      is_done = tasks.map_index(2, i => leaders[i].post_call(decisions[i]).status() == 200)
+      expect is_done[0] != is_done[1] and crew_names(leaders[0]).has("Di") == is_done[0]
+    })
+  })
+}
+
 test "someone who is invited is in the crew until that's taken back" with scenarios {
   play(() => {
     leader = signed_in("leader")

@@ -3,14 +3,16 @@ import icons { Icon }
 import extra/data_table
 import widgets/dialog
 import widgets/menus
+import widgets/toasts
 import ../../src/account { UserName }
 import ../../src/people { Person }
 import ../../src/roles { Role }
 import ./layout { Field, Shell }
+import ./second_taps { second_tap_guard }
 
 view PeopleScreen() at "/people" in Shell {
   live everyone = await Server.people.list()
-  live newcomers = @everyone.filter(is_waiting)
+  live guard = second_tap_guard()
   var namesake_id: Text? = none
   live namesake = @everyone.first_where(it => it.id == @namesake_id and is_at_the_door(it))
 
@@ -22,10 +24,15 @@ view PeopleScreen() at "/people" in Shell {
   }
 
   fn try_to_admit(person: Person) {
-    await admit(person, none) catch error {
+    await @guard.once(() => await admit(person, none)) catch error {
       if error.code != "name_taken" { fail error }
       @namesake_id = person.id
     }
+  }
+
+  fn turn_away(person: Person) {
+    await @guard.once(() => await Server.people.turn_away(person.id))
+    toasts.show("{person.name} was turned away.")
   }
 
   <title>"Accounts"</title>
@@ -35,23 +42,18 @@ view PeopleScreen() at "/people" in Shell {
       <p>"Send dancers this site's address, and let them in here once they've signed up."</p>
     </hgroup>
   </header>
-  if not @newcomers.is_empty() {
-    <div class="card stack">
-      <h2>"Waiting to be let in"</h2>
-      <ul class="list">
-        for person in @newcomers {
-          <NewcomerRow person={person} on.admit={await try_to_admit(person)}/>
-        }
-      </ul>
-    </div>
-  }
+  <WaitingList
+    everyone={@everyone}
+    on.admit={await try_to_admit(value)}
+    on.turn_away={await turn_away(value)}
+  />
   <PeopleTable
     everyone={@everyone.filter(person => not is_waiting(person))}
     on.admit={await try_to_admit(value)}
   />
   <InviteForm/>
   if @namesake is some(person) {
-    <NamesakeDialog key={person.id} person={person} on.close={@namesake_id = none}/>
+    <NamesakeDialog key={person.id} person={person} guard={@guard} on.close={@namesake_id = none}/>
   }
 }
 
@@ -66,12 +68,13 @@ fn admit(person: Person, new_name: UserName?) {
   if person.is_disabled {
     await Server.people.set_disabled(person.id, false, new_name)
   } else {
-    await Server.people.set_role(person.id, :dancer, new_name)
+    await Server.people.let_in(person.id, new_name)
+    toasts.show("{new_name else person.name} was let in.", kind: :success)
   }
 }
 
-view NamesakeDialog(person: Person, on.close) {
-  fn admit_as(name: UserName) { await admit(person, name) }
+view NamesakeDialog(person: Person, guard: second_tap_guard, on.close) {
+  fn admit_as(name: UserName) { await guard.once(() => await admit(person, name)) }
 
   <dialog.Dialog aria-label="That name is taken" on.close={on.close()}>
     <form on.submit={await admit_as(form)}>
@@ -90,19 +93,50 @@ view NamesakeDialog(person: Person, on.close) {
   </dialog.Dialog>
 }
 
-view NewcomerRow(person: Person, on.admit) {
+// A row keeps its place for as long as the screen is open, whoever decides about it, so that nobody
+// else's buttons move under a finger.
+view WaitingList(everyone: List<Person>, on.admit: Person, on.turn_away: Person) {
+  var drawn_ids = List<Text>()
+  live arrivals = everyone.filter(person => is_waiting(person) and not @drawn_ids.has(person.id))
+  live rows = @drawn_ids.filter_map(id => everyone.first_where(it => it.id == id)) + @arrivals
+
+  task keep_places {
+    restart on @arrivals
+
+    @drawn_ids += @arrivals.map(it => it.id)
+  }
+
+  if @rows.is_empty() { return }
+  <div class="card stack">
+    <h2>if @rows.any(is_waiting) { "Waiting to be let in" } else { "Nobody is waiting" }</h2>
+    <ul class="list">
+      for person in @rows {
+        <NewcomerRow
+          person={person}
+          on.admit={await on.admit(person)}
+          on.turn_away={await on.turn_away(person)}
+        />
+      }
+    </ul>
+  </div>
+}
+
+view NewcomerRow(person: Person, on.admit, on.turn_away) {
   <li>
-    <div>{person.name}<small>{person.email}</small></div>
-    <button
-      class="ghost"
-      aria-label="Turn {person.name} away"
-      on.click={await Server.people.set_disabled(person.id, true)}
-    >
-      "Turn away"
-    </button>
-    <button class="primary" aria-label="Let {person.name} in" on.click={await on.admit()}>
-      "Let in"
-    </button>
+    <div class="newcomer">{person.name}<small>{person.email}</small></div>
+    <div class="decision" class.decided={not is_waiting(person)}>
+      <button class="ghost" aria-label="Turn {person.name} away" on.click={await on.turn_away()}>
+        "Turn away"
+      </button>
+      <button class="primary" aria-label="Let {person.name} in" on.click={await on.admit()}>
+        "Let in"
+      </button>
+      if person.is_disabled {
+        <span class="badge">if person.role is :waiting { "Turned away" } else { "Removed" }</span>
+      } else if not is_waiting(person) {
+        <span class="badge success">"In the crew"</span>
+      }
+    </div>
   </li>
 }
 
