@@ -2,129 +2,9 @@
 // On a slow phone, the screen that the server drew shows for a while before its script comes. This
 // holds the script back in Chromium, and checks that the screen can already be used.
 import assert from 'node:assert/strict'
-import { spawn } from 'node:child_process'
-import { once } from 'node:events'
-import { writeFileSync } from 'node:fs'
-import { setTimeout as sleep } from 'node:timers/promises'
+import { eventually, site, withTab } from './helpers/phone.mjs'
 
-const { PROGRAM, URL: site, SKIP_FILE } = process.env
-const leader = { email: 'leader@example.com', password: 'a-password' }
-
-// Returns the first truthy answer.
-async function eventually(what, ask) {
-  for (const deadline = Date.now() + 30_000; Date.now() < deadline; await sleep(50)) {
-    const answer = await ask()
-    if (answer) return answer
-  }
-  assert.fail(`waited too long for ${what}`)
-}
-
-// A tab of Chromium's, which is driven over the pipes that it was started with.
-class Tab {
-  #browser; #session; #replies = []; #held = null
-
-  static async open(browser) {
-    const tab = new Tab()
-    tab.#browser = browser
-    let unread = ''
-    browser.stdio[4].setEncoding('utf8').on('data', text => {
-      const messages = (unread + text).split('\0')
-      unread = messages.pop()
-      for (const message of messages) tab.#hear(JSON.parse(message))
-    })
-    const { targetId } = await tab.#send('Target.createTarget', { url: 'about:blank' })
-    tab.#session = (await tab.#send('Target.attachToTarget', { targetId, flatten: true })).sessionId
-    await tab.#send('Network.enable')
-    await tab.#send('Network.setCacheDisabled', { cacheDisabled: true })
-    await tab.#send('Fetch.enable', { patterns: [{ urlPattern: '*.js*' }] })
-    return tab
-  }
-
-  #hear({ id, result, method, params }) {
-    if (id) this.#replies[id - 1](result)
-    if (method !== 'Fetch.requestPaused') return
-    if (this.#held) this.#held.push(params.requestId)
-    else this.#send('Fetch.continueRequest', { requestId: params.requestId })
-  }
-
-  #send(method, params = {}) {
-    return new Promise(resolve => {
-      const message = { id: this.#replies.push(resolve), sessionId: this.#session, method, params }
-      this.#browser.stdio[3].write(`${JSON.stringify(message)}\0`)
-    })
-  }
-
-  async run(expression) {
-    const reply = await this.#send('Runtime.evaluate', { expression, awaitPromise: true, returnByValue: true })
-    return reply?.result.value
-  }
-
-  async visit(path) {
-    await this.run('window.isOld = true')
-    await this.#send('Page.navigate', { url: site + path })
-    await eventually(path, () => this.run('!window.isOld && document.readyState !== "loading"'))
-  }
-
-  call(name, args) {
-    const request = { method: 'POST', headers: { 'content-type': 'application/json' }, body: JSON.stringify(args) }
-    return this.run(`fetch('/_calls/${name}', ${JSON.stringify(request)}).then(reply => reply.json())`)
-  }
-
-  // The address of the first tab that has gone to WhatsApp, if any has.
-  async whatsAppAddress() {
-    const { targetInfos } = await this.#send('Target.getTargets')
-    return targetInfos.map(target => target.url).find(url => url.startsWith('https://wa.me/'))
-  }
-
-  #boxOf(selector) {
-    return this.run(`{
-      const control = document.querySelector(${JSON.stringify(selector)})
-      control?.scrollIntoView({ block: "center" })
-      control?.checkVisibility({ visibilityProperty: true }) && control.getBoundingClientRect().toJSON()
-    }`)
-  }
-
-  // Opens the screen and takes each step, and only then lets the script come. A step is the selector
-  // of a control to press, or a function to call.
-  async pressEarly(path, ...steps) {
-    this.#held = []
-
-    // A busy server may send a screen undrawn, so this asks until it has drawn one.
-    await eventually(`${steps[0]} to be drawn at ${path}`, async () => {
-      await this.visit(path)
-      await sleep(300)
-      return this.#boxOf(steps[0])
-    })
-    for (const step of steps) {
-      if (typeof step === 'function') {
-        await step()
-        continue
-      }
-      const box = await this.#boxOf(step)
-      for (const type of ['mousePressed', 'mouseReleased']) {
-        const at = { x: box.x + box.width / 2, y: box.y + box.height / 2 }
-        await this.#send('Input.dispatchMouseEvent', { type, ...at, button: 'left', clickCount: 1 })
-      }
-    }
-
-    assert(this.#held.length > 0, 'no script was held back')
-    for (const requestId of this.#held) this.#send('Fetch.continueRequest', { requestId })
-    this.#held = null
-  }
-
-  // Waits for a press to be carried out, which `isDone` tests in the page.
-  async expectDone(what, isDone) {
-    await eventually(what, async () => {
-      assert(!await this.run('document.body.innerText.includes("nothing was done")'), `${what} was dropped`)
-      return this.run(isDone)
-    })
-  }
-}
-
-async function play(tab) {
-  await eventually('the server', () => fetch(`${site}/healthz`).then(reply => reply.ok, () => false))
-  await tab.visit('/healthz')
-  await tab.call('account/sign_in', leader)
+await withTab(async tab => {
   const details = { title: 'Bash', venue: 'Orlando', day: '2999-01-01', starts: '15:00' }
   const gigId = await tab.call('gigs/post', { details })
   const gig = `/gigs/${gigId}`
@@ -188,22 +68,4 @@ async function play(tab) {
   await tab.pressEarly(gig, '.tools > :first-child')
   const shared = new URL(await eventually('WhatsApp', () => tab.whatsAppAddress()))
   assert.equal(shared.searchParams.get('text').split('Answer here: ')[1], site + gig)
-}
-
-const settings = { SMTP: 'log', ADMIN_EMAIL: leader.email, ADMIN_PASSWORD: leader.password }
-const server = spawn(PROGRAM, { env: { ...process.env, ...settings }, stdio: 'ignore' })
-
-const flags = [
-  '--headless', '--no-sandbox', '--remote-debugging-pipe', '--user-data-dir=profile',
-  // The page only carries out an early press if it doesn't take the browser for a robot.
-  '--disable-blink-features=AutomationControlled',
-  // No name is looked up, so nothing leaves this machine.
-  '--host-resolver-rules=MAP * ~NOTFOUND, EXCLUDE 127.0.0.1, EXCLUDE localhost',
-]
-const browser = spawn('chromium', flags, { stdio: ['ignore', 'ignore', 'ignore', 'pipe', 'pipe'] })
-try {
-  if (await once(browser, 'spawn').then(() => true, () => false)) await play(await Tab.open(browser))
-  else writeFileSync(SKIP_FILE, "Chromium isn't installed.")
-} finally {
-  await Promise.all([server, browser].map(child => child.kill() && once(child, 'exit')))
-}
+})
