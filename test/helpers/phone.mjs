@@ -20,7 +20,7 @@ export async function eventually(what, ask) {
 
 // A tab of Chromium's, which is driven over the pipes that it was started with.
 class Tab {
-  #browser; #session; #replies = []; #held = null
+  #browser; #session; #replies = []; #held = null; #isPhone = false
 
   static async open(browser) {
     const tab = new Tab()
@@ -36,11 +36,13 @@ class Tab {
     await tab.#send('Network.enable')
     await tab.#send('Network.setCacheDisabled', { cacheDisabled: true })
     await tab.#send('Fetch.enable', { patterns: [{ urlPattern: '*.js*' }] })
+    await tab.#send('Page.enable')
     return tab
   }
 
   #hear({ id, result, method, params }) {
     if (id) this.#replies[id - 1](result)
+    if (method === 'Page.javascriptDialogOpening') this.#send('Page.handleJavaScriptDialog', { accept: true })
     if (method !== 'Fetch.requestPaused') return
     if (this.#held) this.#held.push(params.requestId)
     else this.#send('Fetch.continueRequest', { requestId: params.requestId })
@@ -83,28 +85,52 @@ class Tab {
     }`)
   }
 
+  // From now on the tab is a phone's, and is pressed with a finger.
+  async becomePhone() {
+    await this.#send('Emulation.setDeviceMetricsOverride', { width: 390, height: 800, deviceScaleFactor: 1, mobile: true })
+    await this.#send('Emulation.setTouchEmulationEnabled', { enabled: true })
+    this.#isPhone = true
+  }
+
+  async press(selector) {
+    const box = await eventually(selector, () => this.#boxOf(selector))
+    const at = { x: box.x + box.width / 2, y: box.y + box.height / 2 }
+    if (this.#isPhone) {
+      await this.#send('Input.dispatchTouchEvent', { type: 'touchStart', touchPoints: [at] })
+      await this.#send('Input.dispatchTouchEvent', { type: 'touchEnd', touchPoints: [] })
+      return sleep(100)
+    }
+    for (const type of ['mousePressed', 'mouseReleased']) {
+      await this.#send('Input.dispatchMouseEvent', { type, ...at, button: 'left', clickCount: 1 })
+    }
+  }
+
+  async type(selector, text) {
+    await this.run(`{ const field = document.querySelector(${JSON.stringify(selector)}); field.focus(); field.select() }`)
+    await this.#send('Input.insertText', { text })
+  }
+
+  async pressEnter() {
+    const key = { key: 'Enter', code: 'Enter', windowsVirtualKeyCode: 13 }
+    await this.#send('Input.dispatchKeyEvent', { type: 'keyDown', text: '\r', ...key })
+    await this.#send('Input.dispatchKeyEvent', { type: 'keyUp', ...key })
+  }
+
+  async shows(text) { return (await this.run('document.body.innerText'))?.includes(text) }
+
   // Opens the screen and takes each step, and only then lets the script come. A step is the selector
   // of a control to press, or a function to call.
   async pressEarly(path, ...steps) {
     this.#held = []
 
     // A busy server may send a screen undrawn, so this asks until it has drawn one.
-    await eventually(`${steps[0]} to be drawn at ${path}`, async () => {
+    const first = steps.find(step => typeof step === 'string')
+    await eventually(`${first} to be drawn at ${path}`, async () => {
       await this.visit(path)
       await sleep(300)
-      return this.#boxOf(steps[0])
+      return this.#boxOf(first)
     })
-    for (const step of steps) {
-      if (typeof step === 'function') {
-        await step()
-        continue
-      }
-      const box = await this.#boxOf(step)
-      for (const type of ['mousePressed', 'mouseReleased']) {
-        const at = { x: box.x + box.width / 2, y: box.y + box.height / 2 }
-        await this.#send('Input.dispatchMouseEvent', { type, ...at, button: 'left', clickCount: 1 })
-      }
-    }
+    for (const step of steps) await (typeof step === 'function' ? step() : this.press(step))
 
     assert(this.#held.length > 0, 'no script was held back')
     for (const requestId of this.#held) this.#send('Fetch.continueRequest', { requestId })
@@ -120,17 +146,19 @@ class Tab {
   }
 }
 
-// Calls `play` with a tab that's signed in as the leader.
+// Calls `play` with a tab that's signed in as the leader, and a function that gives the server's log.
 export async function withTab(play) {
   async function start(tab) {
     await eventually('the server', () => fetch(`${site}/healthz`).then(reply => reply.ok, () => false))
     await tab.visit('/healthz')
     await tab.call('account/sign_in', leader)
-    await play(tab)
+    await play(tab, () => log)
   }
 
   const settings = { SMTP: 'log', ADMIN_EMAIL: leader.email, ADMIN_PASSWORD: leader.password }
-  const server = spawn(PROGRAM, { env: { ...process.env, ...settings }, stdio: 'ignore' })
+  const server = spawn(PROGRAM, { env: { ...process.env, ...settings }, stdio: ['ignore', 'pipe', 'pipe'] })
+  let log = ''
+  for (const stream of [server.stdout, server.stderr]) stream.on('data', text => log += text)
 
   const flags = [
     '--headless', '--no-sandbox', '--remote-debugging-pipe', '--user-data-dir=profile',
