@@ -2,6 +2,7 @@
 // A dancer taps several things before the page's script has come. Each has to be carried out once it
 // has, or else the screen has to say which wasn't sent.
 import assert from 'node:assert/strict'
+import { setTimeout as sleep } from 'node:timers/promises'
 import { eventually, leader as leaderLogin, site, withTab } from './helpers/phone.mjs'
 
 // Returns a function that calls the server as this person, apart from the tab.
@@ -57,6 +58,15 @@ await withTab(async (tab, log) => {
   const notes = async gig_id => (await leader('notes/of_gig', { gig_id })).map(it => it.text)
   const toShow = text => eventually(`"${text}"`, () => tab.shows(text))
 
+  // Stet drops a tap that comes within half a second of a save, or of a change under the finger.
+  const settled = () => sleep(800)
+
+  async function dismiss() {
+    await settled()
+    await tab.press('[aria-label=Notifications] [data-kind=error] [aria-label=Dismiss]')
+    await eventually('the warning to go', async () => !await tab.shows("wasn't sent"))
+  }
+
   async function pullOut() {
     await toShow('Pull out of this gig?')
     await tab.press('dialog .danger')
@@ -83,5 +93,108 @@ await withTab(async (tab, log) => {
     await isOut(cy, bash)
     await toShow('Your note is saved.')
     assert(!await tab.shows("wasn't sent"))
+  }
+
+  // Drawn taps on three gigs. The last for each gig is its answer.
+  let seed = 1
+  const below = limit => (seed = seed * 48271 % 2147483647) % limit
+  const gigs = [await booked('Rally'), await post('Launch', '2999-01-02'), await post('Wedding', '2999-01-03')]
+  for (let round = 0; round < 6; round++) {
+    const taps = Array.from({ length: 2 + below(4) }, () => [gigs[below(3)], ['yes', 'no'][below(2)]])
+    const answers = async () => `${await Promise.all(gigs.map(cy.answer))}`
+    const wanted = await Promise.all(gigs.map(gig => taps.findLast(tap => tap[0] === gig)?.[1] ?? cy.answer(gig)))
+    await tab.pressEarly('/', ...taps.map(([gig, answer]) => onCard(gig, `.${answer}`)))
+    await eventually(`round ${round} to give ${wanted}`, async () => await answers() === `${wanted}`)
+    await settled()
+    assert(await answers() === `${wanted}` && !await tab.shows("wasn't sent"))
+  }
+
+  { // A note that's sent by Enter.
+    const gig = await booked('Rally')
+    await tab.pressEarly(`/gigs/${gig}`, () => tab.type('.note input', 'Late'), () => tab.pressEnter(), '.yes')
+    await eventually('the note', async () => `${await notes(gig)}` === 'Late')
+  }
+
+  { // A Yes that's refused is named until it's done, and doesn't stop the No.
+    const [bash, market] = [await booked('Street bash'), await post('Market', '2999-01-02')]
+    const was = (await leader('gigs/one', { id: market })).details
+    const move = () => leader('gigs/update', { id: market, change: { was, now: { ...was, venue: 'Dube' } } })
+    await tab.pressEarly('/', onCard(market, '.yes'), onCard(bash, '.no'), move)
+    await isOut(cy, bash)
+    await toShow("Your Yes for Market wasn't sent.")
+    await settled()
+    await tab.press(onCard(market, '.yes'))
+    await eventually('the warning to go', async () => !await tab.shows("wasn't sent"))
+    assert.equal(await cy.answer(market), 'yes')
+  }
+
+  { // A note that's too long is named until that's dismissed, even after a reload.
+    const gig = await booked('Rally')
+    await tab.pressEarly(`/gigs/${gig}`, () => tab.type('.note input', 'Sick. '.repeat(30)), '.note button', '.no')
+    await isOut(cy, gig)
+    await toShow("Your note for Rally wasn't sent.")
+    await tab.visit('/')
+    await toShow("Your note for Rally wasn't sent.")
+    await dismiss()
+    await tab.visit('/')
+    await settled()
+    assert(!await tab.shows("wasn't sent"))
+  }
+
+  { // So is a No that's refused.
+    const gig = await booked('Rally')
+    const callOff = async () => leader('gigs/call_off', { seen: await leader('gigs/one', { id: gig }) })
+    await tab.pressEarly(`/gigs/${gig}`, '.no', callOff)
+    await toShow("Your No for Rally wasn't sent.")
+    await dismiss()
+  }
+
+  { // A No that's left behind is named on that dancer's next screen, and on nobody else's.
+    const gig = await booked('Rally')
+    await tab.pressEarly(`/gigs/${gig}`, '.no', () => tab.visit('/healthz'))
+    await ann.takePhone()
+    await tab.visit(`/gigs/${gig}`)
+    await settled()
+    assert(!await tab.shows("wasn't sent") && await ann.answer(gig) === 'yes')
+    await cy.takePhone()
+    await tab.visit('/crew')
+    await toShow("Your No for Rally wasn't sent.")
+    await dismiss()
+  }
+
+  await ann.takePhone()
+
+  { // Each No that breaks a set list asks, and says which gig it's about.
+    const [rally, launch] = [await booked('Rally'), await booked('Launch')]
+    await tab.pressEarly('/', onCard(launch, '.no'), onCard(rally, '.no'))
+    await toShow('You tapped No for Launch.')
+    await settled()
+    await tab.press('dialog button:not(.danger)')
+    await toShow('You tapped No for Rally.')
+    await settled()
+    await pullOut()
+    await isOut(ann, rally)
+    assert(!await tab.shows("wasn't sent") && await ann.answer(launch) === 'yes')
+  }
+
+  // A No after each button that a gig's screen has. The leader's has the most.
+  await tab.visit('/healthz')
+  await tab.call('account/sign_in', leaderLogin)
+  const gig_id = await booked('Street bash')
+  await invited('Di')
+  const question = () => leader('replies/my_question', { gig_id })
+  const buttons = '[...document.querySelectorAll("button")].filter(it => it.checkVisibility())'
+  for (let at = 0, count = 1; at < count; at++) {
+    await leader('replies/send', { seen: await question(), answer: 'yes' })
+    const was = (await leader('gigs/one', { id: gig_id })).details
+    await leader('gigs/update', { id: gig_id, change: { was, now: { ...was, venue: `Hall ${at}` } } })
+    const pressIt = async () => {
+      count = await tab.run(`${buttons}[${at}].dataset.chosen = "", ${buttons}.length`)
+      await tab.press('[data-chosen]')
+    }
+    await tab.pressEarly(`/gigs/${gig_id}?pane=sets`, pressIt, '.no')
+    await eventually(`a No after button ${at}`, async () => (await question()).my_answer === 'no')
+    await settled()
+    assert.equal(await tab.run('location.origin'), site)
   }
 })
