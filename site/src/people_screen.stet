@@ -108,7 +108,9 @@ view WaitingList(everyone: List<Person>, on.admit: Person, on.turn_away: Person)
 
   if @rows.is_empty() { return }
   <div class="card stack">
-    <h2>if @rows.any(is_waiting) { "Waiting to be let in" } else { "Nobody is waiting" }</h2>
+    <h2>
+      if @rows.any(is_waiting) { "Waiting to be let in" } else { "Nobody is waiting" }
+    </h2>
     <ul class="list">
       for person in @rows {
         <NewcomerRow
@@ -132,7 +134,9 @@ view NewcomerRow(person: Person, on.admit, on.turn_away) {
         "Let in"
       </button>
       if person.is_disabled {
-        <span class="badge">if person.role is :waiting { "Turned away" } else { "Removed" }</span>
+        <span class="badge">
+          if person.role is :waiting { "Turned away" } else { "Removed" }
+        </span>
       } else if not is_waiting(person) {
         <span class="badge success">"In the crew"</span>
       }

@@ -6,8 +6,9 @@ pub helper second_tap_guard() {
   var is_held = false
   var under_way = 0
 
-  // Does the work of the button that was just tapped. Until a second after that ends, another tap on
-  // its spot does nothing, whatever has been drawn there since. A tap anywhere else frees the spot.
+  // Does the work of the button that was just tapped. Until a second after that ends, another tap
+  // on its spot does nothing, whatever has been drawn there since. A tap anywhere else frees the
+  // spot.
   pub fn once<E>(work: fn() fails E) {
     @is_held = true
     @under_way += 1
@@ -22,9 +23,7 @@ pub helper second_tap_guard() {
     @is_held = false
   }
 
-  task listen {
-    window.on_click(event => hear(event), capture: true)
-  }
+  task listen { window.on_click(event => hear(event), capture: true) }
 
   fn hear(tap: browser.PointerEvent) {
     if @is_held and @spot is some(box) and is_inside(tap, box) {
