@@ -29,6 +29,7 @@ None.
 - A dancer can always pull out until the gig is over, whatever that breaks. A change of time or place
   never stops a no.
 - Yes and then No on one screen leaves the dancer out, however slow the connection is.
+- A No that a dancer taps is never dropped without their being told.
 - Nobody's yes is moved to another day.
 - An answer that arrives late never undoes a newer one.
 - Once a gig is over or called off, its details, replies and set lists never change.
@@ -85,6 +86,12 @@ None.
   told that they're still in. A screen is one browser tab, until it's reloaded.
 - A no that can't reach the server is sent again for as long as the page is open, unless the dancer
   presses Yes. A yes is given up after 30 seconds.
+- Each Yes, No, "Got it" and "Save note" that's tapped while the page is loading is carried out in
+  order once it has loaded. Of two answers to one gig, just the later is. A No asks first as usual, and
+  the question names its gig. Any other button that was tapped meanwhile then does nothing.
+- If one of those taps is refused or fails, or the page is left before it has loaded, the screen says
+  which wasn't sent and for which gig. That stays, on that dancer's screens in that tab, until they
+  dismiss it or do it there.
 - An answer can be changed between yes and no, but not back to silence. Changing it removes its note.
 - "Got it" confirms the call that the screen showed as it was pressed. It's refused if that's no longer
   the dancer's call, or if they have none. Unlike a yes, it isn't stopped by a change that the screen

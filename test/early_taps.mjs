@@ -63,7 +63,7 @@ await withTab(async (tab, log) => {
 
   async function dismiss() {
     await settled()
-    await tab.press('[aria-label=Notifications] [data-kind=error] [aria-label=Dismiss]')
+    await tab.press('.unsent button')
     await eventually('the warning to go', async () => !await tab.shows("wasn't sent"))
   }
 
@@ -141,6 +141,16 @@ await withTab(async (tab, log) => {
     assert(!await tab.shows("wasn't sent"))
   }
 
+  { // So is one whose text is dropped, since something such as a translator has changed the screen.
+    const gig = await booked('Rally')
+    const translate = () => tab.run('document.querySelector(".answer strong").textContent = "Ungaphakathi"')
+    await tab.pressEarly(`/gigs/${gig}`, () => tab.type('.note input', 'Sick'), '.note button', '.no', translate)
+    await isOut(cy, gig)
+    await toShow("Your note for Rally wasn't sent.")
+    assert(!await tab.shows('Your note is saved.'))
+    await dismiss()
+  }
+
   { // So is a No that's refused.
     const gig = await booked('Rally')
     const callOff = async () => leader('gigs/call_off', { seen: await leader('gigs/one', { id: gig }) })
@@ -193,8 +203,7 @@ await withTab(async (tab, log) => {
       await tab.press('[data-chosen]')
     }
     await tab.pressEarly(`/gigs/${gig_id}?pane=sets`, pressIt, '.no')
-    await eventually(`a No after button ${at}`, async () => (await question()).my_answer === 'no')
-    await settled()
-    assert.equal(await tab.run('location.origin'), site)
+    await eventually(`a No after button ${at}`, () => tab.shows("You've said you can't."))
+    assert.equal((await question()).my_answer, 'no')
   }
 })

@@ -5,6 +5,7 @@ import locale
 import widgets/dialog
 import ../../src/replies { Answer, Press, Question }
 import ../../src/stakes { Stakes }
+import ./early_taps
 import ./words
 
 var last_pressed: (Answer, Press)? = none
@@ -14,9 +15,20 @@ pub view AnswerButtons(question: Question, stakes: Stakes) {
   var known_day = question.day  // as it was when the dancer last pressed, or first saw it
 
   fn say_yes() {
+    _attempt = early_taps.attempt(question.gig_id, :yes)
     send_no.stop()
     @known_day = question.day
     await Server.replies.send(@decision.seen, :yes, next_press(:yes))
+    early_taps.mark_done(question.gig_id, :yes)
+  }
+
+  fn ask_and_say_no() {
+    _attempt = early_taps.attempt(question.gig_id, :no)
+    if await is_sure(question.gig_id, stakes.would_break) {
+      say_no()
+    } else {
+      early_taps.mark_done(question.gig_id, :no)
+    }
   }
 
   // The decision stops a press after any change, and only a new day should stop a no. A gig that
@@ -32,7 +44,9 @@ pub view AnswerButtons(question: Question, stakes: Stakes) {
   action send_no(seen: Seen<Question>, press: Press) {
     queue if running
 
+    _attempt = early_taps.attempt(question.gig_id, :no)
     while not await is_no_saved(seen, press) { await sleep(2s) }
+    early_taps.mark_done(question.gig_id, :no)
   }
 
   // A new day may come with the refusal of a no, and mustn't stop the next one too.
@@ -58,14 +72,20 @@ pub view AnswerButtons(question: Question, stakes: Stakes) {
       }
     </div>
     <div class="choices">
-      <button class="yes" aria-pressed={question.my_answer == :yes} on.click={await say_yes()}>
+      <button
+        class="yes"
+        data-tap="yes"
+        aria-pressed={question.my_answer == :yes}
+        on.click={await say_yes()}
+      >
         <Icon name={icons.check}/>"Yes, I'm in"
       </button>
       <button
         class="no"
+        data-tap="no"
         aria-pressed={question.my_answer == :no}
         aria-busy={send_no.running}
-        on.click={if await is_sure(stakes.would_break) { say_no() }}
+        on.click={await ask_and_say_no()}
       >
         <Icon name={icons.x}/>"No, I can't"
       </button>
@@ -94,10 +114,13 @@ fn is_no_saved(seen: Seen<Question>, press: Press) -> Bool {
   true
 }
 
-// Asks first only if the crew is counting on the dancer.
-fn is_sure(would_break: List<Text>) -> Bool {
+// Asks first only if the crew is counting on the dancer. After an early tap the question comes
+// late, and perhaps with another gig's, so it names the gig.
+fn is_sure(gig_id: Str, would_break: List<Text>) -> Bool {
   if would_break.is_empty() { return true }
-  detail = "Nobody who has said yes can cover for you, so this breaks {locale.list(would_break)}."
+  tapped = early_taps.gig_of_no(gig_id).map(gig => "You tapped No for {gig}. ") else ""
+  detail =
+    "{tapped}Nobody who has said yes can cover for you, so this breaks {locale.list(would_break)}."
   await dialog.confirm(
     "Pull out of this gig?",
     detail,

@@ -16,8 +16,8 @@ import ./set_list_form
 import ./sign_in { SignInForm }
 import ./welcome { Welcome }
 
-// The page's settings, which an ordinary app leaves as they are.
-const config = site.Config {}
+// The script in index.html only compares and stores what it reads from data- attributes.
+const config = site.Config { permissions: [:script_reads(:in_index_html, :only_text)] }
 
 // This takes a screen's place if there's no such address, or if a query that the screen awaits is
 // refused.

@@ -1,9 +1,16 @@
 // "Your call": when and where a dancer is needed, and what they dance.
 import ../../src/call_sheets { CallSheet, RunningOrder }
+import ./early_taps
 import ./words
 
 // "Got it" sends the call from the same `sheet` that's drawn.
 pub view CallCard(gig_id: Str, sheet: CallSheet) {
+  fn confirm() {
+    _attempt = early_taps.attempt(gig_id, :got_it)
+    await Server.call_sheets.confirm(gig_id, sheet.call)
+    early_taps.mark_done(gig_id, :got_it)
+  }
+
   <section class="call card stack light" aria-label="Your call">
     <div>
       <div class="card-top">
@@ -17,10 +24,7 @@ pub view CallCard(gig_id: Str, sheet: CallSheet) {
         <ul aria-label="What to confirm" aria-live="polite">
           for i, difference in sheet.differences key i { <li>{words.difference(difference)}</li> }
         </ul>
-        <button
-          class="primary got-it"
-          on.click={await Server.call_sheets.confirm(gig_id, sheet.call)}
-        >
+        <button class="primary got-it" data-tap="got_it" on.click={await confirm()}>
           "Got it"
         </button>
       </div>

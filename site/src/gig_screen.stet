@@ -88,7 +88,7 @@ view GigScreen(id: Text, edit pane: Pane = :routines) at "/gigs/{id}" in Shell {
 view Poster(gig: ShownGig, may_edit: Bool, children: view()) {
   live details = gig.details
 
-  <div class="poster dark">
+  <div class="poster dark" data-gig-id={gig.id} data-gig-title={@details.title}>
     <div class="about">
       <p class="when">"{words.date(@details.day)} · {words.clock(@details.starts)}"</p>
       <h1>{@details.title}</h1>

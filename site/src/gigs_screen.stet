@@ -64,6 +64,8 @@ view GigCard(item: AgendaItem, today: time.Date) {
     class="card gig"
     class.off={not @is_open}
     class.unanswered={@is_open and item.question.my_answer is none}
+    data-gig-id={item.gig.id}
+    data-gig-title={@details.title}
   >
     <Stub day={@details.day}/>
     <div class="about">

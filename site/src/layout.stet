@@ -6,6 +6,7 @@ import widgets/dialog
 import widgets/menus
 import widgets/toasts
 import ../../src/account
+import ./early_taps { EarlyTaps }
 import ./figure { Figure }
 import ./sign_in { SignInAgain }
 
@@ -34,7 +35,8 @@ pub view Shell(children: view()) in Layout {
   // Shows what the rest of the crew has done meanwhile.
   task live { await Server.follow_changes() }
 
-  <div class="shell">
+  <EarlyTaps user_id={@me.id}/>
+  <div class="shell" data-user-id={@me.id}>
     <header>
       <a class="brand" href="/"><Figure/>"Who Can Dance Saturday"</a>
       <nav>

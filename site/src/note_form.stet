@@ -2,6 +2,7 @@
 import editing { Draft }
 import widgets/toasts
 import ../../src/notes { NoteText }
+import ./early_taps
 
 pub view NoteForm(gig_id: Str, saved: NoteText) {
   var draft = Draft.of(saved)
@@ -13,7 +14,9 @@ pub view NoteForm(gig_id: Str, saved: NoteText) {
     edits={edit @draft}
     key={gig_id}
     on.submit={
+      _attempt = early_taps.attempt(gig_id, :note)
       await Server.notes.write(gig_id, form)
+      early_taps.mark_done(gig_id, :note)
       toasts.show("Your note is saved.", kind: :success)
     }
   >
@@ -24,6 +27,6 @@ pub view NoteForm(gig_id: Str, saved: NoteText) {
         value={edit @draft}
       />
     </div>
-    <button>"Save note"</button>
+    <button data-tap="note">"Save note"</button>
   </form>
 }

@@ -116,7 +116,8 @@ class Tab {
     await this.#send('Input.dispatchKeyEvent', { type: 'keyUp', ...key })
   }
 
-  async shows(text) { return (await this.run('document.body.innerText'))?.includes(text) }
+  // Headings are drawn in capitals.
+  async shows(text) { return (await this.run('document.body.innerText'))?.toLowerCase().includes(text.toLowerCase()) }
 
   // Opens the screen and takes each step, and only then lets the script come. A step is the selector
   // of a control to press, or a function to call.
@@ -152,7 +153,10 @@ export async function withTab(play) {
     await eventually('the server', () => fetch(`${site}/healthz`).then(reply => reply.ok, () => false))
     await tab.visit('/healthz')
     await tab.call('account/sign_in', leader)
-    await play(tab, () => log)
+    await play(tab, () => log).catch(async error => {
+      console.error(`The screen shows:\n${await tab.run('document.body.innerText')}`)
+      throw error
+    })
   }
 
   const settings = { SMTP: 'log', ADMIN_EMAIL: leader.email, ADMIN_PASSWORD: leader.password }
