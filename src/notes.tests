@@ -1,11 +1,12 @@
 import test_tabs { css }
-import server/scenarios { wait }
+import server/scenarios { becomes_true, wait }
+import ./call_sheets { called_crew }
 import ./main { play }
 import ./replies
 import ./replies { say }
 import ./sample_crew { sample_crew }
 
-test "the leader reads a dancer's note, which goes when the answer changes"
+test "the leader reads a dancer's note, which goes with a yes after a no"
     with scenarios, test_tabs {
   play(() => {
     crew = sample_crew()
@@ -22,6 +23,40 @@ test "the leader reads a dancer's note, which goes when the answer changes"
     hers.click("Yes, I'm in")
     expect hers.value("Note for the leader only") == ""
     expect crew.leader.send(Server.notes.of_gig(crew.gig)).is_empty()
+  })
+}
+
+test "pulling out keeps the note, and a dancer is told when a yes removes it"
+    with scenarios, test_tabs {
+  play(() => {
+    crew = called_crew()
+    address = "/gigs/{crew.gig}?pane=replies"
+    his = crew.cy.open_tab(address)
+    his.type("Note for the leader only", "Funeral, sorry")
+    his.click("Save note")
+    his.click("No, I can't")
+    expect crew.leader.open_tab(address).texts(css("[aria-label=No] q")) == ["Funeral, sorry"]
+    expect his.value("Note for the leader only") == "Funeral, sorry"
+    expect not crew.ann.open_tab(address).received_text().contains("Funeral")
+
+    if each(true, false) { his.click("Gigs") }
+    his.set_network(each(:ok, :lost_reply(1)))
+    his.click("Yes, I'm in")
+    expect becomes_true(5s, () => his.is_visible(removal))
+    expect crew.leader.send(Server.notes.of_gig(crew.gig)).is_empty()
+  })
+}
+
+const removal = "You're in for Street bash, so your note has been removed."
+
+test "a dancer who has no note is told nothing about one" with scenarios, test_tabs {
+  play(() => {
+    his = called_crew().bo.open_tab("/")
+    his.click("No, I can't")
+    his.click("Pull out")
+    wait(1s)
+    his.click("Yes, I'm in")
+    expect his.is_visible("You're in. Sharp!") and not his.screen().contains("note")
   })
 }
 

@@ -92,6 +92,7 @@ await withTab(async (tab, log) => {
     await tab.pressEarly(`/gigs/${bash}`, () => tab.type('.note input', 'Sick, cannot come'), '.note button', '.no')
     await isOut(cy, bash)
     await toShow('Your note is saved.')
+    assert.deepEqual(await notes(bash), ['Sick, cannot come'])
     assert(!await tab.shows("wasn't sent"))
   }
 
