@@ -10,6 +10,7 @@ import ./differences { Difference }
 import ./gigs
 import ./gigs { call_gig_off, change_gig, gig_on }
 import ./main { play }
+import ./notes
 import ./outlook
 import ./outlook { Prospect, Spot }
 import ./people
@@ -29,6 +30,7 @@ import ./unconfirmed
 
 type Step =
   | answer(Event, Who, is_yes: Bool)
+  | write_note(Event, Who, Text)
   | record(Dance, Knowing)
   | delete_routine(Dance)
   | save_list(Event, Slot, List<Dance>)
@@ -47,7 +49,7 @@ test "after any history the server agrees with a plain model, and everyone can p
   set_time_limit(2m)
   play(() => {
     var rng = random.new(seed), run = booked_run()
-    for _ in 0..45 { run.take_step(any_step(edit rng, run.model)) }
+    for _ in 0..51 { run.take_step(any_step(edit rng, run.model)) }
     for event in Event.all {
       for who in run.model.coming(event) { run.take_step(:answer(event, who, false)) }
     }
@@ -56,13 +58,14 @@ test "after any history the server agrees with a plain model, and everyone can p
 
 const usual_slots: List<Slot> = ["main", "encore"]
 const venues: List<Text> = ["Vilakazi Street", "Dube Hall"]
+const note_texts: List<Text> = ["Late", "Funeral", ""]
 
 // The weights keep set lists close to breaking, and gigs open for most of a history.
 fn any_step(edit rng: random.Rng, model: PlainCrew) -> Step {
   (event, who) = (Event.all[rng.below(3)], Who.all[rng.below(4)])
   slots = usual_slots + model.slots(event).filter(it => not usual_slots.has(it))
   (dance, slot) = (Dance.all[rng.below(4)], slots[rng.below(slots.size)])
-  match rng.below(60) {
+  match rng.below(68) {
     0..=11 => :answer(event, who, rng.below(5) < 3)
     12..=16 => :record(dance, List.filled_by(1 + rng.below(3), _ => some_of(edit rng, Who.all)))
     17..=18 => :delete_routine(dance)
@@ -75,6 +78,7 @@ fn any_step(edit rng: random.Rng, model: PlainCrew) -> Step {
     39 => :crash
     40..=42 => :move(event, Meeting { hour: 15 + rng.below(2), venue: venues[rng.below(2)] })
     43..=49 => :reuse_list(Event.all[rng.below(3)], event, slot)
+    50..=57 => :write_note(event, who, note_texts[rng.below(3)])
     else => :got_it(event, who, rng.below(2) == 0)
   }
 }
@@ -143,6 +147,7 @@ fn Run.take_step(edit self, step: Step) {
 
     @lists[Int(event)] = lists
     @check_calls(event)
+    @check_notes(event)
   }
 
   @check_agenda()
@@ -160,6 +165,14 @@ fn Run.apply(edit self, step: Step) {
       is_saved = is_accepted(() => say(dancer, gig_id, if is_yes { :yes } else { :no }))
       expect is_saved == (@model.is_open(event) and not @model.removed.has(who))
       if is_saved { @model.answer(event, who, is_yes) }
+    }
+    :write_note(event, who, text) => {
+      was: Text = @model.notes.get((event, who)) else ""
+      writing = Server.notes.write(@gig_ids[Int(event)], Edit.of(was, text))
+      is_saved = is_accepted(() => { _ = @dancers[Int(who)].send(writing) })
+      may_answer = @model.is_open(event) and not @model.removed.has(who)
+      expect is_saved == (may_answer and @model.said_yes.has((event, who)))
+      if is_saved { @model.notes[(event, who)] = text }
     }
     :record(dance, knowing) => @record(dance, knowing)
     :delete_routine(dance) => {
@@ -404,6 +417,14 @@ fn Run.check_calls(self, event: Event) {
   rows = sent else return
   expect rows.map(row => (row.dancer.name, in_words(row.differences)))
     == @model.unconfirmed(event).map(who => (Text(who.name), @model.news(event, who)))
+}
+
+fn Run.check_notes(self, event: Event) {
+  sent = @leader.send(Server.notes.of_gig(@gig_ids[Int(event)]))
+  for who in Who.all {
+    note = sent.first_where(it => it.dancer_id == @dancer_ids[Int(who)])
+    expect (note?.text else "") == (@model.notes.get((event, who)) else "")
+  }
 }
 
 fn in_words(found: [Difference]) -> List<Text> {

@@ -31,6 +31,13 @@ export mutation write(
   gig_id: Text,
   change: Edit<NoteText>,
 ) -> NoteText {
+  // A note goes only if its writer has cleared it.
+  claim every key: (Text, Text) {
+    if (old db).notes.row(key) is not none and db.notes.row(key) is none {
+      succeeds and key == (gig_id, tx.user_id) and result == ""
+    }
+  }
+
   viewer = access.viewer(db, user)
   _ = access.open_gig(db, viewer, gig_id, tx.now)
   if access.reply(db, viewer, gig_id, viewer.id) is none {

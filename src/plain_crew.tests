@@ -21,6 +21,7 @@ pub data PlainCrew {
   removed: Set<Who> = Set(),
   routines: Map<Dance, Knowing> = Map(),
   said_yes: Map<(Event, Who), Bool> = Map(),
+  notes: Map<(Event, Who), Text> = Map(),
   set_lists: Map<(Event, Slot), List<Dance>> = Map(),
   called_off: Set<Event> = Set(),
   day_in_march: Int = 1,
@@ -156,6 +157,7 @@ pub fn PlainCrew.to_keep(self, event: Event, source: Event, dance: Dance) -> Lis
 // ## Calls
 
 pub fn PlainCrew.answer(edit self, event: Event, who: Who, is_yes: Bool) {
+  if is_yes and @said_yes.get((event, who)) == false { _ = @notes.swap_remove((event, who)) }
   if not is_yes { _ = @confirmed.swap_remove((event, who)) }
   if is_yes and @said_yes.get((event, who)) != true {
     @confirmed[(event, who)] = PlainCall { meeting: @meetings[Int(event)], duties: [] }

@@ -72,6 +72,15 @@ pub State is saved_state.Stored {
     kept_own_replies = tx.keeps_rule("dancers change only their own replies", only_own_replies)
     proved require kept_own_replies
 
+    spares_notes = replies.all_changes(before.replies, (key, old_reply, new_reply) => {
+      if old_reply?.answer == :no and new_reply?.answer == :yes { return not notes.has(key) }
+      notes.all_changes(before.notes, (changed, _, _) => changed != key)
+    })
+
+    kept_notes =
+      tx.keeps_rule("an answer removes a note just if it's a yes after a no", spares_notes)
+    proved require kept_notes
+
     only_own_calls = confirmations.all_changes(
       before.confirmations,
       (key, _, row) => key.1 == tx.user_id and (row is none or row?.owner == tx.user_id),

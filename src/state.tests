@@ -124,6 +124,29 @@ test "dancers write only their own notes" {
     .contains("their own")
 }
 
+// Ann has a note, and answers again.
+fn is_note_change_refused(was: Answer, now: Answer, removes_note: Bool) -> Bool {
+  var before = sample_state()
+  before.replies.put(("bash", "ann"), reply(was, revision: 1))
+  before.notes.put(("bash", "ann"), Private("ann", Note { text: "Funeral" }))
+  var after = copy before, tx = saved_state.fake_tx("ann", monday, Role.dancer.rank())
+  after.replies.put(("bash", "ann"), reply(now))
+  if removes_note { after.notes.remove(("bash", "ann")) }
+  saved_state.run_rules(before, after, edit tx)
+  tx.broken_rule is some(rule) and "{rule.text()}".contains("removes a note")
+}
+
+test "an answer removes a note just if it's a yes after a no" {
+  (was, now, should_go) = each(
+    (Answer.no, Answer.yes, true),
+    (Answer.yes, Answer.no, false),
+    (Answer.yes, Answer.yes, false),
+    (Answer.no, Answer.no, false),
+  )
+  expect not is_note_change_refused(was, now, should_go)
+  expect is_note_change_refused(was, now, not should_go)
+}
+
 fn confirmed_by(id: Str) -> Private<Confirmation> {
   call = Call { starts: gig_in(5).details.starts, venue: "Orlando", parts: [] }
   Private(id, Confirmation { call })
