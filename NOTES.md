@@ -25,6 +25,7 @@ None.
 
 ### Replies
 - Nobody changes another person's reply or note, not even a leader.
+- A dancer's note goes only when they clear it, or say yes after a no.
 - Only someone in the crew can answer.
 - A dancer can always pull out until the gig is over, whatever that breaks. A change of time or place
   never stops a no.
@@ -92,7 +93,9 @@ None.
 - If one of those taps is refused or fails, or the page is left before it has loaded, the screen says
   which wasn't sent and for which gig. That stays, on that dancer's screens in that tab, until they
   dismiss it or do it there.
-- An answer can be changed between yes and no, but not back to silence. Changing it removes its note.
+- An answer can be changed between yes and no, but not back to silence.
+- Pulling out keeps the dancer's note. A yes after a no removes it, and the screen that they answered
+  on tells them so.
 - "Got it" confirms the call that the screen showed as it was pressed. It's refused if that's no longer
   the dancer's call, or if they have none. Unlike a yes, it isn't stopped by a change that the screen
   has already shown. Pressing it twice is harmless.

@@ -133,7 +133,7 @@ test "a no forgets a confirmation, whichever arrives first" with scenarios, test
     no = Server.replies.send(Seen.of(crew.ann.send(Server.replies.my_question(crew.gig))), :no)
     is_no_first = each(true, false)
     if not is_no_first { crew.ann.send(got_it) }
-    crew.ann.send(no)
+    _ = crew.ann.send(no)
     if is_no_first {
       expect crew.ann.send(got_it) fails e and e.message.contains("no call")
     }

@@ -18,7 +18,7 @@ import ./people { invited }
 import ./plain_crew {
   Dance, Event, Knowing, Meeting, PlainCall, PlainCrew, Slot, Who, most_filled, without,
 }
-import ./replies { say }
+import ./replies
 import ./reuse
 import ./reuse { Fate }
 import ./routines
@@ -162,12 +162,20 @@ fn Run.apply(edit self, step: Step) {
   match step {
     :answer(event, who, is_yes) => {
       (dancer, gig_id) = (@dancers[Int(who)], @gig_ids[Int(event)])
-      is_saved = is_accepted(() => say(dancer, gig_id, if is_yes { :yes } else { :no }))
+      var is_told = false
+      is_saved = is_accepted(() => {
+        asked = Seen.of(dancer.send(Server.replies.my_question(gig_id)))
+        is_told =
+          dancer.send(Server.replies.send(asked, if is_yes { :yes } else { :no })).is_note_removed
+      })
+
       expect is_saved == (@model.is_open(event) and not @model.removed.has(who))
+      note = @model.note(event, who)
       if is_saved { @model.answer(event, who, is_yes) }
+      expect is_told == (@model.note(event, who) != note)
     }
     :write_note(event, who, text) => {
-      was: Text = @model.notes.get((event, who)) else ""
+      was = @model.note(event, who)
       writing = Server.notes.write(@gig_ids[Int(event)], Edit.of(was, text))
       is_saved = is_accepted(() => { _ = @dancers[Int(who)].send(writing) })
       may_answer = @model.is_open(event) and not @model.removed.has(who)
@@ -423,7 +431,7 @@ fn Run.check_notes(self, event: Event) {
   sent = @leader.send(Server.notes.of_gig(@gig_ids[Int(event)]))
   for who in Who.all {
     note = sent.first_where(it => it.dancer_id == @dancer_ids[Int(who)])
-    expect (note?.text else "") == (@model.notes.get((event, who)) else "")
+    expect (note?.text else "") == @model.note(event, who)
   }
 }
 

@@ -55,6 +55,8 @@ pub fn PlainCrew.silent(self, event: Event) -> List<Who> {
   @members().filter(who => not @said_yes.has((event, who)))
 }
 
+pub fn PlainCrew.note(self, event: Event, who: Who) -> Text { @notes.get((event, who)) else "" }
+
 // Whoever is out of the crew still knows the parts that they knew.
 pub fn PlainCrew.record(edit self, dance: Dance, take knowing: Knowing) {
   earlier: Knowing = @routines.get(dance) else []

@@ -62,6 +62,8 @@ export query roll(user: User, db: State, now: Now, gig_id: Text) -> List<RollEnt
   roll_of(db, access.viewer(db, user), gig_id, now)
 }
 
+pub data Receipt { is_note_removed: Bool }
+
 // It takes no dancer's id, since a reply is always the caller's own. An answer with no `press` is
 // taken to come from a screen of its own.
 export mutation send(
@@ -71,7 +73,7 @@ export mutation send(
   seen: Seen<Question>,
   answer: Answer,
   press: Press? = none,
-) {
+) -> Receipt {
   spec earlier = (old db).replies.row((seen.value.gig_id, user.id))
 
   // Nothing about the routines or the set lists can stop a dancer from pulling out.
@@ -109,6 +111,12 @@ export mutation send(
     }
   }
 
+  // The dancer is told exactly when their note has gone.
+  claim if succeeds and user.id == tx.user_id {
+    own = (seen.value.gig_id, user.id)
+    result.is_note_removed == ((old db).notes.row(own) is not none and db.notes.row(own) is none)
+  }
+
   (viewer, gig_id) = (access.viewer(db, user), seen.value.gig_id)
   asked = question(db, viewer, gig_id, access.open_gig(db, viewer, gig_id, tx.now))
   if answer is :no and access.reply(db, viewer, gig_id, viewer.id) is some(standing) {
@@ -133,12 +141,14 @@ export mutation send(
   }
 
   var reply = db.replies.get(key) else Reply { answer, at: tx.now }
-  if reply.answer != answer {
-    reply = Reply { ..reply, answer, at: tx.now }
-    db.notes.remove(key)  // It was about the earlier answer.
-  }
 
+  // The reason for a no doesn't hold after a yes.
+  is_note_removed = reply.answer is :no and answer is :yes and db.notes.has(key)
+  if is_note_removed { db.notes.remove(key) }
+
+  if reply.answer != answer { reply = Reply { ..reply, answer, at: tx.now } }
   db.replies.put(key, Reply { ..reply, revision: reply.revision + 1, press })
+  Receipt { is_note_removed }
 }
 
 // A no is known to be the newer only if its screen had shown the yes, or had sent it.

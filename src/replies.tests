@@ -15,7 +15,7 @@ import ./set_lists
 
 pub fn say(dancer: TestClient, gig_id: Str, answer: Answer) {
   asked = dancer.send(Server.replies.my_question(gig_id))
-  dancer.send(Server.replies.send(Seen.of(asked), answer))
+  _ = dancer.send(Server.replies.send(Seen.of(asked), answer))
 }
 
 fn answers(viewer: TestClient, gig_id: Str) -> Text {
@@ -94,7 +94,7 @@ test "a dancer's newest answer stands, whichever earlier screen a late one comes
       for shown in screens {
         sending = Server.replies.send(Seen.of(shown), late)
         if late is :no and answer is :no {
-          leader.send(sending)  // It has no yes to undo.
+          _ = leader.send(sending)  // It has no yes to undo.
         } else {
           expect leader.send(sending) fails e and e.code == "changed_elsewhere"
         }
@@ -156,7 +156,7 @@ test "in whatever order two screens' presses arrive, a no is only stopped by a n
           press = Press { screen_id: Int(arrival.screen), number: arrival.order }
           sending = Server.replies.send(Seen.of(arrival.shown), arrival.answer, press)
           if should_be_saved(arrival, saved, venue) {
-            leader.send(sending)
+            _ = leader.send(sending)
             is_a_change = saved.last()?.answer != arrival.answer
             if is_a_change { expect saved.all(it => it.order < arrival.order) }
             saved.push(arrival)

@@ -3,6 +3,7 @@ import calls { Seen }
 import icons { Icon }
 import locale
 import widgets/dialog
+import widgets/toasts
 import ../../src/replies { Answer, Press, Question }
 import ../../src/stakes { Stakes }
 import ./early_taps
@@ -10,7 +11,7 @@ import ./words
 
 var last_pressed: (Answer, Press)? = none
 
-pub view AnswerButtons(question: Question, stakes: Stakes) {
+pub view AnswerButtons(gig_title: Str, question: Question, stakes: Stakes) {
   live decision = calls.deciding_on(question)
   var known_day = question.day  // as it was when the dancer last pressed, or first saw it
 
@@ -18,8 +19,15 @@ pub view AnswerButtons(question: Question, stakes: Stakes) {
     _attempt = early_taps.attempt(question.gig_id, :yes)
     send_no.stop()
     @known_day = question.day
-    await Server.replies.send(@decision.seen, :yes, next_press(:yes))
+    receipt = await Server.replies.send(@decision.seen, :yes, next_press(:yes))
     early_taps.mark_done(question.gig_id, :yes)
+    if receipt.is_note_removed {
+      toasts.show(
+        "You're in for {gig_title}, so your note has been removed.",
+        kind: :warning,
+        duration: 10s,
+      )
+    }
   }
 
   fn ask_and_say_no() {
@@ -106,7 +114,7 @@ fn next_press(answer: Answer) -> Press {
 // The page gives up on a call after 30 seconds, even one that has only waited behind a slow yes.
 // This is false then. It's safe to try again, since the server won't let a no undo a later yes.
 fn is_no_saved(seen: Seen<Question>, press: Press) -> Bool {
-  await Server.replies.send(seen, :no, press) catch error {
+  _ = await Server.replies.send(seen, :no, press) catch error {
     if error.kind is :unreachable | :uncertain { return false }
     fail error
   }

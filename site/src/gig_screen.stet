@@ -42,7 +42,7 @@ view GigScreen(id: Text, edit pane: Pane = :routines) at "/gigs/{id}" in Shell {
   <title>{@gig.details.title}</title>
   if @prospects is not none { <BrokenAlerts lists={@lists}/> }
   <Poster gig={@gig} may_edit={@me.is_leader}>
-    <AnswerButtons question={@question} stakes={@my_stakes}/>
+    <AnswerButtons gig_title={@gig.details.title} question={@question} stakes={@my_stakes}/>
     if @my_call is some(sheet) { <CallCard gig_id={id} sheet={sheet}/> }
     if @question.my_answer is not none { <NoteForm gig_id={id} saved={@my_note?.text else ""}/> }
   </Poster>

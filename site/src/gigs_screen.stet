@@ -90,7 +90,7 @@ view GigCard(item: AgendaItem, today: time.Date) {
     </div>
     if @is_open {
       <div class="reply">
-        <AnswerButtons question={item.question} stakes={item.stakes}/>
+        <AnswerButtons gig_title={@details.title} question={item.question} stakes={item.stakes}/>
       </div>
     }
   </article>
