@@ -1,11 +1,13 @@
-import test_tabs { css }
+import calls { Edit }
+import test_tabs { BrowserTab, css }
 import server/scenarios { becomes_true, wait }
 import ./account { signed_in }
-import ./call_sheets { called_crew }
+import ./call_sheets { CalledCrew, called_crew }
 import ./gigs { call_gig_off, gig_on }
 import ./main { play }
 import ./replies { say }
 import ./sample_crew { sample_crew }
+import ./set_lists
 
 test "a dancer sees what their yes is worth, and answers from the first screen"
     with scenarios, test_tabs {
@@ -79,5 +81,42 @@ test "the first screen says whose call is to be checked, on just that gig"
     wait(5s)
     expect hers.count(css(".badge")) == 0
     expect leaders.texts(css(".badge")) == ["Check your call", "4 to confirm"]
+  })
+}
+
+// ## Fitting a card
+
+fn rename_main_set(crew: CalledCrew, name: Str) {
+  plan = crew.leader.send(Server.set_lists.of_gig(crew.gig))[0].saved.plan
+  change = Edit.of(plan, set_lists.Plan { ..plan, name })
+  _ = crew.leader.send(Server.set_lists.update(crew.gig, crew.main_set, change))
+}
+
+// Whether all that's in the screen's one card is inside it, with none of its words cut off.
+fn fits_its_card(tab: BrowserTab) -> Bool {
+  card = tab.bounding_box(css(".card"))
+  is_inside = tab.bounding_boxes(css(".card *")).all(box => {
+    card.x <= box.x
+      and box.x + box.width <= card.x + card.width
+      and card.y <= box.y
+      and box.y + box.height <= card.y + card.height
+  })
+
+  is_inside and not tab.overflows_horizontally(css("html, .card, .card :is(div, p, span, button)"))
+}
+
+test "a gig's card shows is broken and the minutes in full, however long the list's name"
+    with scenarios, test_tabs {
+  play(() => {
+    crew = called_crew()
+    name = each(Text("Main set, after the speeches and cake"), "W".repeat(60))
+    rename_main_set(crew, name)
+    say(crew.ann, crew.gig, :no)
+    phone = crew.bo.open_tab("/")
+    for width in [390, 320] {
+      phone.resize(width, 800)
+      expect phone.is_visible("{name} is broken") and phone.is_visible("1:05 min ready")
+      expect fits_its_card(phone)
+    }
   })
 }
