@@ -1,9 +1,11 @@
 import calls { Edit }
 import test_tabs { BrowserTab, css }
 import server/scenarios { becomes_true, wait }
+import ./account
 import ./account { signed_in }
 import ./call_sheets { CalledCrew, called_crew }
-import ./gigs { call_gig_off, gig_on }
+import ./gigs
+import ./gigs { call_gig_off, change_gig, gig_on }
 import ./main { play }
 import ./replies { say }
 import ./sample_crew { sample_crew }
@@ -92,17 +94,17 @@ fn rename_main_set(crew: CalledCrew, name: Str) {
   _ = crew.leader.send(Server.set_lists.update(crew.gig, crew.main_set, change))
 }
 
-// Whether all that's in the screen's one card is inside it, with none of its words cut off.
-fn fits_its_card(tab: BrowserTab) -> Bool {
-  card = tab.bounding_box(css(".card"))
-  is_inside = tab.bounding_boxes(css(".card *")).all(box => {
+// Whether all that's in each card is inside it, with none of its words cut off.
+fn cards_hold_their_words(tab: BrowserTab) -> Bool {
+  cards = tab.bounding_boxes(css(".card"))
+  are_inside = tab.bounding_boxes(css(".card *")).all(box => cards.any(card => {
     card.x <= box.x
       and box.x + box.width <= card.x + card.width
       and card.y <= box.y
       and box.y + box.height <= card.y + card.height
-  })
+  }))
 
-  is_inside and not tab.overflows_horizontally(css("html, .card, .card :is(div, p, span, button)"))
+  are_inside and not tab.overflows_horizontally(css("html, .card, .card :is(div, p, span, button)"))
 }
 
 test "a gig's card shows is broken and the minutes in full, however long the list's name"
@@ -116,7 +118,35 @@ test "a gig's card shows is broken and the minutes in full, however long the lis
     for width in [390, 320] {
       phone.resize(width, 800)
       expect phone.is_visible("{name} is broken") and phone.is_visible("1:05 min ready")
-      expect fits_its_card(phone)
+      expect cards_hold_their_words(phone)
+    }
+  })
+}
+
+// The first two have nowhere to break.
+const wide_pieces: List<Text> = ["W", "@", "💃", "舞", "Wm ", "Sophiatown-"]
+
+fn longest(piece: Str, limit: Int) -> Text { piece.repeat(limit / piece.char_count()) }
+
+test "a card holds the longest names that are allowed, at any width from 320"
+    with scenarios, test_tabs {
+  set_time_limit(2m)
+  play(() => {
+    (crew, piece) = (called_crew(), wide_pieces[each(0..wide_pieces.size)])
+    details = gigs.Details { ..gig_on(6, longest(piece, 60)), venue: longest(piece, 120) }
+    say(crew.leader, crew.gig, :yes)
+    change_gig(crew.leader, crew.gig, details)
+    rename_main_set(crew, longest(piece, 60))
+    _ = crew.bo.send(Server.account.rename(Edit.of("Bo", longest(piece, 40))))
+    say(crew.ann, crew.gig, :no)
+
+    tab = crew.leader.open_tab("/")
+    for path in ["/", "/routines"] {
+      tab.visit(path)
+      for width in [320, 360, 390, 412, 600, 832, 833, 1280] {
+        tab.resize(width, 800)
+        expect cards_hold_their_words(tab)
+      }
     }
   })
 }
