@@ -50,6 +50,9 @@ h1, h2, h3 { overflow-wrap: anywhere }
 .pair { display: grid; grid-template-columns: 1fr 1fr; gap: 1rem }
 .length { font-family: var(--font-heading); font-size: 1.25rem; font-weight: 700; white-space: nowrap }
 
+/* The look keeps a badge on one line, but ours may hold a long name. */
+.badge.named { height: auto; max-width: 100%; white-space: normal; overflow-wrap: anywhere }
+
 /* Yellow picks out the reader's own name, wherever it comes. */
 .mine { background: var(--yellow); border-color: transparent; color: var(--ink) }
 

@@ -16,6 +16,7 @@ h2 { font-size: 1.5rem; line-height: 1.1 }
 h2 a { color: inherit; text-decoration: none }
 h2 a::after { content: ""; position: absolute; inset: 0 }
 .tally { gap: .25rem 1rem; margin-top: .4rem; font-size: .875rem }
+.verdict { white-space: nowrap }
 .reply { display: grid; align-content: center; padding: 1rem 1.25rem; border-inline-start: 2px dashed var(--border) }
 
 @media (max-width: 52rem) {

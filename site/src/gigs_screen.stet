@@ -80,7 +80,11 @@ view GigCard(item: AgendaItem, today: time.Date) {
           <span class="status danger">"{item.no_count} no"</span>
           <span class="status">"{item.silent_count} silent"</span>
           <b>"{words.length(item.ready_seconds)} min ready"</b>
-          for name in item.broken_lists { <span class="badge danger">"{name} is broken"</span> }
+          for name in item.broken_lists {
+            <span class="badge danger named">
+              <span>"{name} "<span class="verdict">"is broken"</span></span>
+            </span>
+          }
           if item.has_call_to_check { <span class="badge warning">"Check your call"</span> }
           if item.unconfirmed_count > 0 {
             <span class="badge warning">"{item.unconfirmed_count} to confirm"</span>

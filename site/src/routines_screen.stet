@@ -62,7 +62,7 @@ view RoutineCard(routine: ShownRoutine, dancers: [Dancer], me: account.Me) {
         <dt>{part.name}</dt>
         <dd>
           for dancer in knowing {
-            <span class="badge" class.mine={dancer.id == me.id}>{dancer.name}</span>
+            <span class="badge named" class.mine={dancer.id == me.id}>{dancer.name}</span>
           }
           if knowing.is_empty() {
             <span class="status danger">"Nobody knows it"</span>
