@@ -2,6 +2,7 @@
 // On a slow phone, the screen that the server drew shows for a while before its script comes. This
 // holds the script back in Chromium, and checks that the screen can already be used.
 import assert from 'node:assert/strict'
+import { setTimeout as sleep } from 'node:timers/promises'
 import { eventually, site, withTab } from './helpers/phone.mjs'
 
 await withTab(async tab => {
@@ -45,6 +46,23 @@ await withTab(async tab => {
   await tab.pressEarly(`/gigs/${left}`, '.got-it', 'button.no')
   await tab.expectDone('a no after an early Got it', '!!document.querySelector("button.no[aria-pressed=true]")')
   assert.equal((await tab.call('replies/my_question', { gig_id: left })).my_answer, 'no')
+
+  // A No looks as it did after other things have been saved, and so does every other gig's.
+  const looks = () => tab.run(`[...new Set([...document.querySelectorAll("button.no")].map(
+    no => getComputedStyle(no).opacity))].join()`)
+  await tab.pressEarly(`/gigs/${await moved()}`, '.got-it')
+  await tab.expectDone('Got it', '!!document.querySelector(".call .badge.success")')
+  await sleep(600)
+  assert.equal(await looks(), '1')
+  await tab.type('.note input', 'Late')
+  await tab.press('.note button')
+  await tab.expectDone('a note', 'document.body.innerText.includes("Your note is saved.")')
+  await sleep(600)
+  assert.equal(await looks(), '1')
+  await tab.pressEarly('/', 'button.yes')
+  await tab.expectDone('a yes on the list', 'document.querySelector("button.yes").ariaPressed === "true"')
+  await sleep(600)
+  assert.equal(await looks(), '1')
 
   // A press that's held mustn't confirm a call that changed while it waited.
   const movedAgain = await moved()
