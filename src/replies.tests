@@ -4,6 +4,7 @@ import test_server { NetworkMode, every_time }
 import test_tabs { BrowserTab, css }
 import server/scenarios { TestClient, anonymous, kill, start, wait }
 import ./account { joined, signed_in }
+import ./call_sheets { called_crew }
 import ./gigs
 import ./gigs { change_gig, gig_on }
 import ./main { play }
@@ -331,6 +332,39 @@ test "a day that has moved stops either answer once, even if it has been shown"
     expect answers(leader, gig) == "Bo silent, Crew leader silent"
     tab.click(button)
     expect answers(leader, gig) == "Bo {outcome}, Crew leader silent"
+  })
+}
+
+// Once anything has been saved, Stet dims whatever has aria-busy, even if that says "false".
+fn dimmed(tab: BrowserTab) -> List<Text> { tab.texts(css("[aria-busy], button:disabled")) }
+
+test "a No is dimmed only while it's being sent, and nothing stays dimmed after a save"
+    with scenarios, test_tabs {
+  set_time_limit(2m)
+  play(() => {
+    crew = called_crew()
+    _ = crew.leader.send(Server.gigs.post(gig_on(7, "Market")))
+    (path, button) = each(
+      ("/gigs/{crew.gig}", Text("Got it")),
+      ("/gigs/{crew.gig}", Text("Save note")),
+      ("/gigs/{crew.gig}", Text("Yes, I'm in")),
+      (Text("/"), css(".gig:last-child .yes")),
+    )
+    (tab, no) = (crew.bo.open_tab(path), css("[data-gig-title='Street bash'] .no"))
+    tab.set_network(:late_reply(1s))
+    tab.tap(button)
+    expect not dimmed(tab).has("No, I can't")
+    wait(1s)
+    expect dimmed(tab).is_empty()
+
+    tab.tap(no)
+    expect tab.is_visible("Pull out of this gig?") and dimmed(tab).is_empty()
+    wait(1s)
+    tab.set_network(:late_reply(1s))
+    tab.tap("Pull out")
+    expect dimmed(tab) == ["No, I can't"] and tab.attribute(no, "aria-busy") == "true"
+    wait(2s)
+    expect dimmed(tab).is_empty() and tab.is_visible("You've said you can't.")
   })
 }
 
