@@ -93,6 +93,7 @@ None.
 - If one of those taps is refused or fails, or the page is left before it has loaded, the screen says
   which wasn't sent and for which gig. That stays, on that dancer's screens in that tab, until they
   dismiss it or do it there.
+- "No, I can't" looks busy only while that No is being sent, or is waiting for the page to load.
 - An answer can be changed between yes and no, but not back to silence.
 - Pulling out keeps the dancer's note. A yes after a no removes it, and the screen that they answered
   on tells them so.
@@ -142,6 +143,7 @@ None.
   "Set 2" is "Set 2 2". The name is shortened if the number wouldn't fit in its 60 characters.
 - After choosing a list to reuse, the leader is told what was copied, what was left out and whose cast
   is different, or why nothing was copied. The screen moves to the copy, which has that report above it.
+- From a width of 320 up, all that's on a gig's card stays inside it, whatever the names.
 - The warning that a set list is broken comes first on the gig's screen. On a phone its reasons stop
   after two lines, and the set list has them all.
 - A routine has 1 to 24 parts with different names, and lasts less than an hour.

@@ -30,7 +30,10 @@ pub view AnswerButtons(gig_title: Str, question: Question, stakes: Stakes) {
     }
   }
 
-  fn ask_and_say_no() {
+  // A handler that waited for the question would dim the button meanwhile.
+  action ask_and_say_no() {
+    skip if running
+
     _attempt = early_taps.attempt(question.gig_id, :no)
     if await is_sure(question.gig_id, stakes.would_break) {
       say_no()
@@ -88,12 +91,13 @@ pub view AnswerButtons(gig_title: Str, question: Question, stakes: Stakes) {
       >
         <Icon name={icons.check}/>"Yes, I'm in"
       </button>
+      // Stet also dims a button whose aria-busy is "false", so it has to be left out.
       <button
         class="no"
         data-tap="no"
         aria-pressed={question.my_answer == :no}
-        aria-busy={send_no.running}
-        on.click={await ask_and_say_no()}
+        aria-busy={if send_no.running { true }}
+        on.click={ask_and_say_no()}
       >
         <Icon name={icons.x}/>"No, I can't"
       </button>
