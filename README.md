@@ -16,6 +16,7 @@ Open http://127.0.0.1:8081 and sign in with those details, as the crew's leader.
 ### Every change
 These hold for every change that the server can make, by any request or job. src/rules.stet has them, and the server also checks them before it saves. A gig is open until it's called off or its day ends, and is then closed.
 - Dancers change only their own replies and notes, and only the crew can answer. A reply is only ever replaced by a later one.
+- An answer leaves its dancer's note as it was, unless it's a yes after a no, which removes it.
 - Nobody saves, changes or removes another person's confirmation, not even a leader.
 - Only a leader changes who is in the crew, someone else's name, a routine, a gig or a set list, or chooses who dances a part. That the first leader is added with a leader's rights is checked as the server starts.
 - No change gives someone in the crew a name that another in the crew has. Two who were saved with one name earlier may keep it. That a free name is accepted, and that a newcomer's is never refused, are only tested.
@@ -48,7 +49,13 @@ These hold for every change that the server can make, by any request or job. src
 - Given those, a yes is accepted exactly when the time and place are as shown, and the dancer hasn't answered since.
 - Given those, a no is refused only if it would undo a yes that its screen had neither shown nor sent earlier.
 - An accepted answer is saved. No rule about set lists can refuse it, and the search for new casts can't crash or run forever.
-- *Only tested:* that the store takes the change, that the page numbers its presses in order and keeps sending a no, and what a refusal says. That a gig can't be posted for a day that has passed.
+- The reply to an answer says exactly whether it removed the dancer's note. Saving a note removes none but the writer's own at that gig, and then replies that it's empty.
+- *Only tested:* that the store takes the change, that the page numbers its presses in order and keeps sending a no, and what a refusal says. That a gig can't be posted for a day that has passed. That only a blank note counts as clearing it, that no other request removes a note, and that the page says when one has gone.
+
+**Newcomers** (src/people.stet)
+- "Let in" takes nobody out of the crew, and adds nobody but the person that it's sent for.
+- "Turn away" leaves the crew as it was. It shuts out nobody but the person that it's sent for, and is refused if they're in the crew.
+- *Only tested:* that each works for someone who is waiting and is refused for anyone else, that the page sends it for the person who was aimed at, and that a second tap does nothing.
 
 **Calls** (src/call_sheets.stet, src/differences.stet, src/replies.stet)
 - A dancer has a call exactly when they're in the crew and have said yes to an open gig. It has the gig's time and venue, and just the parts that they're cast in across its set lists.
@@ -89,12 +96,12 @@ These hold for every change that the server can make, by any request or job. src
 - They don't say that a query succeeds for the crew, or that a leader's valid change is accepted.
 - They don't limit how long anything takes. With 20 dancers, 20 routines and 12 open gigs, a change or the first screen takes under 0.1 s. With 60 dancers, 60 routines of 24 parts and 20 open gigs, a change takes 1 s and the first screen 3 s, or 3 s and 5 s once many have pulled out. The server stops a request after 10 s, even a withdrawal.
 
-The rest is only tested. src/histories.tests plays drawn histories of replies, routine edits, new and reused set lists, choices of dancer, new times and venues, fresh and stale confirmations, removals, crashes and passing days across three gigs, and compares the server with a plain model after each step. Each ends with everyone pulling out. src/names.tests draws histories of renames, roles and removals, and src/replies.tests draws presses that arrive out of order or over a bad connection. src/call_stories.tests follows calls on the leader's and the dancers' screens, src/reuse_stories.tests follows a reused set list, src/gig_top.tests measures what a phone shows without scrolling, and test/old_yeses.py opens data that was saved before there were calls. Other tests cover the screens, screens that are out of date, lost replies, presses that come before the page's script does, and a crew of 60 with 60 routines on the built server. The six tests of races each try only about ten orders, unless you give `stet test` a time with `--for`.
+The rest is only tested. src/histories.tests plays drawn histories of replies, notes, routine edits, new and reused set lists, choices of dancer, new times and venues, fresh and stale confirmations, removals, crashes and passing days across three gigs, and compares the server with a plain model after each step. Each ends with everyone pulling out. src/names.tests draws histories of renames, roles and removals, src/newcomers.tests draws double taps on the waiting list, and src/replies.tests draws presses that arrive out of order or over a bad connection. src/call_stories.tests follows calls on the leader's and the dancers' screens, src/reuse_stories.tests follows a reused set list, src/gig_top.tests measures what a phone shows without scrolling, src/agenda.tests measures cards with the longest names, and test/old_yeses.py opens data that was saved before there were calls. Other tests cover the screens, screens that are out of date, lost replies, presses that come before the page's script does, and a crew of 60 with 60 routines on the built server. The seven tests of races each try only about ten orders, unless you give `stet test` a time with `--for`.
 
 ## The code
-src/ is the server. Start with state.stet for the data, rules.stet for its rules, and casting.stet for the search. site/src/ is the page, and gig_screen.stet is its main screen. site/index.html has its only JavaScript, which keeps a No that's tapped after a Yes or a Got it for the same gig before the page's script has come. After any other early tap, the No is grayed out and has to be tapped again. Keeping it leans on how Stet holds an early press, and test/slow_phone.mjs checks it in Chromium alone. It also makes every page test run in Chromium, since the simulated browser can't run it.
+src/ is the server. Start with state.stet for the data, rules.stet for its rules, and casting.stet for the search. site/src/ is the page, and gig_screen.stet is its main screen. site/index.html has its only JavaScript, which keeps each Yes, No, "Got it" and "Save note" that's tapped before the page's script has come. site/src/early_taps.stet has them carried out, and names any that wasn't sent. For that the tab's session storage has the button and the gig's title, but never a note's text. The JavaScript leans on how Stet holds an early press, and test/early_taps.mjs and test/slow_phone.mjs check it in Chromium alone. It also makes every page test run in Chromium, since the simulated browser can't run it.
 
-The page uses Stet's look, data tables, sortable list, MultiSelect, tabs, menus, dialogs and toasts. Gigs, replies, calls, the ranking, "Still to confirm" and the set lists to reuse aren't data tables, since they're cards and lists whose order is fixed. The report on a reused set list isn't a toast, since it may be long and has to stay until it's read. It has no tooltips, since the crew is mostly on phones.
+The page uses Stet's look, data tables, sortable list, MultiSelect, tabs, menus, dialogs and toasts. Gigs, replies, calls, the ranking, "Still to confirm" and the set lists to reuse aren't data tables, since they're cards and lists whose order is fixed. The report on a reused set list isn't a toast, since it may be long and has to stay until it's read. Nor is the warning that a tap wasn't sent, since on a phone a toast covers the links, and Stet's notice of the refusal covers the toast. It has no tooltips, since the crew is mostly on phones.
 
 ## Putting it online
 Stet's pages are experimental, and `stet doc KNOWN.pages` lists their known bugs.
