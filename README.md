@@ -2,7 +2,9 @@
 
 Gig invitations for a Soweto pantsula crew. The leader records each routine's length, its parts and who knows them, and posts a gig. Dancers answer yes or no. The app shows which routines can be danced and by whom, and ranks the silent dancers by the minutes of show that their yes would add, with a WhatsApp nudge for each. The leader saves set lists, which are recast when someone pulls out, and marked as broken when nobody can cover. A set list can be reused at another gig, with its running order and its dancers. Each dancer who is in gets their call, which is the time, the venue and their parts, and confirms it with "Got it". The leader sees who is still to confirm and what has changed for them, with a WhatsApp reminder for each.
 
-NOTES.md has the rules, and any question that's still open.
+NOTES.md has the rules.
+
+One server is one crew. Days and times are Soweto's, and a gig is over at the midnight that ends its day. A routine has 1 to 24 parts, and lasts less than an hour. The app sends no message about a gig, a mark, a call or a change of cast, so people share links on WhatsApp.
 
 ## Starting it
 
