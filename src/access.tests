@@ -2,15 +2,14 @@ import calls { Edit, Seen }
 import server/access_test { Customer }
 import server/scenarios { anonymous }
 import server/two_worlds
-import ./account { joined, signed_in }
 import ./agenda
 import ./call_sheets
 import ./gigs
-import ./gigs { change_gig, gig_on }
+import ./helpers { change_gig, gig_on, invited, joined, say, signed_in }
 import ./main { play }
 import ./notes
-import ./people { invited }
-import ./replies { say }
+import ./people
+import ./replies
 import ./routines
 
 // This finds each export by itself, and fails if a dancer can see or change what's another's, or if
@@ -118,7 +117,7 @@ fn set_up_users(name: Str) -> Customer {
 
   // The test tries this after the leaver has gone, so it can't name them.
   both = "{dancer_id} {removed_id}"
-  _ = leader.send(Server.routines.add(routines.routine("Duet for {name}", 200, [both, both])))
+  _ = leader.send(Server.routines.add(helpers.routine("Duet for {name}", 200, [both, both])))
   leader.send(Server.people.set_disabled(removed_id, true))
   leader.send(Server.people.invite("Asked by {name}", "asked-{name}@example.com", :dancer))
 

@@ -2,12 +2,10 @@ import calls { Edit }
 import test_tabs { BrowserTab, css }
 import server/scenarios { becomes_true, wait }
 import ./account
-import ./account { signed_in }
 import ./call_sheets { CalledCrew, called_crew }
 import ./gigs
-import ./gigs { call_gig_off, change_gig, gig_on }
+import ./helpers { call_gig_off, change_gig, gig_on, say, signed_in }
 import ./main { play }
-import ./replies { say }
 import ./sample_crew { sample_crew }
 import ./set_lists
 

@@ -1,19 +1,16 @@
 import calls { Edit, Seen }
 import tasks
 import test_server { every_time }
-import test_tabs { BrowserTab, css }
+import test_tabs { css }
 import server/scenarios { TestClient, kill, move_clock, start, wait }
-import ./account { signed_in }
 import ./gigs
-import ./gigs { call_gig_off, change_gig, gig_on }
+import ./helpers { call_gig_off, change_gig, gig_on, id_of, invited, news, rewrite, say, signed_in }
 import ./main { play }
 import ./notes
 import ./people
-import ./people { id_of, invited }
 import ./replies
-import ./replies { say }
 import ./routines
-import ./routines { Part, rewrite }
+import ./routines { Part }
 import ./set_lists
 import ./set_lists { Plan }
 
@@ -256,8 +253,6 @@ test "whichever of a confirmation, a no and a new venue comes first, none is mis
 }
 
 // ## Through the page
-
-pub fn news(tab: BrowserTab) -> List<Text> { tab.texts(css(".news li")) }
 
 test "a dancer reads their call under the answer buttons" with scenarios, test_tabs {
   play(() => {

@@ -3,20 +3,16 @@ import calls { Edit, Seen }
 import test_tabs { BrowserTab, css }
 import time
 import server/scenarios { TestClient, wait }
-import ./account { signed_in }
-import ./call_sheets { CalledCrew, called_crew, confirmed_crew, in_orlando, news }
+import ./call_sheets { CalledCrew, called_crew, confirmed_crew, in_orlando }
 import ./gigs
-import ./gigs { change_gig }
+import ./helpers { all_confirmed, change_gig, id_of, message_in, news, rows_on, say, signed_in }
 import ./main { play }
 import ./people
-import ./people { id_of }
 import ./replies
-import ./replies { say }
 import ./routines
 import ./set_lists
 import ./set_lists { Plan }
 import ./swaps
-import ./unconfirmed { all_confirmed, message_in, rows_on }
 
 fn gig_screen(crew: CalledCrew, person: TestClient) -> BrowserTab {
   person.open_tab("/gigs/{crew.gig}")

@@ -1,14 +1,10 @@
 // The top of a gig's screen, as it's laid out on a phone and on a desktop.
-import test_tabs { BrowserTab, css }
+import test_tabs { css }
 import server/scenarios { TestClient }
-import ./account { signed_in }
 import ./gigs
-import ./gigs { gig_on }
+import ./helpers { gig_on, invited, is_in_sight, routine, say, signed_in }
 import ./main { play }
-import ./people { invited }
-import ./replies { say }
 import ./routines
-import ./routines { routine }
 import ./set_lists
 import ./set_lists { Plan }
 
@@ -26,12 +22,6 @@ fn long_show(routine_count: Int) -> LongShow {
   for dancer in [copy ann, copy bo] { say(dancer, gig, :yes) }
   _ = leader.send(Server.set_lists.add(gig, Plan { routine_ids: ids }))
   LongShow { leader, ann, bo, gig, ids }
-}
-
-// A phone's bar of links covers the foot of its window.
-pub fn is_in_sight(phone: BrowserTab, target: Str) -> Bool {
-  (box, bar) = (phone.bounding_box(target), phone.bounding_box(css("nav")))
-  box.y >= 0.0 and box.y + box.height <= bar.y and bar.y < 800.0
 }
 
 test "a phone shows each broken list and both answers without scrolling, however long the call"

@@ -1,28 +1,7 @@
 import test_tabs { css }
-import server/scenarios { TestClient, wait }
-import ./account { signed_in }
+import server/scenarios { wait }
+import ./helpers { call_gig_off, change_gig, gig_on, invited, say, signed_in }
 import ./main { play }
-import ./people { invited }
-import ./replies { say }
-
-// Scenes begin on 1 March, and the 6th is a Saturday.
-pub fn gig_on(day_in_march: Int, title: Str = "Street bash") -> Details {
-  Details {
-    title,
-    venue: "Vilakazi Street",
-    day: time.Date.of(2027, 3, day_in_march) else never,
-    starts: time.TimeOfDay.of(15, 0, 0) else never,
-  }
-}
-
-pub fn change_gig(leader: TestClient, id: Str, details: Details) {
-  saved = leader.send(Server.gigs.one(id)).details
-  _ = leader.send(Server.gigs.update(id, Edit.of(saved, details)))
-}
-
-pub fn call_gig_off(leader: TestClient, id: Str) {
-  leader.send(Server.gigs.call_off(Seen.of(leader.send(Server.gigs.one(id)))))
-}
 
 test "only a leader posts, edits or calls off a gig" with scenarios {
   play(() => {

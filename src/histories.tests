@@ -3,18 +3,16 @@ import calls { Edit, Seen }
 import random
 import time
 import server/scenarios { TestClient, kill, move_clock, start }
-import ./account { signed_in }
 import ./agenda
 import ./call_sheets
 import ./differences { Difference }
 import ./gigs
-import ./gigs { call_gig_off, change_gig, gig_on }
+import ./helpers { call_gig_off, change_gig, gig_on, invited, rewrite, routine, signed_in }
 import ./main { play }
 import ./notes
 import ./outlook
 import ./outlook { Prospect, Spot }
 import ./people
-import ./people { invited }
 import ./plain_crew {
   Dance, Event, Knowing, Meeting, PlainCall, PlainCrew, Slot, Who, most_filled, without,
 }
@@ -22,7 +20,6 @@ import ./replies
 import ./reuse
 import ./reuse { Fate }
 import ./routines
-import ./routines { rewrite, routine }
 import ./set_lists
 import ./set_lists { Plan, ShownSetList }
 import ./swaps

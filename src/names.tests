@@ -4,17 +4,13 @@ import tasks
 import test_tabs { css, in_row }
 import server/scenarios { TestClient, start }
 import ./account
-import ./account { joined, signed_in }
 import ./gigs
-import ./gigs { gig_on }
+import ./helpers { crew_names, gig_on, id_of, invited, joined, routine, say, signed_in }
 import ./main { play }
 import ./people
-import ./people { crew_names, id_of, invited }
 import ./replies
-import ./replies { say }
 import ./roles { Role }
 import ./routines
-import ./routines { routine }
 
 const refusal = "Someone in the crew already has that name. Add a surname or a nickname."
 

@@ -2,10 +2,9 @@
 import random
 import test_tabs { BoundingBox, BrowserTab, css }
 import server/scenarios { TestClient, wait }
-import ./account { joined, signed_in }
+import ./helpers { crew_names, id_of, invited, joined, signed_in }
 import ./main { play }
 import ./people
-import ./people { crew_names, id_of, invited }
 
 fn accounts_on_a_phone(leader: TestClient, width: Int = 390) -> BrowserTab {
   phone = leader.open_tab("/people")

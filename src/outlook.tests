@@ -1,12 +1,9 @@
 // The answers here are worked out by hand from the routines in sample_crew.tests.
 import test_tabs { BrowserTab, css }
 import server/scenarios { becomes_true }
-import ./account { signed_in }
 import ./gigs
-import ./gigs { change_gig, gig_on }
+import ./helpers { change_gig, gig_on, invited, say, signed_in }
 import ./main { play }
-import ./people { invited }
-import ./replies { say }
 import ./sample_crew { sample_crew }
 
 fn ranking_on(tab: BrowserTab) -> Text { tab.texts(css(".ranking b, .ranking .gain")).join(" ") }

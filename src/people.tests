@@ -1,35 +1,19 @@
 import calls { Edit }
 import tasks
 import test_tabs { css, open_tab }
-import server/scenarios { TestClient, anonymous, becomes_true, checkpoint }
-import ./account { join_by_form, joined, mailed_code, signed_in }
+import server/scenarios { anonymous, becomes_true, checkpoint }
+import ./crew
+import ./gigs
+import ./helpers {
+  crew_names, gig_on, id_of, invited, join_by_form, joined, mailed_code, routine, say, signed_in,
+}
 import ./main { play }
+import ./notes
+import ./outlook
 import ./people
 import ./reset
 import ./roles { Role }
-import ./crew
-import ./gigs
-import ./gigs { gig_on }
-import ./notes
-import ./outlook
-import ./replies { say }
 import ./routines
-import ./routines { routine }
-
-// Returns someone whom the leader has invited, and their account's id.
-pub fn invited(name: Str, role: Role = :dancer) -> (TestClient, Text) {
-  (leader, since) = (signed_in("leader"), checkpoint())
-  leader.send(Server.people.invite(name, "{name.lower_ascii()}@example.com", role))
-  anonymous().send(Server.reset.set_password(mailed_code(name, since), "a-password"))
-  person = signed_in(name)
-  (copy person, id_of(person))
-}
-
-pub fn id_of(person: TestClient) -> Text { person.send(Server.account.me()).id }
-
-pub fn crew_names(viewer: TestClient) -> List<Text> {
-  viewer.send(Server.crew.list()).map(it => it.name)
-}
 
 test "a newcomer is in the crew from when they're let in until they're removed" with scenarios {
   play(() => {

@@ -3,21 +3,13 @@ import tasks
 import test_server { NetworkMode, every_time }
 import test_tabs { BrowserTab, css }
 import server/scenarios { TestClient, anonymous, kill, start, wait }
-import ./account { joined, signed_in }
 import ./call_sheets { called_crew }
 import ./gigs
-import ./gigs { change_gig, gig_on }
+import ./helpers { change_gig, gig_on, invited, joined, routine, say, signed_in }
 import ./main { play }
 import ./people
-import ./people { invited }
 import ./routines
-import ./routines { routine }
 import ./set_lists
-
-pub fn say(dancer: TestClient, gig_id: Str, answer: Answer) {
-  asked = dancer.send(Server.replies.my_question(gig_id))
-  _ = dancer.send(Server.replies.send(Seen.of(asked), answer))
-}
 
 fn answers(viewer: TestClient, gig_id: Str) -> Text {
   entries = viewer.send(Server.replies.roll(gig_id))

@@ -1,17 +1,14 @@
 import calls { Seen }
 import tasks
 import server/scenarios { TestClient, move_clock }
-import ./account { signed_in }
 import ./call_sheets
 import ./gigs
-import ./gigs { call_gig_off, gig_on }
+import ./helpers { call_gig_off, gig_on, id_of, invited, rewrite, say, signed_in }
 import ./main { play }
 import ./people
-import ./people { id_of, invited }
 import ./replies
-import ./replies { say }
 import ./routines
-import ./routines { Part, rewrite }
+import ./routines { Part }
 import ./set_lists
 import ./set_lists { Plan, ShownSetList }
 import ./swaps

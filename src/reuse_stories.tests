@@ -3,16 +3,11 @@ import calls { Seen }
 import test_server { every_time }
 import test_tabs { BrowserTab, css }
 import server/scenarios { TestClient, move_clock, wait }
-import ./gig_top { is_in_sight }
-import ./gigs { call_gig_off, gig_on }
+import ./helpers { all_confirmed, call_gig_off, gig_on, invited, is_in_sight, rewrite, say }
 import ./main { play }
-import ./people { invited }
-import ./replies { say }
 import ./reuse { TwoGigs, two_gigs }
 import ./routines
-import ./routines { rewrite }
 import ./set_lists
-import ./unconfirmed { all_confirmed }
 
 fn sets_at(person: TestClient, gig_id: Str) -> BrowserTab {
   person.open_tab("/gigs/{gig_id}?pane=sets")

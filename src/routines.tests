@@ -1,20 +1,8 @@
 import test_tabs { BrowserTab, css }
-import server/scenarios { TestClient }
-import ./account { joined, signed_in }
-import ./casting { parts_known_by }
+import server/scenarios
+import ./helpers { id_of, invited, joined, rewrite, routine, signed_in }
 import ./main { play }
 import ./people
-import ./people { id_of, invited }
-
-// Each of `parts` lists the ids of the dancers who know one part.
-pub fn routine(title: Str, seconds: Int, parts: [Str]) -> Details {
-  Details { title, minutes: seconds / 60, seconds: seconds % 60, parts: parts_known_by(parts) }
-}
-
-pub fn rewrite(leader: TestClient, id: Str, details: Details) {
-  saved = leader.send(Server.routines.to_edit(id)).details
-  _ = leader.send(Server.routines.update(id, Edit.of(saved, details)))
-}
 
 test "a leader records, edits and deletes routines, and a dancer only reads them" with scenarios {
   play(() => {

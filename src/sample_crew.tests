@@ -1,11 +1,8 @@
 // A crew for scenes to start from.
 import server/scenarios { TestClient }
-import ./account { signed_in }
 import ./gigs
-import ./gigs { gig_on }
-import ./people { invited }
+import ./helpers { gig_on, invited, routine, signed_in }
 import ./routines
-import ./routines { routine }
 
 // `gig` and the routines are ids.
 pub data SampleCrew {

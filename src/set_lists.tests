@@ -1,17 +1,13 @@
 import tasks
 import test_tabs { css }
 import server/scenarios { TestClient, becomes_true, kill, move_clock, start, wait }
-import ./account { signed_in }
 import ./agenda
 import ./gigs
-import ./gigs { call_gig_off, gig_on }
+import ./helpers { call_gig_off, gig_on, id_of, invited, rewrite, routine, say, signed_in }
 import ./main { play }
 import ./people
-import ./people { id_of, invited }
 import ./replies
-import ./replies { say }
 import ./routines
-import ./routines { rewrite, routine }
 import ./sample_crew { SampleCrew, sample_crew }
 import ./swaps
 

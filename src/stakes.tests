@@ -1,7 +1,7 @@
 import test_tabs { css }
 import server/scenarios
+import ./helpers { say }
 import ./main { play }
-import ./replies { say }
 import ./set_lists { booked_crew, save }
 
 test "a dancer is warned of what they'd break, and can still pull out" with scenarios, test_tabs {

@@ -1,8 +1,7 @@
 import test_tabs { css }
 import server/scenarios { wait }
+import ./helpers { id_of, say }
 import ./main { play }
-import ./people { id_of }
-import ./replies { say }
 import ./set_lists { booked_crew }
 
 test "a leader chooses who dances a part, and that lasts" with scenarios, test_tabs {

@@ -1,24 +1,12 @@
-import test_tabs { BrowserTab, css }
-import url
+import test_tabs { css }
 import server/scenarios { wait }
-import ./account { signed_in }
 import ./call_sheets { CalledCrew, called_crew, confirmed_crew, in_orlando }
 import ./gigs
-import ./gigs { call_gig_off }
-import ./main { play }
-import ./people { id_of, invited }
-import ./replies { say }
-import ./swaps
-
-pub const all_confirmed = "Everyone who's in has confirmed their call."
-
-// Each row as a name and then what differs.
-pub fn rows_on(tab: BrowserTab) -> List<Text> { tab.texts(css(".unconfirmed :is(b, small)")) }
-
-pub fn message_in(address: Str) -> Text {
-  query = address.cut('#').0.strip_prefix("https://wa.me/?") else never
-  url.find_param(query, "text") else never
+import ./helpers {
+  all_confirmed, call_gig_off, change_gig, id_of, invited, message_in, rows_on, say, signed_in,
 }
+import ./main { play }
+import ./swaps
 
 fn order(crew: CalledCrew) -> List<Text> {
   (crew.leader.send(Server.unconfirmed.of_gig(crew.gig)) else never).map(it => it.dancer.name)
@@ -60,7 +48,7 @@ test "a leader confirms like anyone else, and has no button to remind themselves
     hers.click("Yes, I'm in")
     expect tab.is_visible(all_confirmed) and not hers.is_visible(all_confirmed)
 
-    gigs.change_gig(leader, gig, gigs.Details { ..in_orlando(), venue: "Dube Hall" })
+    change_gig(leader, gig, gigs.Details { ..in_orlando(), venue: "Dube Hall" })
     wait(5s)
     expect rows_on(tab)
       == ["Ann", "Dube Hall, was Orlando", "Crew leader", "Dube Hall, was Orlando"]
