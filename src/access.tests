@@ -5,7 +5,7 @@ import server/two_worlds
 import ./agenda
 import ./call_sheets
 import ./gigs
-import ./helpers { change_gig, gig_on, invited, joined, say, signed_in }
+import ./helpers { change_gig, confirming, gig_on, invited, joined, say, signed_in }
 import ./main { play }
 import ./notes
 import ./people
@@ -89,8 +89,7 @@ test "another dancer can't tell whether a call has been confirmed" with scenario
     change_gig(leader, gig_id, gigs.Details { ..gig_on(6), venue: "Dube Hall" })
 
     // Their calls are alike.
-    got_it =
-      Server.call_sheets.confirm(gig_id, cy.send(Server.call_sheets.mine(gig_id))?.call else never)
+    got_it = confirming(cy, gig_id)
     _ = worlds.secretly(owner: cy, outsiders: [copy ann, anonymous()], () => cy.post_call(got_it))
     _ = ann.send(Server.call_sheets.mine(gig_id))
     _ = ann.send(Server.agenda.coming())

@@ -2,12 +2,13 @@ import calls { Edit }
 import test_tabs { BrowserTab, css }
 import server/scenarios { becomes_true, wait }
 import ./account
-import ./call_sheets { CalledCrew, called_crew }
+import ./call_sheets { called_crew }
 import ./gigs
-import ./helpers { call_gig_off, change_gig, gig_on, say, signed_in }
+import ./helpers {
+  call_gig_off, change_gig, change_list, confirming, gig_on, move_gig, say, signed_in,
+}
 import ./main { play }
 import ./sample_crew { sample_crew }
-import ./set_lists
 
 test "a dancer sees what their yes is worth, and answers from the first screen"
     with scenarios, test_tabs {
@@ -76,8 +77,8 @@ test "the first screen says whose call is to be checked, on just that gig"
     expect hers.texts(css(".gig:first-child .badge")) == ["Check your call"]
     expect hers.count(css(".badge")) == 1 and leaders.texts(css(".badge")) == ["2 to confirm"]
 
-    crew.move_to("Dube Hall")
-    crew.ann.send(crew.got_it(crew.ann))
+    move_gig(crew.leader, crew.gig, "Dube Hall")
+    crew.ann.send(confirming(crew.ann, crew.gig))
     wait(5s)
     expect hers.count(css(".badge")) == 0
     expect leaders.texts(css(".badge")) == ["Check your call", "4 to confirm"]
@@ -85,12 +86,6 @@ test "the first screen says whose call is to be checked, on just that gig"
 }
 
 // ## Fitting a card
-
-fn rename_main_set(crew: CalledCrew, name: Str) {
-  plan = crew.leader.send(Server.set_lists.of_gig(crew.gig))[0].saved.plan
-  change = Edit.of(plan, set_lists.Plan { ..plan, name })
-  _ = crew.leader.send(Server.set_lists.update(crew.gig, crew.main_set, change))
-}
 
 // Whether all that's in each card is inside it, with none of its words cut off.
 fn cards_hold_their_words(tab: BrowserTab) -> Bool {
@@ -110,7 +105,7 @@ test "a gig's card shows is broken and the minutes in full, however long the lis
   play(() => {
     crew = called_crew()
     name = each(Text("Main set, after the speeches and cake"), "W".repeat(60))
-    rename_main_set(crew, name)
+    change_list(crew.leader, crew.gig, crew.main_set, name, [crew.solo, crew.duet])
     say(crew.ann, crew.gig, :no)
     phone = crew.bo.open_tab("/")
     for width in [390, 320] {
@@ -134,7 +129,7 @@ test "a card holds the longest names that are allowed, at any width from 320"
     details = gigs.Details { ..gig_on(6, longest(piece, 60)), venue: longest(piece, 120) }
     say(crew.leader, crew.gig, :yes)
     change_gig(crew.leader, crew.gig, details)
-    rename_main_set(crew, longest(piece, 60))
+    change_list(crew.leader, crew.gig, crew.main_set, longest(piece, 60), [crew.solo, crew.duet])
     _ = crew.bo.send(Server.account.rename(Edit.of("Bo", longest(piece, 40))))
     say(crew.ann, crew.gig, :no)
 

@@ -4,7 +4,10 @@ import test_server { every_time }
 import test_tabs { css }
 import server/scenarios { TestClient, kill, move_clock, start, wait }
 import ./gigs
-import ./helpers { call_gig_off, change_gig, gig_on, id_of, invited, news, rewrite, say, signed_in }
+import ./helpers {
+  call_gig_off, change_gig, confirming, gig_on, has_confirmed, id_of, invited, move_gig, news,
+  rename_routine, rewrite, save_list, say, sheet_of, signed_in,
+}
 import ./main { play }
 import ./notes
 import ./people
@@ -12,7 +15,6 @@ import ./replies
 import ./routines
 import ./routines { Part }
 import ./set_lists
-import ./set_lists { Plan }
 
 // `gig`, `solo`, `duet` and `main_set` are ids.
 pub data CalledCrew {
@@ -48,7 +50,7 @@ pub fn called_crew() -> CalledCrew {
 
   gig = leader.send(Server.gigs.post(in_orlando()))
   for dancer in [copy ann, copy bo] { say(dancer, gig, :yes) }
-  main_set = leader.send(Server.set_lists.add(gig, Plan { routine_ids: [solo, duet] }))
+  main_set = save_list(leader, gig, "Main set", [solo, duet])
   for dancer in [copy cy, copy di] { say(dancer, gig, :yes) }
   CalledCrew { leader, ann, bo, cy, di, gig, solo, duet, main_set }
 }
@@ -57,56 +59,27 @@ fn record(leader: TestClient, details: routines.Details) -> Text {
   leader.send(Server.routines.add(details))
 }
 
-pub fn CalledCrew.add_encore(self) -> Text {
-  @leader.send(Server.set_lists.add(@gig, Plan { name: "Encore", routine_ids: [@solo] }))
-}
-
-pub fn CalledCrew.sheet_of(self, dancer: TestClient) -> CallSheet? {
-  dancer.send(Server.call_sheets.mine(@gig))
-}
-
-// What "Got it" would send from the dancer's screen as it is now.
-pub fn CalledCrew.got_it(self, dancer: TestClient) -> calls.ExportCall<()> {
-  Server.call_sheets.confirm(@gig, @sheet_of(dancer)?.call else never)
-}
-
 pub fn confirmed_crew() -> CalledCrew {
   crew = called_crew()
-  for dancer in [copy crew.ann, copy crew.bo] { dancer.send(crew.got_it(dancer)) }
+  for dancer in [copy crew.ann, copy crew.bo] { dancer.send(confirming(dancer, crew.gig)) }
   crew
 }
 
-pub fn CalledCrew.move_to(self, venue: Str) {
-  change_gig(@leader, @gig, gigs.Details { ..in_orlando(), venue })
-}
-
-pub fn CalledCrew.is_confirmed(self, dancer: TestClient) -> Bool {
-  @sheet_of(dancer) is some(sheet) and sheet.differences.is_empty()
-}
-
-// Gives the routine a title, and its last part a name.
-pub fn CalledCrew.rename(self, routine_id: Str, title: Str, last_part: Str) {
-  var details = @leader.send(Server.routines.to_edit(routine_id)).details
-  details.title = title
-  details.parts[details.parts.size - 1].name = last_part
-  rewrite(@leader, routine_id, details)
-}
-
 fn CalledCrew.lost_by(self, dancer: TestClient) -> List<Text> {
-  (@sheet_of(dancer) else never).differences.map(it => {
+  (sheet_of(dancer, @gig) else never).differences.map(it => {
     :lost(part) = it else never
     "{part.title} {part.name}"
   })
 }
 
 fn CalledCrew.parts_of(self, dancer: TestClient) -> Text? {
-  @sheet_of(dancer).map(it => it.call.parts.map(part => "{part.title} {part.name}").join(", "))
+  sheet_of(dancer, @gig).map(it => it.call.parts.map(part => "{part.title} {part.name}").join(", "))
 }
 
 test "a call has each of the dancer's parts once, even in a broken routine" with scenarios {
   play(() => {
     crew = called_crew()
-    _ = crew.add_encore()
+    _ = save_list(crew.leader, crew.gig, "Encore", [crew.solo])
     expect crew.parts_of(crew.bo) == "Solo Lead, Duet Front"
     expect crew.parts_of(crew.ann) == "Duet Back" and crew.parts_of(crew.cy) == ""
     say(crew.ann, crew.gig, :no)
@@ -118,9 +91,9 @@ test "only a yes to an open gig has a call" with scenarios {
   play(() => {
     crew = called_crew()
     say(crew.di, crew.gig, :no)
-    expect crew.sheet_of(crew.di) is none and crew.sheet_of(crew.leader) is none
+    expect sheet_of(crew.di, crew.gig) is none and sheet_of(crew.leader, crew.gig) is none
     if each(true, false) { call_gig_off(crew.leader, crew.gig) } else { wait(144h) }
-    expect crew.sheet_of(crew.ann) is none
+    expect sheet_of(crew.ann, crew.gig) is none
   })
 }
 
@@ -139,13 +112,13 @@ test "a call catches up at once if the clock is set back and reopens the gig" wi
 test "a first yes confirms the time and venue, and another confirms nothing" with scenarios {
   play(() => {
     crew = called_crew()
-    expect crew.is_confirmed(crew.di) and not crew.is_confirmed(crew.ann)
-    crew.move_to("Dube Hall")
+    expect has_confirmed(crew.di, crew.gig) and not has_confirmed(crew.ann, crew.gig)
+    move_gig(crew.leader, crew.gig, "Dube Hall")
     say(crew.di, crew.gig, :yes)
-    expect crew.sheet_of(crew.di)?.differences == [:venue("Dube Hall", "Orlando")]
+    expect sheet_of(crew.di, crew.gig)?.differences == [:venue("Dube Hall", "Orlando")]
     say(crew.di, crew.gig, :no)
     say(crew.di, crew.gig, :yes)
-    expect crew.is_confirmed(crew.di)
+    expect has_confirmed(crew.di, crew.gig)
   })
 }
 
@@ -154,13 +127,13 @@ test "confirming lasts, can be repeated, and leaves replies, notes and casts alo
     crew = called_crew()
     _ = crew.ann.send(Server.notes.write(crew.gig, Edit.of("", "Late")))
     earlier = all_else(crew)
-    got_it = crew.got_it(crew.ann)
+    got_it = confirming(crew.ann, crew.gig)
     for _ in 0..2 {
       wait(1m)
       crew.ann.send(got_it)
       kill()
       start([])
-      expect crew.is_confirmed(crew.ann) and not crew.is_confirmed(crew.bo)
+      expect has_confirmed(crew.ann, crew.gig) and not has_confirmed(crew.bo, crew.gig)
       expect all_else(crew) == earlier
     }
   })
@@ -178,24 +151,24 @@ fn all_else(crew: CalledCrew) -> List<Text> {
 test "a call is refused once it isn't theirs, but not over a new name" with scenarios {
   play(() => {
     crew = called_crew()
-    got_it = crew.got_it(crew.ann)
+    got_it = confirming(crew.ann, crew.gig)
     expect crew.bo.send(got_it) fails e and e.message.contains("Look again")
     expect crew.leader.send(got_it) fails e and e.message.contains("no call")
-    crew.move_to("Dube Hall")
+    move_gig(crew.leader, crew.gig, "Dube Hall")
     expect crew.ann.send(got_it) fails e and e.message.contains("Look again")
 
-    crew.move_to("Orlando")
-    crew.rename(crew.duet, "Pair", "Rear")
-    expect not crew.is_confirmed(crew.ann)
+    move_gig(crew.leader, crew.gig, "Orlando")
+    rename_routine(crew.leader, crew.duet, "Pair", "Rear")
+    expect not has_confirmed(crew.ann, crew.gig)
     crew.ann.send(got_it)
-    expect crew.is_confirmed(crew.ann)
+    expect has_confirmed(crew.ann, crew.gig)
   })
 }
 
 test "nobody who is out, or whose gig has closed, can confirm" with scenarios {
   play(() => {
     crew = called_crew()
-    got_it = crew.got_it(crew.ann)
+    got_it = confirming(crew.ann, crew.gig)
     reason = each("no call", "called off", "is over")
     match reason {
       "no call" => say(crew.ann, crew.gig, :no)
@@ -210,7 +183,7 @@ test "nobody who is out, or whose gig has closed, can confirm" with scenarios {
 test "a lost part goes by its new name, or by the confirmed one once it's deleted" with scenarios {
   play(() => {
     crew = confirmed_crew()
-    var made_up = crew.sheet_of(crew.ann)?.call else never
+    var made_up = sheet_of(crew.ann, crew.gig)?.call else never
     made_up.parts[0].name = "Star"
     crew.ann.send(Server.call_sheets.confirm(crew.gig, made_up))
 
@@ -231,8 +204,7 @@ test "whichever of a confirmation, a no and a new venue comes first, none is mis
     for dancer in [copy ann, copy bo] { say(dancer, gig, :yes) }
     in_dube = gigs.Details { ..in_orlando(), venue: "Dube Hall" }
     change_gig(leader, gig, in_dube)
-    got_it =
-      Server.call_sheets.confirm(gig, ann.send(Server.call_sheets.mine(gig))?.call else never)
+    got_it = confirming(ann, gig)
     no = Server.replies.send(Seen.of(bo.send(Server.replies.my_question(gig))), :no)
     move = Server.gigs.update(gig, Edit.of(in_dube, gigs.Details { ..in_dube, venue: "Jabulani" }))
     simulate(only: [], () => {
@@ -257,7 +229,7 @@ test "whichever of a confirmation, a no and a new venue comes first, none is mis
 test "a dancer reads their call under the answer buttons" with scenarios, test_tabs {
   play(() => {
     crew = called_crew()
-    _ = crew.add_encore()
+    _ = save_list(crew.leader, crew.gig, "Encore", [crew.solo])
     tab = crew.ann.open_tab("/gigs/{crew.gig}")
     expect tab.texts(css(".answer + .call :is(h2, .where, h3)"))
       == ["Your call", "15:00 · Orlando", "Main set", "Encore"]
@@ -291,7 +263,7 @@ test "Got it confirms what the screen shows, even a change that came while it wa
     crew = called_crew()
     tab = crew.ann.open_tab("/gigs/{crew.gig}")
     expect news(tab) == ["New: Duet, Back"] and not tab.is_visible("Confirmed")
-    crew.move_to("Dube Hall")
+    move_gig(crew.leader, crew.gig, "Dube Hall")
     wait(5s)
     expect news(tab) == ["Dube Hall, was Orlando", "New: Duet, Back"]
 
@@ -299,7 +271,7 @@ test "Got it confirms what the screen shows, even a change that came while it wa
     tab.click("Got it")
     wait(45s)
     expect tab.is_visible("Confirmed") and not tab.is_visible("Got it")
-    expect crew.is_confirmed(crew.ann) and not tab.screen().contains("Look again")
+    expect has_confirmed(crew.ann, crew.gig) and not tab.screen().contains("Look again")
   })
 }
 

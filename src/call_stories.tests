@@ -1,17 +1,18 @@
 // Calls from start to finish, as the leader and the dancers see them on their screens.
-import calls { Edit, Seen }
+import calls { Seen }
 import test_tabs { BrowserTab, css }
 import time
 import server/scenarios { TestClient, wait }
 import ./call_sheets { CalledCrew, called_crew, confirmed_crew, in_orlando }
 import ./gigs
-import ./helpers { all_confirmed, change_gig, id_of, message_in, news, rows_on, say, signed_in }
+import ./helpers {
+  all_confirmed, change_gig, change_list, confirming, delete_routine, has_confirmed, id_of,
+  lists_at, message_in, move_gig, news, rename_routine, rows_on, save_list, say, signed_in,
+}
 import ./main { play }
 import ./people
 import ./replies
-import ./routines
 import ./set_lists
-import ./set_lists { Plan }
 import ./swaps
 
 fn gig_screen(crew: CalledCrew, person: TestClient) -> BrowserTab {
@@ -24,15 +25,7 @@ fn rows(board: BrowserTab) -> Text {
   if board.is_visible(all_confirmed) { "all confirmed" } else { rows_on(board).join(" / ") }
 }
 
-fn change_main_set(crew: CalledCrew, routine_ids: List<Text>) {
-  saved = crew.leader.send(Server.set_lists.to_edit(crew.gig, crew.main_set)).plan
-  change = Edit.of(saved, Plan { routine_ids })
-  _ = crew.leader.send(Server.set_lists.update(crew.gig, crew.main_set, change))
-}
-
-fn is_main_set_marked(crew: CalledCrew) -> Bool {
-  crew.leader.send(Server.set_lists.of_gig(crew.gig))[0].is_broken
-}
+fn is_main_set_marked(crew: CalledCrew) -> Bool { lists_at(crew.leader, crew.gig)[0].is_broken }
 
 test "those who are given parts are asked to confirm them" with scenarios, test_tabs {
   play(() => {
@@ -40,7 +33,7 @@ test "those who are given parts are asked to confirm them" with scenarios, test_
     board = gig_screen(crew, crew.leader)
     expect rows(board) == "Bo / New: Solo, Lead / New: Duet, Front / Ann / New: Duet, Back"
     expect crew.leader.open_tab("/").is_visible("2 to confirm")
-    expect crew.is_confirmed(crew.cy) and crew.is_confirmed(crew.di)
+    expect has_confirmed(crew.cy, crew.gig) and has_confirmed(crew.di, crew.gig)
 
     hers = crew.ann.open_tab("/")
     expect hers.is_visible("Check your call")
@@ -85,16 +78,16 @@ test "names and running orders aren't news, but a deleted routine is" with scena
   play(() => {
     crew = confirmed_crew()
     board = gig_screen(crew, crew.leader)
-    crew.rename(crew.duet, "Pair", "Rear")
-    change_main_set(crew, [crew.duet, crew.solo])
+    rename_routine(crew.leader, crew.duet, "Pair", "Rear")
+    change_list(crew.leader, crew.gig, crew.main_set, "Main set", [crew.duet, crew.solo])
     change_gig(crew.leader, crew.gig, gigs.Details { ..in_orlando(), briefing: "Wear red." })
-    encore = crew.leader.send(Server.set_lists.to_edit(crew.gig, crew.add_encore()))
+    _ = save_list(crew.leader, crew.gig, "Encore", [crew.solo])
     expect rows(board) == "all confirmed"
 
+    encore = lists_at(crew.leader, crew.gig)[1].saved
     crew.leader.send(Server.set_lists.delete(Seen.of(encore)))
-    change_main_set(crew, [crew.duet])
-    solo = crew.leader.send(Server.routines.to_edit(crew.solo))
-    crew.leader.send(Server.routines.delete(Seen.of(solo)))
+    change_list(crew.leader, crew.gig, crew.main_set, "Main set", [crew.duet])
+    delete_routine(crew.leader, crew.solo)
     expect rows(board) == "Bo / No longer: Solo, Lead"
   })
 }
@@ -103,8 +96,8 @@ test "Got it is refused if the screen hadn't shown a new part" with scenarios, t
   play(() => {
     crew = confirmed_crew()
     (board, his) = (gig_screen(crew, crew.leader), gig_screen(crew, crew.cy))
-    crew.move_to("Dube Hall")
-    crew.ann.send(crew.got_it(crew.ann))
+    move_gig(crew.leader, crew.gig, "Dube Hall")
+    crew.ann.send(confirming(crew.ann, crew.gig))
     wait(5s)
     his.set_network(:offline)
     say(crew.bo, crew.gig, :no)
@@ -112,7 +105,7 @@ test "Got it is refused if the screen hadn't shown a new part" with scenarios, t
     his.click("Got it")
     his.set_network(:ok)
     wait(15s)
-    expect his.screen().contains("Look again") and not crew.is_confirmed(crew.cy)
+    expect his.screen().contains("Look again") and not has_confirmed(crew.cy, crew.gig)
     expect news(his) == ["Dube Hall, was Orlando", "New: Duet, Front"]
 
     his.click("Got it")
@@ -124,8 +117,8 @@ test "Got it is refused if the screen hadn't shown a new part" with scenarios, t
 test "a no forgets a confirmation, whichever arrives first" with scenarios, test_tabs {
   play(() => {
     crew = confirmed_crew()
-    crew.move_to("Dube Hall")
-    got_it = crew.got_it(crew.ann)
+    move_gig(crew.leader, crew.gig, "Dube Hall")
+    got_it = confirming(crew.ann, crew.gig)
     no = Server.replies.send(Seen.of(crew.ann.send(Server.replies.my_question(crew.gig))), :no)
     is_no_first = each(true, false)
     if not is_no_first { crew.ann.send(got_it) }
@@ -154,7 +147,7 @@ test "what a removed dancer confirmed stands when they're brought back" with sce
     expect gig_screen(crew, signed_in("Bo")).texts(css(".cues b")) == ["Lead", "Sit out"]
 
     // The leader sends just what Cy's screen would, before and after saying yes.
-    got_it = crew.got_it(crew.cy)
+    got_it = confirming(crew.cy, crew.gig)
     expect crew.leader.send(got_it) fails e and e.message.contains("no call")
     say(crew.leader, crew.gig, :yes)
     expect crew.leader.send(got_it) fails e and e.message.contains("Look again")

@@ -2,11 +2,9 @@
 import test_tabs { css }
 import server/scenarios { TestClient }
 import ./gigs
-import ./helpers { gig_on, invited, is_in_sight, routine, say, signed_in }
+import ./helpers { gig_on, invited, is_in_sight, routine, save_list, say, signed_in }
 import ./main { play }
 import ./routines
-import ./set_lists
-import ./set_lists { Plan }
 
 data LongShow { leader: TestClient, ann: TestClient, bo: TestClient, gig: Text, ids: List<Text> }
 
@@ -20,7 +18,7 @@ fn long_show(routine_count: Int) -> LongShow {
   details = gigs.Details { ..gig_on(6), briefing: "Wear red, and meet at the taxi rank at two." }
   gig = leader.send(Server.gigs.post(details))
   for dancer in [copy ann, copy bo] { say(dancer, gig, :yes) }
-  _ = leader.send(Server.set_lists.add(gig, Plan { routine_ids: ids }))
+  _ = save_list(leader, gig, "Main set", ids)
   LongShow { leader, ann, bo, gig, ids }
 }
 
@@ -29,11 +27,7 @@ test "a phone shows each broken list and both answers without scrolling, however
   set_time_limit(2m)
   play(() => {
     show = long_show(each(8, 30))
-    _ = show.leader.send(Server.set_lists.add(show.gig, Plan {
-      name: "Encore",
-      routine_ids: show.ids,
-    }))
-
+    _ = save_list(show.leader, show.gig, "Encore", show.ids)
     say(show.ann, show.gig, :no)
     phone = show.bo.open_tab("/gigs/{show.gig}")
     phone.resize(390, 800)

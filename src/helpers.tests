@@ -11,6 +11,8 @@ import server/scenarios {
 }
 import ../share/joining { anyone_may_join }
 import ./account
+import ./call_sheets
+import ./call_sheets { CallSheet }
 import ./casting { parts_known_by }
 import ./crew
 import ./gigs
@@ -20,6 +22,8 @@ import ./replies { Answer }
 import ./reset
 import ./roles { Role }
 import ./routines
+import ./set_lists
+import ./set_lists { Plan, ShownSetList }
 
 // ## People
 
@@ -82,6 +86,18 @@ pub fn rewrite(leader: TestClient, id: Str, details: routines.Details) {
   _ = leader.send(Server.routines.update(id, Edit.of(saved, details)))
 }
 
+// Gives the routine a title, and its last part a name.
+pub fn rename_routine(leader: TestClient, id: Str, title: Str, last_part: Str) {
+  var details = leader.send(Server.routines.to_edit(id)).details
+  details.title = title
+  details.parts[details.parts.size - 1].name = last_part
+  rewrite(leader, id, details)
+}
+
+pub fn delete_routine(leader: TestClient, id: Str) {
+  leader.send(Server.routines.delete(Seen.of(leader.send(Server.routines.to_edit(id)))))
+}
+
 // ## Gigs and answers
 
 // Scenes begin on 1 March, and the 6th is a Saturday.
@@ -99,6 +115,10 @@ pub fn change_gig(leader: TestClient, id: Str, details: gigs.Details) {
   _ = leader.send(Server.gigs.update(id, Edit.of(saved, details)))
 }
 
+pub fn move_gig(leader: TestClient, id: Str, venue: Str) {
+  change_gig(leader, id, gigs.Details { ..leader.send(Server.gigs.one(id)).details, venue })
+}
+
 pub fn call_gig_off(leader: TestClient, id: Str) {
   leader.send(Server.gigs.call_off(Seen.of(leader.send(Server.gigs.one(id)))))
 }
@@ -106,6 +126,47 @@ pub fn call_gig_off(leader: TestClient, id: Str) {
 pub fn say(dancer: TestClient, gig_id: Str, answer: Answer) {
   asked = dancer.send(Server.replies.my_question(gig_id))
   _ = dancer.send(Server.replies.send(Seen.of(asked), answer))
+}
+
+// ## Set lists
+
+// Returns the new list's id.
+pub fn save_list(leader: TestClient, gig_id: Str, name: Str, routine_ids: List<Text>) -> Text {
+  leader.send(Server.set_lists.add(gig_id, Plan { name, routine_ids }))
+}
+
+pub fn change_list(leader: TestClient, gig_id: Str, id: Str, name: Str, routine_ids: List<Text>) {
+  saved = leader.send(Server.set_lists.to_edit(gig_id, id)).plan
+  _ = leader.send(Server.set_lists.update(gig_id, id, Edit.of(saved, Plan { name, routine_ids })))
+}
+
+pub fn lists_at(viewer: TestClient, gig_id: Str) -> List<ShownSetList> {
+  viewer.send(Server.set_lists.of_gig(gig_id))
+}
+
+// Each list's name, and its routines with their dancers.
+pub fn casts_at(viewer: TestClient, gig_id: Str) -> List<Text> {
+  lists_at(viewer, gig_id).map(list => {
+    numbers = list.numbers.map(
+      it => "{it.title} {it.spots.map(spot => spot.dancer?.name else "gap").join(" ")}"
+    )
+    "{list.saved.plan.name}: {numbers.join(", ")}"
+  })
+}
+
+// ## Calls
+
+pub fn sheet_of(dancer: TestClient, gig_id: Str) -> CallSheet? {
+  dancer.send(Server.call_sheets.mine(gig_id))
+}
+
+// What "Got it" would send from the dancer's screen as it is now.
+pub fn confirming(dancer: TestClient, gig_id: Str) -> calls.ExportCall<()> {
+  Server.call_sheets.confirm(gig_id, sheet_of(dancer, gig_id)?.call else never)
+}
+
+pub fn has_confirmed(dancer: TestClient, gig_id: Str) -> Bool {
+  sheet_of(dancer, gig_id) is some(sheet) and sheet.differences.is_empty()
 }
 
 // ## On a screen

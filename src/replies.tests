@@ -5,11 +5,12 @@ import test_tabs { BrowserTab, css }
 import server/scenarios { TestClient, anonymous, kill, start, wait }
 import ./call_sheets { called_crew }
 import ./gigs
-import ./helpers { change_gig, gig_on, invited, joined, routine, say, signed_in }
+import ./helpers {
+  change_gig, gig_on, invited, joined, lists_at, routine, save_list, say, signed_in,
+}
 import ./main { play }
 import ./people
 import ./routines
-import ./set_lists
 
 fn answers(viewer: TestClient, gig_id: Str) -> Text {
   entries = viewer.send(Server.replies.roll(gig_id))
@@ -202,7 +203,7 @@ test "a dancer pulls out with one press after the time or place has changed"
     solo = leader.send(Server.routines.add(routine("Solo", 65, [ann_id])))
     gig = leader.send(Server.gigs.post(gig_on(6)))
     say(ann, gig, :yes)
-    _ = leader.send(Server.set_lists.add(gig, set_lists.Plan { routine_ids: [solo] }))
+    _ = save_list(leader, gig, "Main set", [solo])
 
     (details, news) = each((moved_to_durban(), "Durban"), (moved_to_six(), "18:00"))
     (tab, is_shown) =
@@ -216,7 +217,7 @@ test "a dancer pulls out with one press after the time or place has changed"
     tab.click("Pull out")
     reconnect(tab)
     expect answers(leader, gig) == "Ann no, Crew leader silent"
-    expect leader.send(Server.set_lists.of_gig(gig))[0].is_broken
+    expect lists_at(leader, gig)[0].is_broken
     expect tab.is_visible("You've said you can't.")
   })
 }

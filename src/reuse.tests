@@ -1,16 +1,16 @@
 import calls { Seen }
 import tasks
 import server/scenarios { TestClient, move_clock }
-import ./call_sheets
 import ./gigs
-import ./helpers { call_gig_off, gig_on, id_of, invited, rewrite, say, signed_in }
+import ./helpers {
+  call_gig_off, casts_at, confirming, delete_routine, gig_on, id_of, invited, lists_at, rewrite,
+  save_list, say, signed_in,
+}
 import ./main { play }
 import ./people
 import ./replies
 import ./routines
 import ./routines { Part }
-import ./set_lists
-import ./set_lists { Plan, ShownSetList }
 import ./swaps
 
 // The gigs, the routines and `main_set` are ids.
@@ -56,25 +56,17 @@ pub fn two_gigs() -> TwoGigs {
     say(dancer, wedding, :yes)
   }
 
-  main_set = leader.send(Server.set_lists.add(bash, Plan { routine_ids: [solo, duet] }))
+  main_set = save_list(leader, bash, "Main set", [solo, duet])
   leader.send(Server.swaps.make(bash, duet, 0, c))
-  for dancer in dancers {
-    call = dancer.send(Server.call_sheets.mine(bash))?.call else never
-    dancer.send(Server.call_sheets.confirm(bash, call))
-  }
-
+  for dancer in dancers { dancer.send(confirming(dancer, bash)) }
   TwoGigs { leader, ann, bo, cy, bash, wedding, solo, duet, main_set }
-}
-
-pub fn TwoGigs.save(self, gig_id: Str, name: Str, routine_ids: List<Text>) -> Text {
-  @leader.send(Server.set_lists.add(gig_id, Plan { name, routine_ids }))
 }
 
 // Posts a gig that Bo is in for, with a list of just his solo under each name.
 pub fn TwoGigs.post(self, details: gigs.Details, names: [Str]) -> Text {
   id = @leader.send(Server.gigs.post(details))
   say(@bo, id, :yes)
-  for name in names { _ = @save(id, name, [@solo]) }
+  for name in names { _ = save_list(@leader, id, name, [@solo]) }
   id
 }
 
@@ -87,8 +79,8 @@ fn TwoGigs.offered(self) -> List<Text> {
 test "the other gigs' lists are offered, by the latest gig and then by name" with scenarios {
   play(() => {
     crew = two_gigs()
-    _ = crew.save(crew.wedding, "Own set", [crew.solo])
-    _ = crew.save(crew.bash, "encore", [crew.solo])
+    _ = save_list(crew.leader, crew.wedding, "Own set", [crew.solo])
+    _ = save_list(crew.leader, crew.bash, "encore", [crew.solo])
     call_gig_off(crew.leader, crew.post(gig_on(20, "Fair"), ["Zulu set"]))
     morning = time.TimeOfDay.of(9, 0, 0) else never
     _ = crew.post(gig_on(6, "Twin"), ["Warm-up", "Finale"])
@@ -152,31 +144,13 @@ fn TwoGigs.reuse(self) -> List<(Text, Fate)> {
   @leader.send(@reusing()).outcomes.map(it => (it.title, it.fate))
 }
 
-pub fn TwoGigs.lists_at(self, gig_id: Str) -> List<ShownSetList> {
-  @leader.send(Server.set_lists.of_gig(gig_id))
-}
-
-// Each list's name, and its routines with their dancers.
-pub fn TwoGigs.casts_at(self, gig_id: Str) -> List<Text> {
-  @lists_at(gig_id).map(list => {
-    numbers = list.numbers.map(
-      it => "{it.title} {it.spots.map(spot => spot.dancer?.name else "gap").join(" ")}"
-    )
-    "{list.saved.plan.name}: {numbers.join(", ")}"
-  })
-}
-
-pub fn TwoGigs.delete_routine(self, id: Str) {
-  @leader.send(Server.routines.delete(Seen.of(@leader.send(Server.routines.to_edit(id)))))
-}
-
 test "a copy has the original's name, order and dancers" with scenarios {
   play(() => {
     crew = two_gigs()
-    original = crew.lists_at(crew.bash)
+    original = lists_at(crew.leader, crew.bash)
     expect crew.reuse() == [("Solo", :same_cast), ("Duet", :same_cast)]
-    expect crew.casts_at(crew.wedding) == ["Main set: Solo Bo, Duet Cy Ann"]
-    expect crew.lists_at(crew.bash) == original
+    expect casts_at(crew.leader, crew.wedding) == ["Main set: Solo Bo, Duet Cy Ann"]
+    expect lists_at(crew.leader, crew.bash) == original
   })
 }
 
@@ -195,8 +169,8 @@ test "a part whose dancer can't take it here goes to someone else" with scenario
     }
 
     expect crew.reuse() == [("Solo", :same_cast), ("Duet", :other_cast)]
-    expect crew.casts_at(crew.wedding) == ["Main set: Solo Bo, Duet Bo Ann"]
-    expect crew.casts_at(crew.bash) == ["Main set: Solo Bo, Duet Cy Ann"]
+    expect casts_at(crew.leader, crew.wedding) == ["Main set: Solo Bo, Duet Bo Ann"]
+    expect casts_at(crew.leader, crew.bash) == ["Main set: Solo Bo, Duet Cy Ann"]
   })
 }
 
@@ -205,8 +179,8 @@ test "a broken list is whole at a gig where it can be danced" with scenarios {
     crew = two_gigs()
     say(crew.ann, crew.bash, :no)
     expect crew.reuse() == [("Solo", :same_cast), ("Duet", :other_cast)]
-    expect crew.casts_at(crew.wedding) == ["Main set: Solo Bo, Duet Cy Ann"]
-    expect crew.casts_at(crew.bash) == ["Main set: Solo Bo, Duet Cy gap"]
+    expect casts_at(crew.leader, crew.wedding) == ["Main set: Solo Bo, Duet Cy Ann"]
+    expect casts_at(crew.leader, crew.bash) == ["Main set: Solo Bo, Duet Cy gap"]
   })
 }
 
@@ -218,35 +192,38 @@ test "dancers follow their parts, if those have been reordered since" with scena
     details.parts = details.parts.reversed()
     rewrite(crew.leader, crew.duet, details)
     expect crew.reuse() == [("Solo", :same_cast), ("Duet", :same_cast)]
-    expect crew.casts_at(crew.wedding) == ["Main set: Solo Bo, Duet Ann Cy"]
+    expect casts_at(crew.leader, crew.wedding) == ["Main set: Solo Bo, Duet Ann Cy"]
   })
 }
 
 test "a routine that can't be danced here is left out, even if a list here has it" with scenarios {
   play(() => {
     crew = two_gigs()
-    if each(false, true) { _ = crew.save(crew.wedding, "Encore", [crew.duet]) }
+    if each(false, true) {
+      _ = save_list(crew.leader, crew.wedding, "Encore", [crew.duet])
+    }
+
     say(crew.ann, crew.wedding, :no)
     expect crew.reuse() == [("Solo", :same_cast), ("Duet", :unplayable)]
-    expect crew.casts_at(crew.wedding).last() == "Main set: Solo Bo"
+    expect casts_at(crew.leader, crew.wedding).last() == "Main set: Solo Bo"
 
     say(crew.bo, crew.wedding, :no)
-    before = crew.lists_at(crew.wedding)
+    before = lists_at(crew.leader, crew.wedding)
     expect crew.reuse() fails e and e.message.starts_with("No routine in Main set can be cast")
-    expect crew.lists_at(crew.wedding) == before
+    expect lists_at(crew.leader, crew.wedding) == before
   })
 }
 
 test "a routine that has been deleted is left out" with scenarios {
   play(() => {
     crew = two_gigs()
-    solos = crew.save(crew.bash, "Solos", [crew.solo])
+    solos = save_list(crew.leader, crew.bash, "Solos", [crew.solo])
     move_clock(168h)
-    crew.delete_routine(crew.solo)
+    delete_routine(crew.leader, crew.solo)
     expect crew.reuse() == [("Solo", :deleted), ("Duet", :same_cast)]
     expect crew.leader.send(Server.reuse.copy_list(crew.wedding, crew.bash, solos)) fails e
       and e.message == "Every routine in Solos has been deleted."
-    expect crew.casts_at(crew.wedding) == ["Main set: Duet Cy Ann"]
+    expect casts_at(crew.leader, crew.wedding) == ["Main set: Duet Cy Ann"]
   })
 }
 
@@ -258,7 +235,8 @@ test "a list isn't reused by a dancer, at its own gig or at one that's over" wit
       and e.message == "Choose a set list from another gig."
     move_clock(336h)
     expect signed_in("leader").send(crew.reusing()) fails e and e.message == "That gig is over."
-    expect crew.lists_at(crew.wedding).is_empty() and crew.lists_at(crew.bash).size == 1
+    expect lists_at(crew.leader, crew.wedding).is_empty()
+      and lists_at(crew.leader, crew.bash).size == 1
   })
 }
 
@@ -275,7 +253,7 @@ test "two leaders can reuse a list at once, as a dancer pulls out" with scenario
       })
 
       expect sent.all(it => it.status() == 200)
-      expect crew.casts_at(crew.wedding).sorted()
+      expect casts_at(crew.leader, crew.wedding).sorted()
         == ["Main set 2: Solo Bo, Duet Bo Ann", "Main set: Solo Bo, Duet Bo Ann"]
     })
   })
@@ -285,7 +263,7 @@ test "a copy and its casts are saved together, even if the server crashes" with 
   play(() => {
     crew = two_gigs()
     _ = simulate(() => crew.leader.post_call(crew.reusing()))
-    casts = crew.casts_at(crew.wedding)
+    casts = casts_at(crew.leader, crew.wedding)
     expect casts.is_empty() or casts == ["Main set: Solo Bo, Duet Cy Ann"]
   })
 }

@@ -3,7 +3,10 @@ import calls { Seen }
 import test_server { every_time }
 import test_tabs { BrowserTab, css }
 import server/scenarios { TestClient, move_clock, wait }
-import ./helpers { all_confirmed, call_gig_off, gig_on, invited, is_in_sight, rewrite, say }
+import ./helpers {
+  all_confirmed, call_gig_off, casts_at, delete_routine, gig_on, invited, is_in_sight, lists_at,
+  rewrite, save_list, say,
+}
 import ./main { play }
 import ./reuse { TwoGigs, two_gigs }
 import ./routines
@@ -82,7 +85,7 @@ test "a copy gets a free name, and keeps the casts that this gig has" with scena
   set_time_limit(2m)
   play(() => {
     crew = two_gigs()
-    _ = crew.save(crew.wedding, "main set", [crew.duet])
+    _ = save_list(crew.leader, crew.wedding, "main set", [crew.duet])
     tab = offer_at_wedding(crew)
     tab.click(main_set())
     wait(1m)
@@ -94,7 +97,7 @@ test "a copy gets a free name, and keeps the casts that this gig has" with scena
     tab.click("Reuse a set list")
     tab.click(main_set())
     expect tab.texts(css(".set-list h2")) == ["main set", "Main set 2", "Main set 3"]
-    expect crew.casts_at(crew.wedding) == [
+    expect casts_at(crew.leader, crew.wedding) == [
       "main set: Duet Bo Ann",
       "Main set 2: Solo Bo, Duet Bo Ann",
       "Main set 3: Solo Bo, Duet Bo Ann",
@@ -117,13 +120,13 @@ test "changing or deleting either list leaves the other alone" with scenarios, t
     say(crew.ann, crew.wedding, :no)
     wait(5s)
     expect tab.is_visible("Main set is broken. Duet: Ann pulled out.")
-    expect crew.casts_at(crew.wedding) == ["Main set: Duet Bo gap"]
+    expect casts_at(crew.leader, crew.wedding) == ["Main set: Duet Bo gap"]
     expect cards(sets_at(crew.leader, crew.bash)) == as_at_the_bash
 
     (gone, kept) = each((crew.bash, crew.wedding), (crew.wedding, crew.bash))
-    before = crew.lists_at(kept)
-    crew.leader.send(Server.set_lists.delete(Seen.of(crew.lists_at(gone)[0].saved)))
-    expect crew.lists_at(kept) == before
+    before = lists_at(crew.leader, kept)
+    crew.leader.send(Server.set_lists.delete(Seen.of(lists_at(crew.leader, gone)[0].saved)))
+    expect lists_at(crew.leader, kept) == before
   })
 }
 
@@ -138,7 +141,7 @@ test "a leader is offered each list with its gig and day, or told that there are
     bash.click("Close")
     expect told(bash).is_empty()
 
-    _ = crew.save(crew.bash, "Encore", [crew.solo])
+    _ = save_list(crew.leader, crew.bash, "Encore", [crew.solo])
     _ = crew.post(gig_on(7, "Market"), ["Short set"])
     expect offer_at_wedding(crew).texts(css(".offer :is(b, small)")) == [
       "Short set", "Market · Sunday 7 March 2027",
@@ -161,7 +164,7 @@ test "a choice that another leader has overtaken is refused" with scenarios, tes
     tab.set_network(:offline)
     reason = each("That set list has been deleted.", "That gig has been called off.")
     if reason.contains("deleted") {
-      other.send(Server.set_lists.delete(Seen.of(crew.lists_at(crew.bash)[0].saved)))
+      other.send(Server.set_lists.delete(Seen.of(lists_at(crew.leader, crew.bash)[0].saved)))
     } else {
       call_gig_off(other, crew.wedding)
     }
@@ -170,7 +173,7 @@ test "a choice that another leader has overtaken is refused" with scenarios, tes
     tab.set_network(:ok)
     wait(1m)
     expect told(tab) == [reason]
-    expect crew.lists_at(crew.wedding).is_empty()
+    expect lists_at(crew.leader, crew.wedding).is_empty()
   })
 }
 
@@ -181,7 +184,7 @@ test "the leader is told what was left out, or why nothing was copied" with scen
     move_clock(144h)
     why = each("has been deleted", "can't be cast from those who have said yes")
     if why.contains("deleted") {
-      crew.delete_routine(crew.solo)
+      delete_routine(crew.leader, crew.solo)
     } else {
       say(crew.bo, crew.wedding, :no)
     }

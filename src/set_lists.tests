@@ -1,9 +1,12 @@
 import tasks
 import test_tabs { css }
-import server/scenarios { TestClient, becomes_true, kill, move_clock, start, wait }
+import server/scenarios { becomes_true, kill, move_clock, start, wait }
 import ./agenda
 import ./gigs
-import ./helpers { call_gig_off, gig_on, id_of, invited, rewrite, routine, say, signed_in }
+import ./helpers {
+  call_gig_off, delete_routine, gig_on, id_of, invited, lists_at, rewrite, routine, save_list, say,
+  signed_in,
+}
 import ./main { play }
 import ./people
 import ./replies
@@ -16,24 +19,12 @@ pub fn booked_crew() -> SampleCrew {
   crew = sample_crew()
   say(crew.ann, crew.gig, :yes)
   say(crew.bo, crew.gig, :yes)
-  save(crew, "Main set", [crew.solo, crew.duet])
-  save(crew, "Encore", [crew.solo])
+  _ = save_list(crew.leader, crew.gig, "Main set", [crew.solo, crew.duet])
+  _ = save_list(crew.leader, crew.gig, "Encore", [crew.solo])
   crew
 }
 
-pub fn save(crew: SampleCrew, name: Str, routine_ids: List<Text>) {
-  _ = crew.leader.send(Server.set_lists.add(crew.gig, Plan { name, routine_ids }))
-}
-
-pub fn lists_of(crew: SampleCrew) -> List<ShownSetList> {
-  crew.di.send(Server.set_lists.of_gig(crew.gig))
-}
-
-fn marks(crew: SampleCrew) -> List<Bool> { lists_of(crew).map(list => list.is_broken) }
-
-fn delete_routine(leader: TestClient, id: Str) {
-  leader.send(Server.routines.delete(Seen.of(leader.send(Server.routines.to_edit(id)))))
-}
+fn marks(crew: SampleCrew) -> List<Bool> { lists_at(crew.di, crew.gig).map(list => list.is_broken) }
 
 test "a withdrawal marks just the lists that it breaks, until the gap is filled" with scenarios {
   play(() => {
@@ -45,7 +36,8 @@ test "a withdrawal marks just the lists that it breaks, until the gap is filled"
     kill()
     start([])
     expect marks(crew) == [true, false]
-    expect lists_of(crew)[0].numbers[1].missed == [Missed { name: "Ann", has_left: false }]
+    expect lists_at(crew.di, crew.gig)[0].numbers[1].missed
+      == [Missed { name: "Ann", has_left: false }]
     say(crew.bo, crew.gig, :no)
     expect marks(crew) == [true, true]
 
@@ -60,9 +52,11 @@ test "removing a dancer marks a list, and so does editing a routine" with scenar
     crew = booked_crew()
     crew.leader.send(Server.people.set_disabled(id_of(crew.ann), true))
     expect marks(crew) == [true, false]
-    expect lists_of(crew)[0].numbers[1].missed == [Missed { name: "Ann", has_left: true }]
+    expect lists_at(crew.di, crew.gig)[0].numbers[1].missed
+      == [Missed { name: "Ann", has_left: true }]
     rewrite(crew.leader, crew.solo, routine("Solo", 65, [id_of(crew.di)]))
-    expect marks(crew) == [true, true] and lists_of(crew)[1].numbers[0].missed.is_empty()
+    expect marks(crew) == [true, true]
+      and lists_at(crew.di, crew.gig)[1].numbers[0].missed.is_empty()
   })
 }
 
@@ -94,7 +88,7 @@ test "two who cover for each other can both pull out at once, even as the leader
     gig = leader.send(Server.gigs.post(gig_on(6)))
     dancers = [ann, bo]
     for dancer in dancers { say(dancer, gig, :yes) }
-    _ = leader.send(Server.set_lists.add(gig, Plan { routine_ids: [solo] }))
+    _ = save_list(leader, gig, "Main set", [solo])
     pulling_out =
       Server.replies.send(Seen.of(dancers[0].send(Server.replies.my_question(gig))), :no)
     simulate(only: [], () => {
@@ -106,7 +100,7 @@ test "two who cover for each other can both pull out at once, even as the leader
 
       expect sent[0].status() == 200 and sent[1].status() == 200
       expect sent[2].status() == 200 or sent[2].contains("can't take that part")
-      list = leader.send(Server.set_lists.of_gig(gig))[0]
+      list = lists_at(leader, gig)[0]
       expect list.is_broken and list.numbers[0].spots[0].dancer is none
     })
   })
@@ -125,11 +119,15 @@ test "a withdrawal and its mark are saved together, even if the server crashes" 
 test "a list that makes no sense is refused, with the reason" with scenarios {
   play(() => {
     crew = booked_crew()
-    expect save(crew, "Late", []) fails e and e.message == "Add at least one routine."
-    expect save(crew, "Late", [crew.solo, crew.solo]) fails e and e.message.contains("only once")
-    expect save(crew, "Late", [crew.taxi]) fails e and e.message.starts_with("Taxi can't be cast")
-    expect save(crew, "Late", ["unknown"]) fails e and e.kind is :not_found
-    expect save(crew, "encore", [crew.solo]) fails e and e.message.contains("with that name")
+    expect save_list(crew.leader, crew.gig, "Late", []) fails e
+      and e.message == "Add at least one routine."
+    expect save_list(crew.leader, crew.gig, "Late", [crew.solo, crew.solo]) fails e
+      and e.message.contains("only once")
+    expect save_list(crew.leader, crew.gig, "Late", [crew.taxi]) fails e
+      and e.message.starts_with("Taxi can't be cast")
+    expect save_list(crew.leader, crew.gig, "Late", ["unknown"]) fails e and e.kind is :not_found
+    expect save_list(crew.leader, crew.gig, "encore", [crew.solo]) fails e
+      and e.message.contains("with that name")
     expect delete_routine(crew.leader, crew.solo) fails e and e.message.contains("Street bash")
   })
 }
@@ -138,11 +136,11 @@ test "a broken list can be edited, but not by a dancer or once the gig is off" w
   play(() => {
     crew = booked_crew()
     say(crew.ann, crew.gig, :no)
-    saved = lists_of(crew)[0].saved
+    saved = lists_at(crew.di, crew.gig)[0].saved
     plan = Plan { routine_ids: [crew.duet, crew.solo] }
     reorder = Server.set_lists.update(crew.gig, saved.id, Edit.of(saved.plan, plan))
     _ = crew.leader.send(reorder)
-    expect lists_of(crew)[0].numbers.map(it => it.is_broken) == [true, false]
+    expect lists_at(crew.di, crew.gig)[0].numbers.map(it => it.is_broken) == [true, false]
 
     is_off = each(false, true)
     if is_off { call_gig_off(crew.leader, crew.gig) }
@@ -158,12 +156,12 @@ test "a past gig's lists stay as they were, whatever happens to the routines" wi
   play(() => {
     crew = booked_crew()
     say(crew.ann, crew.gig, each(:yes, :no))
-    as_danced = lists_of(crew)
+    as_danced = lists_at(crew.di, crew.gig)
     wait(144h)
     delete_routine(crew.leader, crew.solo)
     rewrite(crew.leader, crew.duet, routine("Trio", 200, ["", "", ""]))
     crew.leader.send(Server.people.set_disabled(id_of(crew.ann), true))
-    expect lists_of(crew) == as_danced
+    expect lists_at(crew.di, crew.gig) == as_danced
   })
 }
 
@@ -176,7 +174,7 @@ test "a deleted routine marks its lists, if the clock is set back and reopens th
     move_clock(-144h)
     say(crew.bo, crew.gig, :no)
     expect marks(crew) == [true, true]
-    expect lists_of(crew)[1].numbers[0].spots.map(spot => spot.dancer) == [none]
+    expect lists_at(crew.di, crew.gig)[1].numbers[0].spots.map(spot => spot.dancer) == [none]
   })
 }
 
@@ -187,7 +185,8 @@ test "a gig that reopens when the clock is set back has true marks at once" with
     crew.leader.send(Server.people.set_disabled(id_of(crew.ann), true))
     move_clock(-144h)
     expect marks(crew) == [true, false]
-    expect lists_of(crew)[0].numbers[1].missed == [Missed { name: "Ann", has_left: true }]
+    expect lists_at(crew.di, crew.gig)[0].numbers[1].missed
+      == [Missed { name: "Ann", has_left: true }]
     expect crew.di.send(Server.agenda.coming()).items[0].broken_lists == ["Main set"]
   })
 }
@@ -245,7 +244,7 @@ test "a leader is told if a withdrawal overtakes their save" with scenarios, tes
       10s,
       () => tab.is_visible("Solo can't be cast from those who have said yes."),
     )
-    expect lists_of(crew).is_empty()
+    expect lists_at(crew.di, crew.gig).is_empty()
   })
 }
 
@@ -265,7 +264,7 @@ test "a routine that's deleted while a list is being made can be taken out of it
     expect tab.texts(css(".chosen b")) == ["A deleted routine", "Duet"]
     tab.click("Take out A deleted routine")
     tab.click("Save")
-    expect lists_of(crew)[2].saved.plan.routine_ids == [crew.duet]
+    expect lists_at(crew.di, crew.gig)[2].saved.plan.routine_ids == [crew.duet]
   })
 }
 
@@ -277,7 +276,7 @@ test "whatever happens meanwhile, a list's form shows all that it would save, or
   play(() => {
     crew = booked_crew()
     say(crew.di, crew.gig, :yes)
-    path = each("new", "{lists_of(crew)[1].saved.id}/edit")
+    path = each("new", "{lists_at(crew.di, crew.gig)[1].saved.id}/edit")
     tab = crew.leader.open_tab("/gigs/{crew.gig}/sets/{path}")
     if path == "new" { tab.click("Add Solo") }
     tab.click("Add Taxi")
@@ -301,7 +300,7 @@ test "whatever happens meanwhile, a list's form shows all that it would save, or
     tab.click(css(".chosen:has(.badge) button"))
     tab.type("Name", "Late")
     tab.click("Save")
-    lists = crew.leader.send(Server.set_lists.of_gig(crew.gig))
+    lists = lists_at(crew.leader, crew.gig)
     expect lists.last()?.saved.plan == Plan { name: "Late", routine_ids: [crew.solo] }
   })
 }

@@ -1,8 +1,8 @@
 import test_tabs { css }
 import server/scenarios
-import ./helpers { say }
+import ./helpers { save_list, say }
 import ./main { play }
-import ./set_lists { booked_crew, save }
+import ./set_lists { booked_crew }
 
 test "a dancer is warned of what they'd break, and can still pull out" with scenarios, test_tabs {
   play(() => {
@@ -24,7 +24,7 @@ test "a dancer is warned of what they'd break, and can still pull out" with scen
 test "a list doesn't rely on a dancer whom another can cover" with scenarios {
   play(() => {
     crew = booked_crew()
-    save(crew, "Warm-up", [crew.duet])
+    _ = save_list(crew.leader, crew.gig, "Warm-up", [crew.duet])
     expect crew.bo.send(Server.stakes.mine(crew.gig)).would_break.has("Warm-up")
     say(crew.cy, crew.gig, :yes)
     expect crew.bo.send(Server.stakes.mine(crew.gig)).would_break == ["Main set", "Encore"]

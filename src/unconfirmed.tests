@@ -3,7 +3,8 @@ import server/scenarios { wait }
 import ./call_sheets { CalledCrew, called_crew, confirmed_crew, in_orlando }
 import ./gigs
 import ./helpers {
-  all_confirmed, call_gig_off, change_gig, id_of, invited, message_in, rows_on, say, signed_in,
+  all_confirmed, call_gig_off, change_gig, id_of, invited, message_in, move_gig, rows_on, save_list,
+  say, signed_in,
 }
 import ./main { play }
 import ./swaps
@@ -17,11 +18,11 @@ test "a routine's minutes count once, broken or not, and ties go by name" with s
     crew = confirmed_crew()
     say(invited("abe").0, crew.gig, :yes)
     crew.leader.send(Server.swaps.make(crew.gig, crew.duet, 0, id_of(crew.cy)))
-    crew.move_to("Dube Hall")
+    move_gig(crew.leader, crew.gig, "Dube Hall")
     expect order(crew) == ["Ann", "Cy", "Bo", "abe", "Di"]
 
     // Solo twice would be as long as Duet.
-    _ = crew.add_encore()
+    _ = save_list(crew.leader, crew.gig, "Encore", [crew.solo])
     say(crew.ann, crew.gig, :no)
     expect order(crew) == ["Cy", "Bo", "abe", "Di"]
   })
@@ -63,7 +64,7 @@ test "a reminder has the dancer's name, the gig, all that differs and the link"
     with scenarios, test_tabs {
   play(() => {
     crew = called_crew()
-    crew.move_to("Bar & Grill #2")
+    move_gig(crew.leader, crew.gig, "Bar & Grill #2")
     tab = crew.leader.open_tab("/gigs/{crew.gig}")
     text = message_in(tab.leave_site(() => tab.click("Remind Bo on WhatsApp")))
     expect text.lines()[..4] == [
