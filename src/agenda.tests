@@ -2,13 +2,12 @@ import calls { Edit }
 import test_tabs { BrowserTab, css }
 import server/scenarios { becomes_true, wait }
 import ./account
-import ./call_sheets { called_crew }
 import ./gigs
 import ./helpers {
   call_gig_off, change_gig, change_list, confirming, gig_on, move_gig, say, signed_in,
 }
 import ./main { play }
-import ./sample_crew { sample_crew }
+import ./sample_crews { called_crew, sample_crew }
 
 test "a dancer sees what their yes is worth, and answers from the first screen"
     with scenarios, test_tabs {

@@ -5,7 +5,7 @@ import test_tabs { css }
 import server/scenarios { TestClient, kill, move_clock, start, wait }
 import ./gigs
 import ./helpers {
-  call_gig_off, change_gig, confirming, gig_on, has_confirmed, id_of, invited, move_gig, news,
+  call_gig_off, change_gig, confirming, has_confirmed, id_of, invited, move_gig, news,
   rename_routine, rewrite, save_list, say, sheet_of, signed_in,
 }
 import ./main { play }
@@ -14,84 +14,37 @@ import ./people
 import ./replies
 import ./routines
 import ./routines { Part }
+import ./sample_crews { SmallCrew, called_crew, confirmed_crew, in_orlando }
 import ./set_lists
 
-// `gig`, `solo`, `duet` and `main_set` are ids.
-pub data CalledCrew {
-  leader: TestClient,
-  ann: TestClient,
-  bo: TestClient,
-  cy: TestClient,
-  di: TestClient,
-  gig: Text,
-  solo: Text,
-  duet: Text,
-  main_set: Text,
-}
-
-pub fn in_orlando() -> gigs.Details { gigs.Details { ..gig_on(6), venue: "Orlando" } }
-
-// The main set is Solo and then Duet. Bo has Lead and Front, and Ann has Back. Cy, who knows Front,
-// and Di have said yes too.
-pub fn called_crew() -> CalledCrew {
-  leader = signed_in("leader")
-  ((ann, a), (bo, b), (cy, c), (di, _)) =
-    (invited("Ann"), invited("Bo"), invited("Cy"), invited("Di"))
-  lead = Part { id: 0, name: "Lead", known_by: [b] }
-  front = Part { id: 0, name: "Front", known_by: [b, c] }
-  back = Part { id: 1, name: "Back", known_by: [a] }
-  solo = record(leader, routines.Details { title: "Solo", minutes: 1, seconds: 5, parts: [lead] })
-  duet = record(leader, routines.Details {
-    title: "Duet",
-    minutes: 2,
-    seconds: 10,
-    parts: [front, back],
-  })
-
-  gig = leader.send(Server.gigs.post(in_orlando()))
-  for dancer in [copy ann, copy bo] { say(dancer, gig, :yes) }
-  main_set = save_list(leader, gig, "Main set", [solo, duet])
-  for dancer in [copy cy, copy di] { say(dancer, gig, :yes) }
-  CalledCrew { leader, ann, bo, cy, di, gig, solo, duet, main_set }
-}
-
-fn record(leader: TestClient, details: routines.Details) -> Text {
-  leader.send(Server.routines.add(details))
-}
-
-pub fn confirmed_crew() -> CalledCrew {
-  crew = called_crew()
-  for dancer in [copy crew.ann, copy crew.bo] { dancer.send(confirming(dancer, crew.gig)) }
-  crew
-}
-
-fn CalledCrew.lost_by(self, dancer: TestClient) -> List<Text> {
-  (sheet_of(dancer, @gig) else never).differences.map(it => {
+fn lost_by(dancer: TestClient, gig_id: Str) -> List<Text> {
+  (sheet_of(dancer, gig_id) else never).differences.map(it => {
     :lost(part) = it else never
     "{part.title} {part.name}"
   })
 }
 
-fn CalledCrew.parts_of(self, dancer: TestClient) -> Text? {
-  sheet_of(dancer, @gig).map(it => it.call.parts.map(part => "{part.title} {part.name}").join(", "))
+fn parts_of(dancer: TestClient, gig_id: Str) -> Text? {
+  sheet_of(dancer, gig_id)
+    .map(it => it.call.parts.map(part => "{part.title} {part.name}").join(", "))
 }
 
 test "a call has each of the dancer's parts once, even in a broken routine" with scenarios {
   play(() => {
     crew = called_crew()
     _ = save_list(crew.leader, crew.gig, "Encore", [crew.solo])
-    expect crew.parts_of(crew.bo) == "Solo Lead, Duet Front"
-    expect crew.parts_of(crew.ann) == "Duet Back" and crew.parts_of(crew.cy) == ""
+    expect parts_of(crew.bo, crew.gig) == "Solo Lead, Duet Front"
+    expect parts_of(crew.ann, crew.gig) == "Duet Back" and parts_of(crew.cy, crew.gig) == ""
     say(crew.ann, crew.gig, :no)
-    expect crew.parts_of(crew.bo) == "Solo Lead, Duet Front"
+    expect parts_of(crew.bo, crew.gig) == "Solo Lead, Duet Front"
   })
 }
 
 test "only a yes to an open gig has a call" with scenarios {
   play(() => {
-    crew = called_crew()
-    say(crew.di, crew.gig, :no)
-    expect sheet_of(crew.di, crew.gig) is none and sheet_of(crew.leader, crew.gig) is none
+    (crew, di) = (called_crew(), signed_in("Di"))
+    say(di, crew.gig, :no)
+    expect sheet_of(di, crew.gig) is none and sheet_of(crew.leader, crew.gig) is none
     if each(true, false) { call_gig_off(crew.leader, crew.gig) } else { wait(144h) }
     expect sheet_of(crew.ann, crew.gig) is none
   })
@@ -103,7 +56,7 @@ test "a call catches up at once if the clock is set back and reopens the gig" wi
     move_clock(144h)
     crew.leader.send(Server.people.set_disabled(id_of(crew.bo), true))
     move_clock(-144h)
-    expect crew.parts_of(crew.cy) == "Duet Front"
+    expect parts_of(crew.cy, crew.gig) == "Duet Front"
   })
 }
 
@@ -111,14 +64,14 @@ test "a call catches up at once if the clock is set back and reopens the gig" wi
 
 test "a first yes confirms the time and venue, and another confirms nothing" with scenarios {
   play(() => {
-    crew = called_crew()
-    expect has_confirmed(crew.di, crew.gig) and not has_confirmed(crew.ann, crew.gig)
+    (crew, di) = (called_crew(), signed_in("Di"))
+    expect has_confirmed(di, crew.gig) and not has_confirmed(crew.ann, crew.gig)
     move_gig(crew.leader, crew.gig, "Dube Hall")
-    say(crew.di, crew.gig, :yes)
-    expect sheet_of(crew.di, crew.gig)?.differences == [:venue("Dube Hall", "Orlando")]
-    say(crew.di, crew.gig, :no)
-    say(crew.di, crew.gig, :yes)
-    expect has_confirmed(crew.di, crew.gig)
+    say(di, crew.gig, :yes)
+    expect sheet_of(di, crew.gig)?.differences == [:venue("Dube Hall", "Orlando")]
+    say(di, crew.gig, :no)
+    say(di, crew.gig, :yes)
+    expect has_confirmed(di, crew.gig)
   })
 }
 
@@ -139,7 +92,7 @@ test "confirming lasts, can be repeated, and leaves replies, notes and casts alo
   })
 }
 
-fn all_else(crew: CalledCrew) -> List<Text> {
+fn all_else(crew: SmallCrew) -> List<Text> {
   [
     crew.ann.post_call(Server.replies.my_question(crew.gig)).body,
     crew.ann.post_call(Server.replies.roll(crew.gig)).body,
@@ -190,9 +143,9 @@ test "a lost part goes by its new name, or by the confirmed one once it's delete
     var duet = crew.leader.send(Server.routines.to_edit(crew.duet)).details
     duet.parts[1] = Part { id: 1, name: "Rear" }
     rewrite(crew.leader, crew.duet, routines.Details { ..duet, title: "Pair" })
-    expect crew.lost_by(crew.ann) == ["Pair Rear"]
+    expect lost_by(crew.ann, crew.gig) == ["Pair Rear"]
     rewrite(crew.leader, crew.duet, routines.Details { ..duet, parts: [duet.parts[0]] })
-    expect crew.lost_by(crew.ann) == ["Duet Back"]
+    expect lost_by(crew.ann, crew.gig) == ["Duet Back"]
   })
 }
 

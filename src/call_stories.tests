@@ -3,7 +3,6 @@ import calls { Seen }
 import test_tabs { BrowserTab, css }
 import time
 import server/scenarios { TestClient, wait }
-import ./call_sheets { CalledCrew, called_crew, confirmed_crew, in_orlando }
 import ./gigs
 import ./helpers {
   all_confirmed, change_gig, change_list, confirming, delete_routine, has_confirmed, id_of,
@@ -12,10 +11,11 @@ import ./helpers {
 import ./main { play }
 import ./people
 import ./replies
+import ./sample_crews { SmallCrew, called_crew, confirmed_crew, in_orlando }
 import ./set_lists
 import ./swaps
 
-fn gig_screen(crew: CalledCrew, person: TestClient) -> BrowserTab {
+fn gig_screen(crew: SmallCrew, person: TestClient) -> BrowserTab {
   person.open_tab("/gigs/{crew.gig}")
 }
 
@@ -25,7 +25,7 @@ fn rows(board: BrowserTab) -> Text {
   if board.is_visible(all_confirmed) { "all confirmed" } else { rows_on(board).join(" / ") }
 }
 
-fn is_main_set_marked(crew: CalledCrew) -> Bool { lists_at(crew.leader, crew.gig)[0].is_broken }
+fn is_main_set_marked(crew: SmallCrew) -> Bool { lists_at(crew.leader, crew.gig)[0].is_broken }
 
 test "those who are given parts are asked to confirm them" with scenarios, test_tabs {
   play(() => {
@@ -33,7 +33,7 @@ test "those who are given parts are asked to confirm them" with scenarios, test_
     board = gig_screen(crew, crew.leader)
     expect rows(board) == "Bo / New: Solo, Lead / New: Duet, Front / Ann / New: Duet, Back"
     expect crew.leader.open_tab("/").is_visible("2 to confirm")
-    expect has_confirmed(crew.cy, crew.gig) and has_confirmed(crew.di, crew.gig)
+    expect has_confirmed(crew.cy, crew.gig) and has_confirmed(signed_in("Di"), crew.gig)
 
     hers = crew.ann.open_tab("/")
     expect hers.is_visible("Check your call")

@@ -1,7 +1,7 @@
 import test_tabs { css }
 import server/scenarios
 import ./main { play }
-import ./sample_crew { sample_crew }
+import ./sample_crews { sample_crew }
 
 test "the crew's table shows what each dancer knows, and what needs them"
     with scenarios, test_tabs {

@@ -1,10 +1,9 @@
 import test_tabs { css }
 import server/scenarios { becomes_true, wait }
-import ./call_sheets { called_crew }
 import ./helpers { say }
 import ./main { play }
 import ./replies
-import ./sample_crew { sample_crew }
+import ./sample_crews { called_crew, sample_crew }
 
 test "the leader reads a dancer's note, which goes with a yes after a no"
     with scenarios, test_tabs {

@@ -1,10 +1,10 @@
-// The answers here are worked out by hand from the routines in sample_crew.tests.
+// The answers here are worked out by hand from the routines in sample_crews.tests.
 import test_tabs { BrowserTab, css }
 import server/scenarios { becomes_true }
 import ./gigs
 import ./helpers { change_gig, gig_on, invited, say, signed_in }
 import ./main { play }
-import ./sample_crew { sample_crew }
+import ./sample_crews { sample_crew }
 
 fn ranking_on(tab: BrowserTab) -> Text { tab.texts(css(".ranking b, .ranking .gain")).join(" ") }
 

@@ -3,7 +3,6 @@ import tasks
 import test_server { NetworkMode, every_time }
 import test_tabs { BrowserTab, css }
 import server/scenarios { TestClient, anonymous, kill, start, wait }
-import ./call_sheets { called_crew }
 import ./gigs
 import ./helpers {
   change_gig, gig_on, invited, joined, lists_at, routine, save_list, say, signed_in,
@@ -11,6 +10,7 @@ import ./helpers {
 import ./main { play }
 import ./people
 import ./routines
+import ./sample_crews { called_crew }
 
 fn answers(viewer: TestClient, gig_id: Str) -> Text {
   entries = viewer.send(Server.replies.roll(gig_id))

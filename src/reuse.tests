@@ -3,91 +3,33 @@ import tasks
 import server/scenarios { TestClient, move_clock }
 import ./gigs
 import ./helpers {
-  call_gig_off, casts_at, confirming, delete_routine, gig_on, id_of, invited, lists_at, rewrite,
-  save_list, say, signed_in,
+  call_gig_off, casts_at, delete_routine, gig_on, id_of, invited, lists_at, rewrite, save_list, say,
+  signed_in,
 }
 import ./main { play }
 import ./people
 import ./replies
 import ./routines
-import ./routines { Part }
-import ./swaps
-
-// The gigs, the routines and `main_set` are ids.
-pub data TwoGigs {
-  leader: TestClient,
-  ann: TestClient,
-  bo: TestClient,
-  cy: TestClient,
-  bash: Text,
-  wedding: Text,
-  solo: Text,
-  duet: Text,
-  main_set: Text,
-}
-
-// Ann, Bo and Cy are in for both gigs. The bash's main set is Solo and then Duet, with Bo in Lead,
-// Cy in Front and Ann in Back, and they've confirmed that. Bo knows Front too.
-pub fn two_gigs() -> TwoGigs {
-  leader = signed_in("leader")
-  ((ann, a), (bo, b), (cy, c)) = (invited("Ann"), invited("Bo"), invited("Cy"))
-  lead = Part { id: 0, name: "Lead", known_by: [b] }
-  front = Part { id: 0, name: "Front", known_by: [b, c] }
-  back = Part { id: 1, name: "Back", known_by: [a] }
-  solo = leader.send(Server.routines.add(routines.Details {
-    title: "Solo",
-    minutes: 1,
-    seconds: 5,
-    parts: [lead],
-  }))
-
-  duet = leader.send(Server.routines.add(routines.Details {
-    title: "Duet",
-    minutes: 2,
-    seconds: 10,
-    parts: [front, back],
-  }))
-
-  bash = leader.send(Server.gigs.post(gig_on(6)))
-  wedding = leader.send(Server.gigs.post(gig_on(13, "Wedding")))
-  dancers = [copy ann, copy bo, copy cy]
-  for dancer in dancers {
-    say(dancer, bash, :yes)
-    say(dancer, wedding, :yes)
-  }
-
-  main_set = save_list(leader, bash, "Main set", [solo, duet])
-  leader.send(Server.swaps.make(bash, duet, 0, c))
-  for dancer in dancers { dancer.send(confirming(dancer, bash)) }
-  TwoGigs { leader, ann, bo, cy, bash, wedding, solo, duet, main_set }
-}
-
-// Posts a gig that Bo is in for, with a list of just his solo under each name.
-pub fn TwoGigs.post(self, details: gigs.Details, names: [Str]) -> Text {
-  id = @leader.send(Server.gigs.post(details))
-  say(@bo, id, :yes)
-  for name in names { _ = save_list(@leader, id, name, [@solo]) }
-  id
-}
+import ./sample_crews { SmallCrew, two_gigs }
 
 // ## The offer
 
-fn TwoGigs.offered(self) -> List<Text> {
-  @leader.send(Server.reuse.offers(@wedding)).map(it => "{it.name}, {it.gig}, {it.day.day}")
+fn offered_at(leader: TestClient, gig_id: Str) -> List<Text> {
+  leader.send(Server.reuse.offers(gig_id)).map(it => "{it.name}, {it.gig}, {it.day.day}")
 }
 
 test "the other gigs' lists are offered, by the latest gig and then by name" with scenarios {
   play(() => {
-    crew = two_gigs()
-    _ = save_list(crew.leader, crew.wedding, "Own set", [crew.solo])
-    _ = save_list(crew.leader, crew.bash, "encore", [crew.solo])
-    call_gig_off(crew.leader, crew.post(gig_on(20, "Fair"), ["Zulu set"]))
+    (crew, wedding) = two_gigs()
+    _ = save_list(crew.leader, wedding, "Own set", [crew.solo])
+    _ = save_list(crew.leader, crew.gig, "encore", [crew.solo])
+    call_gig_off(crew.leader, crew.post_solo_gig(gig_on(20, "Fair"), ["Zulu set"]))
     morning = time.TimeOfDay.of(9, 0, 0) else never
-    _ = crew.post(gig_on(6, "Twin"), ["Warm-up", "Finale"])
-    _ = crew.post(gigs.Details { ..gig_on(6, "Market"), starts: morning }, ["Early set"])
-    _ = crew.post(gig_on(8, "Quiet"), [])
+    _ = crew.post_solo_gig(gig_on(6, "Twin"), ["Warm-up", "Finale"])
+    _ = crew.post_solo_gig(gigs.Details { ..gig_on(6, "Market"), starts: morning }, ["Early set"])
+    _ = crew.post_solo_gig(gig_on(8, "Quiet"), [])
     move_clock(each(0h, 168h))
-    expect crew.offered() == [
+    expect offered_at(crew.leader, wedding) == [
       "Zulu set, Fair, 20",
       "Finale, Twin, 6",
       "Warm-up, Twin, 6",
@@ -96,16 +38,16 @@ test "the other gigs' lists are offered, by the latest gig and then by name" wit
       "Early set, Market, 6",
     ]
 
-    expect crew.ann.send(Server.reuse.offers(crew.wedding)) fails e and e.kind is :forbidden
+    expect crew.ann.send(Server.reuse.offers(wedding)) fails e and e.kind is :forbidden
   })
 }
 
 test "only the first 20 are offered, even if that's part of a gig" with scenarios {
   play(() => {
-    crew = two_gigs()
+    (crew, wedding) = two_gigs()
     names = ["G", "F", "E", "D", "C", "B", "A"]
-    for day in [7, 8, 9] { _ = crew.post(gig_on(day, "Market"), names) }
-    offered = crew.offered()
+    for day in [7, 8, 9] { _ = crew.post_solo_gig(gig_on(day, "Market"), names) }
+    offered = offered_at(crew.leader, wedding)
     expect offered.size == 20 and offered[0] == "A, Market, 9" and offered[19] == "F, Market, 7"
   })
 }
@@ -136,30 +78,26 @@ test "however often a name is reused, each copy has its own" (name: Title) {
 
 // ## The copy
 
-pub fn TwoGigs.reusing(self) -> calls.ExportCall<Copied> {
-  Server.reuse.copy_list(@wedding, @bash, @main_set)
-}
-
-fn TwoGigs.reuse(self) -> List<(Text, Fate)> {
-  @leader.send(@reusing()).outcomes.map(it => (it.title, it.fate))
+fn reuse_at(crew: SmallCrew, gig_id: Str) -> List<(Text, Fate)> {
+  crew.leader.send(crew.reusing_at(gig_id)).outcomes.map(it => (it.title, it.fate))
 }
 
 test "a copy has the original's name, order and dancers" with scenarios {
   play(() => {
-    crew = two_gigs()
-    original = lists_at(crew.leader, crew.bash)
-    expect crew.reuse() == [("Solo", :same_cast), ("Duet", :same_cast)]
-    expect casts_at(crew.leader, crew.wedding) == ["Main set: Solo Bo, Duet Cy Ann"]
-    expect lists_at(crew.leader, crew.bash) == original
+    (crew, wedding) = two_gigs()
+    original = lists_at(crew.leader, crew.gig)
+    expect reuse_at(crew, wedding) == [("Solo", :same_cast), ("Duet", :same_cast)]
+    expect casts_at(crew.leader, wedding) == ["Main set: Solo Bo, Duet Cy Ann"]
+    expect lists_at(crew.leader, crew.gig) == original
   })
 }
 
 test "a part whose dancer can't take it here goes to someone else" with scenarios {
   play(() => {
-    crew = two_gigs()
+    (crew, wedding) = two_gigs()
     move_clock(168h)
     match each("out", "removed", "forgot") {
-      "out" => say(crew.cy, crew.wedding, :no)
+      "out" => say(crew.cy, wedding, :no)
       "removed" => crew.leader.send(Server.people.set_disabled(id_of(crew.cy), true))
       else => {
         var details = crew.leader.send(Server.routines.to_edit(crew.duet)).details
@@ -168,92 +106,91 @@ test "a part whose dancer can't take it here goes to someone else" with scenario
       }
     }
 
-    expect crew.reuse() == [("Solo", :same_cast), ("Duet", :other_cast)]
-    expect casts_at(crew.leader, crew.wedding) == ["Main set: Solo Bo, Duet Bo Ann"]
-    expect casts_at(crew.leader, crew.bash) == ["Main set: Solo Bo, Duet Cy Ann"]
+    expect reuse_at(crew, wedding) == [("Solo", :same_cast), ("Duet", :other_cast)]
+    expect casts_at(crew.leader, wedding) == ["Main set: Solo Bo, Duet Bo Ann"]
+    expect casts_at(crew.leader, crew.gig) == ["Main set: Solo Bo, Duet Cy Ann"]
   })
 }
 
 test "a broken list is whole at a gig where it can be danced" with scenarios {
   play(() => {
-    crew = two_gigs()
-    say(crew.ann, crew.bash, :no)
-    expect crew.reuse() == [("Solo", :same_cast), ("Duet", :other_cast)]
-    expect casts_at(crew.leader, crew.wedding) == ["Main set: Solo Bo, Duet Cy Ann"]
-    expect casts_at(crew.leader, crew.bash) == ["Main set: Solo Bo, Duet Cy gap"]
+    (crew, wedding) = two_gigs()
+    say(crew.ann, crew.gig, :no)
+    expect reuse_at(crew, wedding) == [("Solo", :same_cast), ("Duet", :other_cast)]
+    expect casts_at(crew.leader, wedding) == ["Main set: Solo Bo, Duet Cy Ann"]
+    expect casts_at(crew.leader, crew.gig) == ["Main set: Solo Bo, Duet Cy gap"]
   })
 }
 
 test "dancers follow their parts, if those have been reordered since" with scenarios {
   play(() => {
-    crew = two_gigs()
+    (crew, wedding) = two_gigs()
     move_clock(168h)
     var details = crew.leader.send(Server.routines.to_edit(crew.duet)).details
     details.parts = details.parts.reversed()
     rewrite(crew.leader, crew.duet, details)
-    expect crew.reuse() == [("Solo", :same_cast), ("Duet", :same_cast)]
-    expect casts_at(crew.leader, crew.wedding) == ["Main set: Solo Bo, Duet Ann Cy"]
+    expect reuse_at(crew, wedding) == [("Solo", :same_cast), ("Duet", :same_cast)]
+    expect casts_at(crew.leader, wedding) == ["Main set: Solo Bo, Duet Ann Cy"]
   })
 }
 
 test "a routine that can't be danced here is left out, even if a list here has it" with scenarios {
   play(() => {
-    crew = two_gigs()
-    if each(false, true) {
-      _ = save_list(crew.leader, crew.wedding, "Encore", [crew.duet])
-    }
+    (crew, wedding) = two_gigs()
+    if each(false, true) { _ = save_list(crew.leader, wedding, "Encore", [crew.duet]) }
 
-    say(crew.ann, crew.wedding, :no)
-    expect crew.reuse() == [("Solo", :same_cast), ("Duet", :unplayable)]
-    expect casts_at(crew.leader, crew.wedding).last() == "Main set: Solo Bo"
+    say(crew.ann, wedding, :no)
+    expect reuse_at(crew, wedding) == [("Solo", :same_cast), ("Duet", :unplayable)]
+    expect casts_at(crew.leader, wedding).last() == "Main set: Solo Bo"
 
-    say(crew.bo, crew.wedding, :no)
-    before = lists_at(crew.leader, crew.wedding)
-    expect crew.reuse() fails e and e.message.starts_with("No routine in Main set can be cast")
-    expect lists_at(crew.leader, crew.wedding) == before
+    say(crew.bo, wedding, :no)
+    before = lists_at(crew.leader, wedding)
+    expect reuse_at(crew, wedding) fails e
+      and e.message.starts_with("No routine in Main set can be cast")
+    expect lists_at(crew.leader, wedding) == before
   })
 }
 
 test "a routine that has been deleted is left out" with scenarios {
   play(() => {
-    crew = two_gigs()
-    solos = save_list(crew.leader, crew.bash, "Solos", [crew.solo])
+    (crew, wedding) = two_gigs()
+    solos = save_list(crew.leader, crew.gig, "Solos", [crew.solo])
     move_clock(168h)
     delete_routine(crew.leader, crew.solo)
-    expect crew.reuse() == [("Solo", :deleted), ("Duet", :same_cast)]
-    expect crew.leader.send(Server.reuse.copy_list(crew.wedding, crew.bash, solos)) fails e
+    expect reuse_at(crew, wedding) == [("Solo", :deleted), ("Duet", :same_cast)]
+    expect crew.leader.send(Server.reuse.copy_list(wedding, crew.gig, solos)) fails e
       and e.message == "Every routine in Solos has been deleted."
-    expect casts_at(crew.leader, crew.wedding) == ["Main set: Duet Cy Ann"]
+    expect casts_at(crew.leader, wedding) == ["Main set: Duet Cy Ann"]
   })
 }
 
 test "a list isn't reused by a dancer, at its own gig or at one that's over" with scenarios {
   play(() => {
-    crew = two_gigs()
-    expect crew.ann.send(crew.reusing()) fails e and e.kind is :forbidden
-    expect crew.leader.send(Server.reuse.copy_list(crew.bash, crew.bash, crew.main_set)) fails e
+    (crew, wedding) = two_gigs()
+    expect crew.ann.send(crew.reusing_at(wedding)) fails e and e.kind is :forbidden
+    expect crew.leader.send(Server.reuse.copy_list(crew.gig, crew.gig, crew.main_set)) fails e
       and e.message == "Choose a set list from another gig."
     move_clock(336h)
-    expect signed_in("leader").send(crew.reusing()) fails e and e.message == "That gig is over."
-    expect lists_at(crew.leader, crew.wedding).is_empty()
-      and lists_at(crew.leader, crew.bash).size == 1
+    expect signed_in("leader").send(crew.reusing_at(wedding)) fails e
+      and e.message == "That gig is over."
+    expect lists_at(crew.leader, wedding).is_empty() and lists_at(crew.leader, crew.gig).size == 1
   })
 }
 
 test "two leaders can reuse a list at once, as a dancer pulls out" with scenarios {
   play(() => {
-    crew = two_gigs()
+    (crew, wedding) = two_gigs()
     leaders = [copy crew.leader, invited("Di", :leader).0]
-    asked = crew.cy.send(Server.replies.my_question(crew.wedding))
+    asked = crew.cy.send(Server.replies.my_question(wedding))
     simulate(only: [], () => {
       sent = tasks.map_index(3, i => if i < 2 {
-        leaders[i].post_call(crew.reusing())
+        leaders[i].post_call(crew.reusing_at(wedding))
       } else {
         crew.cy.post_call(Server.replies.send(Seen.of(asked), :no))
       })
 
       expect sent.all(it => it.status() == 200)
-      expect casts_at(crew.leader, crew.wedding).sorted()
+      expect casts_at(crew.leader, wedding).sorted()
         == ["Main set 2: Solo Bo, Duet Bo Ann", "Main set: Solo Bo, Duet Bo Ann"]
     })
   })
@@ -261,9 +198,9 @@ test "two leaders can reuse a list at once, as a dancer pulls out" with scenario
 
 test "a copy and its casts are saved together, even if the server crashes" with scenarios {
   play(() => {
-    crew = two_gigs()
-    _ = simulate(() => crew.leader.post_call(crew.reusing()))
-    casts = casts_at(crew.leader, crew.wedding)
+    (crew, wedding) = two_gigs()
+    _ = simulate(() => crew.leader.post_call(crew.reusing_at(wedding)))
+    casts = casts_at(crew.leader, wedding)
     expect casts.is_empty() or casts == ["Main set: Solo Bo, Duet Cy Ann"]
   })
 }

@@ -11,18 +11,8 @@ import ./main { play }
 import ./people
 import ./replies
 import ./routines
-import ./sample_crew { SampleCrew, sample_crew }
+import ./sample_crews { SampleCrew, booked_crew, sample_crew }
 import ./swaps
-
-// Ann and Bo have said yes. The main set is Solo and Duet, and the encore is Solo.
-pub fn booked_crew() -> SampleCrew {
-  crew = sample_crew()
-  say(crew.ann, crew.gig, :yes)
-  say(crew.bo, crew.gig, :yes)
-  _ = save_list(crew.leader, crew.gig, "Main set", [crew.solo, crew.duet])
-  _ = save_list(crew.leader, crew.gig, "Encore", [crew.solo])
-  crew
-}
 
 fn marks(crew: SampleCrew) -> List<Bool> { lists_at(crew.di, crew.gig).map(list => list.is_broken) }
 

@@ -2,7 +2,7 @@ import test_tabs { css }
 import server/scenarios
 import ./helpers { save_list, say }
 import ./main { play }
-import ./set_lists { booked_crew }
+import ./sample_crews { booked_crew }
 
 test "a dancer is warned of what they'd break, and can still pull out" with scenarios, test_tabs {
   play(() => {

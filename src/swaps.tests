@@ -2,7 +2,7 @@ import test_tabs { css }
 import server/scenarios { wait }
 import ./helpers { id_of, say }
 import ./main { play }
-import ./set_lists { booked_crew }
+import ./sample_crews { booked_crew }
 
 test "a leader chooses who dances a part, and that lasts" with scenarios, test_tabs {
   play(() => {

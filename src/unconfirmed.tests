@@ -1,15 +1,15 @@
 import test_tabs { css }
 import server/scenarios { wait }
-import ./call_sheets { CalledCrew, called_crew, confirmed_crew, in_orlando }
 import ./gigs
 import ./helpers {
   all_confirmed, call_gig_off, change_gig, id_of, invited, message_in, move_gig, rows_on, save_list,
   say, signed_in,
 }
 import ./main { play }
+import ./sample_crews { SmallCrew, called_crew, confirmed_crew, in_orlando }
 import ./swaps
 
-fn order(crew: CalledCrew) -> List<Text> {
+fn order(crew: SmallCrew) -> List<Text> {
   (crew.leader.send(Server.unconfirmed.of_gig(crew.gig)) else never).map(it => it.dancer.name)
 }
 
