@@ -2,6 +2,7 @@ import test_tabs { css }
 import server/scenarios { wait }
 import ./helpers { call_gig_off, change_gig, gig_on, invited, say, signed_in }
 import ./main { play }
+import ./sample_crews { small_crew }
 
 test "only a leader posts, edits or calls off a gig" with scenarios {
   play(() => {
@@ -93,5 +94,25 @@ test "a leader posts a gig, sees the replies, and calls it off" with scenarios, 
     expect hers.is_visible("Called off") and not hers.is_visible("No, I can't")
     hers.visit("/gigs/new")
     expect hers.is_visible("Only the crew's leader can do this.")
+  })
+}
+
+test "a gig that's called off before anyone has answered says so" with scenarios, test_tabs {
+  play(() => {
+    crew = small_crew()
+    market = crew.leader.send(Server.gigs.post(gig_on(7, "Market")))
+    call_gig_off(crew.leader, market)
+    tab = crew.ann.open_tab("/gigs/{market}")
+    expect tab.is_visible("Called off") and tab.is_visible("Nobody answered.")
+    expect not tab.is_visible("Yes, I'm in") and not tab.is_visible("No, I can't")
+  })
+}
+
+test "a link to a gig that doesn't exist leads back to the gigs" with scenarios, test_tabs {
+  play(() => {
+    tab = small_crew().ann.open_tab("/gigs/unknown")
+    expect tab.is_visible("There's no such gig.")
+    tab.click("Go to the gigs")
+    expect tab.texts(css("article h2")) == ["Street bash"]
   })
 }

@@ -5,6 +5,7 @@ import server/scenarios { TestClient, wait }
 import ./helpers { crew_names, id_of, invited, joined, signed_in }
 import ./main { play }
 import ./people
+import ./sample_crews { small_crew }
 
 fn accounts_on_a_phone(leader: TestClient, width: Int = 390) -> BrowserTab {
   phone = leader.open_tab("/people")
@@ -72,6 +73,45 @@ test "Turn away is refused for someone whom another leader has let in" with scen
     wait(15s)
     expect crew_names(di) == ["Crew leader", "Di", "Lindi"]
     expect phone.has_text(css("body"), "Di has already been let in")
+  })
+}
+
+// The heading of the newcomers' card, and what its rows say became of them.
+fn outcomes(tab: BrowserTab) -> List<Text> { tab.texts(css(".card h2, .decision .badge")) }
+
+test "a newcomer's row stays, and says where they stand, until a reload" with scenarios, test_tabs {
+  play(() => {
+    (crew, _, _) = (small_crew(), joined("Di"), joined("Ed"))
+    tab = crew.leader.open_tab("/people")
+    expect outcomes(tab) == ["Waiting to be let in"]
+    tab.click("Let Di in")
+    tab.click("Turn Ed away")
+    expect outcomes(tab) == ["Nobody is waiting", "In the crew", "Turned away"]
+
+    tab.click("Change Di")
+    tab.click("Remove from the crew")
+    tab.click("Remove")
+    expect outcomes(tab) == ["Nobody is waiting", "Removed", "Turned away"]
+    expect tab.texts(css("td .badge"))
+      == ["Dancer", "Dancer", "Leader", "Dancer", "Removed", "Removed"]
+    tab.reload()
+    expect outcomes(tab).is_empty() and tab.count(css(".newcomer")) == 0
+  })
+}
+
+test "someone who was turned away can't be let in, and is brought back to wait"
+    with scenarios, test_tabs {
+  play(() => {
+    (crew, ed_id) = (small_crew(), id_of(joined("Ed")))
+    crew.leader.send(Server.people.turn_away(ed_id))
+    expect crew.leader.send(Server.people.let_in(ed_id)) fails e
+      and e.message == "Ed has already been turned away or removed."
+
+    tab = crew.leader.open_tab("/people")
+    tab.click("Change Ed")
+    tab.click("Bring back")
+    expect outcomes(tab) == ["Waiting to be let in"] and tab.is_visible("Let Ed in")
+    expect crew_names(crew.leader) == ["Ann", "Bo", "Crew leader", "Cy"]
   })
 }
 

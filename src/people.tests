@@ -14,6 +14,7 @@ import ./people
 import ./reset
 import ./roles { Role }
 import ./routines
+import ./sample_crews { small_crew }
 
 test "a newcomer is in the crew from when they're let in until they're removed" with scenarios {
   play(() => {
@@ -192,5 +193,28 @@ test "a leader who is brought back is a dancer, with their yes and their part"
     expect back.send(Server.people.list()).size == 3
     _ = back.send(Server.gigs.post(gig_on(7)))
     expect back.send(Server.notes.of_gig(gig)).map(it => Text(it.text)) == ["Funeral"]
+  })
+}
+
+test "taking back an invitation takes them out of the ranking, and frees their name"
+    with scenarios, test_tabs {
+  play(() => {
+    sample = small_crew()
+    tab = sample.leader.open_tab("/people")
+    tab.type("Their name", "Ed")
+    tab.type("Their email", "ed@example.com")
+    tab.click("Invite")
+    expect tab.has_text(css("tbody tr:last-child"), "Invited")
+    board = sample.leader.open_tab("/gigs/{sample.gig}")
+    expect board.texts(css(".ranking b")) == ["Crew leader", "Ed"]
+    taking_the_name = Server.account.rename(Edit.of("Cy", "Ed"))
+    expect sample.cy.send(taking_the_name) fails e and e.code == "name_taken"
+
+    tab.click("Change Ed")
+    tab.click("Take back the invitation")
+    expect not tab.has_text(css("table"), "ed@example.com")
+    board.reload()
+    expect board.texts(css(".ranking b")) == ["Crew leader"]
+    expect sample.cy.send(taking_the_name) == "Ed"
   })
 }

@@ -3,13 +3,14 @@ import calls { Seen }
 import test_server { every_time }
 import test_tabs { BrowserTab, css }
 import server/scenarios { TestClient, move_clock, wait }
+import ./gigs
 import ./helpers {
-  all_confirmed, call_gig_off, casts_at, delete_routine, gig_on, invited, is_in_sight, lists_at,
-  rewrite, save_list, say,
+  all_confirmed, call_gig_off, casts_at, delete_routine, gig_on, id_of, invited, is_in_sight,
+  lists_at, rewrite, routine, save_list, say,
 }
 import ./main { play }
 import ./routines
-import ./sample_crews { two_gigs }
+import ./sample_crews { small_crew, two_gigs }
 import ./set_lists
 
 fn sets_at(person: TestClient, gig_id: Str) -> BrowserTab {
@@ -202,6 +203,26 @@ test "the leader is told what was left out, or why nothing was copied" with scen
     tab.click(main_set())
     expect told(tab) == ["No routine in Main set can be cast from those who have said yes."]
     expect tab.is_visible("Set lists (1)")
+  })
+}
+
+test "the leader is told of every deleted routine in one sentence" with scenarios, test_tabs {
+  set_time_limit(2m)
+  play(() => {
+    crew = small_crew()
+    taxi = crew.leader.send(Server.routines.add(routine("Taxi", 320, [id_of(crew.cy)])))
+    _ = save_list(crew.leader, crew.gig, "Long set", [crew.solo, crew.duet, taxi])
+    call_gig_off(crew.leader, crew.gig)
+    for id in [crew.solo, crew.duet] { delete_routine(crew.leader, id) }
+    market = crew.leader.send(Server.gigs.post(gig_on(7, "Market")))
+    say(crew.cy, market, :yes)
+
+    tab = offer_at(crew.leader, market)
+    tab.click(css(".offer b", text: "Long set"))
+    expect told(tab) == [
+      "Copied Long set from Street bash, with 1 routine."
+        + " Left out Solo and Duet, which have been deleted.",
+    ]
   })
 }
 

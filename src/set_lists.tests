@@ -11,7 +11,7 @@ import ./main { play }
 import ./people
 import ./replies
 import ./routines
-import ./sample_crews { SampleCrew, booked_crew, sample_crew }
+import ./sample_crews { SampleCrew, booked_crew, sample_crew, small_crew }
 import ./swaps
 
 fn marks(crew: SampleCrew) -> List<Bool> { lists_at(crew.di, crew.gig).map(list => list.is_broken) }
@@ -218,6 +218,24 @@ test "a leader builds a set list, sees it break, and mends it" with scenarios, t
     tab.click("Delete")
     tab.click("Delete it")
     expect tab.is_visible("Set lists (0)")
+  })
+}
+
+test "a routine that can't be cast is marked in the form, and isn't offered once it's taken out"
+    with scenarios, test_tabs {
+  play(() => {
+    crew = small_crew()
+    say(crew.ann, crew.gig, :no)
+    tab = crew.leader.open_tab("/gigs/{crew.gig}?pane=sets")
+    expect tab.is_visible("Main set is broken.")
+    tab.click("Edit Main set")
+    expect tab.texts(css(".chosen :is(b, .badge)")) == ["Solo", "Duet", "Can't be cast"]
+    tab.click("Take out Duet")
+    expect tab.is_visible("Ready to add") and tab.count(css(".spare button")) == 0
+
+    tab.click("Save")
+    expect tab.texts(css(".set-list :is(h2, .badge, h3)")) == ["Main set", "Fully cast", "1. Solo"]
+    expect not tab.screen().contains("is broken")
   })
 }
 
