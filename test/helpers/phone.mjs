@@ -7,7 +7,7 @@ import { setTimeout as sleep } from 'node:timers/promises'
 
 const { PROGRAM, SKIP_FILE } = process.env
 export const site = process.env.URL
-export const leader = { email: 'leader@example.com', password: 'a-password' }
+export const leaderLogin = { email: 'leader@example.com', password: 'a-password' }
 
 // Returns the first truthy answer.
 export async function eventually(what, ask) {
@@ -92,6 +92,13 @@ class Tab {
     this.#isPhone = true
   }
 
+  // From now on it has the browser's own size, and is pressed with a mouse.
+  async becomeLaptop() {
+    await this.#send('Emulation.clearDeviceMetricsOverride')
+    await this.#send('Emulation.setTouchEmulationEnabled', { enabled: false })
+    this.#isPhone = false
+  }
+
   async press(selector) {
     const box = await eventually(selector, () => this.#boxOf(selector))
     const at = { x: box.x + box.width / 2, y: box.y + box.height / 2 }
@@ -118,6 +125,8 @@ class Tab {
 
   // Headings are drawn in capitals.
   async shows(text) { return (await this.run('document.body.innerText'))?.toLowerCase().includes(text.toLowerCase()) }
+
+  expectText(text) { return eventually(`"${text}"`, () => this.shows(text)) }
 
   // Opens the screen and takes each step, and only then lets the script come. A step is the selector
   // of a control to press, or a function to call.
@@ -147,19 +156,17 @@ class Tab {
   }
 }
 
-// Calls `play` with a tab that's signed in as the leader, and a function that gives the server's log.
+// Calls `play` with a tab, and a function that gives the server's log.
 export async function withTab(play) {
   async function start(tab) {
     await eventually('the server', () => fetch(`${site}/healthz`).then(reply => reply.ok, () => false))
-    await tab.visit('/healthz')
-    await tab.call('account/sign_in', leader)
     await play(tab, () => log).catch(async error => {
       console.error(`The screen shows:\n${await tab.run('document.body.innerText')}`)
       throw error
     })
   }
 
-  const settings = { SMTP: 'log', ADMIN_EMAIL: leader.email, ADMIN_PASSWORD: leader.password }
+  const settings = { SMTP: 'log', ADMIN_EMAIL: leaderLogin.email, ADMIN_PASSWORD: leaderLogin.password }
   const server = spawn(PROGRAM, { env: { ...process.env, ...settings }, stdio: ['ignore', 'pipe', 'pipe'] })
   let log = ''
   for (const stream of [server.stdout, server.stderr]) stream.on('data', text => log += text)
