@@ -108,6 +108,29 @@ scene("a note that's sent by Enter is saved", async ({ tab, cy, postBooked, note
   await eventually('the note', async () => `${await notes(gig)}` === 'Late')
 })
 
+scene('a Yes after a No removes the note, and says so', async ({ tab, cy, postBooked, notes }) => {
+  await cy.takePhone()
+  const gig_id = await postBooked('Street bash')
+  await cy.say(gig_id, 'no')
+  await cy.call('notes/write', { gig_id, change: { was: '', now: 'Funeral' } })
+  await tab.pressEarly('/', onCard(gig_id, '.yes'))
+  await tab.expectText("You're in for Street bash, so your note has been removed.")
+  assert.equal(await cy.answer(gig_id), 'yes')
+  assert.deepEqual(await notes(gig_id), [])
+  assert(!await tab.shows("wasn't sent"))
+})
+
+scene('a note and then "Got it" are both saved', async ({ tab, leader, bo, postBooked, notes }) => {
+  await bo.takePhone()
+  const gig_id = await postBooked('Street bash')
+  await tab.pressEarly(`/gigs/${gig_id}`, () => tab.type('.note input', 'Bringing the speaker'), '.note button', '.got-it')
+  await tab.expectText('Your note is saved.')
+  await tab.expectDone('Got it', 'document.querySelector(".call .badge")?.textContent === "Confirmed"')
+  assert.deepEqual(await notes(gig_id), ['Bringing the speaker'])
+  assert.deepEqual((await leader.call('unconfirmed/of_gig', { gig_id })).map(it => it.dancer.name), ['Ann'])
+  assert(!await tab.shows("wasn't sent"))
+})
+
 // ## After any other button
 
 // The leader's screen has the most buttons, and a silent dancer adds a nudge.
