@@ -7,7 +7,10 @@ import ./agenda
 import ./call_sheets
 import ./differences { Difference }
 import ./gigs
-import ./helpers { call_gig_off, change_gig, gig_on, invited, rewrite, routine, signed_in }
+import ./helpers {
+  call_gig_off, change_gig, change_list, delete_routine, gig_on, invited, lists_at, rewrite,
+  routine, save_list, sheet_of, signed_in,
+}
 import ./main { play }
 import ./notes
 import ./outlook
@@ -21,7 +24,7 @@ import ./reuse
 import ./reuse { Fate }
 import ./routines
 import ./set_lists
-import ./set_lists { Plan, ShownSetList }
+import ./set_lists { ShownSetList }
 import ./swaps
 import ./unconfirmed
 
@@ -128,7 +131,7 @@ fn booked_run() -> Run {
 fn Run.take_step(edit self, step: Step) {
   @apply(step)
   for event in Event.all {
-    lists = @leader.send(Server.set_lists.of_gig(@gig_ids[Int(event)]))
+    lists = lists_at(@leader, @gig_ids[Int(event)])
     if @model.is_open(event) {
       @check_lists(event, lists)
       @check_casts_kept(event, lists, step)
@@ -148,114 +151,181 @@ fn Run.take_step(edit self, step: Step) {
   }
 
   @check_agenda()
-  for item in @leader.send(Server.agenda.coming()).items {
-    event = Event.all[@gig_ids.find(item.gig.id) else never]
-    expect item.unconfirmed_count == @model.unconfirmed(event).size and not item.has_call_to_check
-  }
 }
 
 // The server has to accept the step exactly when the model does.
 fn Run.apply(edit self, step: Step) {
   match step {
-    :answer(event, who, is_yes) => {
-      (dancer, gig_id) = (@dancers[Int(who)], @gig_ids[Int(event)])
-      var is_told = false
-      is_saved = is_accepted(() => {
-        asked = Seen.of(dancer.send(Server.replies.my_question(gig_id)))
-        is_told =
-          dancer.send(Server.replies.send(asked, if is_yes { :yes } else { :no })).is_note_removed
-      })
-
-      expect is_saved == (@model.is_open(event) and not @model.removed.has(who))
-      note = @model.note(event, who)
-      if is_saved { @model.answer(event, who, is_yes) }
-      expect is_told == (@model.note(event, who) != note)
-    }
-    :write_note(event, who, text) => {
-      was = @model.note(event, who)
-      writing = Server.notes.write(@gig_ids[Int(event)], Edit.of(was, text))
-      is_saved = is_accepted(() => { _ = @dancers[Int(who)].send(writing) })
-      may_answer = @model.is_open(event) and not @model.removed.has(who)
-      expect is_saved == (may_answer and @model.said_yes.has((event, who)))
-      if is_saved { @model.notes[(event, who)] = text }
-    }
+    :answer(event, who, is_yes) => @answer(event, who, is_yes)
+    :write_note(event, who, text) => @write_note(event, who, text)
     :record(dance, knowing) => @record(dance, knowing)
-    :delete_routine(dance) => {
-      is_deleted = is_accepted(() => {
-        shown = @leader.send(Server.routines.to_edit(@routine_ids[Int(dance)]))
-        @leader.send(Server.routines.delete(Seen.of(shown)))
-      })
-
-      is_needed = Event.all.any(event => @model.is_open(event) and @model.is_listed(event, dance))
-      expect is_deleted == (@model.routines.has(dance) and not is_needed)
-      if is_deleted {
-        _ = @model.routines.swap_remove(dance)
-        @model.editions[Int(dance)] += 1
-      }
-    }
+    :delete_routine(dance) => @delete_routine(dance)
     :save_list(event, slot, dances) => @save_list(event, slot, dances)
-    :delete_list(event, slot) => {
-      shown = list_in(@lists[Int(event)], slot) else return
-      is_deleted = is_accepted(() => @leader.send(Server.set_lists.delete(Seen.of(shown.saved))))
-      expect is_deleted == @model.is_open(event)
-      if is_deleted { _ = @model.set_lists.swap_remove((event, slot)) }
-    }
+    :delete_list(event, slot) => @delete_list(event, slot)
     :reuse_list(event, source, slot) => @reuse_list(event, source, slot)
-    :choose(event, dance, part, who) => {
-      (gig_id, routine_id) = (@gig_ids[Int(event)], @routine_ids[Int(dance)])
-      choice = Server.swaps.make(gig_id, routine_id, part, @dancer_ids[Int(who)])
-      is_in_play = @model.is_open(event) and @model.is_listed(event, dance)
-      is_made = is_accepted(() => @leader.send(choice))
-      expect is_made == (is_in_play and @model.can_take(event, dance, part, who))
-      lists = @leader.send(Server.set_lists.of_gig(gig_id))
-      if is_made { expect @cast_in(lists, dance)?.get(part) == some(some(who)) }
-    }
-    :remove_or_return(who) => {
-      is_leaving = not @model.removed.has(who)
-      @leader.send(Server.people.set_disabled(@dancer_ids[Int(who)], is_leaving))
-      if is_leaving {
-        @model.removed.add(who)
-      } else {
-        _ = @model.removed.swap_remove(who)
-        @dancers[Int(who)] = signed_in(who.name)
-      }
-    }
-    :move(event, meeting) => {
-      starts = time.TimeOfDay.from_ms_since_midnight(meeting.hour * 3_600_000)
-      details = gigs.Details { ..gig_on(event.day_in_march()), starts, venue: meeting.venue }
-      is_moved = is_accepted(() => change_gig(@leader, @gig_ids[Int(event)], details))
-      expect is_moved == @model.is_open(event)
-      if is_moved { @model.meetings[Int(event)] = meeting }
-    }
-    :got_it(event, who, looks_first) => {
-      if looks_first { @look(event, who) }
-      (shown, seen) = @screens.get((event, who)) else return
-      got_it = Server.call_sheets.confirm(@gig_ids[Int(event)], shown)
-      is_saved = is_accepted(() => @dancers[Int(who)].send(got_it))
-      expect is_saved == (@model.call(event, who) == seen)
-      expect @leader.send(Server.set_lists.of_gig(@gig_ids[Int(event)])) == @lists[Int(event)]
-      if is_saved { @model.confirmed[(event, who)] = seen }
-    }
-    :call_off(event) => {
-      is_off = is_accepted(() => call_gig_off(@leader, @gig_ids[Int(event)]))
-      expect is_off == @model.is_open(event)
-      if is_off { @model.called_off.add(event) }
-    }
-    :next_day => {
-      move_clock(24h)
-      @model.day_in_march += 1
-    }
-    :crash => {
-      kill()
-      start([])
-    }
+    :choose(event, dance, part, who) => @choose(event, dance, part, who)
+    :remove_or_return(who) => @remove_or_return(who)
+    :move(event, meeting) => @move(event, meeting)
+    :got_it(event, who, looks_first) => @got_it(event, who, looks_first)
+    :call_off(event) => @call_off(event)
+    :next_day => @next_day()
+    :crash => crash()
   }
+}
+
+// A broken rule or a panic doesn't count as a refusal.
+fn is_accepted(send: fn() fails calls.CallError) -> Bool {
+  send() catch e {
+    expect e.kind is :invalid | :not_found | :signed_out
+    return false
+  }
+
+  true
+}
+
+// ## Each kind of step
+
+fn Run.answer(edit self, event: Event, who: Who, is_yes: Bool) {
+  (dancer, gig_id) = (@dancers[Int(who)], @gig_ids[Int(event)])
+  var is_told = false
+  is_saved = is_accepted(() => {
+    asked = Seen.of(dancer.send(Server.replies.my_question(gig_id)))
+    is_told =
+      dancer.send(Server.replies.send(asked, if is_yes { :yes } else { :no })).is_note_removed
+  })
+
+  expect is_saved == (@model.is_open(event) and not @model.removed.has(who))
+  note = @model.note(event, who)
+  if is_saved { @model.answer(event, who, is_yes) }
+  expect is_told == (@model.note(event, who) != note)
+}
+
+fn Run.write_note(edit self, event: Event, who: Who, text: Text) {
+  was = @model.note(event, who)
+  writing = Server.notes.write(@gig_ids[Int(event)], Edit.of(was, text))
+  is_saved = is_accepted(() => { _ = @dancers[Int(who)].send(writing) })
+  may_answer = @model.is_open(event) and not @model.removed.has(who)
+  expect is_saved == (may_answer and @model.said_yes.has((event, who)))
+  if is_saved { @model.notes[(event, who)] = text }
+}
+
+fn Run.record(edit self, dance: Dance, knowing: Knowing) {
+  in_crew = knowing.map(part => part.filter(who => not @model.removed.has(who)))
+  parts = in_crew.map(part => part.map(who => @dancer_ids[Int(who)]).join(" "))
+  details = routine(dance.name, dance.seconds(), parts.map(it => it[..]))
+  if @model.routines.has(dance) {
+    rewrite(@leader, @routine_ids[Int(dance)], details)
+  } else {
+    @routine_ids[Int(dance)] = @leader.send(Server.routines.add(details))
+  }
+
+  @model.record(dance, in_crew)
+}
+
+fn Run.delete_routine(edit self, dance: Dance) {
+  is_deleted = is_accepted(() => delete_routine(@leader, @routine_ids[Int(dance)]))
+  is_needed = Event.all.any(event => @model.is_open(event) and @model.is_listed(event, dance))
+  expect is_deleted == (@model.routines.has(dance) and not is_needed)
+  if is_deleted {
+    _ = @model.routines.swap_remove(dance)
+    @model.editions[Int(dance)] += 1
+  }
+}
+
+fn Run.save_list(edit self, event: Event, slot: Slot, dances: List<Dance>) {
+  gig_id = @gig_ids[Int(event)]
+  ids = dances.map(it => @routine_ids[Int(it)])
+  is_saved = is_accepted(() => if list_in(@lists[Int(event)], slot)?.saved is some(saved) {
+    change_list(@leader, gig_id, saved.id, slot, ids)
+  } else {
+    _ = save_list(@leader, gig_id, slot, ids)
+  })
+
+  had: List<Dance> = @model.set_lists.get((event, slot)) else []
+  may_list = dances.all(it => had.has(it) or @model.can_dance(it, @model.coming(event)))
+  expect is_saved == (@model.is_open(event) and not dances.is_empty() and may_list)
+  if is_saved { @model.set_lists[(event, slot)] = dances }
+}
+
+fn Run.delete_list(edit self, event: Event, slot: Slot) {
+  shown = list_in(@lists[Int(event)], slot) else return
+  is_deleted = is_accepted(() => @leader.send(Server.set_lists.delete(Seen.of(shown.saved))))
+  expect is_deleted == @model.is_open(event)
+  if is_deleted { _ = @model.set_lists.swap_remove((event, slot)) }
+}
+
+fn Run.reuse_list(edit self, event: Event, source: Event, slot: Slot) {
+  (gig_id, source_id) = (@gig_ids[Int(event)], @gig_ids[Int(source)])
+  expect @leader.send(Server.reuse.offers(gig_id)).map(it => (it.gig_id, it.name))
+    == @model.offers(event).map(it => (@gig_ids[Int(it.0)], it.1))
+
+  id: Text = list_in(@lists[Int(source)], slot)?.saved.id else "none"
+  var sent: reuse.Copied? = none
+  is_saved = is_accepted(() => {
+    sent = @leader.send(Server.reuse.copy_list(gig_id, source_id, id))
+  })
+
+  dances = @model.dances_to_copy(event, source, slot)
+  expect is_saved == not dances.is_empty()
+  expect lists_at(@leader, source_id) == @lists[Int(source)]
+
+  (copied, lists) = (sent else return, lists_at(@leader, gig_id))
+  fates = (@model.set_lists.get((source, slot)) else never).map(dance => {
+    if @model.is_deleted_since(source, dance) { return Fate.deleted }
+    if not dances.has(dance) { return Fate.unplayable }
+    cast = @cast_in(lists, dance) else never
+    for (part, who) in @model.to_keep(event, source, dance) { expect cast[part] == who }
+    if cast == @model.casts.get((source, dance)) { Fate.same_cast } else { Fate.other_cast }
+  })
+
+  expect copied.outcomes.map(it => it.fate) == fates
+  expect copied.name == @model.free_slot(event, slot)
+  @model.set_lists[(event, copied.name)] = dances
+}
+
+fn Run.choose(self, event: Event, dance: Dance, part: Int, who: Who) {
+  (gig_id, routine_id) = (@gig_ids[Int(event)], @routine_ids[Int(dance)])
+  choice = Server.swaps.make(gig_id, routine_id, part, @dancer_ids[Int(who)])
+  is_in_play = @model.is_open(event) and @model.is_listed(event, dance)
+  is_made = is_accepted(() => @leader.send(choice))
+  expect is_made == (is_in_play and @model.can_take(event, dance, part, who))
+  lists = lists_at(@leader, gig_id)
+  if is_made { expect @cast_in(lists, dance)?.get(part) == some(some(who)) }
+}
+
+fn Run.remove_or_return(edit self, who: Who) {
+  is_leaving = not @model.removed.has(who)
+  @leader.send(Server.people.set_disabled(@dancer_ids[Int(who)], is_leaving))
+  if is_leaving {
+    @model.removed.add(who)
+  } else {
+    _ = @model.removed.swap_remove(who)
+    @dancers[Int(who)] = signed_in(who.name)
+  }
+}
+
+fn Run.move(edit self, event: Event, meeting: Meeting) {
+  starts = time.TimeOfDay.from_ms_since_midnight(meeting.hour * 3_600_000)
+  details = gigs.Details { ..gig_on(event.day_in_march()), starts, venue: meeting.venue }
+  is_moved = is_accepted(() => change_gig(@leader, @gig_ids[Int(event)], details))
+  expect is_moved == @model.is_open(event)
+  if is_moved { @model.meetings[Int(event)] = meeting }
+}
+
+fn Run.got_it(edit self, event: Event, who: Who, looks_first: Bool) {
+  if looks_first { @look(event, who) }
+  (shown, seen) = @screens.get((event, who)) else return
+  got_it = Server.call_sheets.confirm(@gig_ids[Int(event)], shown)
+  is_saved = is_accepted(() => @dancers[Int(who)].send(got_it))
+  expect is_saved == (@model.call(event, who) == seen)
+  expect lists_at(@leader, @gig_ids[Int(event)]) == @lists[Int(event)]
+  if is_saved { @model.confirmed[(event, who)] = seen }
 }
 
 // A screen with no call keeps the last one, as if its Got it were still on the way.
 fn Run.look(edit self, event: Event, who: Who) {
   if @model.removed.has(who) { return }
-  sent = @dancers[Int(who)].send(Server.call_sheets.mine(@gig_ids[Int(event)]))
+  sent = sheet_of(@dancers[Int(who)], @gig_ids[Int(event)])
   expect (sent is none) == (@model.call(event, who) is none)
   (sheet, call) = (sent else return, @model.call(event, who) else never)
   expect in_words(sheet.differences) == @model.news(event, who)
@@ -274,71 +344,20 @@ fn Run.look(edit self, event: Event, who: Who) {
   @screens[(event, who)] = (sheet.call, call)
 }
 
-// A broken rule or a panic doesn't count as a refusal.
-fn is_accepted(send: fn() fails calls.CallError) -> Bool {
-  send() catch e {
-    expect e.kind is :invalid | :not_found | :signed_out
-    return false
-  }
-
-  true
+fn Run.call_off(edit self, event: Event) {
+  is_off = is_accepted(() => call_gig_off(@leader, @gig_ids[Int(event)]))
+  expect is_off == @model.is_open(event)
+  if is_off { @model.called_off.add(event) }
 }
 
-fn Run.record(edit self, dance: Dance, knowing: Knowing) {
-  in_crew = knowing.map(part => part.filter(who => not @model.removed.has(who)))
-  parts = in_crew.map(part => part.map(who => @dancer_ids[Int(who)]).join(" "))
-  details = routine(dance.name, dance.seconds(), parts.map(it => it[..]))
-  if @model.routines.has(dance) {
-    rewrite(@leader, @routine_ids[Int(dance)], details)
-  } else {
-    @routine_ids[Int(dance)] = @leader.send(Server.routines.add(details))
-  }
-
-  @model.record(dance, in_crew)
+fn Run.next_day(edit self) {
+  move_clock(24h)
+  @model.day_in_march += 1
 }
 
-fn Run.save_list(edit self, event: Event, slot: Slot, dances: List<Dance>) {
-  gig_id = @gig_ids[Int(event)]
-  plan = Plan { name: slot, routine_ids: dances.map(it => @routine_ids[Int(it)]) }
-  is_saved = is_accepted(() => if list_in(@lists[Int(event)], slot)?.saved is some(saved) {
-    _ = @leader.send(Server.set_lists.update(gig_id, saved.id, Edit.of(saved.plan, plan)))
-  } else {
-    _ = @leader.send(Server.set_lists.add(gig_id, plan))
-  })
-
-  had: List<Dance> = @model.set_lists.get((event, slot)) else []
-  may_list = dances.all(it => had.has(it) or @model.can_dance(it, @model.coming(event)))
-  expect is_saved == (@model.is_open(event) and not dances.is_empty() and may_list)
-  if is_saved { @model.set_lists[(event, slot)] = dances }
-}
-
-fn Run.reuse_list(edit self, event: Event, source: Event, slot: Slot) {
-  (gig_id, source_id) = (@gig_ids[Int(event)], @gig_ids[Int(source)])
-  expect @leader.send(Server.reuse.offers(gig_id)).map(it => (it.gig_id, it.name))
-    == @model.offers(event).map(it => (@gig_ids[Int(it.0)], it.1))
-
-  id: Text = list_in(@lists[Int(source)], slot)?.saved.id else "none"
-  var sent: reuse.Copied? = none
-  is_saved = is_accepted(() => {
-    sent = @leader.send(Server.reuse.copy_list(gig_id, source_id, id))
-  })
-
-  dances = @model.dances_to_copy(event, source, slot)
-  expect is_saved == not dances.is_empty()
-  expect @leader.send(Server.set_lists.of_gig(source_id)) == @lists[Int(source)]
-
-  (copied, lists) = (sent else return, @leader.send(Server.set_lists.of_gig(gig_id)))
-  fates = (@model.set_lists.get((source, slot)) else never).map(dance => {
-    if @model.is_deleted_since(source, dance) { return Fate.deleted }
-    if not dances.has(dance) { return Fate.unplayable }
-    cast = @cast_in(lists, dance) else never
-    for (part, who) in @model.to_keep(event, source, dance) { expect cast[part] == who }
-    if cast == @model.casts.get((source, dance)) { Fate.same_cast } else { Fate.other_cast }
-  })
-
-  expect copied.outcomes.map(it => it.fate) == fates
-  expect copied.name == @model.free_slot(event, slot)
-  @model.set_lists[(event, copied.name)] = dances
+fn crash() {
+  kill()
+  start([])
 }
 
 // ## Comparing what's shown
@@ -443,9 +462,21 @@ fn in_words(found: [Difference]) -> List<Text> {
   lines.sorted()
 }
 
-// The first screen, as one of the dancers sees it.
+// The first screen, as the leader and one of the dancers see it.
 fn Run.check_agenda(self) {
-  who = @model.members().first() else return
+  @check_leaders_agenda()
+  if @model.members().first() is some(who) { @check_dancers_agenda(who) }
+}
+
+// The leader never answers, and so has no call.
+fn Run.check_leaders_agenda(self) {
+  for item in @leader.send(Server.agenda.coming()).items {
+    event = Event.all[@gig_ids.find(item.gig.id) else never]
+    expect item.unconfirmed_count == @model.unconfirmed(event).size and not item.has_call_to_check
+  }
+}
+
+fn Run.check_dancers_agenda(self, who: Who) {
   items = @dancers[Int(who)].send(Server.agenda.coming()).items
   for event in Event.all.filter(it => @model.is_open(it)) {
     item = items.first_where(it => it.gig.id == @gig_ids[Int(event)]) else never
