@@ -6,7 +6,7 @@ import time
 import unicode
 import server/members
 import server/private_rows { Private }
-import server/saved_state
+import server/saved_state { Tx }
 import server/store
 import ./casting { Part }
 import ./lineups
