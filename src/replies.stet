@@ -119,52 +119,76 @@ export mutation send(
 
   (viewer, gig_id) = (access.viewer(db, user), seen.value.gig_id)
   asked = question(db, viewer, gig_id, access.open_gig(db, viewer, gig_id, tx.now))
-  if answer is :no and access.reply(db, viewer, gig_id, viewer.id) is some(standing) {
-    check_undoes_no_newer_yes(standing, seen.value, press)
+  check_not_too_late(seen, answer, press, asked, access.reply(db, viewer, gig_id, viewer.id))
+
+  key = (gig_id, tx.user_id)
+  update_confirmation(edit db, key, answer, asked)
+  is_note_removed = remove_reason_for_no(edit db, key, answer)
+  save_reply(edit db, key, answer, press, tx.now)
+  Receipt { is_note_removed }
+}
+
+// Refuses a press that something has overtaken. `seen` is what its screen showed, and `asked` and
+// `standing` are the question and the reply as they are now.
+fn check_not_too_late(
+  seen: Seen<Question>,
+  answer: Answer,
+  press: Press?,
+  asked: Question,
+  standing: Reply?,
+) {
+  if answer is :no and standing is some(reply) and may_be_newer_yes(reply, seen.value, press) {
+    fail calls.invalid(
+      "You're still in, since you've also said yes. To pull out, press “No, I can't” again."
+    ).with_code("changed_elsewhere")
   }
 
-  // A no only has to be for the right day.
+  // Any change stops a yes, but a no only has to be for the right day.
   if answer is :yes or seen.value.day != asked.day {
     seen.check_unchanged(
       asked,
       message: "The gig or your answer has just changed. Have a look, and answer again.",
     )
   }
+}
 
-  key = (gig_id, tx.user_id)
+// A no is known to be the newer only if its screen had shown the yes, or had sent it.
+fn may_be_newer_yes(standing: Reply, shown: Question, no_press: Press?) -> Bool {
+  was_shown = shown.my_answer == :yes and shown.revision == standing.revision
+  was_sent = (standing.press, no_press) is (some(yes), some(no))
+    and yes.screen_id == no.screen_id
+    and yes.number < no.number
+  standing.answer is :yes and not was_shown and not was_sent
+}
+
+// A gig's id, and a dancer's.
+type Key = (Text, Text)
+
+fn update_confirmation(edit db: State, key: Key, answer: Answer, asked: Question) {
   if answer is :no {
     db.confirmations.remove(key)
   } else if asked.my_answer != :yes {
     // They've seen the time and the venue, but no parts yet.
     call = Call { starts: asked.starts, venue: asked.venue, parts: [] }
-    db.confirmations.put(key, Private(tx.user_id, Confirmation { call }))
+    db.confirmations.put(key, Private(key.1, Confirmation { call }))
   }
+}
 
-  var reply = db.replies.get(key) else Reply { answer, at: tx.now }
+// The note that went with a no doesn't hold after a yes. Returns whether there was one to remove.
+// It goes by the earlier reply, so it has to come before `save_reply`.
+fn remove_reason_for_no(edit db: State, key: Key, answer: Answer) -> Bool {
+  is_stale = answer is :yes and db.replies.get(key)?.answer == :no and db.notes.has(key)
+  if is_stale { db.notes.remove(key) }
+  is_stale
+}
 
-  // The reason for a no doesn't hold after a yes.
-  is_note_removed = reply.answer is :no and answer is :yes and db.notes.has(key)
-  if is_note_removed { db.notes.remove(key) }
-
-  if reply.answer != answer { reply = Reply { ..reply, answer, at: tx.now } }
+fn save_reply(edit db: State, key: Key, answer: Answer, press: Press?, now: Moment) {
+  var reply = db.replies.get(key) else Reply { answer, at: now }
+  if reply.answer != answer { reply = Reply { ..reply, answer, at: now } }
   db.replies.put(key, Reply { ..reply, revision: reply.revision + 1, press })
-  Receipt { is_note_removed }
 }
 
-// A no is known to be the newer only if its screen had shown the yes, or had sent it.
-fn check_undoes_no_newer_yes(standing: Reply, shown: Question, press: Press?) {
-  if standing.answer is :no { return }
-  if shown.my_answer == :yes and shown.revision == standing.revision { return }
-  if (standing.press, press) is (some(yes), some(no))
-      and yes.screen_id == no.screen_id
-      and yes.number < no.number {
-    return
-  }
-
-  fail calls.invalid(
-    "You're still in, since you've also said yes. To pull out, press “No, I can't” again."
-  ).with_code("changed_elsewhere")
-}
+// ## The rules for an answer
 
 spec fn may_answer(
   db: State,
