@@ -5,12 +5,12 @@ import test_tabs { BrowserTab, css }
 import server/scenarios { TestClient, anonymous, kill, start, wait }
 import ./gigs
 import ./helpers {
-  change_gig, gig_on, invited, joined, lists_at, routine, save_list, say, signed_in,
+  change_gig, gig_on, invited, joined, lists_at, move_gig, routine, save_list, say, signed_in,
 }
 import ./main { play }
 import ./people
 import ./routines
-import ./sample_crews { called_crew }
+import ./sample_crews { called_crew, small_crew }
 
 fn answers(viewer: TestClient, gig_id: Str) -> Text {
   entries = viewer.send(Server.replies.roll(gig_id))
@@ -292,6 +292,39 @@ test "a no that's held up doesn't undo a later yes, and its phone says so"
     first.click("No, I can't")
     expect answers(leader, gig) == "Ann no, Crew leader silent"
     expect not first.screen().contains("still in")
+  })
+}
+
+test "a no that has to ask doesn't undo a yes that was given while it asked"
+    with scenarios, test_tabs {
+  play(() => {
+    crew = small_crew()
+    tab = crew.ann.open_tab("/gigs/{crew.gig}")
+    tab.click("No, I can't")
+    say(crew.ann, crew.gig, :yes)
+    wait(5s)
+    tab.click("Pull out")
+    expect tab.screen().contains("You're still in, since")
+    tab.click("No, I can't")
+    tab.click("Pull out")
+    expect tab.is_visible("You've said you can't.")
+  })
+}
+
+test "a new day that has stopped one press doesn't stop the no that follows a new venue"
+    with scenarios, test_tabs {
+  play(() => {
+    (leader, (bo, _)) = (signed_in("leader"), invited("Bo"))
+    gig = leader.send(Server.gigs.post(gig_on(6)))
+    tab = bo.open_tab("/gigs/{gig}")
+    change_gig(leader, gig, gig_on(7))
+    wait(5s)
+    tab.click(each("Yes, I'm in", "No, I can't"))
+    expect answers(leader, gig) == "Bo silent, Crew leader silent"
+    move_gig(leader, gig, "Durban")
+    wait(5s)
+    tab.click("No, I can't")
+    expect answers(leader, gig) == "Bo no, Crew leader silent"
   })
 }
 
