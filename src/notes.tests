@@ -3,7 +3,7 @@ import server/scenarios { becomes_true, wait }
 import ./helpers { say }
 import ./main { play }
 import ./replies
-import ./sample_crews { called_crew, sample_crew }
+import ./sample_crews { called_crew, sample_crew, small_crew }
 
 test "the leader reads a dancer's note, which goes with a yes after a no"
     with scenarios, test_tabs {
@@ -56,6 +56,34 @@ test "a dancer who has no note is told nothing about one" with scenarios, test_t
     wait(1s)
     his.click("Yes, I'm in")
     expect his.is_visible("You're in. Sharp!") and not his.screen().contains("note")
+  })
+}
+
+test "the note's form can be saved again, and says why a note is refused"
+    with scenarios, test_tabs {
+  play(() => {
+    crew = small_crew()
+    his = crew.cy.open_tab("/gigs/{crew.gig}")
+    for text in ["Late", "Very late"] {
+      his.type("Note for the leader only", text)
+      his.click("Save note")
+      expect crew.leader.send(Server.notes.of_gig(crew.gig)).map(it => it.text) == [text]
+    }
+
+    his.type("Note for the leader only", "Late. ".repeat(30))
+    his.click("Save note")
+    expect his.texts(css(".note .field-error")) == ["Keep this to 120 characters."]
+
+    // His screen hasn't shown what he wrote on another.
+    his.type("Note for the leader only", "On time")
+    his.set_network(:offline)
+    _ = crew.cy.send(Server.notes.write(crew.gig, Edit.of("Very late", "Early")))
+    his.click("Save note")
+    his.set_network(:ok)
+    wait(15s)
+    his.click("Keep mine")
+    his.click("Save note")
+    expect crew.leader.send(Server.notes.of_gig(crew.gig)).map(it => it.text) == ["On time"]
   })
 }
 
