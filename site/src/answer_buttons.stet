@@ -1,4 +1,5 @@
-// Where a dancer says yes or no.
+// Where a dancer says yes or no. A Yes is sent by `say_yes`. A No is asked about by `say_no`, and
+// then sent by `send_no` until it gets through. `send` in src/replies.stet saves either.
 import calls { Seen }
 import icons { Icon }
 import locale
@@ -13,58 +14,59 @@ var last_pressed: (Answer, Press)? = none
 
 pub view AnswerButtons(gig_title: Str, question: Question, stakes: Stakes) {
   live decision = calls.deciding_on(question)
-  var known_day = question.day  // as it was when the dancer last pressed, or first saw it
+  var press_count = 0
+  var known_day = question.day
+
+  // A new day stops a no only once, so it's known from the next press on. It may also come with the
+  // refusal of a no, and is then known as that ends.
+  task note_the_day {
+    restart on @press_count, send_no.running
+
+    @known_day = question.day
+  }
 
   fn say_yes() {
-    _attempt = early_taps.attempt(question.gig_id, :yes)
-    send_no.stop()
-    @known_day = question.day
-    receipt = await Server.replies.send(@decision.seen, :yes, next_press(:yes))
-    early_taps.mark_done(question.gig_id, :yes)
-    if receipt.is_note_removed {
-      toasts.show(
-        "You're in for {gig_title}, so your note has been removed.",
-        kind: :warning,
-        duration: 10s,
-      )
-    }
+    @press_count += 1
+    await early_taps.carry_out(question.gig_id, :yes, () => {
+      send_no.stop()
+      receipt = await Server.replies.send(@decision.seen, :yes, next_press(:yes))
+      if receipt.is_note_removed { tell_of_removed_note(gig_title) }
+    })
   }
 
   // A handler that waited for the question would dim the button meanwhile.
-  action ask_and_say_no() {
+  action say_no() {
     skip if running
 
-    _attempt = early_taps.attempt(question.gig_id, :no)
-    if await is_sure(question.gig_id, stakes.would_break) {
-      say_no()
-    } else {
-      early_taps.mark_done(question.gig_id, :no)
-    }
-  }
+    gig_id = question.gig_id
+    is_wanted = await early_taps.ask_first(gig_id, :no, () => is_sure(gig_id, stakes.would_break))
+    if not is_wanted { return }
 
-  // The decision stops a press after any change, and only a new day should stop a no. A gig that
-  // the dancer has answered can't have moved since.
-  fn say_no() {
+    // The decision stops a press after any change, and only a new day should stop a no. A gig that
+    // the dancer has answered can't have moved since.
     has_moved = question.my_answer is none and question.day != @known_day
-    @known_day = question.day
+    @press_count += 1
 
     // allow(unchecked-edit): a change of time or place mustn't stop a no.
     send_no(if has_moved { @decision.seen } else { Seen.of(question) }, next_press(:no))
   }
 
+  // The page gives up on a call after 30 seconds, even one that has only waited behind a slow yes.
+  // It's safe to try again, since the server won't let a no undo a later yes.
   action send_no(seen: Seen<Question>, press: Press) {
     queue if running
 
-    _attempt = early_taps.attempt(question.gig_id, :no)
-    while not await is_no_saved(seen, press) { await sleep(2s) }
-    early_taps.mark_done(question.gig_id, :no)
-  }
+    await early_taps.carry_out(question.gig_id, :no, () => {
+      loop {
+        _ = await Server.replies.send(seen, :no, press) catch error {
+          if error.kind is not (:unreachable | :uncertain) { fail error }
+          await sleep(2s)
+          continue
+        }
 
-  // A new day may come with the refusal of a no, and mustn't stop the next one too.
-  task note_the_day {
-    restart on send_no.running
-
-    @known_day = question.day
+        return
+      }
+    })
   }
 
   <div class="answer">
@@ -97,7 +99,7 @@ pub view AnswerButtons(gig_title: Str, question: Question, stakes: Stakes) {
         data-tap="no"
         aria-pressed={question.my_answer == :no}
         aria-busy={if send_no.running { true }}
-        on.click={ask_and_say_no()}
+        on.click={say_no()}
       >
         <Icon name={icons.x}/>"No, I can't"
       </button>
@@ -115,17 +117,6 @@ fn next_press(answer: Answer) -> Press {
   press
 }
 
-// The page gives up on a call after 30 seconds, even one that has only waited behind a slow yes.
-// This is false then. It's safe to try again, since the server won't let a no undo a later yes.
-fn is_no_saved(seen: Seen<Question>, press: Press) -> Bool {
-  _ = await Server.replies.send(seen, :no, press) catch error {
-    if error.kind is :unreachable | :uncertain { return false }
-    fail error
-  }
-
-  true
-}
-
 // Asks first only if the crew is counting on the dancer. After an early tap the question comes
 // late, and perhaps with another gig's, so it names the gig.
 fn is_sure(gig_id: Str, would_break: List<Text>) -> Bool {
@@ -140,4 +131,9 @@ fn is_sure(gig_id: Str, would_break: List<Text>) -> Bool {
     decline: "Stay in",
     is_destructive: true,
   )
+}
+
+fn tell_of_removed_note(gig_title: Str) {
+  message = "You're in for {gig_title}, so your note has been removed."
+  toasts.show(message, kind: :warning, duration: 10s)
 }

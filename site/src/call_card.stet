@@ -6,9 +6,9 @@ import ./words
 // "Got it" sends the call from the same `sheet` that's drawn.
 pub view CallCard(gig_id: Str, sheet: CallSheet) {
   fn confirm() {
-    _attempt = early_taps.attempt(gig_id, :got_it)
-    await Server.call_sheets.confirm(gig_id, sheet.call)
-    early_taps.mark_done(gig_id, :got_it)
+    await early_taps.carry_out(gig_id, :got_it, () => {
+      await Server.call_sheets.confirm(gig_id, sheet.call)
+    })
   }
 
   <section class="call card stack light" aria-label="Your call">

@@ -1,6 +1,6 @@
 // Taps that a dancer made before the page's script came. site/index.html keeps them, and presses
-// their buttons again once this tells it to. Each counts as not sent until its handler says that
-// it's done, so whatever goes wrong, the dancer is told.
+// their buttons again once this tells it to. Each counts as not sent until `carry_out` has done its
+// work, so whatever goes wrong, the dancer is told.
 import browser
 import icons { Icon }
 import json { Json }
@@ -28,15 +28,28 @@ fn Tap.is_about(self, gig_id: Str, button: Button) -> Bool {
 var undone = List<Tap>()
 var attempts = List<(Text, Button)>()
 
-// The button's handler keeps the result for as long as it's at work.
-pub fn attempt(gig_id: Text, button: Button) -> OnExit {
+// Does the work of a button that says `data-tap`. Its tap is done unless that fails or is stopped.
+pub fn carry_out<E>(gig_id: Text, button: Button, work: fn() fails E) {
+  _attempt = attempt(gig_id, button)
+  await work()
+  mark_done(gig_id, button)
+}
+
+// For a button that asks before it's carried out. If the dancer declines, its tap is done.
+pub fn ask_first<E>(gig_id: Text, button: Button, ask: fn() -> Bool fails E) -> Bool {
+  _attempt = attempt(gig_id, button)
+  is_wanted = await ask()
+  if not is_wanted { mark_done(gig_id, button) }
+  is_wanted
+}
+
+// The tap isn't named as unsent for as long as the result is kept.
+fn attempt(gig_id: Text, button: Button) -> OnExit {
   @attempts.push((gig_id, button))
   on_exit(() => if @attempts.find((gig_id, button)) is some(at) { _ = @attempts.remove(at) })
 }
 
-pub fn mark_done(gig_id: Str, button: Button) {
-  @undone.retain(it => not it.is_about(gig_id, button))
-}
+fn mark_done(gig_id: Str, button: Button) { @undone.retain(it => not it.is_about(gig_id, button)) }
 
 // The gig's title, if its No was tapped early and is still to be done.
 pub fn gig_of_no(gig_id: Str) -> Text? {

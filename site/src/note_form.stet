@@ -1,4 +1,5 @@
 // Where a dancer adds a few private words to their answer.
+import calls { Edit }
 import editing { Draft }
 import widgets/toasts
 import ../../src/notes { NoteText }
@@ -7,18 +8,18 @@ import ./early_taps
 pub view NoteForm(gig_id: Str, saved: NoteText) {
   var draft = Draft.of(saved)
 
+  fn save(change: Edit<NoteText>) {
+    await early_taps.carry_out(gig_id, :note, () => await Server.notes.write(gig_id, change))
+    toasts.show("Your note is saved.", kind: :success)
+  }
+
   // Dancers may share a phone, so what's typed here isn't kept on it.
   <form
     class="note"
     data-never-store=""
     edits={edit @draft}
     key={gig_id}
-    on.submit={
-      _attempt = early_taps.attempt(gig_id, :note)
-      await Server.notes.write(gig_id, form)
-      early_taps.mark_done(gig_id, :note)
-      toasts.show("Your note is saved.", kind: :success)
-    }
+    on.submit={await save(form)}
   >
     <div>
       <input
