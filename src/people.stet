@@ -126,6 +126,9 @@ fn check_waiting(db: State, tx: Tx, id: Str) {
   }
 }
 
+// For "Make a leader" and "Make a dancer". The crew follows from the roles, so giving one to a
+// newcomer lets them in too. That still works because "Let in" used to send it, as a page that has
+// stayed open may do. To let someone in, use `let_in`, which first checks that they're waiting.
 export mutation set_role(
   staff: Staff,
   edit db: State,

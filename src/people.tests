@@ -21,16 +21,28 @@ test "a newcomer is in the crew from when they're let in until they're removed" 
     (leader, zodwa) = (signed_in("leader"), joined("Zodwa"))
     id = id_of(zodwa)
     expect zodwa.send(Server.crew.list()) fails e and e.message.contains("to let you in")
-    expect zodwa.send(Server.people.set_role(id, :dancer)) fails e and e.kind is :forbidden
+    expect zodwa.send(Server.people.let_in(id)) fails e and e.kind is :forbidden
     expect crew_names(leader) == ["Crew leader"]
 
-    leader.send(Server.people.set_role(id, :dancer))
+    leader.send(Server.people.let_in(id))
     expect crew_names(zodwa) == ["Crew leader", "Zodwa"]
     leader.send(Server.people.set_disabled(id, true))
     expect zodwa.send(Server.crew.list()) fails e and e.kind is :signed_out
     expect crew_names(leader) == ["Crew leader"]
     leader.send(Server.people.set_disabled(id, false))
     expect crew_names(leader) == ["Crew leader", "Zodwa"]
+  })
+}
+
+test "giving a newcomer a role lets them in too, but they can't give themselves one"
+    with scenarios {
+  play(() => {
+    (leader, zodwa) = (signed_in("leader"), joined("Zodwa"))
+    giving = Server.people.set_role(id_of(zodwa), :dancer)
+    expect zodwa.send(giving) fails e and e.kind is :forbidden
+    expect crew_names(leader) == ["Crew leader"]
+    leader.send(giving)
+    expect crew_names(zodwa) == ["Crew leader", "Zodwa"]
   })
 }
 

@@ -8,7 +8,7 @@ import ../../src/gigs
 import ../../src/people
 import ./answer_buttons { AnswerButtons }
 import ./layout { Shell }
-import ./people_screen { is_waiting }
+import ./membership { is_waiting }
 import ./words
 
 view GigsScreen() at "/" in Shell {

@@ -8,6 +8,7 @@ import ../../src/account { UserName }
 import ../../src/people { Person }
 import ../../src/roles { Role }
 import ./layout { Field, Shell }
+import ./membership { is_at_the_door, is_shut_out, is_waiting, membership_of }
 import ./second_taps { second_tap_guard }
 
 view PeopleScreen() at "/people" in Shell {
@@ -57,15 +58,8 @@ view PeopleScreen() at "/people" in Shell {
   }
 }
 
-pub fn is_waiting(person: Person) -> Bool { person.role is :waiting and not person.is_disabled }
-
-// Whether "Let in" or "Bring back" would put them in the crew.
-fn is_at_the_door(person: Person) -> Bool {
-  if person.role is :waiting { not person.is_disabled } else { person.is_disabled }
-}
-
 fn admit(person: Person, new_name: UserName?) {
-  if person.is_disabled {
+  if is_shut_out(person) {
     await Server.people.set_disabled(person.id, false, new_name)
   } else {
     await Server.people.let_in(person.id, new_name)
@@ -86,7 +80,7 @@ view NamesakeDialog(person: Person, guard: second_tap_guard, on.close) {
       <footer>
         <button type="button" on.click={on.close()}>"Cancel"</button>
         <button class="primary">
-          if person.is_disabled { "Bring back" } else { "Let in" }
+          if is_shut_out(person) { "Bring back" } else { "Let in" }
         </button>
       </footer>
     </form>
@@ -133,12 +127,11 @@ view NewcomerRow(person: Person, on.admit, on.turn_away) {
       <button class="primary" aria-label="Let {person.name} in" on.click={await on.admit()}>
         "Let in"
       </button>
-      if person.is_disabled {
-        <span class="badge">
-          if person.role is :waiting { "Turned away" } else { "Removed" }
-        </span>
-      } else if not is_waiting(person) {
-        <span class="badge success">"In the crew"</span>
+      match membership_of(person) {
+        :waiting => {}
+        :in_crew => <span class="badge success">"In the crew"</span>
+        :turned_away => <span class="badge">"Turned away"</span>
+        :removed => <span class="badge">"Removed"</span>
       }
     </div>
   </li>
@@ -169,7 +162,7 @@ view PeopleTable(everyone: List<Person>, on.admit: Person) {
 
 view RoleBadges(person: Person) {
   <span class="row">
-    if person.is_disabled {
+    if is_shut_out(person) {
       <span class="badge danger">"Removed"</span>
     } else if person.role is :leader {
       <span class="badge primary">"Leader"</span>
@@ -197,7 +190,7 @@ view PersonMenu(person: Person, on.admit) {
 
   <menus.Menu class="ghost icon" aria-label="Change {person.name}">
     view label() { <Icon name={icons.ellipsis}/> }
-    if person.is_disabled {
+    if is_shut_out(person) {
       <menus.MenuItem on.click={await on.admit()}>"Bring back"</menus.MenuItem>
     } else {
       other_role = if person.role is :leader { Role.dancer } else { Role.leader }
