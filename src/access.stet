@@ -103,7 +103,9 @@ pub fn replier_ids(db: State, _viewer: Viewer, gig_id: Str) -> List<Text> {
 
 pub fn yeses(db: State, _viewer: Viewer, gig_id: Str) -> List<Text> { db.yeses(gig_id) }
 
-pub fn has_call(db: State, viewer: Viewer, gig_id: Str, now: Moment) -> Bool {
+// Whether the viewer has said yes to the gig, and it's open. A viewer is in the crew, so they then
+// have a call. `call_sheets.has_call` specifies that for anyone.
+pub fn is_in_for_open_gig(db: State, viewer: Viewer, gig_id: Str, now: Moment) -> Bool {
   db.is_open(gig_id, now) and reply(db, viewer, gig_id, viewer.id)?.answer == :yes
 }
 
@@ -123,7 +125,7 @@ pub fn confirmed_calls(db: State, viewer: Viewer, gig_id: Str, now: Moment) -> L
     return ids.map(id => (id, confirmed_call(db, viewer, gig_id, id)))
   }
 
-  if not has_call(db, viewer, gig_id, now) { return [] }
+  if not is_in_for_open_gig(db, viewer, gig_id, now) { return [] }
   [(viewer.id, confirmed_call(db, viewer, gig_id, viewer.id))]
 }
 

@@ -78,14 +78,14 @@ fn item_for(
 
 fn broken_list_names(db: State, gig_id: Str, now: Moment, lists: [ShownSetList]) -> List<Text> {
   proved require set_lists.shows_each_list(db, gig_id, now, lists)
-  claim if set_lists.is_current(db, gig_id, now) {
+  claim if set_lists.shows_true_lineups(db, gig_id, now) {
     every name: Text {
       result.has(name) == any id: Text { is_broken_list(db, gig_id, id, name) }
     }
   }
 
   broken = lists.filter(list => list.is_broken)
-  prove if set_lists.is_current(db, gig_id, now) {
+  prove if set_lists.shows_true_lineups(db, gig_id, now) {
     every list in broken {
       is_broken_list(db, gig_id, list.saved.id, list.saved.plan.name)
     }

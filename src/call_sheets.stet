@@ -26,7 +26,7 @@ export query mine(user: User, db: State, now: Now, gig_id: Text) -> CallSheet? {
 
   viewer = access.viewer(db, user)
   gig = access.gig(db, viewer, gig_id)
-  if not access.has_call(db, viewer, gig_id, now) { return none }
+  if not access.is_in_for_open_gig(db, viewer, gig_id, now) { return none }
 
   Programme { lists, numbers } = programme(db, viewer, gig_id, now)
   call = call_of(viewer.id, gig.details, numbers)
@@ -54,7 +54,7 @@ export mutation confirm(user: User, edit db: State, edit tx: Tx, gig_id: Text, s
 
   viewer = access.viewer(db, user)
   gig = access.open_gig(db, viewer, gig_id, tx.now)
-  if not access.has_call(db, viewer, gig_id, tx.now) {
+  if not access.is_in_for_open_gig(db, viewer, gig_id, tx.now) {
     fail calls.invalid("You aren't in this gig, so you have no call to confirm.")
   }
 

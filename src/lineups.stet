@@ -12,28 +12,18 @@ pub fn is_broken(lineup: Lineup) -> Bool {
   lineup.places.is_empty() or lineup.places.any(place => place.dancer_id is none)
 }
 
-// Whether the lineup has the routine's parts, a sound cast and a true mark.
-pub spec fn is_true_to(lineup: Lineup, routine: Routine, yeses: [Text]) -> Bool {
-  is_sound(cast_of(lineup), routine.parts, yeses)
-    and is_broken(lineup) == not can_be_cast(routine.parts, yeses)
-    and every i in 0..routine.parts.size {
-      lineup.places[i].part_id == routine.parts[i].id
-        and lineup.places[i].part == routine.parts[i].name
-    }
-}
-
 // routines.stet refuses a routine that has two parts with the same id.
 spec fn has_own_ids(parts: [Part]) -> Bool { parts.all_distinct(part => part.id) }
 
 // Casts the routine from those who have said yes, staying close to the `earlier` lineup.
 pub fn recast(earlier: Lineup?, routine: Routine, yeses: [Text]) -> Lineup {
-  claim is_true_to(result, routine, yeses)
+  claim is_true_to_routine(result, routine, yeses)
   claim result.title == routine.title and result.seconds == routine.seconds
 
   // Nobody loses their part in a full cast that can still be danced.
   claim if earlier is some(kept)
       and has_own_ids(routine.parts)
-      and is_true_to(kept, routine, yeses)
+      and is_true_to_routine(kept, routine, yeses)
       and not is_broken(kept) {
     cast_of(result) == cast_of(kept)
   }
@@ -62,7 +52,7 @@ pub fn with_choice(
   part_id: Int,
   dancer_id: Text,
 ) -> Lineup? {
-  claim if result is some(changed) { is_true_to(changed, routine, yeses) }
+  claim if result is some(changed) { is_true_to_routine(changed, routine, yeses) }
   claim if result is some(changed)
       and has_own_ids(routine.parts)
       and can_be_cast(routine.parts, yeses) {
@@ -87,7 +77,7 @@ pub fn with_choice(
 // fills one gap at a time, which can move someone who needn't move. So this first tries it with
 // everyone else held in place.
 pub fn carried_over(original: Lineup, routine: Routine, yeses: [Text]) -> Lineup {
-  claim is_true_to(result, routine, yeses)
+  claim is_true_to_routine(result, routine, yeses)
   claim is_carried_over(result, original, routine.parts, yeses)
 
   had = dancers_in(original.places, routine.parts)
@@ -100,7 +90,8 @@ pub fn carried_over(original: Lineup, routine: Routine, yeses: [Text]) -> Lineup
   prove cast_of(start) == preferred
   prove is_sound(around_them, routine.parts, yeses)
   prove if gaps_in(around_them) == 0 {
-    is_true_to(start, routine, yeses) and keeps_dancers(around_them, original, routine.parts, yeses)
+    is_true_to_routine(start, routine, yeses)
+      and keeps_dancers(around_them, original, routine.parts, yeses)
   }
 
   // And it does, if any full cast keeps them.
@@ -150,7 +141,7 @@ fn held_for(part: Part, dancer_id: Text?, yeses: [Text]) -> Part {
 
 // Brings a saved lineup up to date. `routine` is none if it has been deleted.
 pub fn updated(saved: Lineup, routine: Routine?, yeses: [Text]) -> Lineup {
-  claim is_right(result, routine, yeses)
+  claim is_true_or_vacant(result, routine, yeses)
   claim if routine is some(found) {
     result.title == found.title and result.seconds == found.seconds
   }
@@ -166,6 +157,8 @@ fn vacated(lineup: Lineup) -> Lineup {
   places = lineup.places.map(place => Place { ..place, dancer_id: none })
   Lineup { ..lineup, places, missed_ids: [] }
 }
+
+pub fn is_vacant(lineup: Lineup) -> Bool { lineup.places.all(place => place.dancer_id is none) }
 
 // Parts are matched by id, since the routine may have been edited.
 fn dancers_in(places: [Place], parts: [Part]) -> Cast {
@@ -193,27 +186,11 @@ fn still_missed(dancer_ids: [Text], cast: [Text?], parts: [Part], yeses: [Text])
   )
 }
 
-pub fn is_vacant(lineup: Lineup) -> Bool { lineup.places.all(place => place.dancer_id is none) }
-
-// Whether the saved lineup of each routine in the gig's set lists is true to the replies.
-pub spec fn is_up_to_date(db: State, gig_id: Str) -> Bool {
-  every id: Text {
-    if db.lists(gig_id, id) {
-      is_right(db.lineups.row((gig_id, id)), db.routines.row(id), db.said_yes(gig_id))
-    }
-  }
-}
-
-pub spec fn is_right(saved: Lineup?, routine: Routine?, yeses: [Text]) -> Bool {
-  lineup = saved else return routine is none
-  if routine is some(found) { is_true_to(lineup, found, yeses) } else { is_vacant(lineup) }
-}
-
 // Brings the lineups of every open gig up to date. It's added to each change, so that no mutation
 // can forget to mark a set list.
 pub fn refresh(edit db: State, now: Moment) {
   claim every gig_id: Text {
-    if db.is_open(gig_id, now) { is_up_to_date(db, gig_id) }
+    if db.is_open(gig_id, now) { are_true_as_saved(db, gig_id) }
   }
 
   claim every key: (Text, Text) {
@@ -222,7 +199,7 @@ pub fn refresh(edit db: State, now: Moment) {
 
   open_ids = db.open_gig_ids(now)
   for at, gig_id in open_ids {
-    invariant every i in 0..at { is_up_to_date(db, open_ids[i]) }
+    invariant every i in 0..at { are_true_as_saved(db, open_ids[i]) }
 
     (listed, yeses) = (db.listed_routine_ids(gig_id), db.yeses(gig_id))
     refresh_gig(edit db.lineups, db.routines, gig_id, listed, yeses)
@@ -236,7 +213,10 @@ fn refresh_gig(
   listed: [Text],
   yeses: [Text],
 ) {
-  claim every id in listed { is_right(saved.row((gig_id, id)), routines.row(id), yeses) }
+  claim every id in listed {
+    is_true_or_vacant(saved.row((gig_id, id)), routines.row(id), yeses)
+  }
+
   claim every key: (Text, Text) {
     key.0 == gig_id or identical(saved.row(key), (old saved).row(key))
   }
@@ -247,15 +227,45 @@ fn refresh_gig(
 
   for at, id in listed {
     invariant every i in 0..at {
-      is_right(saved.row((gig_id, listed[i])), routines.row(listed[i]), yeses)
+      is_true_or_vacant(saved.row((gig_id, listed[i])), routines.row(listed[i]), yeses)
     }
 
     earlier = saved.get((gig_id, id))
-    lineup = match routines.get(id) {
-      some(routine) => recast(earlier, routine, yeses)
-      none => vacated(earlier else continue)
+    lineup = match earlier {
+      some(kept) => updated(kept, routines.get(id), yeses)
+      none => recast(none, routines.get(id) else continue, yeses)  // It has just been listed.
     }
 
     if earlier != lineup { saved.put((gig_id, id), lineup) }
+  }
+}
+
+// ## What makes lineups true
+//
+// These are only specified, and each builds on the one before. rules.stet has the versions that are
+// run on every change, whose names say `pass`.
+
+// One lineup has its routine's parts, a sound cast and a true mark.
+pub spec fn is_true_to_routine(lineup: Lineup, routine: Routine, yeses: [Text]) -> Bool {
+  is_sound(cast_of(lineup), routine.parts, yeses)
+    and is_broken(lineup) == not can_be_cast(routine.parts, yeses)
+    and every i in 0..routine.parts.size {
+      lineup.places[i].part_id == routine.parts[i].id
+        and lineup.places[i].part == routine.parts[i].name
+    }
+}
+
+// The same, but the routine may have been deleted. Its lineup is then vacant, if it has one.
+pub spec fn is_true_or_vacant(saved: Lineup?, routine: Routine?, yeses: [Text]) -> Bool {
+  lineup = saved else return routine is none
+  if routine is some(found) { is_true_to_routine(lineup, found, yeses) } else { is_vacant(lineup) }
+}
+
+// That holds for the saved lineup of each routine in one gig's set lists.
+pub spec fn are_true_as_saved(db: State, gig_id: Str) -> Bool {
+  every id: Text {
+    if db.lists(gig_id, id) {
+      is_true_or_vacant(db.lineups.row((gig_id, id)), db.routines.row(id), db.said_yes(gig_id))
+    }
   }
 }

@@ -246,7 +246,7 @@ spec fn has_cast_from(
   lineup = here else return false
   routine = db.routines.row(routine_id) else return false
   there = shown_lineup(db, from_gig_id, routine_id, now) else return false
-  lineups.is_true_to(lineup, routine, db.said_yes(gig_id))
+  lineups.is_true_to_routine(lineup, routine, db.said_yes(gig_id))
     and lineups.is_carried_over(lineup, there, routine.parts, db.said_yes(gig_id))
 }
 

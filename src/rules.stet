@@ -140,8 +140,10 @@ pub State is saved_state.Stored {
     )
     proved require kept
 
-    kept =
-      tx.keeps_rule("a coming set list's casts and marks are true", has_true_lineups(after, tx.now))
+    kept = tx.keeps_rule(
+      "a coming set list's casts and marks are true",
+      open_gigs_pass_as_true(after, tx.now),
+    )
     proved require kept
   }
 }
@@ -289,20 +291,22 @@ fn deletes_none_listed(before: State, after: State, now: Moment) -> Bool {
   })
 }
 
-fn has_true_lineups(db: State, now: Moment) -> Bool {
+// Runs `lineups.are_true_as_saved`, which is only specified, for every open gig.
+fn open_gigs_pass_as_true(db: State, now: Moment) -> Bool {
   claim result == every gig_id: Text {
-    if db.is_open(gig_id, now) { lineups.is_up_to_date(db, gig_id) }
+    if db.is_open(gig_id, now) { lineups.are_true_as_saved(db, gig_id) }
   }
 
   db.open_gig_ids(now).all(gig_id => {
     yeses = db.yeses(gig_id)
     db.listed_routine_ids(gig_id)
-      .all(id => is_true_lineup(db.lineups.get((gig_id, id)), db.routines.get(id), yeses))
+      .all(id => passes_as_true_or_vacant(db.lineups.get((gig_id, id)), db.routines.get(id), yeses))
   })
 }
 
-fn is_true_lineup(saved: Lineup?, listed: Routine?, yeses: [Text]) -> Bool {
-  claim result == lineups.is_right(saved, listed, yeses)
+// Runs `lineups.is_true_or_vacant`, which is only specified.
+fn passes_as_true_or_vacant(saved: Lineup?, listed: Routine?, yeses: [Text]) -> Bool {
+  claim result == lineups.is_true_or_vacant(saved, listed, yeses)
   claim never panics except ["deep recursion"]
 
   lineup = saved else return listed is none

@@ -70,7 +70,7 @@ fn shown(
 
 fn number_for(db: State, viewer: Viewer, gig_id: Str, routine_id: Str, now: Moment) -> Number {
   claim if succeeds { result.routine_id == routine_id }
-  claim if succeeds and is_current(db, gig_id, now) and db.lists(gig_id, routine_id) {
+  claim if succeeds and shows_true_lineups(db, gig_id, now) and db.lists(gig_id, routine_id) {
     is_true_number(db, gig_id, now, result)
   }
 
@@ -166,9 +166,10 @@ pub spec fn shows_each_list(db: State, gig_id: Str, now: Moment, lists: [ShownSe
   }
 }
 
-// A closed gig shows its lineups as they were, so they're only true until something changes.
-pub spec fn is_current(db: State, gig_id: Str, now: Moment) -> Bool {
-  db.is_open(gig_id, now) or lineups.is_up_to_date(db, gig_id)
+// An open gig's lineups are updated as they're read, and so are always shown true. A closed gig
+// shows them as they were saved, so they're only true until something changes.
+pub spec fn shows_true_lineups(db: State, gig_id: Str, now: Moment) -> Bool {
+  db.is_open(gig_id, now) or lineups.are_true_as_saved(db, gig_id)
 }
 
 // The brief's rule, as a dancer sees it.
@@ -176,7 +177,7 @@ spec fn is_true_list(db: State, gig_id: Str, now: Moment, list: ShownSetList) ->
   saved = db.set_lists.row((gig_id, list.saved.id)) else return false
   list.saved.plan.name == saved.name
     and list.numbers.map(it => it.routine_id) == saved.routine_ids
-    and if is_current(db, gig_id, now) {
+    and if shows_true_lineups(db, gig_id, now) {
       list.is_broken == (any id in saved.routine_ids { not can_be_danced(db, gig_id, id) })
         and every number in list.numbers { is_true_number(db, gig_id, now, number) }
     }

@@ -220,7 +220,7 @@ test "a routine in a coming set list isn't deleted" {
 fn passes_without_refresh(make_edit: fn(edit State)) -> Bool {
   var after = sample_state()
   make_edit(edit after)
-  has_true_lineups(after, monday)
+  open_gigs_pass_as_true(after, monday)
 }
 
 test "a withdrawal isn't saved without its mark" {
