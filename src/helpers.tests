@@ -193,6 +193,12 @@ pub fn sign_in_by_form(tab: BrowserTab, name: Str, password: Str) {
   tab.click("Sign in")
 }
 
+// In a routine's form, lists the dancer as knowing a part. The first part is 1.
+pub fn pick_dancer(tab: BrowserTab, part: Int, name: Str) {
+  tab.type("Who knows part {part}", name)
+  tab.click(css("[role=option]", text: name))
+}
+
 // A phone's bar of links covers the foot of its window.
 pub fn is_in_sight(phone: BrowserTab, target: Str) -> Bool {
   (box, bar) = (phone.bounding_box(target), phone.bounding_box(css("nav")))

@@ -1,6 +1,6 @@
-import test_tabs { BrowserTab, css }
+import test_tabs { css }
 import server/scenarios
-import ./helpers { id_of, invited, joined, rewrite, routine, signed_in }
+import ./helpers { id_of, invited, joined, pick_dancer, rewrite, routine, signed_in }
 import ./main { play }
 import ./people
 
@@ -77,11 +77,6 @@ test "someone who is brought back still knows their part, though the routine was
 
 // ## Through the page
 
-fn pick(tab: BrowserTab, part: Int, name: Str) {
-  tab.type("Who knows part {part}", name)
-  tab.click(css("[role=option]", text: name))
-}
-
 test "a leader fills in a routine, and the crew sees who knows each part"
     with scenarios, test_tabs {
   play(() => {
@@ -92,14 +87,14 @@ test "a leader fills in a routine, and the crew sees who knows each part"
     tab.type("Name", "Kofifi")
     tab.type("Minutes", "4")
     tab.type("Seconds", "65")
-    pick(tab, 1, "Bo")
-    pick(tab, 1, "Ann")
+    pick_dancer(tab, 1, "Bo")
+    pick_dancer(tab, 1, "Ann")
     for number, name in ["Left", "Spare", "Right"] {
       tab.click("Add a part")
       tab.type("Name of part {number + 2}", name)
     }
 
-    pick(tab, 2, "Bo")
+    pick_dancer(tab, 2, "Bo")
     tab.click("Remove part 3")
     tab.click("Save")
     expect tab.is_visible("Enter 0 to 59 seconds.")
@@ -125,7 +120,7 @@ test "two leaders edit a routine at once, and neither change is lost" with scena
     id = first.send(Server.routines.add(routine("Kofifi", 200, [""])))
     (one, other) = (first.open_tab("/routines/{id}/edit"), second.open_tab("/routines/{id}/edit"))
     one.type("Minutes", "5")
-    pick(other, 1, "Ann")
+    pick_dancer(other, 1, "Ann")
     one.click("Save")
     other.click("Save")
     expect other.address() == "/routines/{id}/edit"
